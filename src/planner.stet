@@ -1,0 +1,195 @@
+// Searches for an order of flips in which every lineup is safe.
+import ./compatibility { Choices, conflicts, is_safe }
+import ./lineups { Lineup, ReleaseId }
+
+// The lineups that a bench goes through, beginning with the one that it has.
+pub type Route = List<Lineup>
+
+// If the goal is safe but out of reach, `closest` is a reachable lineup that has most of it.
+pub type Plan = found(Route) | unsafe_goal | dead_end(closest: Lineup)
+
+// One component has changed to another of its releases, and the rest are as they were.
+pub spec fn is_flip(from: [ReleaseId], to: [ReleaseId]) -> Bool {
+  opaque
+  from.size == to.size and any at in 0..from.size {
+    to[at].component == from[at].component
+      and to[at] != from[at]
+      and to == from.with_item_at(at, to[at])
+  }
+}
+
+// The start needn't be safe, so that one flip can rescue a bench that's found in a bad state.
+pub spec fn is_route(choices: Choices, start: Lineup, goal: Lineup, route: [Lineup]) -> Bool {
+  route.size > 0
+    and route[0] == start
+    and route[route.size - 1] == goal
+    and is_safe(choices, goal)
+    and every i in 1..route.size {
+      is_flip(route[i - 1], route[i]) and is_safe(choices, route[i])
+    }
+}
+
+// Finds a route with the fewest flips.
+pub fn search(choices: Choices, start: Lineup, goal: Lineup) -> Plan {
+  claim if result is :found(route) { is_route(choices, start, goal, route) }
+  claim every route: Route {
+    if is_route(choices, start, goal, route) { result is :found(_) }
+  }
+
+  if not conflicts(choices, goal).is_empty() { return :unsafe_goal }
+  reached = explore(choices, start, goal)
+  if reached.position(goal) is some(end) {
+    return :found(trace_back(proof_only(choices), reached, end))
+  }
+
+  prove every route: Route { not is_route(choices, start, goal, route) } by {
+    if is_route(choices, start, goal, route) {
+      stays_inside(choices, start, goal, reached, route, route.size - 1)
+    }
+  }
+
+  closest = reached.keys().min_by(lineup => goal.count(id => not lineup.has(id)))
+    else panic("the start is always reached")
+  :dead_end(closest)
+}
+
+// Lineups in the order that they were reached, each with the position of the one that it came from.
+type Reached = Map<Lineup, Size>
+
+spec fn is_tree(choices: Choices, reached: Reached) -> Bool {
+  every i in 1..reached.size {
+    reached.value_at(i) < i
+      and is_safe(choices, reached.key_at(i))
+      and is_flip(reached.key_at(reached.value_at(i)), reached.key_at(i))
+  }
+}
+
+// No safe flip leads from the first `count` lineups to one that hasn't been reached.
+spec fn is_explored(choices: Choices, reached: Reached, count: Int) -> Bool {
+  count <= reached.size and every i in 0..count {
+    every to: Lineup {
+      if is_flip(reached.key_at(i), to) and is_safe(choices, to) { reached.has(to) }
+    }
+  }
+}
+
+// Searches breadth first. The Map keeps its order, so it serves as the queue too.
+fn explore(choices: Choices, start: Lineup, goal: Lineup) -> Reached {
+  claim result.size > 0 and result.key_at(0) == start and is_tree(choices, result)
+  claim result.has(goal) or is_explored(choices, result, result.size)
+
+  var reached = Reached(), next: Size = 0
+  reached[start] = 0
+  while next < reached.size and not reached.has(goal) {
+    invariant reached.size > 0 and reached.key_at(0) == start and is_tree(choices, reached)
+    invariant is_explored(choices, reached, next)
+
+    expand(choices, edit reached, next)
+    next += 1
+  }
+
+  reached
+}
+
+fn expand(choices: Choices, edit reached: Reached, position: Size) {
+  proved require position < reached.size, is_tree(choices, reached)
+  claim is_tree(choices, reached) and reached.size >= (old reached).size
+  claim every i in 0..(old reached).size { reached.key_at(i) == (old reached).key_at(i) }
+  claim every to: Lineup {
+    if (old reached).has(to) { reached.has(to) }
+  }
+
+  claim every to: Lineup {
+    if is_flip((old reached).key_at(position), to) and is_safe(choices, to) { reached.has(to) }
+  }
+
+  candidates = flips_from(choices, reached.key_at(position))
+  for at, candidate in candidates {
+    invariant is_tree(choices, reached) and reached.size >= (old reached).size
+    invariant every i in 0..(old reached).size { reached.key_at(i) == (old reached).key_at(i) }
+    invariant every to: Lineup {
+      if (old reached).has(to) { reached.has(to) }
+    }
+
+    invariant every to in candidates[..at] {
+      if is_safe(choices, to) { reached.has(to) }
+    }
+
+    if not reached.has(candidate) and conflicts(choices, candidate).is_empty() {
+      reached[candidate] = position
+    }
+  }
+}
+
+fn flips_from(choices: Choices, from: Lineup) -> List<Lineup> {
+  claim every to in result { is_flip(from, to) }
+  claim every to: Lineup {
+    if is_flip(from, to) and is_safe(choices, to) { result.has(to) }
+  }
+
+  var found = List<Lineup>()
+  for at in 0..from.size {
+    invariant every to in found { is_flip(from, to) }
+    invariant every i in 0..at {
+      every id, _ in choices {
+        if id.component == from[i].component and id != from[i] {
+          found.has(from.with_item_at(i, id))
+        }
+      }
+    }
+
+    found.append(flips_at(choices, from, at))
+  }
+
+  found
+}
+
+fn flips_at(choices: Choices, from: Lineup, at: Size) -> List<Lineup> {
+  require at < from.size
+  claim every to in result { is_flip(from, to) }
+  claim every id, _ in choices {
+    if id.component == from[at].component and id != from[at] {
+      result.has(from.with_item_at(at, id))
+    }
+  }
+
+  var found = List<Lineup>()
+  for id, _ in choices {
+    if id.component != from[at].component or id == from[at] { continue }
+    var to = from
+    to[at] = id
+    found.push(to)
+  }
+
+  found
+}
+
+fn trace_back(choices: ProofOnly<Choices>, reached: Reached, end: Int) -> Route {
+  proved require 0 <= end < reached.size, is_tree(choices, reached)
+  claim result.size > 0
+    and result[0] == reached.key_at(0)
+    and result[result.size - 1] == reached.key_at(end)
+  claim every i in 1..result.size {
+    is_flip(result[i - 1], result[i]) and is_safe(choices, result[i])
+  }
+
+  var route: Route = if end == 0 { [] } else { trace_back(choices, reached, reached.value_at(end)) }
+  route.push(reached.key_at(end))
+  route
+}
+
+// A route can't leave a set of lineups that has been explored to its end.
+proof fn stays_inside(
+  choices: Choices,
+  start: Lineup,
+  goal: Lineup,
+  reached: Reached,
+  route: Route,
+  at: Int,
+) {
+  require is_route(choices, start, goal, route), 0 <= at < route.size
+  require reached.has(start), is_explored(choices, reached, reached.size)
+  claim reached.has(route[at])
+
+  if at > 0 { stays_inside(choices, start, goal, reached, route, at - 1) }
+}
