@@ -124,3 +124,19 @@ pub Conflict is Shown {
 fn describe(versions: [Int], separator: Str) -> Text {
   versions.map(version => "v{version}").join(separator)
 }
+
+// Leaves out every release that isn't among `kept`.
+pub fn narrow(choices: Choices, kept: [ReleaseId]) -> Choices {
+  claim every lineup: List<ReleaseId> {
+    is_safe(result, lineup) == (is_safe(choices, lineup) and every id in lineup { kept.has(id) })
+  } by {
+    narrowing_keeps_safety(choices, result, lineup)
+  }
+
+  choices.filter((id, _) => kept.has(id))
+}
+
+proof fn narrowing_keeps_safety(all: Choices, fewer: Choices, lineup: [ReleaseId]) {
+  require every id, messages in fewer { all.has(id) and identical(all[id], messages) }
+  claim is_safe(fewer, lineup) == (is_safe(all, lineup) and every id in lineup { fewer.has(id) })
+}

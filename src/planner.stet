@@ -1,5 +1,5 @@
 // Searches for an order of flips in which every lineup is safe.
-import ./compatibility { Choices, conflicts, is_safe }
+import ./compatibility { Choices, conflicts, is_safe, narrow }
 import ./lineups { Lineup, ReleaseId }
 
 // The lineups that a bench goes through, beginning with the one that it has.
@@ -29,8 +29,38 @@ pub spec fn is_route(choices: Choices, start: Lineup, goal: Lineup, route: [Line
     }
 }
 
+// A bridge is a release that's in neither the start nor the goal.
+pub spec fn has_no_bridge(start: Lineup, goal: Lineup, route: [Lineup]) -> Bool {
+  every lineup in route {
+    every id in lineup { start.has(id) or goal.has(id) }
+  }
+}
+
+// Finds the shortest route without bridges, or failing that, the shortest with them.
+pub fn plan(choices: Choices, start: Lineup, goal: Lineup) -> Plan {
+  claim if result is :found(route) { is_route(choices, start, goal, route) }
+  claim every route: Route {
+    if is_route(choices, start, goal, route) { result is :found(_) }
+  }
+
+  claim every route: Route {
+    if is_route(choices, start, goal, route) and has_no_bridge(start, goal, route) {
+      result is :found(chosen) and has_no_bridge(start, goal, chosen)
+    }
+  }
+
+  ends = narrow(choices, start + goal)
+  prove every route: Route {
+    is_route(ends, start, goal, route)
+      == (is_route(choices, start, goal, route) and has_no_bridge(start, goal, route))
+  }
+
+  direct = search(ends, start, goal)
+  if direct is :found(_) { direct } else { search(choices, start, goal) }
+}
+
 // Finds a route with the fewest flips.
-pub fn search(choices: Choices, start: Lineup, goal: Lineup) -> Plan {
+fn search(choices: Choices, start: Lineup, goal: Lineup) -> Plan {
   claim if result is :found(route) { is_route(choices, start, goal, route) }
   claim every route: Route {
     if is_route(choices, start, goal, route) { result is :found(_) }

@@ -1,8 +1,8 @@
 import ./lineups
 import ./samples { Ring, choices_of, lineup, random_ring, ring_choices }
 
-fn route_of(plan: Plan) -> List<Text>? {
-  if plan is :found(route) { route.map(step => lineups.describe(step)) } else { none }
+fn route_of(outcome: Plan) -> List<Text>? {
+  if outcome is :found(route) { route.map(step => lineups.describe(step)) } else { none }
 }
 
 test "a listener that accepts both versions goes first" {
@@ -17,6 +17,13 @@ test "a bridge joins two generations" {
   expect route_of(search(choices_of(releases), start, goal))
     == ["a=1 b=1", "a=1 b=bridge", "a=2 b=bridge", "a=2 b=2"]
   expect search(choices_of(releases[..4]), start, goal) == :dead_end(start)
+}
+
+test "a bridge is used only if it's needed" {
+  others: [Str] = ["b=bridge <m:1,2", "a=1 >m:1", "a=2 >m:2", "b=1 <m:1"]
+  (start, goal) = (lineup("a=1 b=1"), lineup("a=2 b=2"))
+  expect route_of(plan(choices_of(others + ["b=2 <m:1,2"]), start, goal))?.size == 3
+  expect route_of(plan(choices_of(others + ["b=2 <m:2"]), start, goal))?.size == 4
 }
 
 test "an unsafe lineup can be left, but is never a goal" {
