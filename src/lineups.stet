@@ -27,6 +27,11 @@ pub fn ReleaseId.parse(text: Str) -> ReleaseId? {
 // A release for each component of a bench, in the order of the components' names.
 pub type Lineup = List<ReleaseId>
 
+// Puts each of `releases` in its component's place.
+pub fn changed(lineup: [ReleaseId], releases: [ReleaseId]) -> Lineup {
+  lineup.map(id => releases.first_where(other => other.component == id.component) else id)
+}
+
 pub fn describe(lineup: [ReleaseId]) -> Text { lineup.map(id => "{id}").join(" ") }
 
 expect ReleaseId.parse("camera=2.0") == ReleaseId { component: "camera", name: "2.0" }

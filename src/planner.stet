@@ -1,12 +1,12 @@
 // Searches for an order of flips in which every lineup is safe.
+import ./blockages { Blockage }
 import ./compatibility { Choices, conflicts, is_safe, narrow }
 import ./lineups { Lineup, ReleaseId }
 
 // The lineups that a bench goes through, beginning with the one that it has.
 pub type Route = List<Lineup>
 
-// If the goal is safe but out of reach, `closest` is a reachable lineup that has most of it.
-pub type Plan = found(Route) | unsafe_goal | dead_end(closest: Lineup)
+pub type Plan = found(Route) | blocked(Blockage)
 
 // One component has changed to another of its releases, and the rest are as they were.
 pub spec fn is_flip(from: [ReleaseId], to: [ReleaseId]) -> Bool {
@@ -66,7 +66,9 @@ fn search(choices: Choices, start: Lineup, goal: Lineup) -> Plan {
     if is_route(choices, start, goal, route) { result is :found(_) }
   }
 
-  if not conflicts(choices, goal).is_empty() { return :unsafe_goal }
+  goal_conflicts = conflicts(choices, goal)
+  if not goal_conflicts.is_empty() { return :blocked(:unsafe_goal(goal_conflicts)) }
+
   reached = explore(choices, start, goal)
   if reached.position(goal) is some(end) {
     return :found(trace_back(proof_only(choices), reached, end))
@@ -78,9 +80,7 @@ fn search(choices: Choices, start: Lineup, goal: Lineup) -> Plan {
     }
   }
 
-  closest = reached.keys().min_by(lineup => goal.count(id => not lineup.has(id)))
-    else panic("the start is always reached")
-  :dead_end(closest)
+  :blocked(blockages.dead_end(choices, reached.keys(), goal))
 }
 
 // Lineups in the order that they were reached, each with the position of the one that it came from.
