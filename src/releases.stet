@@ -75,6 +75,82 @@ pub fn seal(folder: io.Folder) -> Int {
   entries.size
 }
 
+// What a sealed release is, wherever its copies are.
+pub type Release { pub readonly manifest: Manifest, seal: Seal, seal_bytes: List<u8> }
+
+// Reads the seal and the manifest of the release at `path`. Its other files may still be missing.
+pub fn load(parent: io.Folder, path: Str) -> Release {
+  seal_bytes = read_part(parent, path, seal_name)
+  contents = json.decode_saved<Seal>(seal_bytes) catch e { fail Defect.invalid(seal_name, "{e}") }
+  manifest_bytes = read_part(parent, path, manifest_name)
+  checksum = codec.hex(sha256.sha256(manifest_bytes))
+  if not (contents.entries.get(manifest_name) is some(:file(file)) and file.sha256 == checksum) {
+    fail Defect.differs(manifest_name)
+  }
+
+  Release { manifest: parse_manifest(manifest_bytes), seal: contents, seal_bytes }
+}
+
+fn read_part(parent: io.Folder, path: Str, name: Str) -> List<u8> {
+  parent.read("{path}/{name}") catch e {
+    if e.reason is :missing { fail Defect.missing(name) }
+    if e.reason is :link | :not_folder | :is_folder | :not_file {
+      fail Defect.invalid(name, "it isn't a plain file in a plain folder")
+    }
+
+    fail e
+  }
+}
+
+pub fn Release.is_same_as(self, other: Release) -> Bool { @seal_bytes == other.seal_bytes }
+
+// Reads the whole copy at `path`, and fails with a Defect unless it's complete. Files that the seal
+// doesn't list, such as a program's cache, are ignored.
+pub fn Release.verify(self, parent: io.Folder, path: Str) {
+  if read_part(parent, path, seal_name) != @seal_bytes {
+    fail Defect.invalid(seal_name, "it has been replaced")
+  }
+
+  folder = parent.subfolder(path)
+  for name, entry in @seal.entries {
+    if not entry.is_met_by(inspect(folder, name)) { fail Defect.differs(name) }
+  }
+}
+
+pub fn Release.defect_in(self, parent: io.Folder, path: Str) -> Defect? {
+  @verify(parent, path) catch Defect(defect) { return defect }
+  none
+}
+
+// Modes vary with the umask of whoever copies a release, so all that counts is that a program can
+// still be run.
+fn Entry.is_met_by(self, found: Entry) -> Bool {
+  match self {
+    :folder(_) => found is :folder(_)
+    :link(_) => found == self
+    :file(sealed) => found is :file(file)
+      and file.sha256 == sealed.sha256
+      and (is_executable(file.mode) or not is_executable(sealed.mode))
+  }
+}
+
+// Copies what the seal lists into an empty folder. The copy is neither checked nor synced.
+pub fn Release.copy_files(self, from: io.Folder, to: io.Folder) {
+  for name, entry in @seal.entries {
+    match entry {
+      :folder(folder) => to.make_folders(name, mode: folder.mode | 0o700, durable: false)
+      :link(link) => file_details.make_symlink_below(to, name, link.target)
+      :file(file) => {
+        var output = to.create_new(name, replacing: none, mode: file.mode)
+        from.open(name).read_with(chunk => output.add(chunk))
+        output.close()
+      }
+    }
+  }
+
+  to.save(seal_name, @seal_bytes, durable: false)
+}
+
 fn parse_manifest(bytes: [u8]) -> Manifest {
   json.decode_strict<Manifest>(bytes) catch e { fail Defect.invalid(manifest_name, "{e}") }
 }
