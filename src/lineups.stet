@@ -1,5 +1,4 @@
 // The names of releases, and combinations of them.
-import json { Json }
 
 // The name of a component or of one of its releases. Each is also the name of a folder.
 pub type Name = Text where is_name(it), "isn't a valid name"
@@ -13,16 +12,21 @@ fn is_name(text: Str) -> Bool {
 // One release of one component, which is written as camera=2.0.
 pub data ReleaseId { component: Name, name: Name }
 
-pub ReleaseId is Json
+pub ReleaseId is FromText {
+  misfit = "must be COMPONENT=RELEASE"
+
+  fn read(text: Str) -> ReleaseId? {
+    (component, name) = text.cut('=')
+    ReleaseId { component: try Name.of(component), name: try Name.of(try name) }
+  }
+}
 
 pub ReleaseId is Shown {
   fn text(self) -> Text { "{@component}={@name}" }
 }
 
-pub fn ReleaseId.parse(text: Str) -> ReleaseId? {
-  (component, name) = text.cut('=')
-  ReleaseId { component: try Name.of(component), name: try Name.of(try name) }
-}
+// Where the release is, in a catalog or among a bench's releases.
+pub fn ReleaseId.path(self) -> Text { "{@component}/{@name}" }
 
 // A release for each component of a bench, in the order of the components' names.
 pub type Lineup = List<ReleaseId>
@@ -34,8 +38,8 @@ pub fn changed(lineup: [ReleaseId], releases: [ReleaseId]) -> Lineup {
 
 pub fn describe(lineup: [ReleaseId]) -> Text { lineup.map(id => "{id}").join(" ") }
 
-expect ReleaseId.parse("camera=2.0") == ReleaseId { component: "camera", name: "2.0" }
+expect ReleaseId.read("camera=2.0") == ReleaseId { component: "camera", name: "2.0" }
 
 test "a name can't leave its folder or hide in it" {
-  expect ReleaseId.parse(each("a", "a=", "=1", "a=..", "a=.b", "a=b/c", "a=b=c", "a=b\n")) is none
+  expect ReleaseId.read(each("a", "a=", "=1", "a=..", "a=.b", "a=b/c", "a=b=c", "a=b\n")) is none
 }

@@ -1,29 +1,54 @@
 // The command line of halfway, and its exit codes.
 import cli
 import io
+import ./commands { Outcome }
+import ./lineups { ReleaseId }
 import ./releases
 
 // Updates a bench's release links one at a time, so that the linked releases always work together.
 type Command =
-  | seal(release: cli.File)  // record a release folder's contents, once it's complete
+  | seal(release: cli.File)         // record a release folder's contents, once it's complete
+  | init(releases: Wanted, Places)  // make a bench's first links, each as COMPONENT=RELEASE
+  | status(BenchOnly)               // check the linked releases
+
+type Wanted = List<ReleaseId>
+  where names_each_once(it), "needs a release, and just one for a component"
+
+fn names_each_once(wanted: [ReleaseId]) -> Bool {
+  wanted.size > 0 and wanted.all(id => wanted.count(other => other.component == id.component) == 1)
+}
+
+data Places {
+  bench: cli.File,    // the folder that has the links
+  catalog: cli.File,  // the folder that has the available releases
+}
+
+data BenchOnly {
+  bench: cli.File,  // the folder that has the links
+}
 
 Command is cli.Cli
 
-fn run(command: Command) {
+Places is cli.Cli {
+  bench as "-b --bench FOLDER", catalog as "-c --catalog FOLDER"
+}
+
+BenchOnly is cli.Cli { bench as "-b --bench FOLDER" }
+
+fn run(command: Command) -> Outcome {
   match command {
-    :seal(folder) => {
-      count = releases.seal(io.Folder.open_to_edit(folder.path()))
-      Console.print("sealed {count.with_noun("entry", "entries")}")
-    }
+    :seal(folder) => commands.seal(folder.path())
+    :init(wanted, places) => commands.init(places.bench.path(), places.catalog.path(), wanted)
+    :status(places) => commands.status(places.bench.path())
   }
 }
 
 fn main() -> u8 {
   command = cli.read<Command>("halfway") catch e { return cli.report(e) }
-  run(command) catch e {
+  outcome = run(command) catch e {
     io.print_error("halfway: {e}")
-    return if e is io.Error(_) { 1 } else { 2 }
+    return 1
   }
 
-  0
+  outcome.exit_code
 }

@@ -1,6 +1,9 @@
 // These tests run the real main on a simulated machine.
 import file_details
-import server/scenarios { CommandResult, read_file, run_command, write_file }
+import json
+import system
+import server/scenarios { CommandResult, read_file, remove_file, run_command, write_file }
+import ./samples { choices_of }
 
 fn with_machine(scene: fn()) { scenarios.run(main, autostart: false, scene) }
 
@@ -49,5 +52,123 @@ test "a release's links have to lead to something in it" with scenarios {
     )
     expect run_command("seal r")
       == refusal("lib: a link needs a plain relative path to something in the release")
+  })
+}
+
+// Both sensors change their messages in generation 2, and only planning=bridge understands both.
+const generations: [Str] = [
+  "camera=1 >objects:1",
+  "camera=2 >objects:2",
+  "radar=1 >tracks:1",
+  "radar=2 >tracks:2",
+  "planning=1 <objects:1 <tracks:1",
+  "planning=2 <objects:2 <tracks:2",
+  "planning=bridge <objects:1,2 <tracks:1,2",
+]
+
+const home = "camera=1 planning=1 radar=1"
+
+// Adds releases to the catalog, written as for `choices_of`.
+fn publish(lines: [Str]) {
+  for id, messages in choices_of(lines) {
+    manifest = releases.Manifest { speaks: messages.speaks, accepts: messages.accepts }
+    write_file("catalog/{id.path()}/release.json", json.encode(manifest))
+    write_file("catalog/{id.path()}/bin/program", "{id}")
+    expect run_command("seal catalog/{id.path()}").exit_code == 0
+  }
+}
+
+fn halfway(arguments: Str) -> CommandResult { run_command("{arguments} -b bench -c catalog") }
+fn status() -> CommandResult { run_command("status -b bench") }
+
+// What the programs would start, read through the links without the updater's help.
+fn linked() -> Text {
+  components: [Str] = ["camera", "planning", "radar"]
+  components
+    .map(component => {
+      for name in ["seal.json", "release.json"] {
+        _ = json.parse(io.read(system.any_path("bench/current/{component}/{name}")))
+      }
+
+      io.read_text(system.any_path("bench/current/{component}/bin/program"))
+    })
+    .join(" ")
+}
+
+fn with_catalog(scene: fn()) {
+  with_machine(() => {
+    publish(generations)
+    scene()
+  })
+}
+
+fn with_bench(scene: fn()) {
+  with_catalog(() => {
+    expect halfway("init {home}").exit_code == 0
+    scene()
+  })
+}
+
+test "init stages and links the first releases, once" with scenarios {
+  with_catalog(() => {
+    expect halfway("init radar=1 camera=1 planning=1").exit_code == 0
+    expect linked() == home
+    expect status() == CommandResult { stdout: "linked {home}\n" }
+    expect halfway("init camera=2") == CommandResult {
+      exit_code: 1,
+      stderr: "halfway: the bench already has links, so use update\n",
+    }
+  })
+}
+
+test "init makes nothing unless the releases are complete and compatible" with scenarios {
+  with_catalog(() => {
+    remove_file("catalog/radar/2/bin/program")
+    expect halfway("init {each("camera=2 planning=1 radar=1", "radar=2", "lidar=1")}").exit_code
+      == 3
+    expect not io.exists("bench")
+  })
+}
+
+test "a command line names each component once" with scenarios {
+  with_machine(() => {
+    expect halfway("init {each("", "camera", "camera=../1", "camera=1 camera=2")}").exit_code == 2
+  })
+}
+
+test "whatever fails, init makes all of the links or none" with scenarios {
+  with_catalog(() => {
+    result = simulate(() => halfway("init {home}"))
+    if result.exit_code != 0 and not io.exists("bench/current") {
+      expect halfway("init {home}").exit_code == 0
+    }
+
+    expect linked() == home
+  })
+}
+
+fn link_by_hand(component: Str, target: Str) {
+  bench = io.Folder.open_to_edit("bench")
+  bench.remove("current/{component}")
+  file_details.make_symlink_below(bench, "current/{component}", target)
+}
+
+test "status names a linked release that's damaged" with scenarios {
+  with_bench(() => {
+    write_file("bench/releases/radar/1/bin/program", "")
+    expect status() == CommandResult {
+      exit_code: 5,
+      stdout: "linked {home}\n  radar=1 is incomplete: bin/program doesn't match the seal\n",
+    }
+  })
+}
+
+test "a link to another component's release isn't trusted" with scenarios {
+  with_bench(() => {
+    link_by_hand("radar", "../releases/camera/1")
+    expect status() == CommandResult {
+      exit_code: 1,
+      stderr: "halfway: current/radar isn't a link to ../releases/radar/RELEASE\n",
+    }
   })
 }

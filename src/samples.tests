@@ -3,7 +3,7 @@ import random
 import ./compatibility { Choices, Messages, Versions }
 import ./lineups { Lineup, ReleaseId }
 
-pub fn id(text: Str) -> ReleaseId { ReleaseId.parse(text) else panic("not a release: {text}") }
+pub fn id(text: Str) -> ReleaseId { ReleaseId.read(text) else panic("not a release: {text}") }
 
 pub fn lineup(text: Str) -> Lineup { text.words().map(word => id(word)) }
 

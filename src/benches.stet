@@ -1,0 +1,122 @@
+// A bench's folder. Each program starts from current/COMPONENT, which is a link to a staged copy
+// in releases/COMPONENT/RELEASE.
+import file_details
+import io
+import ./catalogs { Catalog }
+import ./compatibility { is_safe }
+import ./lineups { Lineup, Name, ReleaseId }
+import ./releases { Defect, Release }
+
+// Everything is built here and then renamed into place, so a kill leaves nothing else half made.
+const scratch = ".halfway-scratch"
+
+// Long enough for a status to finish, or for a killed run to be cleaned up.
+const lock_wait = 2s
+
+pub type Bench { folder: io.Folder, lock: io.Lock }
+
+pub type BenchError = busy | has_links | has_no_links | stray_entry(name: Text)
+
+pub BenchError is Shown {
+  fn text(self) -> Text {
+    match self {
+      :busy => "another run is using the bench"
+      :has_links => "the bench already has links, so use update"
+      :has_no_links => "the bench has no links yet, so use init"
+      :stray_entry(name) => "current/{name} isn't a link to ../releases/{name}/RELEASE"
+    }
+  }
+}
+
+fn Bench.locked(take folder: io.Folder, shared: Bool) -> Bench {
+  lock = folder.lock(lock_wait, shared) catch io.Error { reason: :busy, .. } {
+    fail BenchError.busy
+  }
+
+  Bench { folder, lock }
+}
+
+pub fn Bench.create(path: Path) -> Bench {
+  io.make_folders(path)
+  bench = Bench.locked(io.Folder.open_to_edit(path), shared: false)
+  if bench.folder.exists("current") { fail BenchError.has_links }
+  bench
+}
+
+pub fn Bench.open_to_read(path: Path) -> Bench {
+  Bench.locked(io.Folder.open_to_read(path), shared: true)
+}
+
+fn staged_path(id: ReleaseId) -> Text { "releases/{id.path()}" }
+fn link_target(id: ReleaseId) -> Text { "../{staged_path(id)}" }
+
+pub fn Bench.links(self) -> Lineup {
+  names = @folder.list_names("current") catch io.Error { reason: :missing, .. } {
+    fail BenchError.has_no_links
+  }
+
+  names.map(name => @read_link(name) else fail BenchError.stray_entry(name))
+}
+
+fn Bench.read_link(self, component: Str) -> ReleaseId? {
+  path = "current/{component}"
+  if file_details.metadata_in(@folder, path)?.kind != :link { return none }
+  target = try file_details.link_target_in(@folder, path).into_text()
+  name = try target.strip_prefix("../releases/{component}/")
+  ReleaseId { component: try Name.of(component), name: try Name.of(name) }
+}
+
+pub fn Bench.load(self, id: ReleaseId) -> Release { releases.load(@folder, staged_path(id)) }
+
+pub fn Bench.defect_of(self, id: ReleaseId, release: Release) -> Defect? {
+  release.defect_in(@folder, staged_path(id))
+}
+
+// Gives the bench a complete and durable copy of the release. Returns false if it had one.
+pub fn Bench.stage(self, catalog: Catalog, id: ReleaseId) -> Bool {
+  (draft, path) = ("{scratch}/release", staged_path(id))
+
+  // This also syncs the folders' names, in case the run that made them was killed first.
+  @folder.make_folders("releases")
+  @folder.make_folders("releases/{id.component}")
+  if @defect_of(id, catalog.releases[id]) is none {
+    @folder.sync_tree(path)
+    @folder.sync("releases/{id.component}")
+    return false
+  }
+
+  @clear_scratch()
+  @folder.make_folders(draft)
+  catalog.copy_release(id, @folder.subfolder(draft))
+  @folder.sync_tree(draft)
+  catalog.releases[id].verify(@folder, draft)
+
+  // A damaged copy may be linked, so its name mustn't be missing even for a moment.
+  if not @folder.exists(path) {
+    @folder.rename_new(draft, path)
+  } else if not @folder.swap(draft, path) {
+    fail @folder.error(path, :unsupported)
+  }
+
+  @clear_scratch()
+  true
+}
+
+// Makes a new bench's links. Nothing has started from them yet, so they can all appear at once.
+pub fn Bench.link_all(self, catalog: Catalog, lineup: Lineup) {
+  proved require is_safe(catalog.choices, lineup)
+
+  @clear_scratch()
+  @folder.make_folders(scratch)
+  for id in lineup { @draft_link(catalog.releases[id], id) }
+  @folder.rename_new(scratch, "current")
+}
+
+// The scratch folder is as deep as current/, so the link leads to the same place from both.
+fn Bench.draft_link(self, release: Release, id: ReleaseId) {
+  release.verify(@folder, staged_path(id))
+  file_details.make_symlink_below(@folder, "{scratch}/{id.component}", link_target(id))
+  @folder.sync(scratch)
+}
+
+fn Bench.clear_scratch(self) { @folder.remove_tree(scratch) }

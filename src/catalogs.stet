@@ -1,0 +1,64 @@
+// The releases that one run may use. A catalog's folder has each at COMPONENT/RELEASE.
+import io
+import ./compatibility { Choices }
+import ./lineups { Name, ReleaseId }
+import ./releases { Defect, Release }
+
+pub type Catalog {
+  folder: io.Folder? = none,
+  pub readonly releases: Map<ReleaseId, Release> = Map(),
+  pub readonly choices: Choices = Map(),
+}
+  // Plans are made from the manifests of the very releases that get staged.
+  claim every id, messages in @choices {
+    @releases.has(id) and identical(messages, @releases[id].manifest.messages())
+  }
+
+// Reads the seals and manifests of the releases for the lineup's components.
+pub fn Catalog.open(path: Path?, lineup: [ReleaseId]) -> Catalog {
+  var catalog = Catalog {}
+  folder = io.Folder.open_to_read(path else return catalog)
+  for linked in lineup {
+    names = folder.list_names(linked.component) catch io.Error { reason: :missing, .. } { continue }
+    for name in names {
+      id = ReleaseId { component: linked.component, name: Name.of(name) else continue }
+      release = releases.load(folder, id.path()) catch e {
+        if e is io.Error(failure) and failure.reason is not :denied { fail failure }
+        catalog.leave_out(id, "{e}")
+        continue
+      }
+
+      catalog.add(id, release)
+    }
+  }
+
+  catalog.folder = folder
+  catalog
+}
+
+pub fn Catalog.add(edit self, id: ReleaseId, take release: Release) {
+  @choices[id] = release.manifest.messages()
+  @releases[id] = release
+}
+
+pub fn Catalog.leave_out(edit self, id: ReleaseId, reason: Str) {
+  io.print_error("halfway: leaving out {id}: {reason}")
+  @choices.retain((other, _) => other != id)
+}
+
+// Reads all of the catalog's copy of a release, and leaves the release out if that's incomplete.
+pub fn Catalog.confirm(edit self, id: ReleaseId) -> Bool {
+  defect = if @folder is some(folder) {
+    @releases[id].defect_in(folder, id.path()) else return true
+  } else {
+    Defect.missing("a catalog to copy it from")
+  }
+
+  @leave_out(id, "{defect}")
+  false
+}
+
+pub fn Catalog.copy_release(self, id: ReleaseId, to: io.Folder) {
+  some(folder) = @folder else fail Defect.missing("a catalog to copy {id} from")
+  @releases[id].copy_files(folder.subfolder(id.path()), to)
+}
