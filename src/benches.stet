@@ -15,7 +15,12 @@ const lock_wait = 2s
 
 pub type Bench { folder: io.Folder, lock: io.Lock }
 
-pub type BenchError = busy | has_links | has_no_links | stray_entry(name: Text)
+pub type BenchError =
+  | busy
+  | has_links
+  | has_no_links
+  | stray_entry(name: Text)
+  | no_such_component(name: Text)
 
 pub BenchError is Shown {
   fn text(self) -> Text {
@@ -23,6 +28,7 @@ pub BenchError is Shown {
       :busy => "another run is using the bench"
       :has_links => "the bench already has links, so use update"
       :has_no_links => "the bench has no links yet, so use init"
+      :no_such_component(name) => "the bench has no link for {name}"
       :stray_entry(name) => "current/{name} isn't a link to ../releases/{name}/RELEASE"
     }
   }
@@ -65,6 +71,8 @@ fn Bench.read_link(self, component: Str) -> ReleaseId? {
   name = try target.strip_prefix("../releases/{component}/")
   ReleaseId { component: try Name.of(component), name: try Name.of(name) }
 }
+
+pub fn Bench.has_copy(self, id: ReleaseId) -> Bool { @folder.exists(staged_path(id)) }
 
 pub fn Bench.load(self, id: ReleaseId) -> Release { releases.load(@folder, staged_path(id)) }
 

@@ -46,19 +46,13 @@ pub fn Catalog.leave_out(edit self, id: ReleaseId, reason: Str) {
   @choices.retain((other, _) => other != id)
 }
 
-// Reads all of the catalog's copy of a release, and leaves the release out if that's incomplete.
-pub fn Catalog.confirm(edit self, id: ReleaseId) -> Bool {
-  defect = if @folder is some(folder) {
-    @releases[id].defect_in(folder, id.path()) else return true
-  } else {
-    Defect.missing("a catalog to copy it from")
-  }
-
-  @leave_out(id, "{defect}")
-  false
+// Reads all of the catalog's copy of a release.
+pub fn Catalog.defect_of(self, id: ReleaseId) -> Defect? {
+  some(folder) = @folder else return :missing(id.path())
+  @releases[id].defect_in(folder, id.path())
 }
 
 pub fn Catalog.copy_release(self, id: ReleaseId, to: io.Folder) {
-  some(folder) = @folder else fail Defect.missing("a catalog to copy {id} from")
+  some(folder) = @folder else fail Defect.missing(id.path())
   @releases[id].copy_files(folder.subfolder(id.path()), to)
 }

@@ -1,11 +1,12 @@
 // What each command does with a bench.
 import io
-import ./benches { Bench }
+import ./benches { Bench, BenchError }
 import ./blockages { Blockage }
 import ./catalogs { Catalog }
 import ./compatibility { conflicts }
 import ./lineups { Lineup, ReleaseId, describe }
 import ./releases { Defect }
+import ./updater
 
 pub table Outcome | exit_code: u8 {
   done            | 0
@@ -28,7 +29,9 @@ pub fn init(bench_path: Path, catalog_path: Path, wanted: [ReleaseId]) -> Outcom
   lineup = wanted.sorted_by(id => id.component[..])
   var catalog = Catalog.open(catalog_path, lineup)
   for id in lineup {
-    if catalog.choices.has(id) { _ = catalog.confirm(id) }
+    if catalog.choices.has(id) and catalog.defect_of(id) is some(defect) {
+      catalog.leave_out(id, "{defect}")
+    }
   }
 
   found = conflicts(catalog.choices, lineup)
@@ -45,6 +48,33 @@ pub fn init(bench_path: Path, catalog_path: Path, wanted: [ReleaseId]) -> Outcom
   bench.link_all(catalog, lineup)
   Console.print("linked {describe(lineup)}")
   :done
+}
+
+pub fn plan(bench_path: Path, catalog_path: Path, wanted: [ReleaseId]) -> Outcome {
+  bench = Bench.open_to_read(bench_path)
+  links = bench.links()
+  target = target_for(links, wanted)
+  var catalog = Catalog.open(catalog_path, links)
+  updater.add_staged(bench, edit catalog, links)
+  match updater.plan(bench, edit catalog, links, target) {
+    :found(route) => {
+      print_route(route)
+      :done
+    }
+    :blocked(blockage) => {
+      print_blockage(target, blockage)
+      :blocked
+    }
+  }
+}
+
+fn target_for(home: Lineup, wanted: [ReleaseId]) -> Lineup {
+  target = lineups.changed(home, wanted)
+  if wanted.first_where(id => not target.has(id)) is some(unknown) {
+    fail BenchError.no_such_component(unknown.component)
+  }
+
+  target
 }
 
 pub fn status(bench_path: Path) -> Outcome {
@@ -69,6 +99,16 @@ pub fn status(bench_path: Path) -> Outcome {
   for conflict in conflicts(choices, links) { problems.push("{conflict}") }
   for problem in problems { Console.print("  {problem}") }
   if problems.is_empty() { :done } else { :needs_attention }
+}
+
+fn print_route(route: [Lineup]) {
+  (start, goal) = (route[0], route[route.size - 1])
+  Console.print("{(route.size - 1).with_noun("flip", "flips")} to {describe(goal)}")
+  for step in 1..route.size {
+    (left, id) = lineups.flip_between(route[step - 1], route[step])
+    note = if start.has(id) or goal.has(id) { "" } else { " (bridge)" }
+    Console.print("  {step}. {id.component}: {left.name} -> {id.name}{note}")
+  }
 }
 
 fn print_blockage(goal: Lineup, blockage: Blockage) {

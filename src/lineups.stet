@@ -36,6 +36,15 @@ pub fn changed(lineup: [ReleaseId], releases: [ReleaseId]) -> Lineup {
   lineup.map(id => releases.first_where(other => other.component == id.component) else id)
 }
 
+// The releases that one flip unlinks and links.
+pub fn flip_between(from: Lineup, to: Lineup) -> (ReleaseId, ReleaseId) {
+  for at, id in to {
+    if id != from[at] { return (from[at], id) }
+  }
+
+  panic("a flip changes one link")
+}
+
 pub fn describe(lineup: [ReleaseId]) -> Text { lineup.map(id => "{id}").join(" ") }
 
 expect ReleaseId.read("camera=2.0") == ReleaseId { component: "camera", name: "2.0" }

@@ -9,6 +9,7 @@ import ./releases
 type Command =
   | seal(release: cli.File)         // record a release folder's contents, once it's complete
   | init(releases: Wanted, Places)  // make a bench's first links, each as COMPONENT=RELEASE
+  | plan(releases: Wanted, Places)  // print an update's flips, and change nothing
   | status(BenchOnly)               // check the linked releases
 
 type Wanted = List<ReleaseId>
@@ -39,6 +40,7 @@ fn run(command: Command) -> Outcome {
   match command {
     :seal(folder) => commands.seal(folder.path())
     :init(wanted, places) => commands.init(places.bench.path(), places.catalog.path(), wanted)
+    :plan(wanted, places) => commands.plan(places.bench.path(), places.catalog.path(), wanted)
     :status(places) => commands.status(places.bench.path())
   }
 }

@@ -67,6 +67,7 @@ const generations: [Str] = [
 ]
 
 const home = "camera=1 planning=1 radar=1"
+const target = "camera=2 planning=2 radar=2"
 
 // Adds releases to the catalog, written as for `choices_of`.
 fn publish(lines: [Str]) {
@@ -147,10 +148,10 @@ test "whatever fails, init makes all of the links or none" with scenarios {
   })
 }
 
-fn link_by_hand(component: Str, target: Str) {
+fn link_by_hand(component: Str, to: Str) {
   bench = io.Folder.open_to_edit("bench")
   bench.remove("current/{component}")
-  file_details.make_symlink_below(bench, "current/{component}", target)
+  file_details.make_symlink_below(bench, "current/{component}", to)
 }
 
 test "status names a linked release that's damaged" with scenarios {
@@ -170,5 +171,52 @@ test "a link to another component's release isn't trusted" with scenarios {
       exit_code: 1,
       stderr: "halfway: current/radar isn't a link to ../releases/radar/RELEASE\n",
     }
+  })
+}
+
+const bridged_plan = """
+  4 flips to camera=2 planning=2 radar=2
+    1. planning: 1 -> bridge (bridge)
+    2. camera: 1 -> 2
+    3. radar: 1 -> 2
+    4. planning: bridge -> 2
+
+  """
+
+test "plan prints the flips, even if the catalog has dropped the linked releases" with scenarios {
+  with_bench(() => {
+    if each(false, true) { io.remove_tree("catalog/radar/1") }
+    expect halfway("plan {target}") == CommandResult { stdout: bridged_plan }
+    expect linked() == home
+  })
+}
+
+test "a plan goes around a bridge that's incomplete" with scenarios {
+  with_bench(() => {
+    publish(["planning=spare <objects:1,2 <tracks:1,2"])
+    file = each("bin/program", "seal.json")
+    remove_file("catalog/planning/bridge/{file}")
+    expect halfway("plan {target}") == CommandResult {
+      stdout: bridged_plan.replace(" bridge", " spare"),
+      stderr: "halfway: leaving out planning=bridge: {file} is missing\n",
+    }
+  })
+}
+
+test "a linked release is judged by the bench's copy, whatever the catalog now says"
+    with scenarios {
+  with_bench(() => {
+    publish(["planning=1 <objects:1,2 <tracks:1,2"])
+    expect halfway("plan {target}") == CommandResult {
+      stdout: bridged_plan,
+      stderr: "halfway: keeping the bench's planning=1, though the catalog's is different\n",
+    }
+  })
+}
+
+test "a component that the bench lacks is an error" with scenarios {
+  with_bench(() => {
+    expect halfway("plan lidar=1")
+      == CommandResult { exit_code: 1, stderr: "halfway: the bench has no link for lidar\n" }
   })
 }
