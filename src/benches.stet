@@ -5,6 +5,7 @@ import io
 import ./catalogs { Catalog }
 import ./compatibility { is_safe }
 import ./lineups { Lineup, Name, ReleaseId }
+import ./planner { is_flip }
 import ./releases { Defect, Release }
 
 // Everything is built here and then renamed into place, so a kill leaves nothing else half made.
@@ -21,6 +22,8 @@ pub type BenchError =
   | has_no_links
   | stray_entry(name: Text)
   | no_such_component(name: Text)
+  | links_changed
+  | damaged(ReleaseId, Defect)
 
 pub BenchError is Shown {
   fn text(self) -> Text {
@@ -29,6 +32,8 @@ pub BenchError is Shown {
       :has_links => "the bench already has links, so use update"
       :has_no_links => "the bench has no links yet, so use init"
       :no_such_component(name) => "the bench has no link for {name}"
+      :links_changed => "something else changed the links during the update"
+      :damaged(id, defect) => "{id} was damaged after it was staged: {defect}"
       :stray_entry(name) => "current/{name} isn't a link to ../releases/{name}/RELEASE"
     }
   }
@@ -51,6 +56,16 @@ pub fn Bench.create(path: Path) -> Bench {
 
 pub fn Bench.open_to_read(path: Path) -> Bench {
   Bench.locked(io.Folder.open_to_read(path), shared: true)
+}
+
+pub fn Bench.open_to_edit(path: Path) -> Bench {
+  bench = Bench.locked(io.Folder.open_to_edit(path), shared: false)
+
+  // A killed run may not have synced its last rename. Plans build on the links that they find, so a
+  // power cut mustn't be able to take one back.
+  bench.folder.sync()
+  bench.folder.sync("current")
+  bench
 }
 
 fn staged_path(id: ReleaseId) -> Text { "releases/{id.path()}" }
@@ -120,9 +135,28 @@ pub fn Bench.link_all(self, catalog: Catalog, lineup: Lineup) {
   @folder.rename_new(scratch, "current")
 }
 
+// Replaces one link in a single rename, and returns the release that it now points to.
+pub fn Bench.flip(self, catalog: Catalog, from: Lineup, to: Lineup) -> ReleaseId {
+  proved require is_flip(from, to), is_safe(catalog.choices, to)
+
+  (_, id) = lineups.flip_between(from, to)
+  @clear_scratch()
+  @folder.make_folders(scratch)
+  @draft_link(catalog.releases[id], id)
+
+  // The lock only keeps out other runs, and not a person who changes a link by hand.
+  if @links() != from { fail BenchError.links_changed }
+  @folder.rename("{scratch}/{id.component}", "current/{id.component}")
+  @clear_scratch()
+  id
+}
+
 // The scratch folder is as deep as current/, so the link leads to the same place from both.
 fn Bench.draft_link(self, release: Release, id: ReleaseId) {
-  release.verify(@folder, staged_path(id))
+  release.verify(@folder, staged_path(id)) catch Defect(defect) {
+    fail BenchError.damaged(id, defect)
+  }
+
   file_details.make_symlink_below(@folder, "{scratch}/{id.component}", link_target(id))
   @folder.sync(scratch)
 }

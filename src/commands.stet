@@ -68,6 +68,26 @@ pub fn plan(bench_path: Path, catalog_path: Path, wanted: [ReleaseId]) -> Outcom
   }
 }
 
+pub fn update(bench_path: Path, catalog_path: Path, wanted: [ReleaseId]) -> Outcome {
+  bench = Bench.open_to_edit(bench_path)
+  links = bench.links()
+  target = target_for(links, wanted)
+  var catalog = Catalog.open(catalog_path, links)
+  updater.add_staged(bench, edit catalog, links)
+  match updater.plan(bench, edit catalog, links, target) {
+    :found(route) => {
+      print_route(route)
+      updater.follow(bench, catalog, route)
+      Console.print("updated to {describe(target)}")
+      :done
+    }
+    :blocked(blockage) => {
+      print_blockage(target, blockage)
+      :blocked
+    }
+  }
+}
+
 fn target_for(home: Lineup, wanted: [ReleaseId]) -> Lineup {
   target = lineups.changed(home, wanted)
   if wanted.first_where(id => not target.has(id)) is some(unknown) {

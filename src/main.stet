@@ -7,10 +7,11 @@ import ./releases
 
 // Updates a bench's release links one at a time, so that the linked releases always work together.
 type Command =
-  | seal(release: cli.File)         // record a release folder's contents, once it's complete
-  | init(releases: Wanted, Places)  // make a bench's first links, each as COMPONENT=RELEASE
-  | plan(releases: Wanted, Places)  // print an update's flips, and change nothing
-  | status(BenchOnly)               // check the linked releases
+  | seal(release: cli.File)           // record a release folder's contents, once it's complete
+  | init(releases: Wanted, Places)    // make a bench's first links, each as COMPONENT=RELEASE
+  | plan(releases: Wanted, Places)    // print an update's flips, and change nothing
+  | update(releases: Wanted, Places)  // stage the releases, and flip the links to them
+  | status(BenchOnly)                 // check the linked releases
 
 type Wanted = List<ReleaseId>
   where names_each_once(it), "needs a release, and just one for a component"
@@ -41,6 +42,7 @@ fn run(command: Command) -> Outcome {
     :seal(folder) => commands.seal(folder.path())
     :init(wanted, places) => commands.init(places.bench.path(), places.catalog.path(), wanted)
     :plan(wanted, places) => commands.plan(places.bench.path(), places.catalog.path(), wanted)
+    :update(wanted, places) => commands.update(places.bench.path(), places.catalog.path(), wanted)
     :status(places) => commands.status(places.bench.path())
   }
 }

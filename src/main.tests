@@ -2,7 +2,9 @@
 import file_details
 import json
 import system
-import server/scenarios { CommandResult, read_file, remove_file, run_command, write_file }
+import server/scenarios {
+  CommandResult, check_concurrent, read_file, remove_file, run_command, write_file,
+}
 import ./samples { choices_of }
 
 fn with_machine(scene: fn()) { scenarios.run(main, autostart: false, scene) }
@@ -218,5 +220,99 @@ test "a component that the bench lacks is an error" with scenarios {
   with_bench(() => {
     expect halfway("plan lidar=1")
       == CommandResult { exit_code: 1, stderr: "halfway: the bench has no link for lidar\n" }
+  })
+}
+
+test "an update stages everything, and then flips one link at a time" with scenarios {
+  with_bench(() => {
+    progress = """
+      staged planning=bridge
+      staged camera=2
+      staged radar=2
+      staged planning=2
+      flipped to planning=bridge
+      flipped to camera=2
+      flipped to radar=2
+      flipped to planning=2
+      updated to camera=2 planning=2 radar=2
+
+      """
+    expect halfway("update {target}") == CommandResult { stdout: bridged_plan + progress }
+    expect linked() == target
+    expect io.list_names("bench") == ["current", "releases"]
+    expect halfway("update {target}")
+      == CommandResult { stdout: "0 flips to {target}\nupdated to {target}\n" }
+  })
+}
+
+test "with no safe sequence, nothing changes and the requirements are named" with scenarios {
+  with_bench(() => {
+    remove_file("catalog/planning/bridge/bin/program")
+    before = io.Folder.open_to_read("bench").walk(enter: _ => true)
+    expect halfway("update {target}") == CommandResult {
+      exit_code: 3,
+      stdout: """
+        no safe sequence leads to camera=2 planning=2 radar=2
+          the closest that the links can get is camera=1 planning=1 radar=1
+          camera=2 is blocked: planning=1 accepts objects v1, but camera=2 speaks v2
+          planning=2 is blocked: planning=2 accepts objects v2, but camera=1 speaks v1
+          planning=2 is blocked: planning=2 accepts tracks v2, but radar=1 speaks v1
+          radar=2 is blocked: planning=1 accepts tracks v1, but radar=2 speaks v2
+
+        """,
+      stderr: "halfway: leaving out planning=bridge: bin/program is missing\n",
+    }
+
+    expect io.Folder.open_to_read("bench").walk(enter: _ => true) == before
+  })
+}
+
+test "a bridge that has been withdrawn from the catalog isn't used again" with scenarios {
+  with_bench(() => {
+    expect halfway("update {target}").exit_code == 0
+    io.remove_tree("catalog/planning/bridge")
+    expect halfway("update {home}").exit_code == 3
+  })
+}
+
+test "an update repairs a damaged copy, without ever leaving its link dangling" with scenarios {
+  with_bench(() => {
+    write_file("bench/releases/radar/1/bin/program", "damaged")
+    io.sync_tree("bench")
+    _ = simulate(() => halfway("update radar=1"))
+    expect linked() == home or linked() == "camera=1 planning=1 damaged"
+    expect halfway("update radar=1").exit_code == 0
+    expect linked() == home
+  })
+}
+
+// Worked out by hand from `generations`.
+const working_lineups: [Str] = [
+  home,
+  "camera=1 planning=bridge radar=1",
+  "camera=1 planning=bridge radar=2",
+  "camera=2 planning=bridge radar=1",
+  "camera=2 planning=bridge radar=2",
+  target,
+]
+
+test "whatever fails, the links are complete and compatible" with scenarios {
+  with_bench(() => {
+    result = simulate(() => halfway("update {target}"))
+    expect if result.exit_code == 0 { linked() == target } else { working_lineups.has(linked()) }
+    expect halfway("update {target}").exit_code == 0
+    expect linked() == target
+  })
+}
+
+test "two updates that are each safe alone don't mix" with scenarios {
+  with_catalog(() => {
+    expect halfway("init camera=1 planning=bridge radar=1").exit_code == 0
+    check_concurrent(
+      "update camera=2 -b bench -c catalog",
+      each("update planning=1 -b bench -c catalog", "status -b bench"),
+      reads: ["status -b bench"],
+      busy: ["another run is using the bench"],
+    )
   })
 }

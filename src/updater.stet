@@ -45,3 +45,18 @@ fn find_incomplete(bench: Bench, catalog: Catalog, route: Route) -> (ReleaseId, 
 fn releases_on(route: Route) -> Set<ReleaseId> {
   Set.of(route[min(1, route.size - 1)..].flat_map(lineup => lineup))
 }
+
+// Stages everything before the first flip, so that a lost catalog can't strand the bench halfway.
+pub fn follow(bench: Bench, catalog: Catalog, route: Route) {
+  proved require route.size > 0
+    and is_route(catalog.choices, route[0], route[route.size - 1], route)
+
+  for id in releases_on(route) {
+    if bench.stage(catalog, id) { Console.print("staged {id}") }
+  }
+
+  for step in 1..route.size {
+    id = bench.flip(catalog, route[step - 1], route[step])
+    Console.print("flipped to {id}")
+  }
+}
