@@ -2,14 +2,18 @@
 // in releases/COMPONENT/RELEASE.
 import file_details
 import io
+import json
 import ./catalogs { Catalog }
 import ./compatibility { is_safe }
+import ./journeys { Journey }
 import ./lineups { Lineup, Name, ReleaseId }
 import ./planner { is_flip }
 import ./releases { Defect, Release }
 
 // Everything is built here and then renamed into place, so a kill leaves nothing else half made.
 const scratch = ".halfway-scratch"
+
+const journey_name = "unfinished-update.json"
 
 // Long enough for a status to finish, or for a killed run to be cleaned up.
 const lock_wait = 2s
@@ -22,6 +26,7 @@ pub type BenchError =
   | has_no_links
   | stray_entry(name: Text)
   | no_such_component(name: Text)
+  | bad_journey(reason: Text)
   | links_changed
   | damaged(ReleaseId, Defect)
 
@@ -32,6 +37,7 @@ pub BenchError is Shown {
       :has_links => "the bench already has links, so use update"
       :has_no_links => "the bench has no links yet, so use init"
       :no_such_component(name) => "the bench has no link for {name}"
+      :bad_journey(reason) => "{journey_name} can't be used: {reason}"
       :links_changed => "something else changed the links during the update"
       :damaged(id, defect) => "{id} was damaged after it was staged: {defect}"
       :stray_entry(name) => "current/{name} isn't a link to ../releases/{name}/RELEASE"
@@ -87,6 +93,26 @@ fn Bench.read_link(self, component: Str) -> ReleaseId? {
   ReleaseId { component: try Name.of(component), name: try Name.of(name) }
 }
 
+pub fn Bench.journey(self) -> Journey? {
+  bytes = @folder.read(journey_name) catch io.Error { reason: :missing, .. } { return none }
+  journey = json.decode_saved<Journey>(bytes) catch e { fail BenchError.bad_journey("{e}") }
+  if journey.home.map(id => id.component) != @links().map(id => id.component) {
+    fail BenchError.bad_journey("a link has been added or removed since it was saved")
+  }
+
+  journey
+}
+
+pub fn Bench.save_journey(self, journey: Journey) {
+  @clear_scratch()  // A killed run's half-made copy may be filling the disk.
+  @folder.save(journey_name, json.pretty(json.encode(journey)))
+}
+
+pub fn Bench.end_journey(self, goal: Lineup) {
+  if @links() != goal { fail BenchError.links_changed }
+  @folder.remove(journey_name)
+}
+
 pub fn Bench.has_copy(self, id: ReleaseId) -> Bool { @folder.exists(staged_path(id)) }
 
 pub fn Bench.load(self, id: ReleaseId) -> Release { releases.load(@folder, staged_path(id)) }
@@ -110,7 +136,11 @@ pub fn Bench.stage(self, catalog: Catalog, id: ReleaseId) -> Bool {
 
   @clear_scratch()
   @folder.make_folders(draft)
-  catalog.copy_release(id, @folder.subfolder(draft))
+  catalog.copy_release(id, @folder.subfolder(draft)) catch e {
+    @clear_scratch()  // The programs need their disk back, if this copy has filled it.
+    fail e
+  }
+
   @folder.sync_tree(draft)
   catalog.releases[id].verify(@folder, draft)
 

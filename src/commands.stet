@@ -1,17 +1,18 @@
 // What each command does with a bench.
 import io
 import ./benches { Bench, BenchError }
-import ./blockages { Blockage }
 import ./catalogs { Catalog }
 import ./compatibility { conflicts }
+import ./journeys { Journey }
 import ./lineups { Lineup, ReleaseId, describe }
 import ./releases { Defect }
-import ./updater
+import ./updater { Updater }
 
 pub table Outcome | exit_code: u8 {
   done            | 0
   refused         | 2
   blocked         | 3
+  went_home       | 4
   needs_attention | 5
 }
 
@@ -36,7 +37,7 @@ pub fn init(bench_path: Path, catalog_path: Path, wanted: [ReleaseId]) -> Outcom
 
   found = conflicts(catalog.choices, lineup)
   if not found.is_empty() {
-    print_blockage(lineup, :unsafe_goal(found))
+    updater.print_blockage(lineup, :unsafe_goal(found))
     return :blocked
   }
 
@@ -52,49 +53,65 @@ pub fn init(bench_path: Path, catalog_path: Path, wanted: [ReleaseId]) -> Outcom
 
 pub fn plan(bench_path: Path, catalog_path: Path, wanted: [ReleaseId]) -> Outcome {
   bench = Bench.open_to_read(bench_path)
-  links = bench.links()
-  target = target_for(links, wanted)
-  var catalog = Catalog.open(catalog_path, links)
-  updater.add_staged(bench, edit catalog, links)
-  match updater.plan(bench, edit catalog, links, target) {
-    :found(route) => {
-      print_route(route)
-      :done
-    }
-    :blocked(blockage) => {
-      print_blockage(target, blockage)
-      :blocked
-    }
-  }
+  journey = journey_to(bench, wanted)
+  var run = Updater.new(bench, catalog_path, journey)
+  if run.plan_onward() is none { :blocked } else { :done }
 }
 
 pub fn update(bench_path: Path, catalog_path: Path, wanted: [ReleaseId]) -> Outcome {
   bench = Bench.open_to_edit(bench_path)
-  links = bench.links()
-  target = target_for(links, wanted)
-  var catalog = Catalog.open(catalog_path, links)
-  updater.add_staged(bench, edit catalog, links)
-  match updater.plan(bench, edit catalog, links, target) {
-    :found(route) => {
-      print_route(route)
-      updater.follow(bench, catalog, route)
-      Console.print("updated to {describe(target)}")
-      :done
-    }
-    :blocked(blockage) => {
-      print_blockage(target, blockage)
-      :blocked
-    }
-  }
+  journey = journey_to(bench, wanted)
+  var run = Updater.new(bench, catalog_path, journey)
+  route = run.plan_onward() else return :blocked
+  run.follow(:onward, route)
+  :done
 }
 
-fn target_for(home: Lineup, wanted: [ReleaseId]) -> Lineup {
-  target = lineups.changed(home, wanted)
+// An update that takes over from an unfinished one keeps that one's home.
+fn journey_to(bench: Bench, wanted: [ReleaseId]) -> Journey {
+  earlier = bench.journey() else Journey.new(bench.links())
+  target = lineups.changed(earlier.home, wanted)
   if wanted.first_where(id => not target.has(id)) is some(unknown) {
     fail BenchError.no_such_component(unknown.component)
   }
 
-  target
+  Journey { ..earlier, target, heading: :onward }
+}
+
+pub fn resume(bench_path: Path, catalog_path: Path?) -> Outcome {
+  bench = Bench.open_to_edit(bench_path)
+  journey = bench.journey() else {
+    Console.print("no update is unfinished, and the links are {describe(bench.links())}")
+    return :done
+  }
+
+  var run = Updater.new(bench, catalog_path, journey)
+  carry_on(edit run)
+}
+
+// Goes on to the target if there's still a way, and otherwise home.
+fn carry_on(edit run: Updater) -> Outcome {
+  if run.journey.heading is :onward and run.plan_onward() is some(route) {
+    run.follow(:onward, route)
+    return :done
+  }
+
+  way_home = run.plan_homeward() else return :needs_attention
+  run.follow(:homeward, way_home)
+  :went_home
+}
+
+pub fn rollback(bench_path: Path, catalog_path: Path?) -> Outcome {
+  bench = Bench.open_to_edit(bench_path)
+  journey = bench.journey() else {
+    io.print_error("halfway: no update is unfinished. To undo one, update to the earlier releases")
+    return :refused
+  }
+
+  var run = Updater.new(bench, catalog_path, journey)
+  route = run.plan_homeward() else return :blocked
+  run.follow(:homeward, route)
+  :done
 }
 
 pub fn status(bench_path: Path) -> Outcome {
@@ -117,21 +134,12 @@ pub fn status(bench_path: Path) -> Outcome {
   }
 
   for conflict in conflicts(choices, links) { problems.push("{conflict}") }
+  if bench.journey() is some(journey) {
+    problems.push(
+      "an update is unfinished, heading {journey.heading.name} to {describe(journey.goal())}"
+    )
+  }
+
   for problem in problems { Console.print("  {problem}") }
   if problems.is_empty() { :done } else { :needs_attention }
-}
-
-fn print_route(route: [Lineup]) {
-  (start, goal) = (route[0], route[route.size - 1])
-  Console.print("{(route.size - 1).with_noun("flip", "flips")} to {describe(goal)}")
-  for step in 1..route.size {
-    (left, id) = lineups.flip_between(route[step - 1], route[step])
-    note = if start.has(id) or goal.has(id) { "" } else { " (bridge)" }
-    Console.print("  {step}. {id.component}: {left.name} -> {id.name}{note}")
-  }
-}
-
-fn print_blockage(goal: Lineup, blockage: Blockage) {
-  Console.print("no safe sequence leads to {describe(goal)}")
-  for line in blockage.lines() { Console.print(line) }
 }

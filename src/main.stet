@@ -7,11 +7,13 @@ import ./releases
 
 // Updates a bench's release links one at a time, so that the linked releases always work together.
 type Command =
-  | seal(release: cli.File)           // record a release folder's contents, once it's complete
-  | init(releases: Wanted, Places)    // make a bench's first links, each as COMPONENT=RELEASE
-  | plan(releases: Wanted, Places)    // print an update's flips, and change nothing
+  | seal(release: cli.File)  // record a release folder's contents, once it's complete
+  | init(releases: Wanted, Places)  // make a bench's first links, each as COMPONENT=RELEASE
+  | plan(releases: Wanted, Places)  // print an update's flips, and change nothing
   | update(releases: Wanted, Places)  // stage the releases, and flip the links to them
-  | status(BenchOnly)                 // check the linked releases
+  | resume(Recovery)  // finish an interrupted update, or go home if it can't be finished
+  | rollback(Recovery)  // take an interrupted update back to where it began
+  | status(BenchOnly)  // check the linked releases
 
 type Wanted = List<ReleaseId>
   where names_each_once(it), "needs a release, and just one for a component"
@@ -25,6 +27,11 @@ data Places {
   catalog: cli.File,  // the folder that has the available releases
 }
 
+data Recovery {
+  bench: cli.File,     // the folder that has the links
+  catalog: cli.File?,  // more releases than those that the update has staged
+}
+
 data BenchOnly {
   bench: cli.File,  // the folder that has the links
 }
@@ -32,6 +39,10 @@ data BenchOnly {
 Command is cli.Cli
 
 Places is cli.Cli {
+  bench as "-b --bench FOLDER", catalog as "-c --catalog FOLDER"
+}
+
+Recovery is cli.Cli {
   bench as "-b --bench FOLDER", catalog as "-c --catalog FOLDER"
 }
 
@@ -43,6 +54,8 @@ fn run(command: Command) -> Outcome {
     :init(wanted, places) => commands.init(places.bench.path(), places.catalog.path(), wanted)
     :plan(wanted, places) => commands.plan(places.bench.path(), places.catalog.path(), wanted)
     :update(wanted, places) => commands.update(places.bench.path(), places.catalog.path(), wanted)
+    :resume(places) => commands.resume(places.bench.path(), places.catalog?.path())
+    :rollback(places) => commands.rollback(places.bench.path(), places.catalog?.path())
     :status(places) => commands.status(places.bench.path())
   }
 }

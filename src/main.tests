@@ -1,11 +1,14 @@
 // These tests run the real main on a simulated machine.
 import file_details
 import json
+import sim
 import system
 import server/scenarios {
-  CommandResult, check_concurrent, read_file, remove_file, run_command, write_file,
+  CommandResult, check_concurrent, kill, main_host, power_loss, read_file, remove_file, run_command,
+  write_file,
 }
-import ./samples { choices_of }
+import ./journeys
+import ./samples { choices_of, lineup }
 
 fn with_machine(scene: fn()) { scenarios.run(main, autostart: false, scene) }
 
@@ -314,5 +317,104 @@ test "two updates that are each safe alone don't mix" with scenarios {
       reads: ["status -b bench"],
       busy: ["another run is using the bench"],
     )
+  })
+}
+
+fn is_unfinished() -> Bool { io.exists("bench/unfinished-update.json") }
+
+test "whatever fails, an update can be resumed or rolled back" with scenarios {
+  with_bench(() => {
+    (command, goal) = each(("resume", target), ("rollback", home))
+    _ = simulate(() => halfway("update {target}"))
+    if not is_unfinished() {
+      expect linked() == home or linked() == target
+      return
+    }
+
+    // Once a link has flipped, the catalog isn't needed.
+    catalog = if linked() == home { "-c catalog" } else { "" }
+    expect run_command("{command} -b bench {catalog}").exit_code == 0
+    power_loss()
+    expect linked() == goal
+    expect status() == CommandResult { stdout: "linked {goal}\n" }
+  })
+}
+
+// Leaves the bench as a kill after the second flip would.
+fn stop_halfway() {
+  expect halfway("update {target}").exit_code == 0
+  expect halfway("update planning=bridge radar=1").exit_code == 0
+  var journey = journeys.Journey.new(lineup(home))
+  journey.target = lineup(target)
+  journey.staged = Set.of(choices_of(generations).keys())
+  io.save("bench/unfinished-update.json", json.encode(journey))
+}
+
+test "a recovery can itself be interrupted" with scenarios {
+  with_bench(() => {
+    stop_halfway()
+    (command, goal) = each(("resume", target), ("rollback", home))
+    _ = simulate(() => run_command("{command} -b bench"))
+    expect working_lineups.has(linked())
+    if is_unfinished() { expect run_command("{command} -b bench").exit_code == 0 }
+    expect linked() == goal
+  })
+}
+
+test "resume goes home if the target has become incomplete" with scenarios {
+  with_bench(() => {
+    stop_halfway()
+    expect status().stdout.ends_with("  an update is unfinished, heading onward to {target}\n")
+    remove_file("bench/releases/radar/2/bin/program")
+    expect run_command("resume -b bench").exit_code == 4
+    expect linked() == home
+  })
+}
+
+test "with no way onward or home, the links stay until a catalog gives one" with scenarios {
+  with_bench(() => {
+    stop_halfway()
+    for name in ["1", "2"] { remove_file("bench/releases/planning/{name}/bin/program") }
+    expect run_command("resume -b bench").exit_code == 5
+    expect run_command("rollback -b bench").exit_code == 3
+    expect linked() == "camera=2 planning=bridge radar=1"
+    expect halfway("resume").exit_code == 0
+    expect linked() == target
+  })
+}
+
+test "a new target takes over from an unfinished update, and the rest go home" with scenarios {
+  with_bench(() => {
+    stop_halfway()
+    publish(["radar=1.1 >tracks:1"])
+    expect halfway("update radar=1.1").exit_code == 0
+    expect linked() == "camera=1 planning=1 radar=1.1"
+  })
+}
+
+test "a release that doesn't fit flips nothing, and gives its space back" with scenarios {
+  with_bench(() => {
+    write_file("catalog/planning/2/map", "x".repeat(100_000))
+    expect run_command("seal catalog/planning/2").exit_code == 0
+    main_host().edit_disk(disk => { disk.free_bytes = 50_000 })
+    expect halfway("update {target}").exit_code == 1
+    expect linked() == home and not io.exists("bench/.halfway-scratch")
+    expect halfway("rollback").exit_code == 0
+  })
+}
+
+test "with no unfinished update, there's nothing to resume or roll back" with scenarios {
+  with_bench(() => {
+    expect halfway("update {target}").exit_code == 0
+    expect halfway("resume").exit_code == 0 and halfway("rollback").exit_code == 2
+    expect linked() == target
+  })
+}
+
+test "a damaged record of an update is reported, and not replaced" with scenarios {
+  with_bench(() => {
+    write_file("bench/unfinished-update.json", "[")
+    expect halfway(each("resume", "rollback", "update radar=1")).exit_code == 1
+    expect read_file("bench/unfinished-update.json") == "["
   })
 }
