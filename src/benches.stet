@@ -9,6 +9,7 @@ import ./journeys { Journey }
 import ./lineups { Lineup, Name, ReleaseId }
 import ./planner { is_flip }
 import ./releases { Defect, Release }
+import ./self_tests
 
 // Everything is built here and then renamed into place, so a kill leaves nothing else half made.
 const scratch = ".halfway-scratch"
@@ -18,7 +19,7 @@ const journey_name = "unfinished-update.json"
 // Long enough for a status to finish, or for a killed run to be cleaned up.
 const lock_wait = 2s
 
-pub type Bench { folder: io.Folder, lock: io.Lock }
+pub type Bench { path: Path, folder: io.Folder, lock: io.Lock }
 
 pub type BenchError =
   | busy
@@ -45,27 +46,27 @@ pub BenchError is Shown {
   }
 }
 
-fn Bench.locked(take folder: io.Folder, shared: Bool) -> Bench {
+fn Bench.locked(path: Path, take folder: io.Folder, shared: Bool) -> Bench {
   lock = folder.lock(lock_wait, shared) catch io.Error { reason: :busy, .. } {
     fail BenchError.busy
   }
 
-  Bench { folder, lock }
+  Bench { path, folder, lock }
 }
 
 pub fn Bench.create(path: Path) -> Bench {
   io.make_folders(path)
-  bench = Bench.locked(io.Folder.open_to_edit(path), shared: false)
+  bench = Bench.locked(path, io.Folder.open_to_edit(path), shared: false)
   if bench.folder.exists("current") { fail BenchError.has_links }
   bench
 }
 
 pub fn Bench.open_to_read(path: Path) -> Bench {
-  Bench.locked(io.Folder.open_to_read(path), shared: true)
+  Bench.locked(path, io.Folder.open_to_read(path), shared: true)
 }
 
 pub fn Bench.open_to_edit(path: Path) -> Bench {
-  bench = Bench.locked(io.Folder.open_to_edit(path), shared: false)
+  bench = Bench.locked(path, io.Folder.open_to_edit(path), shared: false)
 
   // A killed run may not have synced its last rename. Plans build on the links that they find, so a
   // power cut mustn't be able to take one back.
@@ -189,6 +190,18 @@ fn Bench.draft_link(self, release: Release, id: ReleaseId) {
 
   file_details.make_symlink_below(@folder, "{scratch}/{id.component}", link_target(id))
   @folder.sync(scratch)
+}
+
+// Runs a staged release's self-test, and prints the verdict. A release without one passes.
+pub fn Bench.passes_self_test(self, id: ReleaseId, release: Release, timeout: Duration) -> Bool {
+  program = release.manifest.self_test else return true
+  failure = self_tests.run(@path, "{staged_path(id)}/{program}", timeout)
+  match failure {
+    none => Console.print("{id} passed its self-test")
+    some(reason) => Console.print("{id} failed its self-test: {reason}")
+  }
+
+  failure is none
 }
 
 fn Bench.clear_scratch(self) { @folder.remove_tree(scratch) }

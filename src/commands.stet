@@ -26,7 +26,12 @@ pub fn seal(release_path: Path) -> Outcome {
   :done
 }
 
-pub fn init(bench_path: Path, catalog_path: Path, wanted: [ReleaseId]) -> Outcome {
+pub fn init(
+  bench_path: Path,
+  catalog_path: Path,
+  wanted: [ReleaseId],
+  test_timeout: Duration,
+) -> Outcome {
   lineup = wanted.sorted_by(id => id.component[..])
   var catalog = Catalog.open(catalog_path, lineup)
   for id in lineup {
@@ -48,23 +53,28 @@ pub fn init(bench_path: Path, catalog_path: Path, wanted: [ReleaseId]) -> Outcom
 
   bench.link_all(catalog, lineup)
   Console.print("linked {describe(lineup)}")
-  :done
+  failures = lineup.count(id => not bench.passes_self_test(id, catalog.releases[id], test_timeout))
+  if failures == 0 { :done } else { :needs_attention }
 }
 
 pub fn plan(bench_path: Path, catalog_path: Path, wanted: [ReleaseId]) -> Outcome {
   bench = Bench.open_to_read(bench_path)
   journey = journey_to(bench, wanted)
   var run = Updater.new(bench, catalog_path, journey)
-  if run.plan_onward() is none { :blocked } else { :done }
+  if run.plan(:onward) is none { :blocked } else { :done }
 }
 
-pub fn update(bench_path: Path, catalog_path: Path, wanted: [ReleaseId]) -> Outcome {
+pub fn update(
+  bench_path: Path,
+  catalog_path: Path,
+  wanted: [ReleaseId],
+  test_timeout: Duration,
+) -> Outcome {
   bench = Bench.open_to_edit(bench_path)
   journey = journey_to(bench, wanted)
   var run = Updater.new(bench, catalog_path, journey)
-  route = run.plan_onward() else return :blocked
-  run.follow(:onward, route)
-  :done
+  route = run.plan(:onward) else return :blocked
+  if run.follow(:onward, route, test_timeout) { :done } else { carry_on(edit run, test_timeout) }
 }
 
 // An update that takes over from an unfinished one keeps that one's home.
@@ -78,7 +88,7 @@ fn journey_to(bench: Bench, wanted: [ReleaseId]) -> Journey {
   Journey { ..earlier, target, heading: :onward }
 }
 
-pub fn resume(bench_path: Path, catalog_path: Path?) -> Outcome {
+pub fn resume(bench_path: Path, catalog_path: Path?, test_timeout: Duration) -> Outcome {
   bench = Bench.open_to_edit(bench_path)
   journey = bench.journey() else {
     Console.print("no update is unfinished, and the links are {describe(bench.links())}")
@@ -86,22 +96,21 @@ pub fn resume(bench_path: Path, catalog_path: Path?) -> Outcome {
   }
 
   var run = Updater.new(bench, catalog_path, journey)
-  carry_on(edit run)
+  carry_on(edit run, test_timeout)
 }
 
 // Goes on to the target if there's still a way, and otherwise home.
-fn carry_on(edit run: Updater) -> Outcome {
-  if run.journey.heading is :onward and run.plan_onward() is some(route) {
-    run.follow(:onward, route)
-    return :done
+fn carry_on(edit run: Updater, test_timeout: Duration) -> Outcome {
+  // Each failed attempt rules out one more release, so this ends.
+  while run.journey.heading is :onward and run.plan(:onward) is some(route) {
+    if run.follow(:onward, route, test_timeout) { return :done }
   }
 
-  way_home = run.plan_homeward() else return :needs_attention
-  run.follow(:homeward, way_home)
-  :went_home
+  way_home = run.plan(:homeward) else return :needs_attention
+  if run.follow(:homeward, way_home, test_timeout) { :went_home } else { :needs_attention }
 }
 
-pub fn rollback(bench_path: Path, catalog_path: Path?) -> Outcome {
+pub fn rollback(bench_path: Path, catalog_path: Path?, test_timeout: Duration) -> Outcome {
   bench = Bench.open_to_edit(bench_path)
   journey = bench.journey() else {
     io.print_error("halfway: no update is unfinished. To undo one, update to the earlier releases")
@@ -109,9 +118,8 @@ pub fn rollback(bench_path: Path, catalog_path: Path?) -> Outcome {
   }
 
   var run = Updater.new(bench, catalog_path, journey)
-  route = run.plan_homeward() else return :blocked
-  run.follow(:homeward, route)
-  :done
+  route = run.plan(:homeward) else return :blocked
+  if run.follow(:homeward, route, test_timeout) { :done } else { :needs_attention }
 }
 
 pub fn status(bench_path: Path) -> Outcome {
@@ -136,7 +144,7 @@ pub fn status(bench_path: Path) -> Outcome {
   for conflict in conflicts(choices, links) { problems.push("{conflict}") }
   if bench.journey() is some(journey) {
     problems.push(
-      "an update is unfinished, heading {journey.heading.name} to {describe(journey.goal())}"
+      "an update is unfinished, heading {journey.heading.name} to {describe(journey.goal(journey.heading))}"
     )
   }
 

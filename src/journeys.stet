@@ -10,15 +10,55 @@ pub data Journey {
   target: Lineup,
   heading: Heading = :onward,
   staged: Set<ReleaseId> = Set(),  // These can be used again without a catalog.
+  // For each component, the release that was tested last. A link that differs is owed a self-test,
+  // which is how one that a kill cut short gets run again.
+  tested: Lineup,
+  failed: Set<ReleaseId> = Set(),  // The releases whose latest self-test failed.
 }
 
 pub Journey is Json { is_saved = true }
 
-pub fn Journey.new(links: Lineup) -> Journey { Journey { home: links, target: links } }
+pub fn Journey.new(links: Lineup) -> Journey {
+  Journey { home: links, target: links, tested: links }
+}
 
-pub fn Journey.goal(self) -> Lineup {
-  match @heading {
+pub fn Journey.goal(self, heading: Heading) -> Lineup {
+  match heading {
     :onward => @target
     :homeward => @home
+  }
+}
+
+pub fn Journey.record_test(edit self, id: ReleaseId, has_passed: Bool) {
+  @tested = lineups.changed(@tested, [id])
+  if has_passed { @failed.swap_remove(id) } else { @failed.add(id) }
+}
+
+// The sets of releases that a route may be made from, best first.
+pub fn Journey.preferences(
+  self,
+  heading: Heading,
+  available: [ReleaseId],
+) -> List<List<ReleaseId>> {
+  // A release that has failed is never used to go on, and never bars the way home.
+  claim result.size > 0 and every id in available {
+    result[result.size - 1].has(id) or (heading is :onward and @failed.has(id))
+  }
+
+  claim if heading is :onward {
+    every allowed in result {
+      every id in allowed { not @failed.has(id) }
+    }
+  }
+
+  match heading {
+    :onward => [available.filter(id => not @failed.has(id))]
+    :homeward => {
+      healthy = available.filter(id => @home.has(id) or not @failed.has(id))
+
+      // A full disk may be the reason for going home.
+      staged = healthy.filter(id => @home.has(id) or @staged.has(id))
+      [staged, healthy, available]
+    }
   }
 }

@@ -8,12 +8,12 @@ import ./releases
 // Updates a bench's release links one at a time, so that the linked releases always work together.
 type Command =
   | seal(release: cli.File)  // record a release folder's contents, once it's complete
-  | init(releases: Wanted, Places)  // make a bench's first links, each as COMPONENT=RELEASE
-  | plan(releases: Wanted, Places)  // print an update's flips, and change nothing
-  | update(releases: Wanted, Places)  // stage the releases, and flip the links to them
-  | resume(Recovery)  // finish an interrupted update, or go home if it can't be finished
-  | rollback(Recovery)  // take an interrupted update back to where it began
-  | status(BenchOnly)  // check the linked releases
+  | init(releases: Wanted, UpdateOptions)  // make a bench's first links, each as COMPONENT=RELEASE
+  | plan(releases: Wanted, PlanOptions)  // print an update's flips, and change nothing
+  | update(releases: Wanted, UpdateOptions)  // stage the releases, and flip the links to them
+  | resume(RecoveryOptions)  // finish an interrupted update, or go home if it can't be finished
+  | rollback(RecoveryOptions)  // take an interrupted update back to where it began
+  | status(StatusOptions)  // check the linked releases
 
 type Wanted = List<ReleaseId>
   where names_each_once(it), "needs a release, and just one for a component"
@@ -22,41 +22,49 @@ fn names_each_once(wanted: [ReleaseId]) -> Bool {
   wanted.size > 0 and wanted.all(id => wanted.count(other => other.component == id.component) == 1)
 }
 
-data Places {
+data PlanOptions {
   bench: cli.File,    // the folder that has the links
   catalog: cli.File,  // the folder that has the available releases
 }
 
-data Recovery {
-  bench: cli.File,     // the folder that has the links
-  catalog: cli.File?,  // more releases than those that the update has staged
+data UpdateOptions {
+  bench: cli.File,         // the folder that has the links
+  catalog: cli.File,       // the folder that has the available releases
+  test_timeout: Timeout?,  // fail a self-test that takes longer, as in 90s
 }
 
-data BenchOnly {
+data RecoveryOptions {
+  bench: cli.File,         // the folder that has the links
+  catalog: cli.File?,      // more releases than those that the update has staged
+  test_timeout: Timeout?,  // fail a self-test that takes longer, as in 90s
+}
+
+data StatusOptions {
   bench: cli.File,  // the folder that has the links
 }
 
+type Timeout = Duration where it > 0s, "must be more than 0s"
+
 Command is cli.Cli
-
-Places is cli.Cli {
-  bench as "-b --bench FOLDER", catalog as "-c --catalog FOLDER"
-}
-
-Recovery is cli.Cli {
-  bench as "-b --bench FOLDER", catalog as "-c --catalog FOLDER"
-}
-
-BenchOnly is cli.Cli { bench as "-b --bench FOLDER" }
+PlanOptions is cli.Cli { bench as "-b --bench DIR", catalog as "-c --catalog DIR" }
+UpdateOptions is cli.Cli { bench as "-b --bench DIR", catalog as "-c --catalog DIR" }
+RecoveryOptions is cli.Cli { bench as "-b --bench DIR", catalog as "-c --catalog DIR" }
+StatusOptions is cli.Cli { bench as "-b --bench DIR" }
 
 fn run(command: Command) -> Outcome {
   match command {
     :seal(folder) => commands.seal(folder.path())
-    :init(wanted, places) => commands.init(places.bench.path(), places.catalog.path(), wanted)
-    :plan(wanted, places) => commands.plan(places.bench.path(), places.catalog.path(), wanted)
-    :update(wanted, places) => commands.update(places.bench.path(), places.catalog.path(), wanted)
-    :resume(places) => commands.resume(places.bench.path(), places.catalog?.path())
-    :rollback(places) => commands.rollback(places.bench.path(), places.catalog?.path())
-    :status(places) => commands.status(places.bench.path())
+    :init(wanted, UpdateOptions { bench, catalog, test_timeout }) =>
+      commands.init(bench.path(), catalog.path(), wanted, test_timeout else forever)
+    :plan(wanted, PlanOptions { bench, catalog }) =>
+      commands.plan(bench.path(), catalog.path(), wanted)
+    :update(wanted, UpdateOptions { bench, catalog, test_timeout }) =>
+      commands.update(bench.path(), catalog.path(), wanted, test_timeout else forever)
+    :resume(RecoveryOptions { bench, catalog, test_timeout }) =>
+      commands.resume(bench.path(), catalog?.path(), test_timeout else forever)
+    :rollback(RecoveryOptions { bench, catalog, test_timeout }) =>
+      commands.rollback(bench.path(), catalog?.path(), test_timeout else forever)
+    :status(StatusOptions { bench }) => commands.status(bench.path())
   }
 }
 

@@ -1,14 +1,17 @@
 // These tests run the real main on a simulated machine.
+import exec { Script }
 import file_details
 import json
 import sim
 import system
 import server/scenarios {
-  CommandResult, check_concurrent, kill, main_host, power_loss, read_file, remove_file, run_command,
-  write_file,
+  CommandResult, check_concurrent, start_command, kill, main_host, power_loss, read_file,
+  remove_file, run_command, write_file,
 }
 import ./journeys
 import ./samples { choices_of, lineup }
+
+with scenarios
 
 fn with_machine(scene: fn()) { scenarios.run(main, autostart: false, scene) }
 
@@ -16,7 +19,7 @@ fn refusal(message: Str) -> CommandResult {
   CommandResult { exit_code: 2, stderr: "halfway: {message}\n" }
 }
 
-test "a seal lists every file's checksum, but not its own" with scenarios {
+test "a seal lists every file's checksum, but not its own" {
   with_machine(() => {
     write_file("r/release.json", `{"speaks": {}, "accepts": {}}`)
     write_file("r/bin/run", "abc")
@@ -28,7 +31,7 @@ test "a seal lists every file's checksum, but not its own" with scenarios {
   })
 }
 
-test "a release with a mistake in its manifest isn't sealed" with scenarios {
+test "a release with a mistake in its manifest isn't sealed" {
   with_machine(() => {
     write_file(
       "r/release.json",
@@ -46,7 +49,7 @@ test "a release with a mistake in its manifest isn't sealed" with scenarios {
   })
 }
 
-test "a release's links have to lead to something in it" with scenarios {
+test "a release's links have to lead to something in it" {
   with_machine(() => {
     write_file("r/release.json", `{"speaks": {}, "accepts": {}}`)
     write_file("outside", "")
@@ -115,7 +118,7 @@ fn with_bench(scene: fn()) {
   })
 }
 
-test "init stages and links the first releases, once" with scenarios {
+test "init stages and links the first releases, once" {
   with_catalog(() => {
     expect halfway("init radar=1 camera=1 planning=1").exit_code == 0
     expect linked() == home
@@ -127,7 +130,7 @@ test "init stages and links the first releases, once" with scenarios {
   })
 }
 
-test "init makes nothing unless the releases are complete and compatible" with scenarios {
+test "init makes nothing unless the releases are complete and compatible" {
   with_catalog(() => {
     remove_file("catalog/radar/2/bin/program")
     expect halfway("init {each("camera=2 planning=1 radar=1", "radar=2", "lidar=1")}").exit_code
@@ -136,13 +139,13 @@ test "init makes nothing unless the releases are complete and compatible" with s
   })
 }
 
-test "a command line names each component once" with scenarios {
+test "a command line names each component once" {
   with_machine(() => {
     expect halfway("init {each("", "camera", "camera=../1", "camera=1 camera=2")}").exit_code == 2
   })
 }
 
-test "whatever fails, init makes all of the links or none" with scenarios {
+test "whatever fails, init makes all of the links or none" {
   with_catalog(() => {
     result = simulate(() => halfway("init {home}"))
     if result.exit_code != 0 and not io.exists("bench/current") {
@@ -159,7 +162,7 @@ fn link_by_hand(component: Str, to: Str) {
   file_details.make_symlink_below(bench, "current/{component}", to)
 }
 
-test "status names a linked release that's damaged" with scenarios {
+test "status names a linked release that's damaged" {
   with_bench(() => {
     write_file("bench/releases/radar/1/bin/program", "")
     expect status() == CommandResult {
@@ -169,7 +172,7 @@ test "status names a linked release that's damaged" with scenarios {
   })
 }
 
-test "a link to another component's release isn't trusted" with scenarios {
+test "a link to another component's release isn't trusted" {
   with_bench(() => {
     link_by_hand("radar", "../releases/camera/1")
     expect status() == CommandResult {
@@ -188,7 +191,7 @@ const bridged_plan = """
 
   """
 
-test "plan prints the flips, even if the catalog has dropped the linked releases" with scenarios {
+test "plan prints the flips, even if the catalog has dropped the linked releases" {
   with_bench(() => {
     if each(false, true) { io.remove_tree("catalog/radar/1") }
     expect halfway("plan {target}") == CommandResult { stdout: bridged_plan }
@@ -196,7 +199,7 @@ test "plan prints the flips, even if the catalog has dropped the linked releases
   })
 }
 
-test "a plan goes around a bridge that's incomplete" with scenarios {
+test "a plan goes around a bridge that's incomplete" {
   with_bench(() => {
     publish(["planning=spare <objects:1,2 <tracks:1,2"])
     file = each("bin/program", "seal.json")
@@ -219,14 +222,14 @@ test "a linked release is judged by the bench's copy, whatever the catalog now s
   })
 }
 
-test "a component that the bench lacks is an error" with scenarios {
+test "a component that the bench lacks is an error" {
   with_bench(() => {
     expect halfway("plan lidar=1")
       == CommandResult { exit_code: 1, stderr: "halfway: the bench has no link for lidar\n" }
   })
 }
 
-test "an update stages everything, and then flips one link at a time" with scenarios {
+test "an update stages everything, and then flips one link at a time" {
   with_bench(() => {
     progress = """
       staged planning=bridge
@@ -248,7 +251,7 @@ test "an update stages everything, and then flips one link at a time" with scena
   })
 }
 
-test "with no safe sequence, nothing changes and the requirements are named" with scenarios {
+test "with no safe sequence, nothing changes and the requirements are named" {
   with_bench(() => {
     remove_file("catalog/planning/bridge/bin/program")
     before = io.Folder.open_to_read("bench").walk(enter: _ => true)
@@ -270,7 +273,7 @@ test "with no safe sequence, nothing changes and the requirements are named" wit
   })
 }
 
-test "a bridge that has been withdrawn from the catalog isn't used again" with scenarios {
+test "a bridge that has been withdrawn from the catalog isn't used again" {
   with_bench(() => {
     expect halfway("update {target}").exit_code == 0
     io.remove_tree("catalog/planning/bridge")
@@ -278,7 +281,7 @@ test "a bridge that has been withdrawn from the catalog isn't used again" with s
   })
 }
 
-test "an update repairs a damaged copy, without ever leaving its link dangling" with scenarios {
+test "an update repairs a damaged copy, without ever leaving its link dangling" {
   with_bench(() => {
     write_file("bench/releases/radar/1/bin/program", "damaged")
     io.sync_tree("bench")
@@ -299,7 +302,7 @@ const working_lineups: [Str] = [
   target,
 ]
 
-test "whatever fails, the links are complete and compatible" with scenarios {
+test "whatever fails, the links are complete and compatible" {
   with_bench(() => {
     result = simulate(() => halfway("update {target}"))
     expect if result.exit_code == 0 { linked() == target } else { working_lineups.has(linked()) }
@@ -308,7 +311,7 @@ test "whatever fails, the links are complete and compatible" with scenarios {
   })
 }
 
-test "two updates that are each safe alone don't mix" with scenarios {
+test "two updates that are each safe alone don't mix" {
   with_catalog(() => {
     expect halfway("init camera=1 planning=bridge radar=1").exit_code == 0
     check_concurrent(
@@ -322,7 +325,7 @@ test "two updates that are each safe alone don't mix" with scenarios {
 
 fn is_unfinished() -> Bool { io.exists("bench/unfinished-update.json") }
 
-test "whatever fails, an update can be resumed or rolled back" with scenarios {
+test "whatever fails, an update can be resumed or rolled back" {
   with_bench(() => {
     (command, goal) = each(("resume", target), ("rollback", home))
     _ = simulate(() => halfway("update {target}"))
@@ -350,7 +353,7 @@ fn stop_halfway() {
   io.save("bench/unfinished-update.json", json.encode(journey))
 }
 
-test "a recovery can itself be interrupted" with scenarios {
+test "a recovery can itself be interrupted" {
   with_bench(() => {
     stop_halfway()
     (command, goal) = each(("resume", target), ("rollback", home))
@@ -361,7 +364,7 @@ test "a recovery can itself be interrupted" with scenarios {
   })
 }
 
-test "resume goes home if the target has become incomplete" with scenarios {
+test "resume goes home if the target has become incomplete" {
   with_bench(() => {
     stop_halfway()
     expect status().stdout.ends_with("  an update is unfinished, heading onward to {target}\n")
@@ -371,7 +374,7 @@ test "resume goes home if the target has become incomplete" with scenarios {
   })
 }
 
-test "with no way onward or home, the links stay until a catalog gives one" with scenarios {
+test "with no way onward or home, the links stay until a catalog gives one" {
   with_bench(() => {
     stop_halfway()
     for name in ["1", "2"] { remove_file("bench/releases/planning/{name}/bin/program") }
@@ -383,7 +386,7 @@ test "with no way onward or home, the links stay until a catalog gives one" with
   })
 }
 
-test "a new target takes over from an unfinished update, and the rest go home" with scenarios {
+test "a new target takes over from an unfinished update, and the rest go home" {
   with_bench(() => {
     stop_halfway()
     publish(["radar=1.1 >tracks:1"])
@@ -392,7 +395,7 @@ test "a new target takes over from an unfinished update, and the rest go home" w
   })
 }
 
-test "a release that doesn't fit flips nothing, and gives its space back" with scenarios {
+test "a release that doesn't fit flips nothing, and gives its space back" {
   with_bench(() => {
     write_file("catalog/planning/2/map", "x".repeat(100_000))
     expect run_command("seal catalog/planning/2").exit_code == 0
@@ -403,7 +406,7 @@ test "a release that doesn't fit flips nothing, and gives its space back" with s
   })
 }
 
-test "with no unfinished update, there's nothing to resume or roll back" with scenarios {
+test "with no unfinished update, there's nothing to resume or roll back" {
   with_bench(() => {
     expect halfway("update {target}").exit_code == 0
     expect halfway("resume").exit_code == 0 and halfway("rollback").exit_code == 2
@@ -411,10 +414,123 @@ test "with no unfinished update, there's nothing to resume or roll back" with sc
   })
 }
 
-test "a damaged record of an update is reported, and not replaced" with scenarios {
+test "a damaged record of an update is reported, and not replaced" {
   with_bench(() => {
     write_file("bench/unfinished-update.json", "[")
     expect halfway(each("resume", "rollback", "update radar=1")).exit_code == 1
     expect read_file("bench/unfinished-update.json") == "["
+  })
+}
+
+// Gives a release in the catalog a self-test, and returns the path that a bench runs it by.
+fn add_self_test(release: Str, script: Script) -> Text {
+  path = samples.id(release).path()
+  folder = io.Folder.open_to_edit("catalog").subfolder(path)
+  manifest = json.decode<releases.Manifest>(folder.read("release.json"))
+  folder.save("release.json", json.encode(releases.Manifest { ..manifest, self_test: "check" }))
+  folder.save("check", "", mode: 0o755)
+  expect run_command("seal catalog/{path}").exit_code == 0
+  Exec.register("releases/{path}/check", script)
+  "releases/{path}/check"
+}
+
+fn add_failing_test(release: Str) { _ = add_self_test(release, Script { code: 1 }) }
+
+fn flips_in(result: CommandResult) -> Text {
+  result.stdout.lines().filter_map(line => line.strip_prefix("flipped to ")).join(" ")
+}
+
+test "a bridge that fails its self-test gives way to another" {
+  with_bench(() => {
+    publish(["planning=spare <objects:1,2 <tracks:1,2"])
+    add_failing_test("planning=bridge")
+    result = halfway("update {target}")
+    expect flips_in(result) == "planning=bridge planning=spare camera=2 radar=2 planning=2"
+    expect result.exit_code == 0 and linked() == target
+  })
+}
+
+test "a target that fails, hangs or won't start sends the bench home" {
+  with_bench(() => {
+    script = each(Script { code: 1 }, Script { steps: [:sleep(1h)] }, Script { runnable: false })
+    _ = add_self_test("planning=2", script)
+    result = halfway("update {target} --test-timeout 5s")
+    expect flips_in(result).ends_with("planning=2 planning=bridge camera=1 radar=1 planning=1")
+    expect result.exit_code == 4 and linked() == home and not is_unfinished()
+  })
+}
+
+test "a bridge that has failed is still crossed, if it's the only way home" {
+  with_catalog(() => {
+    publish([
+      "camera=3 >objects:3",
+      "planning=3 <objects:3 <tracks:1",
+      "planning=late <objects:2,3 <tracks:1",
+    ])
+    expect halfway("init {home}").exit_code == 0
+    expect halfway("update camera=3 planning=3").exit_code == 0
+    var journey = journeys.Journey.new(lineup(home))
+    journey.failed.add(samples.id("planning=bridge"))
+    io.save("bench/unfinished-update.json", json.encode(journey))
+
+    has_spare = each(false, true)
+    if has_spare { publish(["planning=spare <objects:1,2 <tracks:1"]) }
+    expect flips_in(halfway("rollback")).contains("planning=bridge") == not has_spare
+    expect linked() == home
+  })
+}
+
+test "a failed self-test at home is reported, and the links stay there" {
+  with_catalog(() => {
+    add_failing_test("camera=1")
+    add_failing_test("radar=2")
+    expect halfway("init {home}").exit_code == 5
+    expect halfway("update {target}").exit_code == 5
+    expect linked() == home and not is_unfinished()
+  })
+}
+
+test "a self-test that a kill cut short is run again, except on the way home" {
+  with_bench(() => {
+    program = add_self_test("planning=2", Script { steps: [:sleep(20s)] })
+    update = start_command("update {target} -b bench -c catalog")
+    expect update.wait_for_exit(10s) is none and linked() == target
+    update.signal(:kill)
+
+    (command, runs, goal) = each(
+      ("resume", 2, target),
+      ("update planning=2 camera=2 radar=2", 2, target),
+      ("rollback", 1, home),
+    )
+    expect halfway(command).exit_code == 0 and linked() == goal
+    expect Exec.calls.count(call => call[0] == program) == runs
+  })
+}
+
+test "meddling during an update stops it before the next flip" {
+  with_bench(() => {
+    _ = add_self_test("radar=2", Script { steps: [:sleep(20s)] })
+    update = start_command("update {target} -b bench -c catalog")
+    expect update.wait_for_exit(10s) is none
+    message = if each(false, true) {
+      link_by_hand("camera", "../releases/camera/1")
+      "something else changed the links during the update"
+    } else {
+      remove_file("bench/releases/planning/2/bin/program")
+      "planning=2 was damaged after it was staged: bin/program is missing"
+    }
+
+    expect update.wait_for_exit(1m) == 1 and update.stderr() == "halfway: {message}\n"
+    expect linked().contains("planning=bridge")
+  })
+}
+
+test "whatever else fails, a release that fails its self-test doesn't stay linked" {
+  with_bench(() => {
+    add_failing_test("planning=2")
+    expect simulate(() => halfway("update {target}")).exit_code != 0
+    expect working_lineups.has(linked())
+    if is_unfinished() { expect halfway("resume").exit_code == 4 }
+    expect linked() == home
   })
 }

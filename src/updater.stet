@@ -32,28 +32,32 @@ pub spec fn is_safe_route(choices: Choices, route: [Lineup]) -> Bool {
   route.size > 0 and is_route(choices, route[0], route[route.size - 1], route)
 }
 
-// Prints the route from the links to the target, or else what blocks it.
-pub fn Updater.plan_onward(edit self) -> Route? {
+// Plans from the links to the target or to home. Prints the route, or else what blocks it.
+pub fn Updater.plan(edit self, heading: Heading) -> Route? {
   claim if succeeds and result is some(route) { is_safe_route(@catalog.choices, route) }
 
-  target = @journey.target
-  announce(target, @plan(target, @catalog.choices.keys()))
-}
+  goal = @journey.goal(heading)
+  preferences = @journey.preferences(heading, @catalog.choices.keys())
+  for at, allowed in preferences {
+    match @plan_among(allowed, goal) {
+      :found(route) => {
+        print_route(route)
+        return route
+      }
+      :blocked(blockage) => if at == preferences.size - 1 { print_blockage(goal, blockage) }
+    }
+  }
 
-// The same, for home. It tries the releases that are already staged first, since a full disk may be
-// the reason for going home.
-pub fn Updater.plan_homeward(edit self) -> Route? {
-  claim if succeeds and result is some(route) { is_safe_route(@catalog.choices, route) }
+  if heading is :onward {
+    for id in @journey.failed { Console.print("  {id} is ruled out by its failed self-test") }
+  }
 
-  home = @journey.home
-  var found = @plan(home, home + @journey.staged.keys())
-  if found is :blocked(_) { found = @plan(home, @catalog.choices.keys()) }
-  announce(home, found)
+  none
 }
 
 // Plans a route on which every release has a complete copy to stage. Reading a release is slow, so
 // only those on a route are read, and it plans again without one that turns out to be incomplete.
-fn Updater.plan(edit self, goal: Lineup, allowed: [ReleaseId]) -> Plan {
+fn Updater.plan_among(edit self, allowed: [ReleaseId], goal: Lineup) -> Plan {
   claim if succeeds and result is :found(route) { is_safe_route(@catalog.choices, route) }
 
   links = @bench.links()
@@ -80,39 +84,49 @@ fn releases_on(route: Route) -> Set<ReleaseId> {
   Set.of(route[min(1, route.size - 1)..].flat_map(lineup => lineup))
 }
 
-// Stages everything before the first flip, so that a lost catalog can't strand the bench halfway.
-pub fn Updater.follow(edit self, heading: Heading, route: Route) {
+// Returns true if it reached the end, and no release there has failed its self-test. Going onward
+// it tests after each flip, and stops at a failure. Going home it only tests once it's there.
+pub fn Updater.follow(edit self, heading: Heading, route: Route, test_timeout: Duration) -> Bool {
   proved require is_safe_route(@catalog.choices, route)
 
   @journey.heading = heading
   @bench.save_journey(@journey)
+
+  // Everything is staged before the first flip, so that a lost catalog can't strand the bench.
   for id in releases_on(route) {
     if @bench.stage(@catalog, id) { Console.print("staged {id}") }
     @journey.staged.add(id)
   }
 
   @bench.save_journey(@journey)
-  for step in 1..route.size {
-    id = @bench.flip(@catalog, route[step - 1], route[step])
-    Console.print("flipped to {id}")
+  for step, lineup in route {
+    if step > 0 {
+      id = @bench.flip(@catalog, route[step - 1], lineup)
+      Console.print("flipped to {id}")
+    }
+
+    if heading is :onward and not @passes_owed_tests(lineup, test_timeout) { return false }
   }
 
-  @bench.end_journey(@journey.goal())
-  verb = if heading is :onward { "updated" } else { "went home" }
-  Console.print("{verb} to {describe(@journey.goal())}")
+  goal = route[route.size - 1]
+  if heading is :homeward { _ = @passes_owed_tests(goal, test_timeout) }
+  @bench.end_journey(goal)
+  Console.print("{if heading is :onward { "updated" } else { "went home" }} to {describe(goal)}")
+  not goal.any(id => @journey.failed.has(id))
 }
 
-fn announce(goal: Lineup, take plan: Plan) -> Route? {
-  match take plan {
-    :found(route) => {
-      print_route(route)
-      route
-    }
-    :blocked(blockage) => {
-      print_blockage(goal, blockage)
-      none
-    }
+fn Updater.passes_owed_tests(edit self, links: Lineup, timeout: Duration) -> Bool {
+  var have_passed = true
+  for id in links {
+    // A linked release that isn't among the choices is damaged, and the next flip replaces it.
+    if @journey.tested.has(id) or not @catalog.choices.has(id) { continue }
+    has_passed = @bench.passes_self_test(id, @catalog.releases[id], timeout)
+    @journey.record_test(id, has_passed)
+    @bench.save_journey(@journey)
+    if not has_passed { have_passed = false }
   }
+
+  have_passed
 }
 
 fn print_route(route: [Lineup]) {
