@@ -170,6 +170,14 @@ pub fn Bench.link_all(self, catalog: Catalog, lineup: Lineup) {
 pub fn Bench.flip(self, catalog: Catalog, from: Lineup, to: Lineup) -> ReleaseId {
   proved require is_flip(from, to), is_safe(catalog.choices, to)
 
+  // A link only moves once its release has been found complete, and the links are as planned.
+  claim io.Folder.rename.calls.size <= 1
+  claim before io.Folder.rename(_, _, _, _, _) {
+    (last Bench.links(_) returned found and found == from)
+      and last Bench.draft_link(_, _, drafted) returned _
+      and drafted == lineups.flip_between(from, to).1
+  }
+
   (_, id) = lineups.flip_between(from, to)
   @clear_scratch()
   @folder.make_folders(scratch)
@@ -184,6 +192,11 @@ pub fn Bench.flip(self, catalog: Catalog, from: Lineup, to: Lineup) -> ReleaseId
 
 // The scratch folder is as deep as current/, so the link leads to the same place from both.
 fn Bench.draft_link(self, release: Release, id: ReleaseId) {
+  claim if succeeds { file_details.make_symlink_below returned _ }
+  claim before file_details.make_symlink_below(_, _, to) {
+    to == link_target(id) and last Release.verify(_, _, path) returned _ and path == staged_path(id)
+  }
+
   release.verify(@folder, staged_path(id)) catch Defect(defect) {
     fail BenchError.damaged(id, defect)
   }

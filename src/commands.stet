@@ -58,6 +58,8 @@ pub fn init(
 }
 
 pub fn plan(bench_path: Path, catalog_path: Path, wanted: [ReleaseId]) -> Outcome {
+  claim never uses files except [files.read, io.Folder.lock]
+
   bench = Bench.open_to_read(bench_path)
   journey = journey_to(bench, wanted)
   var run = Updater.new(bench, catalog_path, journey)
@@ -70,6 +72,10 @@ pub fn update(
   wanted: [ReleaseId],
   test_timeout: Duration,
 ) -> Outcome {
+  claim if succeeds and result is :blocked {
+    Bench.flip never called and Bench.stage never called and Bench.save_journey never called
+  }
+
   bench = Bench.open_to_edit(bench_path)
   journey = journey_to(bench, wanted)
   var run = Updater.new(bench, catalog_path, journey)

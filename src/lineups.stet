@@ -38,6 +38,9 @@ pub fn changed(lineup: [ReleaseId], releases: [ReleaseId]) -> Lineup {
 
 // The releases that one flip unlinks and links.
 pub fn flip_between(from: Lineup, to: Lineup) -> (ReleaseId, ReleaseId) {
+  require from.size == to.size
+  claim any at in 0..to.size { result == (from[at], to[at]) and from[at] != to[at] }
+
   for at, id in to {
     if id != from[at] { return (from[at], id) }
   }

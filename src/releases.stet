@@ -84,7 +84,8 @@ pub fn load(parent: io.Folder, path: Str) -> Release {
   contents = json.decode_saved<Seal>(seal_bytes) catch e { fail Defect.invalid(seal_name, "{e}") }
   manifest_bytes = read_part(parent, path, manifest_name)
   checksum = codec.hex(sha256.sha256(manifest_bytes))
-  if not (contents.entries.get(manifest_name) is some(:file(file)) and file.sha256 == checksum) {
+  if not (contents.entries.get(InnerPath(manifest_name)) is some(:file(file))
+      and file.sha256 == checksum) {
     fail Defect.differs(manifest_name)
   }
 
