@@ -6,7 +6,10 @@ import exec
 pub fn run(bench: Path, program: Str, timeout: Duration) -> Text? {
   // As a tree, nothing that it starts outlives it or the updater, to be caught by the next flip.
   options = exec.Start { folder: bench, output: :inherit, error: :inherit, group: :tree(0s) }
-  result = exec.run(exec.any_program(program), options, timeout) catch e { return "{e.reason}" }
+  result = exec.run(exec.any_program(program), options, timeout) catch e {
+    return if e.reason is :output_incomplete { "it left a process running" } else { "{e.reason}" }
+  }
+
   match result.status {
     :exited(0) => none
     :exited(code) => "it exited with {code}"
