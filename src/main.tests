@@ -522,6 +522,28 @@ test "meddling during an update stops it before the next flip" {
 
     expect update.wait_for_exit(1m) == 1 and update.stderr() == "halfway: {message}\n"
     expect linked().contains("planning=bridge")
+    expect halfway("resume").exit_code == 0 and linked() == target
+  })
+}
+
+test "a rollback that was killed is resumed homeward" {
+  with_bench(() => {
+    stop_halfway()
+    _ = simulate(only: [:crash], () => halfway("rollback"))
+    if linked().contains("camera=1") {
+      _ = halfway("resume")
+      expect linked() == home
+    }
+  })
+}
+
+test "links that were made incompatible by hand are reported, and one flip mends them" {
+  with_bench(() => {
+    expect halfway("update {target}").exit_code == 0
+    link_by_hand("radar", "../releases/radar/1")
+    expect status().exit_code == 5
+    expect status().stdout.ends_with("  planning=2 accepts tracks v2, but radar=1 speaks v1\n")
+    expect flips_in(halfway("update {target}")) == "radar=2"
   })
 }
 
