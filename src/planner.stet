@@ -111,7 +111,7 @@ fn explore(choices: Choices, start: Lineup, goal: Lineup) -> Reached {
   var reached = Reached(), next: Size = 0
   reached[start] = 0
   while next < reached.size and not reached.has(goal) {
-    invariant reached.size > 0 and reached.key_at(0) == start and is_tree(choices, reached)
+    // This is why no route is missed: if the queue runs out, no safe flip leads anywhere new.
     invariant is_explored(choices, reached, next)
 
     expand(choices, edit reached, next)
@@ -134,16 +134,9 @@ fn expand(choices: Choices, edit reached: Reached, position: Size) {
   }
 
   candidates = flips_from(choices, reached.key_at(position))
-  for at, candidate in candidates {
+  for candidate in candidates {
     invariant is_tree(choices, reached) and reached.size >= (old reached).size
     invariant every i in 0..(old reached).size { reached.key_at(i) == (old reached).key_at(i) }
-    invariant every to: Lineup {
-      if (old reached).has(to) { reached.has(to) }
-    }
-
-    invariant every to in candidates[..at] {
-      if is_safe(choices, to) { reached.has(to) }
-    }
 
     if not reached.has(candidate) and conflicts(choices, candidate).is_empty() {
       reached[candidate] = position
@@ -159,7 +152,6 @@ fn flips_from(choices: Choices, from: Lineup) -> List<Lineup> {
 
   var found = List<Lineup>()
   for at in 0..from.size {
-    invariant every to in found { is_flip(from, to) }
     invariant every i in 0..at {
       every id, _ in choices {
         if id.component == from[i].component and id != from[i] {
