@@ -149,9 +149,8 @@ pub fn status(bench_path: Path) -> Outcome {
 
   for conflict in conflicts(choices, links) { problems.push("{conflict}") }
   if bench.journey() is some(journey) {
-    problems.push(
-      "an update is unfinished, heading {journey.heading.name} to {describe(journey.goal(journey.heading))}"
-    )
+    goal = journey.goal(journey.heading)
+    problems.push("an update is unfinished, heading {journey.heading.name} to {describe(goal)}")
   }
 
   for problem in problems { Console.print("  {problem}") }
