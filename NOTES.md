@@ -17,3 +17,31 @@
 5. After a kill or a failed self-test, the bench can still get to the target or back home.
 6. An update is never reported as done while a release that it linked has failed or missed its
    self-test.
+
+## Other rules
+- A name has no `/`, `=`, space or ASCII control character, and doesn't begin with a dot. Catalog
+  entries with other names are skipped silently, so a release can be uploaded under a hidden name.
+- Links in a catalog, such as `radar/latest`, aren't followed. A link inside a release is kept, if
+  it's a plain relative path (no `./`) to something in that release.
+- Files that a seal doesn't list are neither copied nor checked. Staged files get their sealed
+  modes less the umask, without set-id bits. Of a mode, only the owner's execute bit is checked.
+- A component that an update doesn't name ends where it began, but may cross a bridge meanwhile.
+- Between routes of equal length, the order of the names decides.
+- Plans may use the catalog, the linked releases, home, and what the unfinished update has staged.
+  So a bridge that's withdrawn from the catalog isn't used by later updates.
+- If one of those last three kinds is resealed in the catalog under the same name, the bench's copy
+  is kept, with a warning. Any other staged copy is replaced.
+- A damaged copy that a route needs is replaced from the catalog, even while it's linked. That
+  undoes edits to sealed files, and needs a file system that can exchange two names (NFS can't).
+- Links that are found incompatible can only be updated if a single flip makes them compatible.
+- A failed self-test rules a release out until that update ends. The next update may try it again.
+- A self-test also fails if it can't start, or leaves a process running, which is then killed.
+- The way home prefers releases that are already staged. It crosses one that has failed only if
+  there's no other way, and runs self-tests only on arrival.
+- `update` may take over from an unfinished update. It keeps that one's home and failures, and the
+  components that it doesn't name go home.
+- `rollback` doesn't undo a finished update. For that, update to the earlier releases.
+- A command waits 2 s for a bench that's in use, and then fails. That includes `status` during an
+  update.
+- `init` fixes a bench's components. Staged releases are never removed, as a program may still be
+  running from one.
