@@ -36,6 +36,8 @@
 - Links that are found incompatible can only be updated if a single flip makes them compatible.
 - A failed self-test rules a release out until that update ends. The next update may try it again.
 - A self-test also fails if it can't start, or leaves a process running, which is then killed.
+- It fails too if any linked release is incomplete afterward. That one is restored from the catalog
+  at once, if the catalog still has it.
 - The way home prefers releases that are already staged. It crosses one that has failed only if
   there's no other way, and runs self-tests only on arrival.
 - `update` may take over from an unfinished update. It keeps that one's home and failures, and the

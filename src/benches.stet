@@ -205,10 +205,27 @@ fn Bench.draft_link(self, release: Release, id: ReleaseId) {
   @folder.sync(scratch)
 }
 
-// Runs a staged release's self-test, and prints the verdict. A release without one passes.
-pub fn Bench.passes_self_test(self, id: ReleaseId, release: Release, timeout: Duration) -> Bool {
-  program = release.manifest.self_test else return true
-  failure = self_tests.run(@path, "{staged_path(id)}/{program}", timeout)
+// Runs the self-test of one of the links, and prints the verdict. A release without one passes.
+pub fn Bench.passes_self_test(
+  self,
+  catalog: Catalog,
+  links: Lineup,
+  id: ReleaseId,
+  timeout: Duration,
+) -> Bool {
+  program = catalog.releases[id].manifest.self_test else return true
+  var failure = self_tests.run(@path, "{staged_path(id)}/{program}", timeout)
+
+  // A self-test can write anywhere in the bench, so it may have damaged any of the links' releases.
+  for linked in links {
+    if not catalog.choices.has(linked) { continue }  // It was damaged already.
+    defect = @defect_of(linked, catalog.releases[linked]) else continue
+    failure = failure else "it left {linked} incomplete: {defect}"
+    if catalog.defect_of(linked) is none and @stage(catalog, linked) {
+      Console.print("restored {linked}")
+    }
+  }
+
   match failure {
     none => Console.print("{id} passed its self-test")
     some(reason) => Console.print("{id} failed its self-test: {reason}")

@@ -53,7 +53,7 @@ pub fn init(
 
   bench.link_all(catalog, lineup)
   Console.print("linked {describe(lineup)}")
-  failures = lineup.count(id => not bench.passes_self_test(id, catalog.releases[id], test_timeout))
+  failures = lineup.count(id => not bench.passes_self_test(catalog, lineup, id, test_timeout))
   if failures == 0 { :done } else { :needs_attention }
 }
 

@@ -556,3 +556,45 @@ test "whatever else fails, a release that fails its self-test doesn't stay linke
     expect linked() == home
   })
 }
+
+// Runs a command in which the release's self-test exits with 0, but removes a file the first time.
+fn run_with_harmful_test(arguments: Str, release: Str, removed: Path) -> Int? {
+  _ = add_self_test(release, Script { steps: [:sleep(20s)] })
+  command = start_command("{arguments} -b bench -c catalog")
+  expect command.wait_for_exit(10s) is none
+  io.remove(removed)
+  command.wait_for_exit(1m)
+}
+
+test "a self-test that damages any linked release has failed, and the bench goes home whole" {
+  with_bench(() => {
+    damaged = each("planning/bridge", "camera/2", "radar/1")
+    file = each("bin/program", "seal.json")
+    removed = system.any_path("bench/releases/{damaged}/{file}")
+    expect run_with_harmful_test("update {target}", "camera=2", removed) == 4
+    expect status() == CommandResult { stdout: "linked {home}\n" }
+  })
+}
+
+test "the last self-test is checked too, even if the catalog can't undo its damage" {
+  with_bench(() => {
+    _ = add_self_test("planning=2", Script { steps: [:sleep(20s)] })
+    update = start_command("update {target} -b bench -c catalog")
+    expect update.wait_for_exit(10s) is none and linked() == target
+    remove_file("bench/releases/planning/2/bin/program")
+    if each(false, true) { io.remove_tree("catalog/planning") }
+    expect update.wait_for_exit(1m) == 4
+    expect update.stdout().contains(
+      "planning=2 failed its self-test: it left planning=2 incomplete: bin/program is missing\n"
+    )
+    expect status() == CommandResult { stdout: "linked {home}\n" }
+  })
+}
+
+test "init restores a release that a self-test damaged, and reports it" {
+  with_catalog(() => {
+    expect run_with_harmful_test("init {home}", "radar=1", "bench/releases/radar/1/bin/program")
+      == 5
+    expect status() == CommandResult { stdout: "linked {home}\n" }
+  })
+}

@@ -120,7 +120,7 @@ fn Updater.passes_owed_tests(edit self, links: Lineup, timeout: Duration) -> Boo
   for id in links {
     // A linked release that isn't among the choices is damaged, and the next flip replaces it.
     if @journey.tested.has(id) or not @catalog.choices.has(id) { continue }
-    has_passed = @bench.passes_self_test(id, @catalog.releases[id], timeout)
+    has_passed = @bench.passes_self_test(@catalog, links, id, timeout)
     @journey.record_test(id, has_passed)
     @bench.save_journey(@journey)
     if not has_passed { have_passed = false }

@@ -57,6 +57,12 @@ expect_exit 4 halfway update camera=2 planning=2 radar=2
 expect_text out 'radar=2 failed its self-test: it left a process running'
 expect_running 'camera 1 planning 1 radar 1'
 
+set_radar_test 'rm current/camera/bin/run'
+expect_exit 4 halfway update camera=2 planning=2 radar=2
+expect_text out 'radar=2 failed its self-test: it left camera=2 incomplete: bin/run is missing'
+expect_text out 'restored camera=2'
+expect_exit 0 "$PROGRAM" status -b bench
+
 # A self-test runs in the bench's folder, after its own flip and before the next.
 set_radar_test '[ "$(current/radar/bin/run), $(current/planning/bin/run)" = "radar 2, planning 1.5" ]'
 expect_exit 0 halfway update camera=2 planning=2 radar=2
