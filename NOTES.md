@@ -1,6 +1,11 @@
 # Notes
 
 ## Open questions
+- **May a bench that's already broken be updated?** If its links are incompatible, or a linked
+  release is damaged and the catalog can't replace it, no flip may return there. So rule 3 says to
+  go, and rule 5 says to stay. Taken as: a route of just one flip may mend it, with a warning, and a
+  longer one is refused until then. If that one flip's self-test fails, the release stays linked,
+  and the exit code is 5.
 - **Does a release need the messages that it accepts?** Taken as yes, which is the safer reading:
   some other linked release has to speak each one. So a manifest leaves out messages that come
   from outside the bench.
@@ -33,7 +38,9 @@
   is kept, with a warning. Any other staged copy is replaced.
 - A damaged copy that a route needs is replaced from the catalog, even while it's linked. That
   undoes edits to sealed files, and needs a file system that can exchange two names (NFS can't).
-- Links that are found incompatible can only be updated if a single flip makes them compatible.
+- A damaged linked release is also replaced before an update flips away from it, for the way back.
+- An update that has left home goes on even if home is then lost, as that may be its only way out.
+  So does one that takes over from it.
 - A failed self-test rules a release out until that update ends. The next update may try it again.
 - A self-test also fails if it can't start, or leaves a process running, which is then killed.
 - It fails too if any linked release is incomplete afterward. That one is restored from the catalog

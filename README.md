@@ -57,6 +57,11 @@ Plans leave out one that doesn't. A seal isn't a signature, so use only a catalo
 The **self-test** is optional, and passes by exiting with 0. It runs in the bench's folder, after its
 release's flip and before the next. `--test-timeout 90s` gives it a time limit. If it fails, the
 updater plans onward without that release, or else back **home**, to the links that it began with.
+It also fails if it leaves a linked release incomplete.
+
+Before its first flip, an update checks that home is complete and compatible, and repairs it from the
+catalog. If it can't, there would be no way back, so it refuses anything but a single flip that mends
+the links. To keep an edit that you made to a linked release, `seal` its folder in `BENCH/releases`.
 
 ## Commands
 
@@ -75,7 +80,7 @@ updater plans onward without that release, or else back **home**, to the links t
 | 0 | Done |
 | 1 | An error, such as a full disk. An update that it cut short can be resumed or rolled back |
 | 2 | A wrong command line, a release that can't be sealed, or nothing to roll back |
-| 3 | There's no safe sequence, and nothing has changed |
+| 3 | There's no safe sequence, or no way home from it, and nothing has changed |
 | 4 | The update went home |
 | 5 | The bench needs attention: it's stuck halfway, a linked release failed its self-test, or `status` found a problem |
 

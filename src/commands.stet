@@ -63,7 +63,7 @@ pub fn plan(bench_path: Path, catalog_path: Path, wanted: [ReleaseId]) -> Outcom
   bench = Bench.open_to_read(bench_path)
   journey = journey_to(bench, wanted)
   var run = Updater.new(bench, catalog_path, journey)
-  if run.plan(:onward) is none { :blocked } else { :done }
+  if run.plan_onward() is none { :blocked } else { :done }
 }
 
 pub fn update(
@@ -79,7 +79,7 @@ pub fn update(
   bench = Bench.open_to_edit(bench_path)
   journey = journey_to(bench, wanted)
   var run = Updater.new(bench, catalog_path, journey)
-  route = run.plan(:onward) else return :blocked
+  route = run.plan_onward() else return :blocked
   if run.follow(:onward, route, test_timeout) { :done } else { carry_on(edit run, test_timeout) }
 }
 
@@ -108,7 +108,7 @@ pub fn resume(bench_path: Path, catalog_path: Path?, test_timeout: Duration) -> 
 // Goes on to the target if there's still a way, and otherwise home.
 fn carry_on(edit run: Updater, test_timeout: Duration) -> Outcome {
   // Each failed attempt rules out one more release, so this ends.
-  while run.journey.heading is :onward and run.plan(:onward) is some(route) {
+  while run.journey.heading is :onward and run.plan_onward() is some(route) {
     if run.follow(:onward, route, test_timeout) { return :done }
   }
 

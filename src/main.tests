@@ -251,10 +251,12 @@ test "an update stages everything, and then flips one link at a time" {
   })
 }
 
+fn bench_files() -> List<io.Entry> { io.Folder.open_to_read("bench").walk(enter: _ => true) }
+
 test "with no safe sequence, nothing changes and the requirements are named" {
   with_bench(() => {
     remove_file("catalog/planning/bridge/bin/program")
-    before = io.Folder.open_to_read("bench").walk(enter: _ => true)
+    before = bench_files()
     expect halfway("update {target}") == CommandResult {
       exit_code: 3,
       stdout: """
@@ -269,7 +271,7 @@ test "with no safe sequence, nothing changes and the requirements are named" {
       stderr: "halfway: leaving out planning=bridge: bin/program is missing\n",
     }
 
-    expect io.Folder.open_to_read("bench").walk(enter: _ => true) == before
+    expect bench_files() == before
   })
 }
 
@@ -595,6 +597,92 @@ test "init restores a release that a self-test damaged, and reports it" {
   with_catalog(() => {
     expect run_with_harmful_test("init {home}", "radar=1", "bench/releases/radar/1/bin/program")
       == 5
+    expect status() == CommandResult { stdout: "linked {home}\n" }
+  })
+}
+
+// Damages the only copy of planning=1, which is the first release that an update flips away from.
+fn lose_home(file: Str = "bin/program") {
+  write_file("bench/releases/planning/1/{file}", "damaged")
+  io.remove_tree("catalog/planning/1")
+}
+
+const no_way_home = """
+  there would be no way home to camera=1 planning=1 radar=1
+    planning=1 isn't available
+
+  """
+
+test "an update with no way home is refused, and changes nothing" {
+  with_bench(() => {
+    add_failing_test("radar=2")
+    lose_home(each("bin/program", "seal.json"))
+    before = bench_files()
+    result = halfway("{each("plan", "update")} {target}")
+    expect result.exit_code == 3
+    expect result.stdout
+      == bridged_plan
+        + no_way_home
+        + "  put that right, or first make the one flip to camera=1 planning=bridge radar=1\n"
+    expect bench_files() == before
+  })
+}
+
+test "one flip may mend a home that's lost, and the next update has that as its home" {
+  with_bench(() => {
+    add_failing_test("radar=2")
+    lose_home()
+    mended = halfway("update planning=bridge")
+    expect mended.exit_code == 0 and mended.stdout.contains(no_way_home)
+    expect halfway("update {target}").exit_code == 4
+    expect status() == CommandResult { stdout: "linked camera=1 planning=bridge radar=1\n" }
+  })
+}
+
+test "sealing the bench's edited copy makes it a home again" {
+  with_bench(() => {
+    add_failing_test("radar=2")
+    lose_home()
+    expect run_command("seal bench/releases/planning/1").exit_code == 0
+    expect halfway("update {target}").exit_code == 4 and linked() == "camera=1 damaged radar=1"
+  })
+}
+
+test "links that are incompatible are no home to set out from" {
+  with_bench(() => {
+    expect halfway("update {target}").exit_code == 0
+    link_by_hand("radar", "../releases/radar/1")
+    expect halfway("update {home}").exit_code == 3
+    expect linked() == "camera=2 planning=2 radar=1"
+  })
+}
+
+test "resume doesn't set out from a home that has been lost since" {
+  with_bench(() => {
+    journey = journeys.Journey { ..journeys.Journey.new(lineup(home)), target: lineup(target) }
+    io.save("bench/unfinished-update.json", json.encode(journey))
+    lose_home()
+    result = halfway("resume")
+    expect result.exit_code == 5 and flips_in(result) == ""
+  })
+}
+
+test "an update that has left home goes on, even if home is then lost" {
+  with_bench(() => {
+    stop_halfway()
+    lose_home()
+    expect halfway("resume").exit_code == 0 and linked() == target
+  })
+}
+
+test "a damaged home is repaired before the first flip, so the way back needs no catalog" {
+  with_bench(() => {
+    write_file("bench/releases/planning/1/{each("bin/program", "seal.json")}", "damaged")
+    _ = add_self_test("radar=2", Script { steps: [:sleep(20s)], code: 1 })
+    update = start_command("update {target} -b bench -c catalog")
+    expect update.wait_for_exit(10s) is none
+    for component in ["camera", "planning", "radar"] { io.remove_tree("catalog/{component}") }
+    expect update.wait_for_exit(1m) == 4
     expect status() == CommandResult { stdout: "linked {home}\n" }
   })
 }

@@ -3,7 +3,7 @@ import io
 import ./benches { Bench }
 import ./blockages { Blockage }
 import ./catalogs { Catalog }
-import ./compatibility { Choices, narrow }
+import ./compatibility { Choices, conflicts, narrow }
 import ./journeys { Heading, Journey }
 import ./lineups { Lineup, ReleaseId, describe }
 import ./planner { Plan, Route, is_route }
@@ -32,6 +32,21 @@ pub spec fn is_safe_route(choices: Choices, route: [Lineup]) -> Bool {
   route.size > 0 and is_route(choices, route[0], route[route.size - 1], route)
 }
 
+// Plans to the target, and refuses a route that would leave home with no way back. No flip may
+// return to a home that's damaged or incompatible, so all that it allows from one is a single flip
+// that mends it.
+pub fn Updater.plan_onward(edit self) -> Route? {
+  route = try @plan(:onward)
+  found = conflicts(@catalog.choices, @journey.home)
+  if route[0] != @journey.home or found.is_empty() { return route }
+
+  Console.print("there would be no way home to {describe(@journey.home)}")
+  for conflict in found { Console.print("  {conflict}") }
+  if route.size <= 2 { return route }
+  Console.print("  put that right, or first make the one flip to {describe(route[1])}")
+  none
+}
+
 // Plans from the links to the target or to home. Prints the route, or else what blocks it.
 pub fn Updater.plan(edit self, heading: Heading) -> Route? {
   claim if succeeds and result is some(route) { is_safe_route(@catalog.choices, route) }
@@ -39,7 +54,7 @@ pub fn Updater.plan(edit self, heading: Heading) -> Route? {
   goal = @journey.goal(heading)
   preferences = @journey.preferences(heading, @catalog.choices.keys())
   for at, allowed in preferences {
-    match @plan_among(allowed, goal) {
+    match @plan_among(allowed, heading) {
       :found(route) => {
         print_route(route)
         return route
@@ -57,20 +72,21 @@ pub fn Updater.plan(edit self, heading: Heading) -> Route? {
 
 // Plans a route on which every release has a complete copy to stage. Reading a release is slow, so
 // only those on a route are read, and it plans again without one that turns out to be incomplete.
-fn Updater.plan_among(edit self, allowed: [ReleaseId], goal: Lineup) -> Plan {
+fn Updater.plan_among(edit self, allowed: [ReleaseId], heading: Heading) -> Plan {
   claim if succeeds and result is :found(route) { is_safe_route(@catalog.choices, route) }
 
-  links = @bench.links()
+  (links, goal) = (@bench.links(), @journey.goal(heading))
   loop {
     proposal = planner.plan(narrow(@catalog.choices, allowed), links, goal)
     :found(route) = proposal else return proposal
-    (id, reason) = find_incomplete(@bench, @catalog, route) else return proposal
+    needed = releases_needed(@catalog.choices, heading, route)
+    (id, reason) = find_incomplete(@bench, @catalog, needed) else return proposal
     @catalog.leave_out(id, reason)
   }
 }
 
-fn find_incomplete(bench: Bench, catalog: Catalog, route: Route) -> (ReleaseId, Text)? {
-  for id in releases_on(route) {
+fn find_incomplete(bench: Bench, catalog: Catalog, ids: Set<ReleaseId>) -> (ReleaseId, Text)? {
+  for id in ids {
     on_bench = bench.defect_of(id, catalog.releases[id]) else continue
     in_catalog = catalog.defect_of(id) else continue
     return (id, if bench.has_copy(id) { "on the bench, {on_bench}" } else { "{in_catalog}" })
@@ -79,9 +95,12 @@ fn find_incomplete(bench: Bench, catalog: Catalog, route: Route) -> (ReleaseId, 
   none
 }
 
-// The releases that are linked after any flip, or at the end.
-fn releases_on(route: Route) -> Set<ReleaseId> {
-  Set.of(route[min(1, route.size - 1)..].flat_map(lineup => lineup))
+// The releases that are linked after any flip, or at the end. The way back along an onward route
+// also needs those at its start, unless no flip may return there.
+fn releases_needed(choices: Choices, heading: Heading, route: Route) -> Set<ReleaseId> {
+  may_return = heading is :onward and conflicts(choices, route[0]).is_empty()
+  first = if may_return { 0 } else { min(1, route.size - 1) }
+  Set.of(route[first..].flat_map(lineup => lineup))
 }
 
 // Returns true if it reached the end, and no release there has failed its self-test. Going onward
@@ -93,7 +112,7 @@ pub fn Updater.follow(edit self, heading: Heading, route: Route, test_timeout: D
   @bench.save_journey(@journey)
 
   // Everything is staged before the first flip, so that a lost catalog can't strand the bench.
-  for id in releases_on(route) {
+  for id in releases_needed(@catalog.choices, heading, route) {
     if @bench.stage(@catalog, id) { Console.print("staged {id}") }
     @journey.staged.add(id)
   }

@@ -48,6 +48,14 @@ expect_text out 'radar=3 is blocked: planning=1.5 accepts tracks v1 or v2, but r
 expect_exit 4 halfway update camera=2 planning=2 radar=2-faulty
 expect_text err 'radar: no echo'
 
+# With its only copy of planning=1 damaged, the bench would have no way home.
+echo '# edited' >> bench/releases/planning/1/bin/run
+mv catalog/planning/1 withdrawn
+expect_exit 3 halfway update camera=2 planning=2 radar=2-faulty
+expect_text out 'there would be no way home to camera=1 planning=1 radar=1'
+expect_running 'camera 1 planning 1 radar 1'
+mv withdrawn catalog/planning/1
+
 set_radar_test 'sleep 60'
 expect_exit 4 halfway update camera=2 planning=2 radar=2 --test-timeout 5s
 expect_text out 'radar=2 failed its self-test: it timed out'
