@@ -51,6 +51,8 @@ pub fn Journey.preferences(
     }
   }
 
+  claim if heading is :onward { result.size == 1 }
+
   match heading {
     :onward => [available.filter(id => not @failed.has(id))]
     :homeward => {

@@ -36,6 +36,51 @@ pub spec fn has_no_bridge(start: Lineup, goal: Lineup, route: [Lineup]) -> Bool 
   }
 }
 
+// A route on which only the start may have releases that aren't allowed.
+pub spec fn is_route_among(
+  choices: Choices,
+  allowed: [ReleaseId],
+  start: Lineup,
+  goal: Lineup,
+  route: [Lineup],
+) -> Bool {
+  is_route(choices, start, goal, route)
+    and (every id in goal { allowed.has(id) })
+    and every i in 1..route.size {
+      every id in route[i] { allowed.has(id) }
+    }
+}
+
+// The plan has a route if there is one, and no bridge unless every route has one.
+pub spec fn is_best(
+  choices: Choices,
+  allowed: [ReleaseId],
+  start: Lineup,
+  goal: Lineup,
+  proposal: Plan,
+) -> Bool {
+  match proposal {
+    :found(chosen) => is_route_among(choices, allowed, start, goal, chosen) and every route: Route {
+      if is_route_among(choices, allowed, start, goal, route)
+          and has_no_bridge(start, goal, route) {
+        has_no_bridge(start, goal, chosen)
+      }
+    }
+    :blocked(_) => every route: Route { not is_route_among(choices, allowed, start, goal, route) }
+  }
+}
+
+pub fn plan_among(choices: Choices, allowed: [ReleaseId], start: Lineup, goal: Lineup) -> Plan {
+  claim is_best(choices, allowed, start, goal, result)
+
+  fewer = narrow(choices, allowed)
+  prove every route: Route {
+    is_route(fewer, start, goal, route) == is_route_among(choices, allowed, start, goal, route)
+  }
+
+  plan(fewer, start, goal)
+}
+
 // Finds the shortest route without bridges, or failing that, the shortest with them.
 pub fn plan(choices: Choices, start: Lineup, goal: Lineup) -> Plan {
   claim if result is :found(route) { is_route(choices, start, goal, route) }

@@ -3,10 +3,10 @@ import io
 import ./benches { Bench }
 import ./blockages { Blockage }
 import ./catalogs { Catalog }
-import ./compatibility { Choices, conflicts, narrow }
+import ./compatibility { Choices, conflicts }
 import ./journeys { Heading, Journey }
 import ./lineups { Lineup, ReleaseId, describe }
-import ./planner { Plan, Route, is_route }
+import ./planner { Plan, Route, has_no_bridge, is_route, is_route_among }
 import ./releases { Defect }
 
 pub type Updater { bench: Bench, pub readonly catalog: Catalog, pub readonly journey: Journey }
@@ -28,14 +28,50 @@ pub fn Updater.new(take bench: Bench, catalog_path: Path?, take journey: Journey
   Updater { bench, catalog, journey }
 }
 
-pub spec fn is_safe_route(choices: Choices, route: [Lineup]) -> Bool {
-  route.size > 0 and is_route(choices, route[0], route[route.size - 1], route)
+// The releases that rule out a route by being on it: going onward, those that have failed.
+spec fn is_ruled_out(journey: Journey, heading: Heading, id: ReleaseId) -> Bool {
+  heading is :onward and journey.failed.has(id)
+}
+
+// A safe route from the links to the target or to home, with no flip that links a release which
+// has been ruled out or leaves one linked.
+pub spec fn is_way(
+  choices: Choices,
+  journey: Journey,
+  heading: Heading,
+  links: Lineup,
+  route: [Lineup],
+) -> Bool {
+  goal = if heading is :onward { journey.target } else { journey.home }
+  is_route(choices, links, goal, route)
+    and (every id in goal { not is_ruled_out(journey, heading, id) })
+    and every i in 1..route.size {
+      every id in route[i] { not is_ruled_out(journey, heading, id) }
+    }
+}
+
+pub spec fn Updater.can_follow(self, heading: Heading, route: [Lineup]) -> Bool {
+  route.size > 0 and is_way(@catalog.choices, @journey, heading, route[0], route)
+}
+
+spec fn begins_at_links(route: [Lineup]) -> Bool {
+  last Bench.links(_) returned links and route.first() == links
+}
+
+spec fn has_no_way(run: Updater, heading: Heading) -> Bool {
+  last Bench.links(_) returned links and every route: Route {
+    not is_way(run.catalog.choices, run.journey, heading, links, route)
+  }
 }
 
 // Plans to the target, and refuses a route that would leave home with no way back. No flip may
 // return to a home that's damaged or incompatible, so all that it allows from one is a single flip
 // that mends it.
 pub fn Updater.plan_onward(edit self) -> Route? {
+  claim identical(@journey, old @journey)
+  claim if succeeds and result is some(route) { @can_follow(:onward, route) }
+  claim if succeeds and result is some(route) { begins_at_links(route) }
+
   route = try @plan(:onward)
   found = conflicts(@catalog.choices, @journey.home)
   if route[0] != @journey.home or found.is_empty() { return route }
@@ -49,12 +85,40 @@ pub fn Updater.plan_onward(edit self) -> Route? {
 
 // Plans from the links to the target or to home. Prints the route, or else what blocks it.
 pub fn Updater.plan(edit self, heading: Heading) -> Route? {
-  claim if succeeds and result is some(route) { is_safe_route(@catalog.choices, route) }
+  claim identical(@journey, old @journey)
+
+  // The route begins at the links and ends at the target or at home, and "no route" means that
+  // there is none.
+  claim if succeeds and result is some(route) { @can_follow(heading, route) }
+  claim if succeeds and result is some(route) { begins_at_links(route) }
+  claim if succeeds and result is none { has_no_way(self, heading) }
+
+  // It only goes onward by a bridge if every way needs one.
+  claim if succeeds and heading is :onward and result is some(chosen) {
+    every route: Route {
+      if is_way(@catalog.choices, @journey, heading, chosen[0], route)
+          and has_no_bridge(chosen[0], @journey.target, route) {
+        has_no_bridge(chosen[0], @journey.target, chosen)
+      }
+    }
+  }
+
+  claim if succeeds {
+    keeps_complete_releases(old @catalog.choices, @catalog.choices)
+  }
 
   goal = @journey.goal(heading)
   preferences = @journey.preferences(heading, @catalog.choices.keys())
   for at, allowed in preferences {
-    match @plan_among(allowed, heading) {
+    invariant every id, _ in @catalog.choices { (old @catalog.choices).has(id) }
+    invariant if at == preferences.size { has_no_way(self, heading) }
+
+    proposal = @plan_among(allowed, heading)
+    if at == preferences.size - 1 {
+      proof allows_every_way(@catalog.choices, @journey, heading, allowed)
+    }
+
+    match proposal {
       :found(route) => {
         print_route(route)
         return route
@@ -70,14 +134,50 @@ pub fn Updater.plan(edit self, heading: Heading) -> Route? {
   none
 }
 
+proof fn allows_every_way(
+  choices: Choices,
+  journey: Journey,
+  heading: Heading,
+  allowed: [ReleaseId],
+) {
+  require every id, _ in choices { allowed.has(id) or is_ruled_out(journey, heading, id) }
+  claim every links: Lineup {
+    every route: Route {
+      if is_way(choices, journey, heading, links, route) {
+        is_route_among(choices, allowed, links, journey.goal(heading), route)
+      }
+    }
+  }
+}
+
+// A release is only left out once both the bench's copy and the catalog's were found incomplete.
+spec fn keeps_complete_releases(earlier: Choices, later: Choices) -> Bool {
+  every id, _ in earlier { later.has(id) or was_found_incomplete(id) }
+}
+
+spec fn was_found_incomplete(release: ReleaseId) -> Bool {
+  Bench.defect_of(id: release) returned some(_) and Catalog.defect_of(id: release) returned some(_)
+}
+
 // Plans a route on which every release has a complete copy to stage. Reading a release is slow, so
 // only those on a route are read, and it plans again without one that turns out to be incomplete.
 fn Updater.plan_among(edit self, allowed: [ReleaseId], heading: Heading) -> Plan {
-  claim if succeeds and result is :found(route) { is_safe_route(@catalog.choices, route) }
+  claim identical(@journey, old @journey)
+  claim every id, _ in @catalog.choices { (old @catalog.choices).has(id) }
+  claim if succeeds {
+    keeps_complete_releases(old @catalog.choices, @catalog.choices)
+  }
+
+  claim if succeeds {
+    last Bench.links(_) returned links
+      and planner.is_best(@catalog.choices, allowed, links, @journey.goal(heading), result)
+  }
 
   (links, goal) = (@bench.links(), @journey.goal(heading))
   loop {
-    proposal = planner.plan(narrow(@catalog.choices, allowed), links, goal)
+    invariant keeps_complete_releases(old @catalog.choices, @catalog.choices)
+
+    proposal = planner.plan_among(@catalog.choices, allowed, links, goal)
     :found(route) = proposal else return proposal
     needed = releases_needed(@catalog.choices, heading, route)
     (id, reason) = find_incomplete(@bench, @catalog, needed) else return proposal
@@ -86,6 +186,8 @@ fn Updater.plan_among(edit self, allowed: [ReleaseId], heading: Heading) -> Plan
 }
 
 fn find_incomplete(bench: Bench, catalog: Catalog, ids: Set<ReleaseId>) -> (ReleaseId, Text)? {
+  claim if succeeds and result is some((id, _)) { was_found_incomplete(id) }
+
   for id in ids {
     on_bench = bench.defect_of(id, catalog.releases[id]) else continue
     in_catalog = catalog.defect_of(id) else continue
@@ -106,7 +208,7 @@ fn releases_needed(choices: Choices, heading: Heading, route: Route) -> Set<Rele
 // Returns true if it reached the end, and no release there has failed its self-test. Going onward
 // it tests after each flip, and stops at a failure. Going home it only tests once it's there.
 pub fn Updater.follow(edit self, heading: Heading, route: Route, test_timeout: Duration) -> Bool {
-  proved require is_safe_route(@catalog.choices, route)
+  proved require @can_follow(heading, route)
 
   @journey.heading = heading
   @bench.save_journey(@journey)
