@@ -29,6 +29,7 @@ pub type BenchError =
   | no_such_component(name: Text)
   | bad_journey(reason: Text)
   | links_changed
+  | other_components
   | damaged(ReleaseId, Defect)
 
 pub BenchError is Shown {
@@ -40,6 +41,7 @@ pub BenchError is Shown {
       :no_such_component(name) => "the bench has no link for {name}"
       :bad_journey(reason) => "{journey_name} can't be used: {reason}"
       :links_changed => "something else changed the links during the update"
+      :other_components => "the links aren't for the same components as the update"
       :damaged(id, defect) => "{id} was damaged after it was staged: {defect}"
       :stray_entry(name) => "current/{name} isn't a link to ../releases/{name}/RELEASE"
     }

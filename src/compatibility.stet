@@ -51,8 +51,37 @@ pub type Conflict =
   | unspoken(Requirement)
   | mismatch(Requirement, speaker: ReleaseId, spoken: Versions)
 
+// All that the conflict says is true of the lineup and its releases' manifests.
+pub spec fn is_real(choices: Choices, lineup: [ReleaseId], conflict: Conflict) -> Bool {
+  opaque
+  match conflict {
+    :unavailable(id) => lineup.has(id) and not choices.has(id)
+    :unspoken(needed) => is_required(choices, lineup, needed) and every speaker in lineup {
+      speaker == needed.listener
+        or (choices.has(speaker) and not choices[speaker].speaks.has(needed.message))
+    }
+    :mismatch(needed, speaker, spoken) => is_required(choices, lineup, needed)
+      and lineup.has(speaker)
+      and speaker != needed.listener
+      and choices.has(speaker)
+      and choices[speaker].speaks.get(needed.message) == spoken
+      and every version in spoken { not needed.accepted.has(version) }
+  }
+}
+
+pub spec fn is_required(choices: Choices, lineup: [ReleaseId], needed: Requirement) -> Bool {
+  lineup.has(needed.listener)
+    and choices.has(needed.listener)
+    and choices[needed.listener].accepts.get(needed.message) == needed.accepted
+}
+
+pub spec fn are_real(choices: Choices, lineup: [ReleaseId], found: [Conflict]) -> Bool {
+  every conflict in found { is_real(choices, lineup, conflict) }
+}
+
 pub fn conflicts(choices: Choices, lineup: [ReleaseId]) -> List<Conflict> {
   claim result.is_empty() == is_safe(choices, lineup)
+  claim are_real(choices, lineup, result)
 
   missing = lineup.filter(id => not choices.has(id))
   if not missing.is_empty() { return missing.map(id => Conflict.unavailable(id)) }
@@ -68,8 +97,9 @@ pub fn conflicts(choices: Choices, lineup: [ReleaseId]) -> List<Conflict> {
 }
 
 fn conflicts_of(listener: ReleaseId, choices: Choices, lineup: [ReleaseId]) -> List<Conflict> {
-  proved require choices.has(listener), every id in lineup { choices.has(id) }
+  proved require lineup.has(listener), every id in lineup { choices.has(id) }
   claim result.is_empty() == is_served(choices, lineup, listener)
+  claim are_real(choices, lineup, result)
 
   var found = List<Conflict>()
   for message, accepted in choices[listener].accepts {
@@ -80,8 +110,9 @@ fn conflicts_of(listener: ReleaseId, choices: Choices, lineup: [ReleaseId]) -> L
 }
 
 fn Requirement.conflicts(self, choices: Choices, lineup: [ReleaseId]) -> List<Conflict> {
-  proved require every id in lineup { choices.has(id) }
+  proved require is_required(choices, lineup, self), every id in lineup { choices.has(id) }
   claim result.is_empty() == receives(choices, lineup, @listener, @message, @accepted)
+  claim are_real(choices, lineup, result)
 
   var found = List<Conflict>(), is_spoken = false
   for at, speaker in lineup {

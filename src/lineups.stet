@@ -31,6 +31,10 @@ pub fn ReleaseId.path(self) -> Text { "{@component}/{@name}" }
 // A release for each component of a bench, in the order of the components' names.
 pub type Lineup = List<ReleaseId>
 
+pub fn have_same_components(a: [ReleaseId], b: [ReleaseId]) -> Bool {
+  a.size == b.size and every at in 0..a.size { a[at].component == b[at].component }
+}
+
 // Puts each of `releases` in its component's place.
 pub fn changed(lineup: [ReleaseId], releases: [ReleaseId]) -> Lineup {
   lineup.map(id => releases.first_where(other => other.component == id.component) else id)

@@ -424,6 +424,20 @@ test "a damaged record of an update is reported, and not replaced" {
   })
 }
 
+test "a recorded target for other components is an error, and not a dead end with no conflict" {
+  with_bench(() => {
+    var journey = journeys.Journey.new(lineup(home))
+    journey.target = lineup(each("camera=1", "radar=1 planning=1 camera=1"))
+    io.save("bench/unfinished-update.json", json.encode(journey))
+    expect halfway("resume") == CommandResult {
+      exit_code: 1,
+      stderr: "halfway: the links aren't for the same components as the update\n",
+    }
+
+    expect halfway("rollback").exit_code == 0
+  })
+}
+
 // Gives a release in the catalog a self-test, and returns the path that a bench runs it by.
 fn add_self_test(release: Str, script: Script) -> Text {
   path = samples.id(release).path()

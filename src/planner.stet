@@ -1,7 +1,7 @@
 // Searches for an order of flips in which every lineup is safe.
-import ./blockages { Blockage }
+import ./blockages { Blockage, explains }
 import ./compatibility { Choices, conflicts, is_safe, narrow }
-import ./lineups { Lineup, ReleaseId }
+import ./lineups { Lineup, ReleaseId, have_same_components }
 
 // The lineups that a bench goes through, beginning with the one that it has.
 pub type Route = List<Lineup>
@@ -27,6 +27,11 @@ pub spec fn is_route(choices: Choices, start: Lineup, goal: Lineup, route: [Line
     and every i in 1..route.size {
       is_flip(route[i - 1], route[i]) and is_safe(choices, route[i])
     }
+}
+
+pub spec fn can_reach(choices: Choices, start: Lineup, end: Lineup) -> Bool {
+  opaque
+  start == end or any route: Route { is_route(choices, start, end, route) }
 }
 
 // A bridge is a release that's in neither the start nor the goal.
@@ -71,7 +76,9 @@ pub spec fn is_best(
 }
 
 pub fn plan_among(choices: Choices, allowed: [ReleaseId], start: Lineup, goal: Lineup) -> Plan {
+  proved require have_same_components(start, goal)
   claim is_best(choices, allowed, start, goal, result)
+  claim if result is :blocked(blockage) { explains(narrow(choices, allowed), goal, blockage) }
 
   fewer = narrow(choices, allowed)
   prove every route: Route {
@@ -83,6 +90,9 @@ pub fn plan_among(choices: Choices, allowed: [ReleaseId], start: Lineup, goal: L
 
 // Finds the shortest route without bridges, or failing that, the shortest with them.
 pub fn plan(choices: Choices, start: Lineup, goal: Lineup) -> Plan {
+  proved require have_same_components(start, goal)
+  claim if result is :blocked(blockage) { explains(choices, goal, blockage) }
+  claim if result is :blocked(:dead_end(closest, _)) { can_reach(choices, start, closest) }
   claim if result is :found(route) { is_route(choices, start, goal, route) }
   claim every route: Route {
     if is_route(choices, start, goal, route) { result is :found(_) }
@@ -106,6 +116,9 @@ pub fn plan(choices: Choices, start: Lineup, goal: Lineup) -> Plan {
 
 // Finds a route with the fewest flips.
 fn search(choices: Choices, start: Lineup, goal: Lineup) -> Plan {
+  proved require have_same_components(start, goal)
+  claim if result is :blocked(blockage) { explains(choices, goal, blockage) }
+  claim if result is :blocked(:dead_end(closest, _)) { can_reach(choices, start, closest) }
   claim if result is :found(route) { is_route(choices, start, goal, route) }
   claim every route: Route {
     if is_route(choices, start, goal, route) { result is :found(_) }
@@ -123,6 +136,22 @@ fn search(choices: Choices, start: Lineup, goal: Lineup) -> Plan {
     if is_route(choices, start, goal, route) {
       stays_inside(choices, start, goal, reached, route, route.size - 1)
     }
+  }
+
+  prove every i in 0..reached.size { have_same_components(reached.key_at(i), goal) } by {
+    keeps_components(choices, reached, goal, i)
+  }
+
+  prove every i in 0..reached.size {
+    every at in 0..goal.size {
+      if reached.key_at(i)[at] != goal[at] {
+        is_flip(reached.key_at(i), reached.key_at(i).with_item_at(at, goal[at]))
+      }
+    }
+  }
+
+  prove every i in 0..reached.size { can_reach(choices, start, reached.key_at(i)) } by {
+    is_reached(choices, reached, i)
   }
 
   :blocked(blockages.dead_end(choices, reached.keys(), goal))
@@ -259,4 +288,47 @@ proof fn stays_inside(
   claim reached.has(route[at])
 
   if at > 0 { stays_inside(choices, start, goal, reached, route, at - 1) }
+}
+
+// No flip changes which components a lineup has.
+proof fn keeps_components(choices: Choices, reached: Reached, goal: Lineup, at: Int) {
+  require is_tree(choices, reached), 0 <= at < reached.size
+  require have_same_components(reached.key_at(0), goal)
+  claim have_same_components(reached.key_at(at), goal)
+  decreases at
+
+  if at > 0 {
+    keeps_components(choices, reached, goal, reached.value_at(at))
+  }
+}
+
+spec fn can_reach_within(choices: Choices, start: Lineup, end: Lineup, flips: Int) -> Bool {
+  opaque
+  start == end or any route: Route {
+    route.size <= flips + 1 and is_route(choices, start, end, route)
+  }
+}
+
+proof fn is_reached(choices: Choices, reached: Reached, at: Int) {
+  require is_tree(choices, reached), 0 <= at < reached.size
+  claim can_reach_within(choices, reached.key_at(0), reached.key_at(at), at)
+  decreases at
+
+  if at > 0 {
+    (start, end, parent) = (reached.key_at(0), reached.key_at(at), reached.value_at(at))
+    is_reached(choices, reached, parent)
+    if reached.key_at(parent) == start { route_reaches(choices, start, end, [start, end], at) }
+    prove every route: Route {
+      if route.size <= parent + 1 and is_route(choices, start, reached.key_at(parent), route) {
+        can_reach_within(choices, start, end, at)
+      }
+    } by {
+      route_reaches(choices, start, end, route + [end], at)
+    }
+  }
+}
+
+proof fn route_reaches(choices: Choices, start: Lineup, end: Lineup, route: Route, flips: Int) {
+  require is_route(choices, start, end, route), route.size <= flips + 1
+  claim can_reach_within(choices, start, end, flips)
 }

@@ -1,9 +1,9 @@
 // Plans routes for a real bench, and takes the bench along them.
 import io
-import ./benches { Bench }
-import ./blockages { Blockage }
+import ./benches { Bench, BenchError }
+import ./blockages { Blockage, explains }
 import ./catalogs { Catalog }
-import ./compatibility { Choices, conflicts }
+import ./compatibility { Choices, conflicts, narrow }
 import ./journeys { Heading, Journey }
 import ./lineups { Lineup, ReleaseId, describe }
 import ./planner { Plan, Route, has_no_bridge, is_route, is_route_among }
@@ -93,6 +93,16 @@ pub fn Updater.plan(edit self, heading: Heading) -> Route? {
   claim if succeeds and result is some(route) { begins_at_links(route) }
   claim if succeeds and result is none { has_no_way(self, heading) }
 
+  // It then prints conflicts that are real, among all the releases that aren't ruled out.
+  claim if succeeds and result is none {
+    last print_blockage(goal, blockage) returned _
+      and goal == @journey.goal(heading)
+      and any allowed: List<ReleaseId> {
+        allows_all(@catalog.choices, @journey, heading, allowed)
+          and explains(narrow(@catalog.choices, allowed), goal, blockage)
+      }
+  }
+
   // It only goes onward by a bridge if every way needs one.
   claim if succeeds and heading is :onward and result is some(chosen) {
     every route: Route {
@@ -111,7 +121,7 @@ pub fn Updater.plan(edit self, heading: Heading) -> Route? {
   preferences = @journey.preferences(heading, @catalog.choices.keys())
   for at, allowed in preferences {
     invariant every id, _ in @catalog.choices { (old @catalog.choices).has(id) }
-    invariant if at == preferences.size { has_no_way(self, heading) }
+    invariant at < preferences.size
 
     proposal = @plan_among(allowed, heading)
     if at == preferences.size - 1 {
@@ -123,15 +133,27 @@ pub fn Updater.plan(edit self, heading: Heading) -> Route? {
         print_route(route)
         return route
       }
-      :blocked(blockage) => if at == preferences.size - 1 { print_blockage(goal, blockage) }
+      :blocked(blockage) => if at == preferences.size - 1 {
+        print_blockage(goal, blockage)
+        if heading is :onward {
+          for id in @journey.failed { Console.print("  {id} is ruled out by its failed self-test") }
+        }
+
+        return none
+      }
     }
   }
 
-  if heading is :onward {
-    for id in @journey.failed { Console.print("  {id} is ruled out by its failed self-test") }
-  }
+  panic("the last preference ends with a route or a blockage")
+}
 
-  none
+spec fn allows_all(
+  choices: Choices,
+  journey: Journey,
+  heading: Heading,
+  allowed: [ReleaseId],
+) -> Bool {
+  every id, _ in choices { allowed.has(id) or is_ruled_out(journey, heading, id) }
 }
 
 proof fn allows_every_way(
@@ -140,7 +162,7 @@ proof fn allows_every_way(
   heading: Heading,
   allowed: [ReleaseId],
 ) {
-  require every id, _ in choices { allowed.has(id) or is_ruled_out(journey, heading, id) }
+  require allows_all(choices, journey, heading, allowed)
   claim every links: Lineup {
     every route: Route {
       if is_way(choices, journey, heading, links, route) {
@@ -173,7 +195,12 @@ fn Updater.plan_among(edit self, allowed: [ReleaseId], heading: Heading) -> Plan
       and planner.is_best(@catalog.choices, allowed, links, @journey.goal(heading), result)
   }
 
+  claim if succeeds and result is :blocked(blockage) {
+    explains(narrow(@catalog.choices, allowed), @journey.goal(heading), blockage)
+  }
+
   (links, goal) = (@bench.links(), @journey.goal(heading))
+  if not lineups.have_same_components(links, goal) { fail BenchError.other_components }
   loop {
     invariant keeps_complete_releases(old @catalog.choices, @catalog.choices)
 
@@ -261,6 +288,8 @@ fn print_route(route: [Lineup]) {
 }
 
 pub fn print_blockage(goal: Lineup, blockage: Blockage) {
+  claim every line in blockage.lines() { Console.print(line) called }
+
   Console.print("no safe sequence leads to {describe(goal)}")
   for line in blockage.lines() { Console.print(line) }
 }
