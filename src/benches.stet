@@ -68,6 +68,8 @@ pub fn Bench.open_to_read(path: Path) -> Bench {
 }
 
 pub fn Bench.open_to_edit(path: Path) -> Bench {
+  claim never uses files except [files.read, io.Folder.open_to_edit, io.Folder.lock, io.Folder.sync]
+
   bench = Bench.locked(path, io.Folder.open_to_edit(path), shared: false)
 
   // A killed run may not have synced its last rename. Plans build on the links that they find, so a

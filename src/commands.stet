@@ -1,12 +1,13 @@
 // What each command does with a bench.
 import io
 import ./benches { Bench, BenchError }
+import ./blockages
 import ./catalogs { Catalog }
 import ./compatibility { conflicts }
 import ./journeys { Journey }
 import ./lineups { Lineup, ReleaseId, describe }
 import ./releases { Defect }
-import ./updater { Updater }
+import ./updater { Updater, print_blockage }
 
 pub table Outcome | exit_code: u8 {
   done            | 0
@@ -32,6 +33,29 @@ pub fn init(
   wanted: [ReleaseId],
   test_timeout: Duration,
 ) -> Outcome {
+  // A blocked init has only read files. It hasn't even made the bench's folder.
+  claim never uses files except [
+    files.read,
+    Bench.create,
+    Bench.stage,
+    Bench.link_all,
+    Bench.passes_self_test,
+  ]
+  claim never uses programs except [Bench.passes_self_test]
+  claim if succeeds and result is :blocked {
+    Bench.create never called
+      and Bench.stage never called
+      and Bench.link_all never called
+      and Bench.passes_self_test never called
+  }
+
+  // It prints at least one conflict, and each is real.
+  claim if succeeds and result is :blocked { print_blockage called }
+  claim before print_blockage(goal, blockage) {
+    last compatibility.conflicts(choices, _) returned _
+      and blockages.explains(choices, goal, blockage)
+  }
+
   lineup = wanted.sorted_by(id => id.component[..])
   var catalog = Catalog.open(catalog_path, lineup)
   for id in lineup {
@@ -42,7 +66,7 @@ pub fn init(
 
   found = conflicts(catalog.choices, lineup)
   if not found.is_empty() {
-    updater.print_blockage(lineup, :unsafe_goal(found))
+    print_blockage(lineup, :unsafe_goal(found))
     return :blocked
   }
 
@@ -59,6 +83,7 @@ pub fn init(
 
 pub fn plan(bench_path: Path, catalog_path: Path, wanted: [ReleaseId]) -> Outcome {
   claim never uses files except [files.read, io.Folder.lock]
+  claim never uses programs
 
   bench = Bench.open_to_read(bench_path)
   journey = journey_to(bench, wanted)
@@ -72,6 +97,10 @@ pub fn update(
   wanted: [ReleaseId],
   test_timeout: Duration,
 ) -> Outcome {
+  // All changes are made by following a route, and a blocked update follows none.
+  claim never uses files except [files.read, Bench.open_to_edit, Updater.follow]
+  claim never uses programs except [Updater.follow]
+  claim if succeeds and result is :blocked { Updater.follow never called }
   claim if succeeds and result is :blocked {
     Bench.flip never called and Bench.stage never called and Bench.save_journey never called
   }
@@ -117,6 +146,14 @@ fn carry_on(edit run: Updater, test_timeout: Duration) -> Outcome {
 }
 
 pub fn rollback(bench_path: Path, catalog_path: Path?, test_timeout: Duration) -> Outcome {
+  // As with an update, one that's blocked or refused changes nothing.
+  claim never uses files except [files.read, Bench.open_to_edit, Updater.follow]
+  claim never uses programs except [Updater.follow]
+  claim if succeeds and result is :blocked | :refused { Updater.follow never called }
+
+  // It's only blocked if the plan says that there's no way home.
+  claim if succeeds and result is :blocked { last Updater.plan(heading: :homeward) returned none }
+
   bench = Bench.open_to_edit(bench_path)
   journey = bench.journey() else {
     io.print_error("halfway: no update is unfinished. To undo one, update to the earlier releases")
@@ -129,6 +166,8 @@ pub fn rollback(bench_path: Path, catalog_path: Path?, test_timeout: Duration) -
 }
 
 pub fn status(bench_path: Path) -> Outcome {
+  claim never uses files except [files.read, io.Folder.lock]
+
   bench = Bench.open_to_read(bench_path)
   links = bench.links()
   Console.print("linked {describe(links)}")

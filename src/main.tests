@@ -381,7 +381,9 @@ test "with no way onward or home, the links stay until a catalog gives one" {
     stop_halfway()
     for name in ["1", "2"] { remove_file("bench/releases/planning/{name}/bin/program") }
     expect run_command("resume -b bench").exit_code == 5
+    before = bench_files()
     expect run_command("rollback -b bench").exit_code == 3
+    expect bench_files() == before
     expect linked() == "camera=2 planning=bridge radar=1"
     expect halfway("resume").exit_code == 0
     expect linked() == target
