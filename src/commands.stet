@@ -136,6 +136,12 @@ pub fn resume(bench_path: Path, catalog_path: Path?, test_timeout: Duration) -> 
 
 // Goes on to the target if there's still a way, and otherwise home.
 fn carry_on(edit run: Updater, test_timeout: Duration) -> Outcome {
+  // It only gives up if there's no way home, or a self-test has failed there.
+  claim if succeeds and result is :needs_attention {
+    last Updater.plan(heading: :homeward) returned none
+      or last Updater.follow(heading: :homeward) returned false
+  }
+
   // Each failed attempt rules out one more release, so this ends.
   while run.journey.heading is :onward and run.plan_onward() is some(route) {
     if run.follow(:onward, route, test_timeout) { return :done }

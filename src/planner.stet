@@ -34,6 +34,14 @@ pub spec fn can_reach(choices: Choices, start: Lineup, end: Lineup) -> Bool {
   start == end or any route: Route { is_route(choices, start, end, route) }
 }
 
+// From anywhere on the route, undoing its flips is a safe route back to its start.
+pub spec fn is_reversible(choices: Choices, route: [Lineup]) -> Bool {
+  opaque
+  every at in 0..route.size {
+    is_route(choices, route[at], route[0], route[..at + 1].reversed())
+  }
+}
+
 // A bridge is a release that's in neither the start nor the goal.
 pub spec fn has_no_bridge(start: Lineup, goal: Lineup, route: [Lineup]) -> Bool {
   every lineup in route {
@@ -331,4 +339,18 @@ proof fn is_reached(choices: Choices, reached: Reached, at: Int) {
 proof fn route_reaches(choices: Choices, start: Lineup, end: Lineup, route: Route, flips: Int) {
   require is_route(choices, start, end, route), route.size <= flips + 1
   claim can_reach_within(choices, start, end, flips)
+}
+
+pub proof fn safe_start_is_reversible(choices: Choices, goal: Lineup, route: Route) {
+  require route.size > 0, is_route(choices, route[0], goal, route), is_safe(choices, route[0])
+  claim is_reversible(choices, route)
+
+  prove every i in 1..route.size { is_flip(route[i], route[i - 1]) } by {
+    flip_can_be_undone(route[i - 1], route[i])
+  }
+}
+
+proof fn flip_can_be_undone(from: Lineup, to: Lineup) {
+  require is_flip(from, to)
+  claim is_flip(to, from)
 }

@@ -3,10 +3,10 @@ import io
 import ./benches { Bench, BenchError }
 import ./blockages { Blockage, explains }
 import ./catalogs { Catalog }
-import ./compatibility { Choices, conflicts, narrow }
+import ./compatibility { Choices, conflicts, is_safe, narrow }
 import ./journeys { Heading, Journey }
 import ./lineups { Lineup, ReleaseId, describe }
-import ./planner { Plan, Route, has_no_bridge, is_route, is_route_among }
+import ./planner { Plan, Route, has_no_bridge, is_reversible, is_route, is_route_among }
 import ./releases { Defect }
 
 pub type Updater { bench: Bench, pub readonly catalog: Catalog, pub readonly journey: Journey }
@@ -54,6 +54,11 @@ pub spec fn Updater.can_follow(self, heading: Heading, route: [Lineup]) -> Bool 
   route.size > 0 and is_way(@catalog.choices, @journey, heading, route[0], route)
 }
 
+// A route that sets out from home can be followed back, unless it has at most one flip.
+pub spec fn Updater.keeps_way_home(self, route: [Lineup]) -> Bool {
+  route.first() != @journey.home or route.size <= 2 or is_reversible(@catalog.choices, route)
+}
+
 spec fn begins_at_links(route: [Lineup]) -> Bool {
   last Bench.links(_) returned links and route.first() == links
 }
@@ -71,10 +76,27 @@ pub fn Updater.plan_onward(edit self) -> Route? {
   claim identical(@journey, old @journey)
   claim if succeeds and result is some(route) { @can_follow(:onward, route) }
   claim if succeeds and result is some(route) { begins_at_links(route) }
+  claim if succeeds and result is some(route) { @keeps_way_home(route) }
+
+  // A route that was found is passed on as it is. It's only refused at a home that isn't safe.
+  claim if succeeds and result is some(route) {
+    last Updater.plan(heading: :onward) returned some(route)
+  }
+
+  claim if succeeds and result is none {
+    has_no_way(self, :onward)
+      or (last Bench.links(_) returned links
+        and links == @journey.home
+        and not is_safe(@catalog.choices, links))
+  }
 
   route = try @plan(:onward)
+  if route[0] != @journey.home { return route }
   found = conflicts(@catalog.choices, @journey.home)
-  if route[0] != @journey.home or found.is_empty() { return route }
+  if found.is_empty() {
+    proof planner.safe_start_is_reversible(@catalog.choices, @journey.target, route)
+    return route
+  }
 
   Console.print("there would be no way home to {describe(@journey.home)}")
   for conflict in found { Console.print("  {conflict}") }
@@ -111,6 +133,11 @@ pub fn Updater.plan(edit self, heading: Heading) -> Route? {
         has_no_bridge(chosen[0], @journey.target, chosen)
       }
     }
+  }
+
+  // Each release that the route needs was read and found complete, and no such one was left out.
+  claim if succeeds and result is some(route) {
+    were_found_complete(releases_needed(@catalog.choices, heading, route))
   }
 
   claim if succeeds {
@@ -181,6 +208,12 @@ spec fn was_found_incomplete(release: ReleaseId) -> Bool {
   Bench.defect_of(id: release) returned some(_) and Catalog.defect_of(id: release) returned some(_)
 }
 
+spec fn were_found_complete(ids: Set<ReleaseId>) -> Bool {
+  every release in ids {
+    Bench.defect_of(id: release) returned none or Catalog.defect_of(id: release) returned none
+  }
+}
+
 // Plans a route on which every release has a complete copy to stage. Reading a release is slow, so
 // only those on a route are read, and it plans again without one that turns out to be incomplete.
 fn Updater.plan_among(edit self, allowed: [ReleaseId], heading: Heading) -> Plan {
@@ -199,6 +232,10 @@ fn Updater.plan_among(edit self, allowed: [ReleaseId], heading: Heading) -> Plan
     explains(narrow(@catalog.choices, allowed), @journey.goal(heading), blockage)
   }
 
+  claim if succeeds and result is :found(route) {
+    were_found_complete(releases_needed(@catalog.choices, heading, route))
+  }
+
   (links, goal) = (@bench.links(), @journey.goal(heading))
   if not lineups.have_same_components(links, goal) { fail BenchError.other_components }
   loop {
@@ -214,6 +251,7 @@ fn Updater.plan_among(edit self, allowed: [ReleaseId], heading: Heading) -> Plan
 
 fn find_incomplete(bench: Bench, catalog: Catalog, ids: Set<ReleaseId>) -> (ReleaseId, Text)? {
   claim if succeeds and result is some((id, _)) { was_found_incomplete(id) }
+  claim if succeeds and result is none { were_found_complete(ids) }
 
   for id in ids {
     on_bench = bench.defect_of(id, catalog.releases[id]) else continue
@@ -227,6 +265,12 @@ fn find_incomplete(bench: Bench, catalog: Catalog, ids: Set<ReleaseId>) -> (Rele
 // The releases that are linked after any flip, or at the end. The way back along an onward route
 // also needs those at its start, unless no flip may return there.
 fn releases_needed(choices: Choices, heading: Heading, route: Route) -> Set<ReleaseId> {
+  claim every at, lineup in route {
+    if at > 0 or (heading is :onward and is_safe(choices, lineup)) {
+      every id in lineup { result.has(id) }
+    }
+  }
+
   may_return = heading is :onward and conflicts(choices, route[0]).is_empty()
   first = if may_return { 0 } else { min(1, route.size - 1) }
   Set.of(route[first..].flat_map(lineup => lineup))
@@ -235,19 +279,38 @@ fn releases_needed(choices: Choices, heading: Heading, route: Route) -> Set<Rele
 // Returns true if it reached the end, and no release there has failed its self-test. Going onward
 // it tests after each flip, and stops at a failure. Going home it only tests once it's there.
 pub fn Updater.follow(edit self, heading: Heading, route: Route, test_timeout: Duration) -> Bool {
-  proved require @can_follow(heading, route)
+  proved require @can_follow(heading, route), heading is :homeward or @keeps_way_home(route)
+
+  // No link moves until the route and the way back along it are staged, and the bench has a record
+  // of that and of its home.
+  claim before Bench.flip(_, _, _, _) {
+    every id in releases_needed(old @catalog.choices, heading, route) {
+      Bench.stage(id: id) returned _
+    }
+  }
+
+  claim before Bench.flip(_, _, _, _) {
+    last Bench.save_journey(_, saved) returned _
+      and saved.home == old @journey.home
+      and saved.target == old @journey.target
+      and saved.heading == heading
+      and every id in releases_needed(old @catalog.choices, heading, route) { saved.staged.has(id) }
+  }
 
   @journey.heading = heading
   @bench.save_journey(@journey)
 
   // Everything is staged before the first flip, so that a lost catalog can't strand the bench.
-  for id in releases_needed(@catalog.choices, heading, route) {
+  needed = releases_needed(@catalog.choices, heading, route)
+  for id in needed {
     if @bench.stage(@catalog, id) { Console.print("staged {id}") }
-    @journey.staged.add(id)
   }
 
+  @journey.staged.add_all(needed)
   @bench.save_journey(@journey)
   for step, lineup in route {
+    invariant @journey.staged.has_all(needed)
+
     if step > 0 {
       id = @bench.flip(@catalog, route[step - 1], lineup)
       Console.print("flipped to {id}")
