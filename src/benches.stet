@@ -113,8 +113,13 @@ pub fn Bench.save_journey(self, journey: Journey) {
   @folder.save(journey_name, json.pretty(json.encode(journey)))
 }
 
+// The lock only keeps out other runs, and not a person or a self-test that changes a link.
+pub fn Bench.check_links(self, expected: Lineup) {
+  if @links() != expected { fail BenchError.links_changed }
+}
+
 pub fn Bench.end_journey(self, goal: Lineup) {
-  if @links() != goal { fail BenchError.links_changed }
+  @check_links(goal)
   @folder.remove(journey_name)
 }
 
@@ -186,9 +191,7 @@ pub fn Bench.flip(self, catalog: Catalog, from: Lineup, to: Lineup) -> ReleaseId
   @clear_scratch()
   @folder.make_folders(scratch)
   @draft_link(catalog.releases[id], id)
-
-  // The lock only keeps out other runs, and not a person who changes a link by hand.
-  if @links() != from { fail BenchError.links_changed }
+  @check_links(from)
   @folder.rename("{scratch}/{id.component}", "current/{id.component}")
   @clear_scratch()
   id
@@ -217,6 +220,16 @@ pub fn Bench.passes_self_test(
   id: ReleaseId,
   timeout: Duration,
 ) -> Bool {
+  // It passes only if its own program did, and the links' releases were then found complete.
+  claim if succeeds and result and catalog.releases[id].manifest.self_test is some(program) {
+    self_tests.run(program: "{staged_path(id)}/{program}") returned none
+      and after self_tests.run(_, _, _) returned _ {
+        every linked in links {
+          not catalog.choices.has(linked) or Bench.defect_of(id: linked) returned none
+        }
+      }
+  }
+
   program = catalog.releases[id].manifest.self_test else return true
   var failure = self_tests.run(@path, "{staged_path(id)}/{program}", timeout)
 

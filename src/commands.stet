@@ -7,7 +7,7 @@ import ./compatibility { conflicts }
 import ./journeys { Journey }
 import ./lineups { Lineup, ReleaseId, describe }
 import ./releases { Defect }
-import ./updater { Updater, print_blockage }
+import ./updater { Updater, has_arrived, has_true_verdicts, print_blockage }
 
 pub table Outcome | exit_code: u8 {
   done            | 0
@@ -16,6 +16,8 @@ pub table Outcome | exit_code: u8 {
   went_home       | 4
   needs_attention | 5
 }
+
+claim every outcome: Outcome { (outcome.exit_code == 0) == (outcome is :done) }
 
 pub fn seal(release_path: Path) -> Outcome {
   count = releases.seal(io.Folder.open_to_edit(release_path)) catch Defect(defect) {
@@ -56,6 +58,13 @@ pub fn init(
       and blockages.explains(choices, goal, blockage)
   }
 
+  // It's done only if the links are the wanted releases, and each has passed its self-test.
+  claim if succeeds and result is :done {
+    last Bench.links(_) returned links
+      and is_permutation(links, wanted)
+      and every release in links { Bench.passes_self_test(id: release) returned true }
+  }
+
   lineup = wanted.sorted_by(id => id.component[..])
   var catalog = Catalog.open(catalog_path, lineup)
   for id in lineup {
@@ -77,8 +86,17 @@ pub fn init(
 
   bench.link_all(catalog, lineup)
   Console.print("linked {describe(lineup)}")
-  failures = lineup.count(id => not bench.passes_self_test(catalog, lineup, id, test_timeout))
-  if failures == 0 { :done } else { :needs_attention }
+  var have_passed = true
+  for at, id in lineup {
+    invariant if have_passed {
+      every release in lineup[..at] { Bench.passes_self_test(id: release) returned true }
+    }
+
+    if not bench.passes_self_test(catalog, lineup, id, test_timeout) { have_passed = false }
+  }
+
+  bench.check_links(lineup)
+  if have_passed { :done } else { :needs_attention }
 }
 
 pub fn plan(bench_path: Path, catalog_path: Path, wanted: [ReleaseId]) -> Outcome {
@@ -105,6 +123,15 @@ pub fn update(
     Bench.flip never called and Bench.stage never called and Bench.save_journey never called
   }
 
+  // It's done only if the links are the target, and each has passed its self-test.
+  claim if succeeds and result is :done {
+    last journey_to(wanted: wanted) returned journey and has_arrived(journey, journey.target)
+  }
+
+  claim if succeeds and result is :went_home {
+    last journey_to(wanted: wanted) returned journey and has_arrived(journey, journey.home)
+  }
+
   bench = Bench.open_to_edit(bench_path)
   journey = journey_to(bench, wanted)
   var run = Updater.new(bench, catalog_path, journey)
@@ -114,6 +141,25 @@ pub fn update(
 
 // An update that takes over from an unfinished one keeps that one's home.
 fn journey_to(bench: Bench, wanted: [ReleaseId]) -> Journey {
+  // The target has each wanted release, and is otherwise home.
+  claim if succeeds {
+    result.target.size == result.home.size
+      and (every id in wanted { result.target.has(id) })
+      and every at, id in result.target { wanted.has(id) or id == result.home[at] }
+  }
+
+  // Its home and verdicts are the unfinished update's, or else only the links are taken as tested.
+  claim if succeeds {
+    (last Bench.journey(_) returned some(saved)
+        and result.home == saved.home
+        and result.tested == saved.tested
+        and result.failed == saved.failed)
+      or (last Bench.journey(_) returned none
+        and last Bench.links(_) returned links
+        and result.home == links
+        and result.tested == links)
+  }
+
   earlier = bench.journey() else Journey.new(bench.links())
   target = lineups.changed(earlier.home, wanted)
   if wanted.first_where(id => not target.has(id)) is some(unknown) {
@@ -124,6 +170,15 @@ fn journey_to(bench: Bench, wanted: [ReleaseId]) -> Journey {
 }
 
 pub fn resume(bench_path: Path, catalog_path: Path?, test_timeout: Duration) -> Outcome {
+  claim if succeeds and result is :done {
+    last Bench.journey(_) returned found
+      and if found is some(journey) { has_arrived(journey, journey.target) }
+  }
+
+  claim if succeeds and result is :went_home {
+    last Bench.journey(_) returned some(journey) and has_arrived(journey, journey.home)
+  }
+
   bench = Bench.open_to_edit(bench_path)
   journey = bench.journey() else {
     Console.print("no update is unfinished, and the links are {describe(bench.links())}")
@@ -142,8 +197,15 @@ fn carry_on(edit run: Updater, test_timeout: Duration) -> Outcome {
       or last Updater.follow(heading: :homeward) returned false
   }
 
+  claim if succeeds and result is :done { has_arrived(old run.journey, old run.journey.target) }
+  claim if succeeds and result is :went_home { has_arrived(old run.journey, old run.journey.home) }
+
   // Each failed attempt rules out one more release, so this ends.
   while run.journey.heading is :onward and run.plan_onward() is some(route) {
+    invariant has_true_verdicts(old run.journey, run.journey)
+    invariant run.journey.home == old run.journey.home
+      and run.journey.target == old run.journey.target
+
     if run.follow(:onward, route, test_timeout) { return :done }
   }
 
@@ -156,6 +218,10 @@ pub fn rollback(bench_path: Path, catalog_path: Path?, test_timeout: Duration) -
   claim never uses files except [files.read, Bench.open_to_edit, Updater.follow]
   claim never uses programs except [Updater.follow]
   claim if succeeds and result is :blocked | :refused { Updater.follow never called }
+
+  claim if succeeds and result is :done {
+    last Bench.journey(_) returned some(journey) and has_arrived(journey, journey.home)
+  }
 
   // It's only blocked if the plan says that there's no way home.
   claim if succeeds and result is :blocked { last Updater.plan(heading: :homeward) returned none }

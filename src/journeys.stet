@@ -30,6 +30,11 @@ pub fn Journey.goal(self, heading: Heading) -> Lineup {
 }
 
 pub fn Journey.record_test(edit self, id: ReleaseId, has_passed: Bool) {
+  claim every other in @tested { other == id or (old @tested).has(other) }
+  claim every other: ReleaseId {
+    @failed.has(other) == if other == id { not has_passed } else { (old @failed).has(other) }
+  }
+
   @tested = lineups.changed(@tested, [id])
   if has_passed { @failed.swap_remove(id) } else { @failed.add(id) }
 }

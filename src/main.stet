@@ -1,9 +1,11 @@
 // The command line of halfway, and its exit codes.
 import cli
 import io
+import ./benches
 import ./commands { Outcome }
 import ./lineups { ReleaseId }
 import ./releases
+import ./updater
 
 // Updates a bench's release links one at a time, so that the linked releases always work together.
 type Command =
@@ -51,6 +53,11 @@ UpdateOptions is cli.Cli { bench as "-b --bench DIR", catalog as "-c --catalog D
 RecoveryOptions is cli.Cli { bench as "-b --bench DIR", catalog as "-c --catalog DIR" }
 StatusOptions is cli.Cli { bench as "-b --bench DIR" }
 
+// A link is only moved, and an update only ended, by the functions whose claims say when.
+claim never uses io.Folder.rename except [benches.Bench.flip]
+claim never uses benches.Bench.flip except [updater.Updater.follow]
+claim never uses benches.Bench.end_journey except [updater.Updater.follow]
+
 fn run(command: Command) -> Outcome {
   match command {
     :seal(folder) => commands.seal(folder.path())
@@ -69,6 +76,14 @@ fn run(command: Command) -> Outcome {
 }
 
 fn main() -> u8 {
+  // A command that changes the links only exits with 0 if it says that it's done.
+  claim if result == 0 {
+    (not commands.init called or commands.init returned :done)
+      and (not commands.update called or commands.update returned :done)
+      and (not commands.resume called or commands.resume returned :done)
+      and (not commands.rollback called or commands.rollback returned :done)
+  }
+
   command = cli.read<Command>("halfway") catch e { return cli.report(e) }
   outcome = run(command) catch e {
     io.print_error("halfway: {e}")

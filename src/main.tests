@@ -702,3 +702,16 @@ test "a damaged home is repaired before the first flip, so the way back needs no
     expect status() == CommandResult { stdout: "linked {home}\n" }
   })
 }
+
+test "a link that's changed during the last self-test isn't reported as done" {
+  with_catalog(() => {
+    _ = add_self_test("planning=2", Script { steps: [:sleep(20s)] })
+    verb = each("init", "update")
+    if verb == "update" { expect halfway("init {home}").exit_code == 0 }
+    command = start_command("{verb} {target} -b bench -c catalog")
+    expect command.wait_for_exit(10s) is none and linked() == target
+    link_by_hand("radar", "../releases/radar/1")
+    expect command.wait_for_exit(1m) == 1
+    expect command.stderr() == "halfway: something else changed the links during the update\n"
+  })
+}

@@ -14,6 +14,8 @@ pub type Updater { bench: Bench, pub readonly catalog: Catalog, pub readonly jou
 // Besides the catalog's releases, plans may use the bench's own copies of those that are linked,
 // that were linked at home, or that this update has staged.
 pub fn Updater.new(take bench: Bench, catalog_path: Path?, take journey: Journey) -> Updater {
+  claim if succeeds { identical(result.journey, journey) }
+
   links = bench.links()
   var catalog = Catalog.open(catalog_path, links)
   for id in Set.of(links + journey.home).union(journey.staged) {
@@ -276,6 +278,26 @@ fn releases_needed(choices: Choices, heading: Heading, route: Route) -> Set<Rele
   Set.of(route[first..].flat_map(lineup => lineup))
 }
 
+// The release's latest self-test passed. If this run hasn't tested it, the journey that the run
+// began with says so, which it also does of a release that has been linked all along.
+pub spec fn has_passed(earlier: Journey, release: ReleaseId) -> Bool {
+  last Bench.passes_self_test(id: release) returned true
+    or (Bench.passes_self_test(id: release) never called
+      and earlier.tested.has(release)
+      and not earlier.failed.has(release))
+}
+
+// The later journey doesn't excuse a release from its self-test, or forget a failure.
+pub spec fn has_true_verdicts(earlier: Journey, later: Journey) -> Bool {
+  every id in later.tested { later.failed.has(id) or has_passed(earlier, id) }
+}
+
+// The links were last read as the goal, and each has passed its self-test.
+pub spec fn has_arrived(earlier: Journey, goal: Lineup) -> Bool {
+  (last Bench.links(_) returned links and links == goal)
+    and every id in goal { has_passed(earlier, id) }
+}
+
 // Returns true if it reached the end, and no release there has failed its self-test. Going onward
 // it tests after each flip, and stops at a failure. Going home it only tests once it's there.
 pub fn Updater.follow(edit self, heading: Heading, route: Route, test_timeout: Duration) -> Bool {
@@ -297,6 +319,27 @@ pub fn Updater.follow(edit self, heading: Heading, route: Route, test_timeout: D
       and every id in releases_needed(old @catalog.choices, heading, route) { saved.staged.has(id) }
   }
 
+  claim @journey.home == old @journey.home and @journey.target == old @journey.target
+  claim if succeeds and result { has_arrived(old @journey, @journey.goal(heading)) }
+
+  // What's saved is true whenever a kill comes, so the next run repeats a test that was cut short.
+  claim before Bench.save_journey(_, saved) { has_true_verdicts(old @journey, saved) }
+  claim if succeeds { has_true_verdicts(old @journey, @journey) }
+
+  // No flip follows a failed self-test, or one that's still owed on the way onward. A release
+  // that's damaged or has failed earlier isn't owed one, as the flip is what replaces it.
+  claim before Bench.flip(_, _, _, _) { Bench.passes_self_test never returned false }
+  claim before Bench.flip(_, _, from, _) {
+    heading is :homeward or every id in from {
+      not (old @catalog.choices).has(id)
+        or (old @journey.failed).has(id)
+        or has_passed(old @journey, id)
+    }
+  }
+
+  // Only a failed self-test turns it back.
+  claim if succeeds and heading is :onward and not result { Bench.passes_self_test returned false }
+
   @journey.heading = heading
   @bench.save_journey(@journey)
 
@@ -310,6 +353,14 @@ pub fn Updater.follow(edit self, heading: Heading, route: Route, test_timeout: D
   @bench.save_journey(@journey)
   for step, lineup in route {
     invariant @journey.staged.has_all(needed)
+    invariant has_true_verdicts(old @journey, @journey)
+    invariant Bench.passes_self_test never returned false
+    invariant every id in @journey.failed { (old @journey.failed).has(id) }
+    invariant if heading is :onward and step > 0 {
+      every id in route[step - 1] {
+        not @catalog.choices.has(id) or @journey.failed.has(id) or has_passed(old @journey, id)
+      }
+    }
 
     if step > 0 {
       id = @bench.flip(@catalog, route[step - 1], lineup)
@@ -327,14 +378,46 @@ pub fn Updater.follow(edit self, heading: Heading, route: Route, test_timeout: D
 }
 
 fn Updater.passes_owed_tests(edit self, links: Lineup, timeout: Duration) -> Bool {
+  claim identical(@catalog, old @catalog)
+  claim identical(@journey, Journey {
+    ..old @journey,
+    tested: @journey.tested,
+    failed: @journey.failed,
+  })
+
+  claim before Bench.save_journey(_, saved) { has_true_verdicts(old @journey, saved) }
+  claim if succeeds { has_true_verdicts(old @journey, @journey) }
+  claim if succeeds { result == (Bench.passes_self_test never returned false) }
+  claim if succeeds and result {
+    every id in @journey.failed { (old @journey.failed).has(id) }
+  }
+
+  claim if succeeds {
+    every id in links {
+      not @catalog.choices.has(id) or @journey.failed.has(id) or has_passed(old @journey, id)
+    }
+  }
+
   var have_passed = true
-  for id in links {
+  for at, id in links {
+    invariant has_true_verdicts(old @journey, @journey)
+    invariant if have_passed {
+      every other in @journey.failed { (old @journey.failed).has(other) }
+    }
+
+    invariant have_passed == (Bench.passes_self_test never returned false)
+    invariant every other in links[..at] {
+      not @catalog.choices.has(other)
+        or @journey.failed.has(other)
+        or has_passed(old @journey, other)
+    }
+
     // A linked release that isn't among the choices is damaged, and the next flip replaces it.
     if @journey.tested.has(id) or not @catalog.choices.has(id) { continue }
-    has_passed = @bench.passes_self_test(@catalog, links, id, timeout)
-    @journey.record_test(id, has_passed)
+    is_pass = @bench.passes_self_test(@catalog, links, id, timeout)
+    @journey.record_test(id, is_pass)
     @bench.save_journey(@journey)
-    if not has_passed { have_passed = false }
+    if not is_pass { have_passed = false }
   }
 
   have_passed
