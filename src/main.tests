@@ -715,3 +715,60 @@ test "a link that's changed during the last self-test isn't reported as done" {
     expect command.stderr() == "halfway: something else changed the links during the update\n"
   })
 }
+
+test "whichever release at home is damaged and whichever self-test fails, no bench is stranded" {
+  with_bench(() => {
+    damaged = each("camera/1", "planning/1", "radar/1")
+    is_withdrawn = each(false, true)
+    add_failing_test(each("planning=bridge", "camera=2", "radar=2", "planning=2"))
+    remove_file("bench/releases/{damaged}/bin/program")
+    if is_withdrawn { io.remove_tree(system.any_path("catalog/{damaged}")) }
+    before = bench_files()
+    code = halfway("update {target}").exit_code
+    if is_withdrawn {
+      expect code == 3 and bench_files() == before
+    } else {
+      expect code == 4 and status() == CommandResult { stdout: "linked {home}\n" }
+    }
+  })
+}
+
+test "if the one flip that mends a lost home fails, that's reported and another may be tried" {
+  with_bench(() => {
+    publish(["planning=spare <objects:1,2 <tracks:1,2"])
+    add_failing_test("planning=bridge")
+    lose_home()
+    expect halfway("update planning=bridge").exit_code == 5 and is_unfinished()
+    expect halfway("update planning=spare").exit_code == 0
+    expect status() == CommandResult { stdout: "linked camera=1 planning=spare radar=1\n" }
+  })
+}
+
+test "damage that a kill kept a self-test from answering for is found by the next run" {
+  with_bench(() => {
+    _ = add_self_test("planning=2", Script { steps: [:sleep(20s)] })
+    update = start_command("update {target} -b bench -c catalog")
+    expect update.wait_for_exit(10s) is none and linked() == target
+    remove_file("bench/releases/planning/2/{each("bin/program", "seal.json")}")
+    update.signal(:kill)
+
+    (command, code, goal) =
+      each(("resume -c catalog", 0, target), ("resume", 4, home), ("rollback", 0, home))
+    expect run_command("{command} -b bench").exit_code == code
+    expect status() == CommandResult { stdout: "linked {goal}\n" }
+  })
+}
+
+test "whatever fails, a damaged home is whole and durable before its link is flipped" {
+  with_bench(() => {
+    write_file("bench/releases/planning/1/bin/program", "damaged")
+    io.sync_tree("bench")
+    _ = simulate(() => halfway("update planning=bridge"))
+    power_loss()
+    if linked().contains("planning=bridge") {
+      expect read_file("bench/releases/planning/1/bin/program") == "planning=1"
+    }
+
+    expect halfway("update planning=bridge").exit_code == 0
+  })
+}
