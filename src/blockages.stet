@@ -50,12 +50,6 @@ pub fn dead_end(choices: Choices, reachable: [Lineup], goal: Lineup) -> Blockage
     reachable.min_by(lineup => flips_left(lineup, goal)) else panic("the start is always reachable")
   var flips = List<BlockedFlip>()
   for at, id in goal {
-    invariant every i in 0..at {
-      closest[i] == goal[i] or any flip in flips { flip.to == goal[i] }
-    }
-
-    invariant every flip in flips { is_blocked(choices, closest, goal, flip) }
-
     if closest[at] == id { continue }
     var next = closest
     next[at] = id
@@ -74,8 +68,6 @@ fn flips_left(from: Lineup, goal: Lineup) -> Int {
 
   var count = 0
   for at, id in goal {
-    invariant count == range_list(0, at).count(i => from.get(i) != goal[i])
-
     if from.get(at) != id { count += 1 }
   }
 

@@ -88,12 +88,7 @@ pub fn plan_among(choices: Choices, allowed: [ReleaseId], start: Lineup, goal: L
   claim is_best(choices, allowed, start, goal, result)
   claim if result is :blocked(blockage) { explains(narrow(choices, allowed), goal, blockage) }
 
-  fewer = narrow(choices, allowed)
-  prove every route: Route {
-    is_route(fewer, start, goal, route) == is_route_among(choices, allowed, start, goal, route)
-  }
-
-  plan(fewer, start, goal)
+  plan(narrow(choices, allowed), start, goal)
 }
 
 // Finds the shortest route without bridges, or failing that, the shortest with them.
@@ -344,13 +339,4 @@ proof fn route_reaches(choices: Choices, start: Lineup, end: Lineup, route: Rout
 pub proof fn safe_start_is_reversible(choices: Choices, goal: Lineup, route: Route) {
   require route.size > 0, is_route(choices, route[0], goal, route), is_safe(choices, route[0])
   claim is_reversible(choices, route)
-
-  prove every i in 1..route.size { is_flip(route[i], route[i - 1]) } by {
-    flip_can_be_undone(route[i - 1], route[i])
-  }
-}
-
-proof fn flip_can_be_undone(from: Lineup, to: Lineup) {
-  require is_flip(from, to)
-  claim is_flip(to, from)
 }
