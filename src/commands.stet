@@ -102,6 +102,9 @@ pub fn init(
 pub fn plan(bench_path: Path, catalog_path: Path, wanted: [ReleaseId]) -> Outcome {
   claim never uses files except [files.read, io.Folder.lock]
   claim never uses programs
+  claim if succeeds {
+    (result is :blocked) == (last Updater.plan_onward returned none)
+  }
 
   bench = Bench.open_to_read(bench_path)
   journey = journey_to(bench, wanted)
@@ -122,6 +125,9 @@ pub fn update(
   claim if succeeds and result is :blocked {
     Bench.flip never called and Bench.stage never called and Bench.save_journey never called
   }
+
+  // It's only blocked if the plan says so.
+  claim if succeeds and result is :blocked { last Updater.plan_onward returned none }
 
   // It's done only if the links are the target, and each has passed its self-test.
   claim if succeeds and result is :done {
@@ -191,6 +197,13 @@ pub fn resume(bench_path: Path, catalog_path: Path?, test_timeout: Duration) -> 
 
 // Goes on to the target if there's still a way, and otherwise home.
 fn carry_on(edit run: Updater, test_timeout: Duration) -> Outcome {
+  // It only turns home if it was heading there already, or the plan says that it can't go on.
+  claim before Updater.plan(_, heading) {
+    heading is :onward
+      or old run.journey.heading is :homeward
+      or last Updater.plan_onward returned none
+  }
+
   // It only gives up if there's no way home, or a self-test has failed there.
   claim if succeeds and result is :needs_attention {
     last Updater.plan(heading: :homeward) returned none

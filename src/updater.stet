@@ -320,6 +320,7 @@ pub fn Updater.follow(edit self, heading: Heading, route: Route, test_timeout: D
   }
 
   claim @journey.home == old @journey.home and @journey.target == old @journey.target
+  claim @journey.heading == heading
   claim if succeeds and result { has_arrived(old @journey, @journey.goal(heading)) }
 
   // What's saved is true whenever a kill comes, so the next run repeats a test that was cut short.
