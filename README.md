@@ -85,17 +85,37 @@ the links. To keep an edit that you made to a linked release, `seal` its folder 
 | 5 | The bench needs attention: it's stuck halfway, a linked release failed its self-test, or `status` found a problem |
 
 The search grows with the product of the components' release counts. Ruling out every route among
-five components with ten releases each takes about 2 s and 80 MB.
+five components with ten releases each takes about 2 s and 80 MB. After each self-test, all of the
+linked releases are read again, at roughly a second for each gigabyte.
 
 ## How sure it is
 
+The proofs are about what the program does with what it has read. Reading the links, loading a
+release and comparing it with its seal are only tested. So is the disk's part in any of this.
+
 **Proved:**
-- Every flip is planned to change one component, and to leave releases whose manifests are
-  compatible. So are the first links. That covers the way home, and plans made after a failure.
-- If a safe sequence exists among the releases that the search is given, it finds one, and it uses
-  no bridge if none is needed. Gathering those releases is only tested.
-- An update that reports being blocked has staged, flipped and recorded nothing, and `plan` only
-  reads.
+- **Routes.** A route begins at the links, and ends at the target or at home. Each flip changes one
+  component, and leaves releases whose manifests are compatible. So are the first links. That covers
+  the way home, and plans made after a failure.
+- **No route is missed.** "No safe sequence" means that there's none among the run's releases, less
+  those found incomplete and, going onward, those that have failed. Going onward, it uses no bridge
+  if none is needed. Gathering the releases from the catalog and the bench is only tested.
+- **Blockers.** With "no safe sequence", it prints at least one conflict. Each is true of the goal,
+  or of a flip toward it from a lineup that can be reached. The wording is only tested.
+- **Blocked means unchanged.** A blocked `init`, `update` or `rollback` has written no file and run
+  no program. `plan` and `status` only read.
+- **The way home.** A route of two or more flips only leaves home if it can be retraced from every
+  step, through releases that were found complete. They're staged, and recorded along with home,
+  before the first flip. After a failure, it only gives up if there's no route home, or a release
+  there has failed its self-test. This doesn't cover the single flip that mends a broken bench, or
+  releases that are damaged after the first flip.
+- **Exit 0.** `init`, `update` and `resume` only exit with 0 if the links were last read as the
+  target, and `rollback` as home. Each of those releases has passed its self-test, has none, or was
+  linked when the update began. A pass may be one that an interrupted run recorded, and no run
+  records one falsely. `resume` also exits with 0 if no update is unfinished.
+- **Self-tests.** A pass means that the release's own program exited with 0, and that the linked
+  releases were then found complete, apart from any that was already known to be damaged. Going
+  onward, no flip is made while a test is owed.
 
 **Checked before every flip,** and it's proved that a flip can't skip this: the release still matches
 its seal, and the links on disk are those that the plan expects. The checks themselves are tested.
@@ -103,6 +123,11 @@ its seal, and the links on disk are those that the plan expects. The checks them
 **Only tested:**
 - That the links on disk stay complete and compatible, and can be resumed or rolled back, through
   simulated kills, power cuts and disk faults, and real kills of the built program.
-- That self-tests run and their failures are acted on, even across a kill.
-- That two runs at once don't mix, that routes have no needless flips, and that the blocking
-  requirements are named.
+- That staging and repairs make a complete copy, that the record of an update reads back, and that a
+  self-test which hangs or leaves a process running fails.
+- That two runs at once don't mix, that routes have no needless flips, which way home is preferred,
+  and the message that there would be no way home.
+
+**Not prevented:** a self-test runs with the updater's rights. A linked release that it damages is
+incomplete until the test ends, or after a kill until the next run. If it damages a release that the
+way home needs, and the catalog has no copy, the bench can be left halfway, with exit code 5.
