@@ -54,14 +54,14 @@ release that speaks it has a version in common with the listener.
 A release is **complete** if it matches the checksums that `halfway seal` saved in its `seal.json`.
 Plans leave out one that doesn't. A seal isn't a signature, so use only a catalog that you trust.
 
-The **self-test** is optional, and passes by exiting with 0. It runs in the bench's folder, after its
-release's flip and before the next. `--test-timeout 90s` gives it a time limit. If it fails, the
-updater plans onward without that release, or else back **home**, to the links that it began with.
-It also fails if it leaves a linked release incomplete.
+The **self-test** is optional, and passes by exiting with 0 and leaving the linked releases complete.
+It runs in the bench's folder, after its release's flip and before the next. `--test-timeout 90s`
+gives it a time limit. If it fails, the updater plans onward without that release, or else back
+**home**, to the links that it began with.
 
-Before its first flip, an update checks that home is complete and compatible, and repairs it from the
-catalog. If it can't, there would be no way back, so it refuses anything but a single flip that mends
-the links. To keep an edit that you made to a linked release, `seal` its folder in `BENCH/releases`.
+Before its first flip, an update checks that home is complete and compatible, and repairs it from
+the catalog. If it can't, there would be no way back, so it refuses anything but a single flip that
+mends the links. To keep your edit to a linked release, `seal` its folder in `BENCH/releases`.
 
 ## Commands
 

@@ -252,6 +252,7 @@ pub fn rollback(bench_path: Path, catalog_path: Path?, test_timeout: Duration) -
 
 pub fn status(bench_path: Path) -> Outcome {
   claim never uses files except [files.read, io.Folder.lock]
+  claim never uses programs
 
   bench = Bench.open_to_read(bench_path)
   links = bench.links()
