@@ -251,6 +251,16 @@ test "an update stages everything, and then flips one link at a time" {
   })
 }
 
+test "a link reads back under any name that a release may have, even one that isn't UTF-8" {
+  with_bench(() => {
+    name = each(system.decode_file_name(concat(["br", [u8(0xfc)], "cke"])), "brücke", `a\b`)
+    io.Folder.open_to_edit("catalog").rename("planning/bridge", "planning/{name}")
+    result = halfway("update {target}")
+    expect flips_in(result).starts_with("planning={name} ")
+    expect result.exit_code == 0 and linked() == target
+  })
+}
+
 fn bench_files() -> List<io.Entry> { io.Folder.open_to_read("bench").walk(enter: _ => true) }
 
 test "with no safe sequence, nothing changes and the requirements are named" {
