@@ -3,6 +3,7 @@
 import file_details
 import io
 import json
+import system
 import ./catalogs { Catalog }
 import ./compatibility { is_safe }
 import ./journeys { Journey }
@@ -93,7 +94,7 @@ pub fn Bench.links(self) -> Lineup {
 fn Bench.read_link(self, component: Str) -> ReleaseId? {
   path = "current/{component}"
   if file_details.metadata_in(@folder, path)?.kind != :link { return none }
-  target = try file_details.link_target_in(@folder, path).into_text()
+  target = system.decode_file_name(file_details.link_target_in(@folder, path))
   name = try target.strip_prefix("../releases/{component}/")
   ReleaseId { component: try Name.of(component), name: try Name.of(name) }
 }
