@@ -782,3 +782,19 @@ test "whatever fails, a damaged home is whole and durable before its link is fli
     expect halfway("update planning=bridge").exit_code == 0
   })
 }
+
+// Whether any file on the bench has this text, wherever it is.
+fn bench_holds(text: Str) -> Bool {
+  bench = io.Folder.open_to_read("bench")
+  bench_files().any(entry => entry.stat.kind is :file and bench.read_text(entry.name) == text)
+}
+
+test "a repair doesn't destroy a file that a program keeps in its release" {
+  with_bench(() => {
+    write_file("bench/releases/camera/1/calibration", "a day's work")
+    write_file("bench/releases/camera/1/bin/program", "edited")
+    expect halfway("update planning=bridge").exit_code == 0
+    expect linked() == "camera=1 planning=bridge radar=1"
+    expect bench_holds("a day's work")
+  })
+}
