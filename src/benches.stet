@@ -134,6 +134,11 @@ pub fn Bench.defect_of(self, id: ReleaseId, release: Release) -> Defect? {
 
 // Gives the bench a complete and durable copy of the release. Returns false if it had one.
 pub fn Bench.stage(self, catalog: Catalog, id: ReleaseId) -> Bool {
+  // A copy that's replaced never ends up in the scratch folder, where it would be removed.
+  claim before io.Folder.swap(_, from, to, _) {
+    not from.starts_with(scratch) and not to.starts_with(scratch)
+  }
+
   (draft, path) = ("{scratch}/release", staged_path(id))
 
   // This also syncs the folders' names, in case the run that made them was killed first.

@@ -58,6 +58,10 @@ claim never uses io.Folder.rename except [benches.Bench.flip]
 claim never uses benches.Bench.flip except [updater.Updater.follow]
 claim never uses benches.Bench.end_journey except [updater.Updater.follow]
 
+// The only tree that's ever removed is the scratch folder, and only staging swaps anything.
+claim never uses io.Folder.remove_tree except [benches.Bench.clear_scratch]
+claim never uses io.Folder.swap except [benches.Bench.stage]
+
 fn run(command: Command) -> Outcome {
   match command {
     :seal(folder) => commands.seal(folder.path())

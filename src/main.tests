@@ -798,3 +798,34 @@ test "a repair doesn't destroy a file that a program keeps in its release" {
     expect bench_holds("a day's work")
   })
 }
+
+test "whyever a copy is replaced and whatever fails, nothing that was in it is lost" {
+  with_bench(() => {
+    expect halfway("update planning=bridge").exit_code == 0
+    (release, edited, command) = each(
+      ("camera/1", "bin/program", "update camera=1"),
+      ("camera/1", "seal.json", "update camera=1"),
+      ("planning/1", "notes", "update planning=1"),
+    )
+    publish(["planning=1 <objects:1 <tracks:1,2"])
+    write_file("bench/releases/{release}/{edited}", "an edit")
+    write_file("bench/releases/{release}/data/calibration", "a day's work")
+    io.sync_tree("bench")
+    _ = simulate(() => halfway(command))
+    expect halfway(command).exit_code == 0
+    power_loss()
+    expect bench_holds("an edit") and bench_holds("a day's work")
+  })
+}
+
+test "each copy that's restored after a self-test is kept, however often that happens" {
+  with_bench(() => {
+    for attempt in 0..2 {
+      write_file("bench/releases/radar/1/log", "attempt {attempt}")
+      removed: Path = "bench/releases/radar/1/bin/program"
+      expect run_with_harmful_test("update {target}", "camera=2", removed) == 4
+    }
+
+    expect bench_holds("attempt 0") and bench_holds("attempt 1")
+  })
+}
