@@ -38,7 +38,8 @@
 - If one of those last three kinds is resealed in the catalog under the same name, the bench's copy
   is kept, with a warning. Any other staged copy is replaced.
 - A damaged copy that a route needs is replaced from the catalog, even while it's linked. That
-  undoes edits to sealed files, and needs a file system that can exchange two names (NFS can't).
+  needs a file system that can exchange two names (NFS can't).
+- A kill during a repair may leave a spare copy of the catalog's release in `BENCH/replaced`.
 - A damaged linked release is also replaced before an update flips away from it, for the way back.
 - An update that has left home goes on even if home is then lost, as that may be its only way out.
   So does one that takes over from it.

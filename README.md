@@ -63,6 +63,10 @@ Before its first flip, an update checks that home is complete and compatible, an
 the catalog. If it can't, there would be no way back, so it refuses anything but a single flip that
 mends the links. To keep your edit to a linked release, `seal` its folder in `BENCH/releases`.
 
+A copy that's replaced is moved to `BENCH/replaced`, with its edits and any files that a program kept
+in it, and a warning says where. The new copy has only the sealed files. Nothing in `BENCH/replaced`
+is used or removed, so clear it when you need the space.
+
 ## Commands
 
 | Command | What it does |

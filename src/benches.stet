@@ -134,16 +134,8 @@ pub fn Bench.defect_of(self, id: ReleaseId, release: Release) -> Defect? {
 
 // Gives the bench a complete and durable copy of the release. Returns false if it had one.
 pub fn Bench.stage(self, catalog: Catalog, id: ReleaseId) -> Bool {
-  // A copy that's replaced never ends up in the scratch folder, where it would be removed.
-  claim before io.Folder.swap(_, from, to, _) {
-    not from.starts_with(scratch) and not to.starts_with(scratch)
-  }
-
   (draft, path) = ("{scratch}/release", staged_path(id))
-
-  // This also syncs the folders' names, in case the run that made them was killed first.
-  @folder.make_folders("releases")
-  @folder.make_folders("releases/{id.component}")
+  @make_folders_above(id, "releases")
   if @defect_of(id, catalog.releases[id]) is none {
     @folder.sync_tree(path)
     @folder.sync("releases/{id.component}")
@@ -159,16 +151,39 @@ pub fn Bench.stage(self, catalog: Catalog, id: ReleaseId) -> Bool {
 
   @folder.sync_tree(draft)
   catalog.releases[id].verify(@folder, draft)
-
-  // A damaged copy may be linked, so its name mustn't be missing even for a moment.
-  if not @folder.exists(path) {
-    @folder.rename_new(draft, path)
-  } else if not @folder.swap(draft, path) {
-    fail @folder.error(path, :unsupported)
-  }
-
+  if @folder.exists(path) { @replace_copy(id, draft) } else { @folder.rename_new(draft, path) }
   @clear_scratch()
   true
+}
+
+// The old copy is kept, as it may hold someone's edits or a program's own files. It may also be
+// linked, so the two change places in one step.
+fn Bench.replace_copy(self, id: ReleaseId, draft: Str) {
+  // A copy that's replaced never ends up in the scratch folder, where it would be removed.
+  claim before io.Folder.swap(_, from, to, _) {
+    not from.starts_with(scratch) and not to.starts_with(scratch)
+  }
+
+  @make_folders_above(id, "replaced")
+  @folder.make_folders("replaced/{id.path()}")
+  var number = 1
+  while @folder.exists("replaced/{id.path()}/copy-{number}") { number += 1 }
+  aside = "replaced/{id.path()}/copy-{number}"
+
+  @folder.rename_new(draft, aside)
+  if not @folder.swap(aside, staged_path(id)) {
+    @folder.rename_new(aside, draft)
+    @clear_scratch()
+    fail @folder.error(staged_path(id), :unsupported)
+  }
+
+  io.print_error("halfway: the bench's earlier copy of {id} is now in {aside}")
+}
+
+// This also syncs each folder's name, in case the run that made it was killed first.
+fn Bench.make_folders_above(self, id: ReleaseId, top: Str) {
+  @folder.make_folders(top)
+  @folder.make_folders("{top}/{id.component}")
 }
 
 // Makes a new bench's links. Nothing has started from them yet, so they can all appear at once.

@@ -58,9 +58,9 @@ claim never uses io.Folder.rename except [benches.Bench.flip]
 claim never uses benches.Bench.flip except [updater.Updater.follow]
 claim never uses benches.Bench.end_journey except [updater.Updater.follow]
 
-// The only tree that's ever removed is the scratch folder, and only staging swaps anything.
+// The only tree that's ever removed is the scratch folder, and only one function swaps anything.
 claim never uses io.Folder.remove_tree except [benches.Bench.clear_scratch]
-claim never uses io.Folder.swap except [benches.Bench.stage]
+claim never uses io.Folder.swap except [benches.Bench.replace_copy]
 
 fn run(command: Command) -> Outcome {
   match command {

@@ -793,9 +793,20 @@ test "a repair doesn't destroy a file that a program keeps in its release" {
   with_bench(() => {
     write_file("bench/releases/camera/1/calibration", "a day's work")
     write_file("bench/releases/camera/1/bin/program", "edited")
-    expect halfway("update planning=bridge").exit_code == 0
-    expect linked() == "camera=1 planning=bridge radar=1"
-    expect bench_holds("a day's work")
+    result = halfway("update planning=bridge")
+    expect result.exit_code == 0 and linked() == "camera=1 planning=bridge radar=1"
+    expect result.stderr
+      == "halfway: the bench's earlier copy of camera=1 is now in replaced/camera/1/copy-1\n"
+    expect read_file("bench/replaced/camera/1/copy-1/calibration") == "a day's work"
+  })
+}
+
+test "a disk that can't exchange two names refuses a repair, and keeps no spare copy" {
+  with_bench(() => {
+    write_file("bench/releases/camera/1/bin/program", "edited")
+    main_host().edit_disk(disk => { disk.supports_swaps = false })
+    expect halfway("update camera=1").exit_code == 1
+    expect linked() == "edited planning=1 radar=1" and not bench_holds("camera=1")
   })
 }
 
