@@ -840,3 +840,33 @@ test "each copy that's restored after a self-test is kept, however often that ha
     expect bench_holds("attempt 0") and bench_holds("attempt 1")
   })
 }
+
+test "an edited manifest doesn't let a resealed release take a linked one's place" {
+  with_bench(() => {
+    add_failing_test("radar=1")
+    write_file("bench/releases/radar/1/release.json", "edited")
+    before = bench_files()
+    result = halfway("update planning=bridge")
+    expect result.exit_code == 3 and bench_files() == before
+    expect result.stderr.contains("keeping the bench's radar=1, though the catalog's is different")
+  })
+}
+
+test "the release that stands in for one whose seal is lost has to pass its self-test" {
+  with_bench(() => {
+    add_failing_test("radar=1")
+    remove_file("bench/releases/radar/1/seal.json")
+    expect halfway("update radar=1").exit_code == 5
+  })
+}
+
+test "a repair doesn't make the links incompatible" {
+  with_bench(() => {
+    publish(["radar=1 >tracks:2", "radar=1.1 >tracks:1"])
+    remove_file("bench/releases/radar/1/seal.json")
+    before = bench_files()
+    expect halfway("update planning=bridge").exit_code == 3 and bench_files() == before
+    expect flips_in(halfway("update radar=1.1")) == "radar=1.1"
+    expect status().exit_code == 0
+  })
+}
