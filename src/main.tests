@@ -870,3 +870,48 @@ test "a repair doesn't make the links incompatible" {
     expect status().exit_code == 0
   })
 }
+
+// Reseals the catalog's radar=1 as another program, and returns the path of its self-test.
+fn reseal_radar(version: Int, script: Script) -> Text {
+  publish(["radar=1 >tracks:{version}"])
+  write_file("catalog/radar/1/bin/program", "stranger")
+  add_self_test("radar=1", script)
+}
+
+fn has_stranger() -> Bool {
+  read_file("bench/releases/radar/1/bin/program") == "stranger"
+}
+
+test "however a linked copy is damaged, another program only replaces it if it fits and is tested" {
+  with_bench(() => {
+    (is_halfway, command) =
+      each((false, "update planning=bridge"), (true, "update planning=bridge"), (true, "rollback"))
+    if is_halfway { stop_halfway() }
+    (version, test_code) = each((1, 0), (1, 1), (2, 0), (3, 0))
+    program = reseal_radar(version, Script { code: test_code })
+    damaged = each("1/bin/program", "1/release.json", "1/seal.json", "1")
+    io.remove_tree(system.any_path("bench/releases/radar/{damaged}"))
+
+    is_done = halfway(command).exit_code is 0 | 4
+    has_lost_seal = damaged is "1/seal.json" | "1"
+    if has_stranger() {
+      expect has_lost_seal and (version == 1 or (version == 2 and is_halfway))
+      if is_done {
+        expect test_code == 0 and Exec.calls.any(call => call[0] == program)
+      }
+    }
+
+    if has_lost_seal and version == 1 and test_code == 0 { expect is_done and has_stranger() }
+  })
+}
+
+test "whatever fails, a program that has replaced a linked one is still owed its self-test" {
+  with_bench(() => {
+    program = reseal_radar(1, Script {})
+    remove_file("bench/releases/radar/1/seal.json")
+    io.sync_tree("bench")
+    _ = simulate(() => halfway("update radar=1"))
+    expect halfway("update radar=1").exit_code == 0
+    expect has_stranger() and Exec.calls.any(call => call[0] == program)
+  })
+}
