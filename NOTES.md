@@ -36,7 +36,9 @@
 - Plans may use the catalog, the linked releases, home, and what the unfinished update has staged.
   So a bridge that's withdrawn from the catalog isn't used by later updates.
 - If one of those last three kinds is resealed in the catalog under the same name, the bench's copy
-  is kept, with a warning. Any other staged copy is replaced.
+  is kept, with a warning, even if it's damaged. Any other staged copy is replaced.
+- If the bench's copy has lost its seal, the catalog's may be another program. So it's owed a
+  self-test, and is only put under a link if the links are compatible with it.
 - A damaged copy that a route needs is replaced from the catalog, even while it's linked. That
   needs a file system that can exchange two names (NFS can't).
 - A kill during a repair may leave a spare copy of the catalog's release in `BENCH/replaced`.

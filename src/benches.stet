@@ -9,7 +9,7 @@ import ./compatibility { is_safe }
 import ./journeys { Journey }
 import ./lineups { Lineup, Name, ReleaseId }
 import ./planner { is_flip }
-import ./releases { Defect, Release }
+import ./releases { Defect, Identity, Release }
 import ./self_tests
 
 // Everything is built here and then renamed into place, so a kill leaves nothing else half made.
@@ -127,6 +127,10 @@ pub fn Bench.end_journey(self, goal: Lineup) {
 pub fn Bench.has_copy(self, id: ReleaseId) -> Bool { @folder.exists(staged_path(id)) }
 
 pub fn Bench.load(self, id: ReleaseId) -> Release { releases.load(@folder, staged_path(id)) }
+
+pub fn Bench.identify(self, id: ReleaseId, release: Release) -> Identity {
+  release.identify(@folder, staged_path(id))
+}
 
 pub fn Bench.defect_of(self, id: ReleaseId, release: Release) -> Defect? {
   release.defect_in(@folder, staged_path(id))

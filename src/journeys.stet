@@ -10,9 +10,9 @@ pub data Journey {
   target: Lineup,
   heading: Heading = :onward,
   staged: Set<ReleaseId> = Set(),  // These can be used again without a catalog.
-  // For each component, the release that was tested last. A link that differs is owed a self-test,
-  // which is how one that a kill cut short gets run again.
-  tested: Lineup,
+  // For each component, the release that was tested last, if any. A link that isn't here is owed a
+  // self-test, which is how one that a kill cut short gets run again.
+  tested: List<ReleaseId>,
   failed: Set<ReleaseId> = Set(),  // The releases whose latest self-test failed.
 }
 
@@ -35,7 +35,8 @@ pub fn Journey.record_test(edit self, id: ReleaseId, has_passed: Bool) {
     @failed.has(other) == if other == id { not has_passed } else { (old @failed).has(other) }
   }
 
-  @tested = lineups.changed(@tested, [id])
+  @tested.retain(other => other.component != id.component)
+  @tested.push(id)
   if has_passed { @failed.swap_remove(id) } else { @failed.add(id) }
 }
 

@@ -80,8 +80,7 @@ pub type Release { pub readonly manifest: Manifest, seal: Seal, seal_bytes: List
 
 // Reads the seal and the manifest of the release at `path`. Its other files may still be missing.
 pub fn load(parent: io.Folder, path: Str) -> Release {
-  seal_bytes = read_part(parent, path, seal_name)
-  contents = json.decode_saved<Seal>(seal_bytes) catch e { fail Defect.invalid(seal_name, "{e}") }
+  (contents, seal_bytes) = read_seal(parent, path)
   manifest_bytes = read_part(parent, path, manifest_name)
   checksum = codec.hex(sha256.sha256(manifest_bytes))
   if not (contents.entries.get(InnerPath(manifest_name)) is some(:file(file))
@@ -90,6 +89,12 @@ pub fn load(parent: io.Folder, path: Str) -> Release {
   }
 
   Release { manifest: parse_manifest(manifest_bytes), seal: contents, seal_bytes }
+}
+
+fn read_seal(parent: io.Folder, path: Str) -> (Seal, List<u8>) {
+  bytes = read_part(parent, path, seal_name)
+  contents = json.decode_saved<Seal>(bytes) catch e { fail Defect.invalid(seal_name, "{e}") }
+  (contents, bytes)
 }
 
 fn read_part(parent: io.Folder, path: Str, name: Str) -> List<u8> {
@@ -103,7 +108,13 @@ fn read_part(parent: io.Folder, path: Str, name: Str) -> List<u8> {
   }
 }
 
-pub fn Release.is_same_as(self, other: Release) -> Bool { @seal_bytes == other.seal_bytes }
+// Whether a copy is of a given release. Only its seal can say, so it's unknown if that's lost.
+pub type Identity = same | different | unknown
+
+pub fn Release.identify(self, parent: io.Folder, path: Str) -> Identity {
+  (_, seal_bytes) = read_seal(parent, path) catch Defect(_) { return :unknown }
+  if seal_bytes == @seal_bytes { :same } else { :different }
+}
 
 // Reads the whole copy at `path`, and fails with a Defect unless it's complete. Files that the seal
 // doesn't list, such as a program's cache, are ignored.

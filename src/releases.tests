@@ -22,7 +22,7 @@ test "a copy has what was sealed, and nothing else" {
   release.verify(top, "r")
   release.copy_files(top.subfolder("r"), top.subfolder("copy"))
   release.verify(top, "copy")
-  expect load(top, "copy").is_same_as(release)
+  expect release.identify(top, "copy") is :same
   expect not top.exists("copy/cache")
   expect file_details.metadata_in(top, "copy/empty")?.mode == 0o700
 }

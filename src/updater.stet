@@ -14,20 +14,42 @@ pub type Updater { bench: Bench, pub readonly catalog: Catalog, pub readonly jou
 // Besides the catalog's releases, plans may use the bench's own copies of those that are linked,
 // that were linked at home, or that this update has staged.
 pub fn Updater.new(take bench: Bench, catalog_path: Path?, take journey: Journey) -> Updater {
-  claim if succeeds { identical(result.journey, journey) }
+  // It may owe more self-tests than the journey did, and is otherwise the same.
+  claim if succeeds {
+    identical(result.journey, Journey { ..journey, tested: result.journey.tested })
+      and every id in result.journey.tested { journey.tested.has(id) }
+  }
 
   links = bench.links()
   var catalog = Catalog.open(catalog_path, links)
+
+  // With no seal on the bench, the catalog's release stands in, though it may be another program.
+  var stand_ins = List<ReleaseId>()
   for id in Set.of(links + journey.home).union(journey.staged) {
-    release = bench.load(id) catch Defect(_) { continue }  // Only the catalog can supply it then.
-    if catalog.releases.get(id) is some(offered) and not offered.is_same_as(release) {
+    identity = catalog.releases.get(id).map(offered => bench.identify(id, offered))
+    if identity == :unknown { stand_ins.push(id) }
+    if identity == :different {
       io.print_error("halfway: keeping the bench's {id}, though the catalog's is different")
+    }
+
+    release = bench.load(id) catch Defect(defect) {
+      if identity == :different { catalog.leave_out(id, "on the bench, {defect}") }
+      continue
     }
 
     catalog.add(id, release)
   }
 
-  Updater { bench, catalog, journey }
+  // Putting one under a link is like a flip, so it has to fit, and is owed a self-test.
+  found = conflicts(catalog.choices, links)
+  if found.first_where(conflict => conflict is not :unavailable(_)) is some(misfit) {
+    for id in stand_ins.filter(id => links.has(id)) {
+      catalog.leave_out(id, "its seal is lost, and with the catalog's copy, {misfit}")
+    }
+  }
+
+  tested = journey.tested.filter(id => not stand_ins.has(id))
+  Updater { bench, catalog, journey: Journey { ..journey, tested } }
 }
 
 // The releases that rule out a route by being on it: going onward, those that have failed.
