@@ -920,3 +920,13 @@ test "whatever fails, a program that has replaced a linked one is still owed its
     expect has_stranger() and Exec.calls.any(call => call[0] == program)
   })
 }
+
+test "a bench that's set up again doesn't resume its earlier update" {
+  with_bench(() => {
+    stop_halfway()
+    io.remove_tree("bench/current")
+    expect halfway("init {home}").exit_code == 0
+    expect halfway("resume").exit_code == 0
+    expect linked() == home
+  })
+}
