@@ -930,3 +930,16 @@ test "a bench that's set up again doesn't resume its earlier update" {
     expect linked() == home
   })
 }
+
+test "whatever was left and whatever fails, new links never have an unfinished update" {
+  with_bench(() => {
+    stop_halfway()
+    if each(false, true) { write_file("bench/unfinished-update.json", "[") }
+    io.remove_tree("bench/current")
+    io.sync_tree("bench")
+    _ = simulate(() => halfway("init {home}"))
+    power_loss()
+    if not io.exists("bench/current") { expect halfway("init {home}").exit_code == 0 }
+    expect status() == CommandResult { stdout: "linked {home}\n" }
+  })
+}
