@@ -56,5 +56,6 @@
 - `rollback` doesn't undo a finished update. For that, update to the earlier releases.
 - A command waits 2 s for a bench that's in use, and then fails. That includes `status` during an
   update.
-- `init` fixes a bench's components. Staged releases are never removed, as a program may still be
-  running from one.
+- `init` fixes a bench's components. To start afresh, remove `BENCH/current` and run it again, which
+  also drops an unfinished update.
+- Staged releases are never removed, as a program may still be running from one.

@@ -197,6 +197,7 @@ pub fn Bench.link_all(self, catalog: Catalog, lineup: Lineup) {
   @clear_scratch()
   @folder.make_folders(scratch)
   for id in lineup { @draft_link(catalog.releases[id], id) }
+  @folder.remove(journey_name)  // Any that's here was for links that have since been removed.
   @folder.rename_new(scratch, "current")
 }
 
