@@ -63,6 +63,32 @@ test "a release's links have to lead to something in it" {
   })
 }
 
+test "a release's link is judged by where it ends, through any others" {
+  with_machine(() => {
+    write_file("r/release.json", `{"speaks": {}, "accepts": {}}`)
+    write_file("r/lib/libradar.so", "")
+    write_file("r/.partial-tree-of-maps", "")  // A seal skips this, so no copy would have it.
+    (to, exit_code) = each(
+      ("../lib64/libradar.so", 0),
+      ("../lib64/gone", 2),
+      ("../lib64/link", 2),
+      ("link", 2),
+      ("../.partial-tree-of-maps", 2),
+    )
+    release = io.Folder.open_to_edit("r")
+    file_details.make_symlink_below(release, "lib64", "lib")
+    file_details.make_symlink_below(release, "lib/link", to)
+    expect run_command("seal r").exit_code == exit_code
+  })
+}
+
+test "a folder with no manifest is a release that can't be sealed" {
+  with_machine(() => {
+    write_file("r/bin/run", "")
+    expect run_command("seal r") == refusal("release.json is missing")
+  })
+}
+
 // Both sensors change their messages in generation 2, and only planning=bridge understands both.
 const generations: [Str] = [
   "camera=1 >objects:1",
