@@ -20,7 +20,7 @@ pub table Outcome | exit_code: u8 {
 claim every outcome: Outcome { (outcome.exit_code == 0) == (outcome is :done) }
 
 pub fn seal(release_path: Path) -> Outcome {
-  count = releases.seal(io.Folder.open_to_edit(release_path)) catch Defect(defect) {
+  count = releases.seal(release_path) catch Defect(defect) {
     io.print_error("halfway: {defect}")
     return :refused
   }

@@ -56,16 +56,16 @@ pub Defect is Shown {
 }
 
 // Records all that's in the folder now, and returns the number of entries.
-pub fn seal(folder: io.Folder) -> Int {
-  manifest = parse_manifest(folder.read(manifest_name))
+pub fn seal(release: Path) -> Int {
+  folder = io.Folder.open_to_edit(release)
+  manifest = parse_manifest(read_part(folder, "", manifest_name))
   var entries = Map<InnerPath, Entry>()
   for found in folder.walk(enter: _ => true) {
     if found.name == seal_name or file_trees.is_unfinished(found.name) { continue }
-    entry = inspect(folder, found.name)
-    if entry is :link(link) { check_link(folder, found.name, link.target) }
-    entries[found.name] = entry
+    entries[found.name] = inspect(folder, found.name)
   }
 
+  check_links(release, entries)
   if manifest.self_test is some(path)
       and not (entries.get(path) is some(:file(file)) and is_executable(file.mode)) {
     fail Defect.invalid(path, "a self-test has to be an executable file")
@@ -98,7 +98,7 @@ fn read_seal(parent: io.Folder, path: Str) -> (Seal, List<u8>) {
 }
 
 fn read_part(parent: io.Folder, path: Str, name: Str) -> List<u8> {
-  parent.read("{path}/{name}") catch e {
+  parent.read(if path.is_empty() { "{name}" } else { "{path}/{name}" }) catch e {
     if e.reason is :missing { fail Defect.missing(name) }
     if e.reason is :link | :not_folder | :is_folder | :not_file {
       fail Defect.invalid(name, "it isn't a plain file in a plain folder")
@@ -186,12 +186,30 @@ fn inspect(folder: io.Folder, path: Str) -> Entry {
 }
 
 // A link that leads out of a release, or to nothing, would leave its copies incomplete.
-fn check_link(folder: io.Folder, path: Str, target: Str) {
+fn check_links(release: Path, entries: Map<InnerPath, Entry>) {
+  for path, entry in entries {
+    :link(link) = entry else continue
+    if not (stays_inside(path, link.target)
+        and end_of_link(release, path) is some(end)
+        and entries.has(end)) {
+      fail Defect.invalid(path, "a link needs a plain relative path to something in the release")
+    }
+  }
+}
+
+fn stays_inside(path: Str, target: Str) -> Bool {
   var parent = path.split('/').list(), rest = target
   _ = parent.pop()
   while rest.starts_with("../") and parent.pop() is not none { rest = rest[3..] }
-  resolved = (parent + [rest]).join("/")
-  if not is_inner_path(resolved) or file_details.metadata_in(folder, resolved) is none {
-    fail Defect.invalid(path, "a link needs a plain relative path to something in the release")
+  is_inner_path(rest)
+}
+
+// Follows the link and any others. Returns none if they dangle, loop or leave the release.
+fn end_of_link(release: Path, path: Str) -> InnerPath? {
+  end = file_details.resolve_inside_text(release, path, :follow) catch e {
+    if e.reason is :missing | :not_folder | :invalid | :denied { return none }
+    fail e
   }
+
+  InnerPath.of(end)
 }

@@ -10,7 +10,7 @@ fn sealed_sample() -> io.Folder {
   top.save("r/release.json", `{"speaks": {"objects": [1]}, "accepts": {}}`)
   top.save("r/bin/run", "program", mode: 0o755)
   file_details.make_symlink_below(top, "r/bin/start", "../bin/run")
-  _ = seal(top.subfolder("r"))
+  _ = seal("r")
   top
 }
 
