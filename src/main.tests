@@ -969,3 +969,12 @@ test "whatever was left and whatever fails, new links never have an unfinished u
     expect status() == CommandResult { stdout: "linked {home}\n" }
   })
 }
+
+test "a spare bridge that can't be read doesn't keep a failed one linked" {
+  with_bench(() => {
+    publish(["planning=spare <objects:1,2 <tracks:1,2"])
+    add_failing_test("planning=bridge")
+    file_details.chmod("catalog/planning/spare/bin/program", 0)
+    expect halfway("update {target}").exit_code == 4 and linked() == home
+  })
+}
