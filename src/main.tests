@@ -978,3 +978,15 @@ test "a spare bridge that can't be read doesn't keep a failed one linked" {
     expect halfway("update {target}").exit_code == 4 and linked() == home
   })
 }
+
+test "a plan goes around a release in the catalog, whichever part of it can't be read" {
+  with_bench(() => {
+    publish(["planning=spare <objects:1,2 <tracks:1,2"])
+    part = each("", "/seal.json", "/release.json", "/bin", "/bin/program")
+    file_details.chmod(system.any_path("catalog/planning/bridge{part}"), 0)
+    result = halfway("update {target}")
+    expect result.exit_code == 0 and flips_in(result).starts_with("planning=spare ")
+    expect result.stderr.starts_with("halfway: leaving out planning=bridge: ")
+    expect result.stderr.ends_with("access is denied\n")
+  })
+}
