@@ -28,6 +28,7 @@
   entries with other names are skipped silently, so a release can be uploaded under a hidden name.
 - Links in a catalog, such as `radar/latest`, aren't followed. A link inside a release is kept, if
   it's a plain relative path (no `./`) to something in that release.
+- A release in the catalog that the updater may not read is left out, with a warning.
 - `init` keeps no record, so self-tests that a kill cuts short there aren't run again.
 - Files that a seal doesn't list are neither copied nor checked. Staged files get their sealed
   modes less the umask, without set-id bits. Of a mode, only the owner's execute bit is checked.

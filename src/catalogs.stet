@@ -46,10 +46,13 @@ pub fn Catalog.leave_out(edit self, id: ReleaseId, reason: Str) {
   @choices.retain((other, _) => other != id)
 }
 
-// Reads all of the catalog's copy of a release.
+// Reads all of the catalog's copy of a release. One that may not be read can't be staged either.
 pub fn Catalog.defect_of(self, id: ReleaseId) -> Defect? {
   some(folder) = @folder else return :missing(id.path())
-  @releases[id].defect_in(folder, id.path())
+  @releases[id].defect_in(folder, id.path()) catch e {
+    if e.reason is not :denied { fail e }
+    :invalid(id.path(), "{e}")
+  }
 }
 
 pub fn Catalog.copy_release(self, id: ReleaseId, to: io.Folder) {
