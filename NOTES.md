@@ -5,7 +5,20 @@
   release is damaged and the catalog can't replace it, no flip may return there. So rule 3 says to
   go, and rule 5 says to stay. Taken as: a route of just one flip may mend it, with a warning, and a
   longer one is refused until then. If that one flip's self-test fails, the release stays linked,
-  and the exit code is 5.
+  and the exit code is 5. Even if the cause was a loose cable, that release can't be tried again,
+  since the update never ends. Only another release, a repaired home or a new `init` gets out.
+- **Should a failed self-test be remembered once its run has ended?** Taken as no. If one fails in
+  `init` or at home, that run exits with 5, but `status` and the next `update` then exit with 0. So
+  a script that retries sees success. The same goes for tests that a kill cuts short in `init`. The
+  alternative is to keep each link's verdict on the bench.
+- **Should a self-test be kept from writing to the releases?** Taken as no. So one that damages a
+  release which the catalog has dropped can leave the bench halfway, or a link incomplete. The
+  alternatives are a sandbox, or a spare copy of home.
+- **Should a repair leave a program's own files in place?** Taken as no. They go to `BENCH/replaced`
+  with the old copy, so the program starts without them until someone moves them back.
+- **Should `resume` and `rollback` go on if their `-c` catalog is missing?** Taken as no. They exit
+  with 1, as at a boot before the catalog is mounted, though they'd work without `-c`.
+- **How small is the catalog?** Taken as a few components. README.md has the cost of more.
 - **Does a release need the messages that it accepts?** Taken as yes, which is the safer reading:
   some other linked release has to speak each one. So a manifest leaves out messages that come
   from outside the bench.

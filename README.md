@@ -89,18 +89,20 @@ is used or removed, so clear it when you need the space.
 | 5 | The bench needs attention: it's stuck halfway, a linked release failed its self-test, or `status` found a problem |
 
 The search grows with the product of the components' release counts. Ruling out every route among
-five components with ten releases each takes about 2 s and 80 MB. After each self-test, all of the
-linked releases are read again, at roughly a second for each gigabyte.
+five components with ten releases each takes about 2 s and 80 MB. Updating twenty components at once
+takes about 25 s and 1.7 GB, even if any order would do. After each self-test, all of the linked
+releases are read again, at roughly a second for each gigabyte.
 
 ## How sure it is
 
 The proofs are about what the program does with what it has read. Reading the links, loading a
-release and comparing it with its seal are only tested. So is the disk's part in any of this.
+release and comparing it with its seal are only tested. So is the disk's part in any of this. An
+error can stop a command at any point with exit code 1, and no proof says that errors are rare.
 
 **Proved:**
 - **Routes.** A route begins at the links, and ends at the target or at home. Each flip changes one
   component, and leaves releases whose manifests are compatible. So are the first links. That covers
-  the way home, and plans made after a failure.
+  the way home, and plans made after a failure. A repair isn't a flip, and is only tested.
 - **No route is missed.** "No safe sequence" means that there's none among the run's releases, less
   those found incomplete and, going onward, those that have failed. Going onward, it uses no bridge
   if none is needed. Gathering the releases from the catalog and the bench is only tested.
@@ -115,8 +117,9 @@ release and comparing it with its seal are only tested. So is the disk's part in
   releases that are damaged after the first flip.
 - **Exit 0.** `init`, `update` and `resume` only exit with 0 if the links were last read as the
   target, and `rollback` as home. Each of those releases has passed its self-test, has none, or was
-  linked when the update began. A pass may be one that an interrupted run recorded, and no run
-  records one falsely. `resume` also exits with 0 if no update is unfinished.
+  linked when the update began, whatever its verdict was before that. A pass may be one that an
+  interrupted run recorded, and no run records one falsely. `resume` also exits with 0 if no update
+  is unfinished.
 - **Self-tests.** A pass means that the release's own program exited with 0, and that the linked
   releases were then found complete, apart from any that was already known to be damaged. Going
   onward, no flip is made while a test is owed.
@@ -127,11 +130,13 @@ its seal, and the links on disk are those that the plan expects. The checks them
 **Only tested:**
 - That the links on disk stay complete and compatible, and can be resumed or rolled back, through
   simulated kills, power cuts and disk faults, and real kills of the built program.
-- That staging and repairs make a complete copy, that the record of an update reads back, and that a
-  self-test which hangs or leaves a process running fails.
+- That staging makes a complete copy, that the record of an update reads back, and that a self-test
+  which hangs or leaves a process running fails.
+- That a repair keeps the old copy, and only puts a different program under a link if it's
+  compatible, with a self-test to follow.
 - That two runs at once don't mix, that routes have no needless flips, which way home is preferred,
   and the message that there would be no way home.
 
 **Not prevented:** a self-test runs with the updater's rights. A linked release that it damages is
-incomplete until the test ends, or after a kill until the next run. If it damages a release that the
-way home needs, and the catalog has no copy, the bench can be left halfway, with exit code 5.
+incomplete until the test ends, or after a kill until the next run. If the catalog has no copy of
+what it damaged, that link can stay incomplete, or the bench be left halfway, with exit code 5.
