@@ -990,3 +990,59 @@ test "a plan goes around a release in the catalog, whichever part of it can't be
     expect result.stderr.ends_with("access is denied\n")
   })
 }
+
+// Changes what the release's self-test does from now on, as plugging in a cable would.
+fn set_self_test(release: Str, script: Script) {
+  Exec.register("releases/{samples.id(release).path()}/check", script)
+}
+
+// Kills a command during a self-test that takes 20 s.
+fn kill_during_test(arguments: Str) {
+  command = start_command("{arguments} -b bench -c catalog")
+  expect command.wait_for_exit(10s) is none
+  command.signal(:kill)
+}
+
+test "a self-test that failed in init or at home is remembered until it passes" {
+  with_catalog(() => {
+    add_failing_test("radar=2")
+    _ = add_self_test("camera=1", Script {})
+    is_at_init = each(true, false)
+    if not is_at_init { expect halfway("init {home}").exit_code == 0 }
+    set_self_test("camera=1", Script { code: 1 })
+    expect halfway(if is_at_init { "init {home}" } else { "update {target}" }).exit_code == 5
+    expect status()
+      == CommandResult { exit_code: 5, stdout: "linked {home}\n  camera=1 failed its self-test\n" }
+
+    (command, before, after) = each(
+      ("update camera=1", "0 flips to {home}\n", "updated to {home}\n"),
+      ("resume", "no update is unfinished, and the links are {home}\n", ""),
+    )
+    expect halfway(command) == CommandResult {
+      exit_code: 5,
+      stdout: "{before}camera=1 failed its self-test: it exited with 1\n",
+    }
+
+    set_self_test("camera=1", Script {})
+    expect halfway(command)
+      == CommandResult { stdout: "{before}camera=1 passed its self-test\n{after}" }
+    expect halfway(command) == CommandResult { stdout: before + after }
+    expect status() == CommandResult { stdout: "linked {home}\n" }
+  })
+}
+
+test "the self-tests that a kill cut short in init are still owed" {
+  with_catalog(() => {
+    _ = add_self_test("camera=1", Script { steps: [:sleep(20s)] })
+    _ = add_self_test("radar=1", Script {})
+    kill_during_test("init {home}")
+    expect status() == CommandResult {
+      exit_code: 5,
+      stdout: "linked {home}\n  camera=1 is owed its self-test\n  radar=1 is owed its self-test\n",
+    }
+
+    expect halfway("resume").stdout.lines()[1..]
+      == ["camera=1 passed its self-test", "radar=1 passed its self-test"]
+    expect status().exit_code == 0
+  })
+}
