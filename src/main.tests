@@ -2,6 +2,7 @@
 import exec { Script }
 import file_details
 import json
+import random
 import sim
 import system
 import server/scenarios {
@@ -1044,5 +1045,83 @@ test "the self-tests that a kill cut short in init are still owed" {
     expect halfway("resume").stdout.lines()[1..]
       == ["camera=1 passed its self-test", "radar=1 passed its self-test"]
     expect status().exit_code == 0
+  })
+}
+
+// What an observer of the self-tests knows: for each release whose latest one didn't pass, the
+// words that status has for that.
+type Doubts = Map<Text, Text>
+
+// Runs a command with a drawn end for each self-test, and kills it if one hangs.
+fn run_observed(arguments: Str, edit rng: random.Rng, edit doubts: Doubts) -> Int? {
+  ends = Map.of(choices_of(generations).keys(), id => (id, rng.below(8)))
+  for id, end in ends {
+    set_self_test("{id}", match end {
+      0 => Script { steps: [:sleep(1h)] }
+      1 | 2 => Script { code: 1 }
+      else => Script {}
+    })
+  }
+
+  earlier_calls = Exec.calls.size
+  command = start_command("{arguments} -b bench -c catalog")
+  code = command.wait_for_exit(1m)
+  if code is none { command.signal(:kill) }
+  for call in Exec.calls[earlier_calls..] {
+    id = ends.keys().first_where(id => call[0] == "releases/{id.path()}/check") else continue
+    match ends[id] {
+      0 => doubts["{id}"] = "is owed its self-test"
+      1 | 2 => doubts["{id}"] = "failed its self-test"
+      else => _ = doubts.swap_remove("{id}")
+    }
+  }
+
+  code
+}
+
+test "in any history, a bench is only called good if each link's latest self-test passed" {
+  set_time_limit(120s)
+  with_catalog(() => {
+    for id, _ in choices_of(generations) { _ = add_self_test("{id}", Script {}) }
+    commands: [Str] = [
+      "update {target}",
+      "update {home}",
+      "update planning=bridge",
+      "update camera=2",
+      "resume",
+      "rollback",
+    ]
+    var rng = random.new(u64(each(0..24))), doubts = Doubts()
+    for id in lineup(home) { doubts["{id}"] = "is owed its self-test" }
+    for step in 0..10 {
+      command = if step == 0 { "init {home}" } else { commands[rng.below(commands.size)] }
+      code = run_observed(command, edit rng, edit doubts)
+      lines = linked().words().filter_map(id => doubts.get(id).map(doubt => "  {id} {doubt}"))
+      if code is some(0 | 4) { expect lines == [] }
+
+      // An unfinished update may also owe tests that it hasn't begun.
+      report = status()
+      if is_unfinished() {
+        expect report.exit_code == 5 and lines.all(line => report.stdout.lines().has(line))
+      } else {
+        expect report.stdout.lines()[1..].join("\n") == lines.join("\n")
+        expect report.exit_code == if lines.is_empty() { 0 } else { 5 }
+      }
+    }
+  })
+}
+
+test "whatever fails, a linked release that can't pass its self-test is never called good" {
+  with_catalog(() => {
+    add_failing_test("planning=1")
+    add_failing_test("planning=bridge")
+    command = each("init {home}", "resume", "update camera=1", "update planning=bridge")
+    if not command.starts_with("init") { expect halfway("init {home}").exit_code == 5 }
+    expect simulate(() => halfway(command)).exit_code != 0
+    power_loss()
+    if not io.exists("bench/current") { return }
+    expect status().exit_code == 5
+    for _ in 0..2 { expect halfway("resume").exit_code == 5 }
+    expect status().stdout == "linked {home}\n  planning=1 failed its self-test\n"
   })
 }
