@@ -7,10 +7,6 @@
   longer one is refused until then. If that one flip's self-test fails, the release stays linked,
   and the exit code is 5. Even if the cause was a loose cable, that release can't be tried again,
   since the update never ends. Only another release, a repaired home or a new `init` gets out.
-- **Should a failed self-test be remembered once its run has ended?** Taken as no. If one fails in
-  `init` or at home, that run exits with 5, but `status` and the next `update` then exit with 0. So
-  a script that retries sees success. The same goes for tests that a kill cuts short in `init`. The
-  alternative is to keep each link's verdict on the bench.
 - **Should a self-test be kept from writing to the releases?** Taken as no. So one that damages a
   release which the catalog has dropped can leave the bench halfway, or a link incomplete. The
   alternatives are a sandbox, or a spare copy of home.
@@ -35,6 +31,8 @@
 5. After a kill or a failed self-test, the bench can still get to the target or back home.
 6. An update is never reported as done while a release that it linked has failed or missed its
    self-test.
+7. `init`, `update`, `resume`, `rollback` and `status` never exit with 0 while a linked release's
+   latest self-test has failed or is unfinished, whichever run that was in, and whenever a kill came.
 
 ## Other rules
 - A name has no `/`, `=`, space or ASCII control character, and doesn't begin with a dot. Catalog
@@ -42,7 +40,15 @@
 - Links in a catalog, such as `radar/latest`, aren't followed. A link inside a release is kept, if
   it's a plain relative path (no `./`) to something in that release.
 - A release in the catalog that the updater may not read is left out, with a warning.
-- `init` keeps no record, so self-tests that a kill cuts short there aren't run again.
+- A release without a self-test is never owed one.
+- A verdict is still remembered after its release is unlinked, so linking that by hand brings it back.
+- A bench with no `self-tests.json` counts as having passed, unless an unfinished update says
+  otherwise. If that file is damaged, the commands that need it exit with 1 before any flip.
+- A release that an update unlinks and links again is tested after that flip like any other, even if
+  a failure was remembered. So failing there rules it out.
+- If a self-test fails at home, "went home to" is still printed.
+- Before `resume` runs remembered tests with no update unfinished, it repairs the linked releases
+  that its catalog has under the same seal. One that's still incomplete isn't tested.
 - Files that a seal doesn't list are neither copied nor checked. Staged files get their sealed
   modes less the umask, without set-id bits. Of a mode, only the owner's execute bit is checked.
 - A component that an update doesn't name ends where it began, but may cross a bridge meanwhile.
@@ -71,5 +77,5 @@
 - A command waits 2 s for a bench that's in use, and then fails. That includes `status` during an
   update.
 - `init` fixes a bench's components. To start afresh, remove `BENCH/current` and run it again, which
-  also drops an unfinished update.
+  also drops an unfinished update and the remembered verdicts.
 - Staged releases are never removed, as a program may still be running from one.

@@ -59,6 +59,12 @@ It runs in the bench's folder, after its release's flip and before the next. `--
 gives it a time limit. If it fails, the updater plans onward without that release, or else back
 **home**, to the links that it began with.
 
+The bench remembers a self-test that failed or never finished, until it passes. While that release is
+linked, `status` says so and exits with 5. What's remembered from `init` or an ended update holds up
+no flip, since updating another component may be the cure. Those tests are run again on reaching the
+target or home, or by `resume` if no update is unfinished. If one fails, the links stay, the update
+ends, and the exit code is 5.
+
 Before its first flip, an update checks that home is complete and compatible, and repairs it from
 the catalog. If it can't, there would be no way back, so it refuses anything but a single flip that
 mends the links. To keep your edit to a linked release, `seal` its folder in `BENCH/releases`.
@@ -77,7 +83,7 @@ is used or removed, so clear it when you need the space.
 | `update -b BENCH -c CATALOG COMPONENT=RELEASE...` | Stages the whole route in `BENCH/releases`, then flips |
 | `resume -b BENCH [-c CATALOG]` | Carries on from the links that it finds, onward or else home. It's safe to run at every boot |
 | `rollback -b BENCH [-c CATALOG]` | Takes an unfinished update home |
-| `status -b BENCH` | Checks the linked releases, and reports an unfinished update |
+| `status -b BENCH` | Checks the linked releases, and reports failed or owed self-tests and an unfinished update |
 
 | Exit code | Meaning |
 |-|-|

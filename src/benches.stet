@@ -11,11 +11,13 @@ import ./lineups { Lineup, Name, ReleaseId }
 import ./planner { is_flip }
 import ./releases { Defect, Identity, Release }
 import ./self_tests
+import ./verdicts { Verdict, Verdicts }
 
 // Everything is built here and then renamed into place, so a kill leaves nothing else half made.
 const scratch = ".halfway-scratch"
 
 const journey_name = "unfinished-update.json"
+const verdicts_name = "self-tests.json"
 
 // Long enough for a status to finish, or for a killed run to be cleaned up.
 const lock_wait = 2s
@@ -29,6 +31,7 @@ pub type BenchError =
   | stray_entry(name: Text)
   | no_such_component(name: Text)
   | bad_journey(reason: Text)
+  | bad_verdicts(reason: Text)
   | links_changed
   | other_components
   | damaged(ReleaseId, Defect)
@@ -41,6 +44,7 @@ pub BenchError is Shown {
       :has_no_links => "the bench has no links yet, so use init"
       :no_such_component(name) => "the bench has no link for {name}"
       :bad_journey(reason) => "{journey_name} can't be used: {reason}"
+      :bad_verdicts(reason) => "{verdicts_name} can't be used: {reason}"
       :links_changed => "something else changed the links during the update"
       :other_components => "the links aren't for the same components as the update"
       :damaged(id, defect) => "{id} was damaged after it was staged: {defect}"
@@ -112,6 +116,28 @@ pub fn Bench.journey(self) -> Journey? {
 pub fn Bench.save_journey(self, journey: Journey) {
   @clear_scratch()  // A killed run's half-made copy may be filling the disk.
   @folder.save(journey_name, json.pretty(json.encode(journey)))
+}
+
+pub fn Bench.verdicts(self) -> Verdicts {
+  bytes = @folder.read(verdicts_name) catch io.Error { reason: :missing, .. } { return Verdicts {} }
+  json.decode_saved<Verdicts>(bytes) catch e { fail BenchError.bad_verdicts("{e}") }
+}
+
+pub fn Bench.verdict(self, id: ReleaseId) -> Verdict { @verdicts().get(id) }
+
+pub fn Bench.remember(self, id: ReleaseId, verdict: Verdict) {
+  var known = @verdicts()
+  if known.get(id) == verdict { return }
+  known.set(id, verdict)
+  @save_verdicts(known)
+}
+
+fn Bench.save_verdicts(self, known: Verdicts) {
+  if known == Verdicts {} {
+    @folder.remove(verdicts_name)
+  } else {
+    @folder.save(verdicts_name, json.pretty(json.encode(known)))
+  }
 }
 
 // The lock only keeps out other runs, and not a person or a self-test that changes a link.
@@ -198,6 +224,8 @@ pub fn Bench.link_all(self, catalog: Catalog, lineup: Lineup) {
   @folder.make_folders(scratch)
   for id in lineup { @draft_link(catalog.releases[id], id) }
   @folder.remove(journey_name)  // Any that's here was for links that have since been removed.
+  testable = lineup.filter(id => catalog.releases[id].manifest.self_test is not none)
+  @save_verdicts(Verdicts { owed: Set.of(testable) })
   @folder.rename_new(scratch, "current")
 }
 
@@ -238,7 +266,22 @@ fn Bench.draft_link(self, release: Release, id: ReleaseId) {
   @folder.sync(scratch)
 }
 
-// Runs the self-test of one of the links, and prints the verdict. A release without one passes.
+// Runs a link's self-test again, unless the bench remembers nothing against it.
+pub fn Bench.passes_remembered_test(
+  self,
+  catalog: Catalog,
+  links: Lineup,
+  id: ReleaseId,
+  timeout: Duration,
+) -> Bool {
+  if @verdict(id) is :passed { return true }
+  if catalog.choices.has(id) { return @passes_self_test(catalog, links, id, timeout) }
+  Console.print("{id} can't be tested, as it's incomplete")
+  false
+}
+
+// Runs the self-test of one of the links, and prints and remembers the verdict. A release without
+// one passes.
 pub fn Bench.passes_self_test(
   self,
   catalog: Catalog,
@@ -256,7 +299,12 @@ pub fn Bench.passes_self_test(
       }
   }
 
-  program = catalog.releases[id].manifest.self_test else return true
+  program = catalog.releases[id].manifest.self_test else {
+    @remember(id, :passed)
+    return true
+  }
+
+  @remember(id, :owed)  // A kill or an error leaves it so.
   var failure = self_tests.run(@path, "{staged_path(id)}/{program}", timeout)
 
   // A self-test can write anywhere in the bench, so it may have damaged any of the links' releases.
@@ -274,6 +322,7 @@ pub fn Bench.passes_self_test(
     some(reason) => Console.print("{id} failed its self-test: {reason}")
   }
 
+  @remember(id, if failure is none { :passed } else { :failed })
   failure is none
 }
 

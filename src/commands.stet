@@ -142,7 +142,11 @@ pub fn update(
   journey = journey_to(bench, wanted)
   var run = Updater.new(bench, catalog_path, journey)
   route = run.plan_onward() else return :blocked
-  if run.follow(:onward, route, test_timeout) { :done } else { carry_on(edit run, test_timeout) }
+  match run.follow(:onward, route, test_timeout) {
+    :passed => :done
+    :failed_at_end => :needs_attention
+    :turned_back => carry_on(edit run, test_timeout)
+  }
 }
 
 // An update that takes over from an unfinished one keeps that one's home.
@@ -187,8 +191,11 @@ pub fn resume(bench_path: Path, catalog_path: Path?, test_timeout: Duration) -> 
 
   bench = Bench.open_to_edit(bench_path)
   journey = bench.journey() else {
-    Console.print("no update is unfinished, and the links are {describe(bench.links())}")
-    return :done
+    links = bench.links()
+    Console.print("no update is unfinished, and the links are {describe(links)}")
+    if links.all(id => bench.verdict(id) is :passed) { return :done }
+    var run = Updater.new(bench, catalog_path, Journey.new(links))
+    return if run.retest(links, test_timeout) { :done } else { :needs_attention }
   }
 
   var run = Updater.new(bench, catalog_path, journey)
@@ -204,10 +211,10 @@ fn carry_on(edit run: Updater, test_timeout: Duration) -> Outcome {
       or last Updater.plan_onward returned none
   }
 
-  // It only gives up if there's no way home, or a self-test has failed there.
+  // It only gives up if there's no way home, or a self-test has failed there or at the target.
   claim if succeeds and result is :needs_attention {
     last Updater.plan(heading: :homeward) returned none
-      or last Updater.follow(heading: :homeward) returned false
+      or last Updater.follow returned :failed_at_end
   }
 
   claim if succeeds and result is :done { has_arrived(old run.journey, old run.journey.target) }
@@ -219,11 +226,19 @@ fn carry_on(edit run: Updater, test_timeout: Duration) -> Outcome {
     invariant run.journey.home == old run.journey.home
       and run.journey.target == old run.journey.target
 
-    if run.follow(:onward, route, test_timeout) { return :done }
+    match run.follow(:onward, route, test_timeout) {
+      :passed => return :done
+      :failed_at_end => return :needs_attention
+      :turned_back => {}
+    }
   }
 
   way_home = run.plan(:homeward) else return :needs_attention
-  if run.follow(:homeward, way_home, test_timeout) { :went_home } else { :needs_attention }
+  if run.follow(:homeward, way_home, test_timeout) is :passed {
+    :went_home
+  } else {
+    :needs_attention
+  }
 }
 
 pub fn rollback(bench_path: Path, catalog_path: Path?, test_timeout: Duration) -> Outcome {
@@ -247,7 +262,7 @@ pub fn rollback(bench_path: Path, catalog_path: Path?, test_timeout: Duration) -
 
   var run = Updater.new(bench, catalog_path, journey)
   route = run.plan(:homeward) else return :blocked
-  if run.follow(:homeward, route, test_timeout) { :done } else { :needs_attention }
+  if run.follow(:homeward, route, test_timeout) is :passed { :done } else { :needs_attention }
 }
 
 pub fn status(bench_path: Path) -> Outcome {
@@ -259,6 +274,7 @@ pub fn status(bench_path: Path) -> Outcome {
   Console.print("linked {describe(links)}")
 
   var choices = compatibility.Choices(), problems = List<Text>()
+  var without_test = Set<ReleaseId>()
   for id in links {
     release = bench.load(id) catch Defect(defect) {
       problems.push("{id} is incomplete: {defect}")
@@ -270,10 +286,26 @@ pub fn status(bench_path: Path) -> Outcome {
     }
 
     choices[id] = release.manifest.messages()
+    if release.manifest.self_test is none { without_test.add(id) }
   }
 
   for conflict in conflicts(choices, links) { problems.push("{conflict}") }
-  if bench.journey() is some(journey) {
+  unfinished = bench.journey()
+  for id in links {
+    // An unfinished update also knows of the tests that it hasn't begun.
+    var verdict = bench.verdict(id)
+    if verdict is :passed and not without_test.has(id) and unfinished is some(journey) {
+      verdict = journey.verdict(id)
+    }
+
+    match verdict {
+      :passed => {}
+      :failed => problems.push("{id} failed its self-test")
+      :owed => problems.push("{id} is owed its self-test")
+    }
+  }
+
+  if unfinished is some(journey) {
     goal = journey.goal(journey.heading)
     problems.push("an update is unfinished, heading {journey.heading.name} to {describe(goal)}")
   }

@@ -2,6 +2,7 @@
 // links can say that.
 import json { Json }
 import ./lineups { Lineup, ReleaseId }
+import ./verdicts { Verdict }
 
 pub type Heading = onward | homeward
 
@@ -27,6 +28,11 @@ pub fn Journey.goal(self, heading: Heading) -> Lineup {
     :onward => @target
     :homeward => @home
   }
+}
+
+// What this update knows of a linked release's self-test.
+pub fn Journey.verdict(self, id: ReleaseId) -> Verdict {
+  if @failed.has(id) { :failed } else if @tested.has(id) { :passed } else { :owed }
 }
 
 pub fn Journey.record_test(edit self, id: ReleaseId, has_passed: Bool) {

@@ -650,7 +650,8 @@ test "init restores a release that a self-test damaged, and reports it" {
   with_catalog(() => {
     expect run_with_harmful_test("init {home}", "radar=1", "bench/releases/radar/1/bin/program")
       == 5
-    expect status() == CommandResult { stdout: "linked {home}\n" }
+    expect status()
+      == CommandResult { exit_code: 5, stdout: "linked {home}\n  radar=1 failed its self-test\n" }
   })
 }
 
@@ -1123,5 +1124,118 @@ test "whatever fails, a linked release that can't pass its self-test is never ca
     expect status().exit_code == 5
     for _ in 0..2 { expect halfway("resume").exit_code == 5 }
     expect status().stdout == "linked {home}\n  planning=1 failed its self-test\n"
+  })
+}
+
+fn runs_of(release: Str) -> Int {
+  Exec.calls.count(call => call[0] == "releases/{samples.id(release).path()}/check")
+}
+
+// A bench whose radar=1 failed its self-test in init.
+fn with_failed_radar(scene: fn()) {
+  with_catalog(() => {
+    add_failing_test("radar=1")
+    expect halfway("init {home}").exit_code == 5
+    scene()
+  })
+}
+
+test "a remembered failure holds up no flip, and is tested once at the end if it's still linked" {
+  with_failed_radar(() => {
+    is_cured = each(false, true)
+    if is_cured { set_self_test("radar=1", Script {}) }
+    result = halfway("update camera=2 planning=bridge")
+    expect result.stdout.ends_with(
+      if is_cured {
+        "radar=1 passed its self-test\nupdated to camera=2 planning=bridge radar=1\n"
+      } else {
+        "flipped to camera=2\nradar=1 failed its self-test: it exited with 1\n"
+      }
+    )
+    expect result.exit_code == (if is_cured { 0 } else { 5 }) and not is_unfinished()
+    expect linked() == "camera=2 planning=bridge radar=1" and runs_of("radar=1") == 2
+
+    expect halfway("update {target}").exit_code == 0 and runs_of("radar=1") == 2
+    expect status().exit_code == 0
+  })
+}
+
+test "a remembered test is run once at home, and not at all by a blocked command" {
+  with_failed_radar(() => {
+    expect halfway("update camera=2").exit_code == 3 and runs_of("radar=1") == 1
+    add_failing_test(each("camera=2", "planning=2"))
+    (code, expected) = each((0, 4), (1, 5))
+    set_self_test("radar=1", Script { code })
+    expect halfway("update {target}").exit_code == expected
+    expect linked() == home and runs_of("radar=1") == 2
+  })
+}
+
+test "a remembered test that a kill cuts short is owed, and still doesn't turn the update back" {
+  with_failed_radar(() => {
+    set_self_test("radar=1", Script { steps: [:sleep(20s)], code: 1 })
+    kill_during_test("update planning=bridge")
+    expect status().stdout.lines()[1..] == [
+      "  radar=1 is owed its self-test",
+      "  an update is unfinished, heading onward to camera=1 planning=bridge radar=1",
+    ]
+    (command, links) = each(("resume", "camera=1 planning=bridge radar=1"), ("rollback", home))
+    expect halfway(command).exit_code == 5 and linked() == links and not is_unfinished()
+  })
+}
+
+test "a failed release that's linked again by hand is reported, after the conflicts" {
+  with_failed_radar(() => {
+    expect halfway("update {target}").exit_code == 0
+    link_by_hand("radar", "../releases/radar/1")
+    expect status().stdout.lines()[1..]
+      == ["  planning=2 accepts tracks v2, but radar=1 speaks v1", "  radar=1 failed its self-test"]
+  })
+}
+
+test "a bench from before verdicts were kept has passed, unless its unfinished update says not" {
+  with_failed_radar(() => {
+    remove_file("bench/self-tests.json")
+    expect status().exit_code == 0
+
+    var journey = journeys.Journey.new(lineup(home))
+    has_failed = each(true, false)
+    if has_failed { journey.failed.add(samples.id("radar=1")) } else { journey.tested = [] }
+    io.save("bench/unfinished-update.json", json.encode(journey))
+    expect status().stdout.lines()[1..] == [
+      if has_failed { "  radar=1 failed its self-test" } else { "  radar=1 is owed its self-test" },
+      "  an update is unfinished, heading onward to {home}",
+    ]
+    expect halfway("rollback").exit_code == 5
+    expect status().stdout == "linked {home}\n  radar=1 failed its self-test\n"
+  })
+}
+
+test "a damaged record of verdicts is reported before any flip, and not replaced" {
+  with_failed_radar(() => {
+    write_file("bench/self-tests.json", "[")
+    expect status().exit_code == 1
+    expect halfway(each("resume", "plan {target}", "update {target}")).exit_code == 1
+    expect linked() == home and read_file("bench/self-tests.json") == "["
+  })
+}
+
+test "resume only runs a remembered test on a whole release, and doesn't blame it for old damage" {
+  with_failed_radar(() => {
+    set_self_test("radar=1", Script {})
+    (damaged, file) =
+      (each("radar/1", "camera/1"), each("bin/program", "release.json", "seal.json"))
+    io.remove(system.any_path("bench/releases/{damaged}/{file}"))
+    catalog = each("-c catalog", "")
+    result = run_command("resume -b bench {catalog}")
+    is_repaired = catalog != "" and file != "seal.json"
+    if is_repaired or damaged == "camera/1" {
+      expect result.exit_code == 0 and runs_of("radar=1") == 2
+    } else {
+      expect result.exit_code == 5 and runs_of("radar=1") == 1
+      expect result.stdout.ends_with("radar=1 can't be tested, as it's incomplete\n")
+    }
+
+    expect (status().exit_code == 0) == is_repaired
   })
 }

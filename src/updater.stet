@@ -9,6 +9,9 @@ import ./lineups { Lineup, ReleaseId, describe }
 import ./planner { Plan, Route, has_no_bridge, is_reversible, is_route, is_route_among }
 import ./releases { Defect }
 
+// How a route ended. At its end the update is over, whether or not all of the links have passed.
+pub type Ending = passed | failed_at_end | turned_back
+
 pub type Updater { bench: Bench, pub readonly catalog: Catalog, pub readonly journey: Journey }
 
 // Besides the catalog's releases, plans may use the bench's own copies of those that are linked,
@@ -20,6 +23,7 @@ pub fn Updater.new(take bench: Bench, catalog_path: Path?, take journey: Journey
       and every id in result.journey.tested { journey.tested.has(id) }
   }
 
+  _ = bench.verdicts()  // If they can't be read, the run stops before it flips anything.
   links = bench.links()
   var catalog = Catalog.open(catalog_path, links)
 
@@ -320,9 +324,9 @@ pub spec fn has_arrived(earlier: Journey, goal: Lineup) -> Bool {
     and every id in goal { has_passed(earlier, id) }
 }
 
-// Returns true if it reached the end, and no release there has failed its self-test. Going onward
-// it tests after each flip, and stops at a failure. Going home it only tests once it's there.
-pub fn Updater.follow(edit self, heading: Heading, route: Route, test_timeout: Duration) -> Bool {
+// Going onward it tests after each flip, and turns back at a failure. Going home it only tests once
+// it's there. Either way, the tests that the bench remembers from earlier wait until the end.
+pub fn Updater.follow(edit self, heading: Heading, route: Route, test_timeout: Duration) -> Ending {
   proved require @can_follow(heading, route), heading is :homeward or @keeps_way_home(route)
 
   // No link moves until the route and the way back along it are staged, and the bench has a record
@@ -343,11 +347,11 @@ pub fn Updater.follow(edit self, heading: Heading, route: Route, test_timeout: D
 
   claim @journey.home == old @journey.home and @journey.target == old @journey.target
   claim @journey.heading == heading
-  claim if succeeds and result { has_arrived(old @journey, @journey.goal(heading)) }
+  claim if succeeds and result is :passed { has_arrived(old @journey, @journey.goal(heading)) }
 
   // What's saved is true whenever a kill comes, so the next run repeats a test that was cut short.
   claim before Bench.save_journey(_, saved) { has_true_verdicts(old @journey, saved) }
-  claim if succeeds { has_true_verdicts(old @journey, @journey) }
+  claim if succeeds and result is :turned_back { has_true_verdicts(old @journey, @journey) }
 
   // No flip follows a failed self-test, or one that's still owed on the way onward. A release
   // that's damaged or has failed earlier isn't owed one, as the flip is what replaces it.
@@ -361,7 +365,9 @@ pub fn Updater.follow(edit self, heading: Heading, route: Route, test_timeout: D
   }
 
   // Only a failed self-test turns it back.
-  claim if succeeds and heading is :onward and not result { Bench.passes_self_test returned false }
+  claim if succeeds and heading is :onward and result is not :passed {
+    Bench.passes_self_test returned false
+  }
 
   @journey.heading = heading
   @bench.save_journey(@journey)
@@ -390,14 +396,62 @@ pub fn Updater.follow(edit self, heading: Heading, route: Route, test_timeout: D
       Console.print("flipped to {id}")
     }
 
-    if heading is :onward and not @passes_owed_tests(lineup, test_timeout) { return false }
+    if heading is :onward and not @passes_owed_tests(lineup, test_timeout) { return :turned_back }
   }
 
   goal = route[route.size - 1]
-  if heading is :homeward { _ = @passes_owed_tests(goal, test_timeout) }
+  have_passed = @passes_last_tests(goal, test_timeout)
   @bench.end_journey(goal)
-  Console.print("{if heading is :onward { "updated" } else { "went home" }} to {describe(goal)}")
-  not goal.any(id => @journey.failed.has(id))
+  match heading {
+    :onward => if have_passed { Console.print("updated to {describe(goal)}") }
+    :homeward => Console.print("went home to {describe(goal)}")
+  }
+
+  if have_passed { :passed } else { :failed_at_end }
+}
+
+// Tests each link at most once, and leaves every failure among them in the bench's memory.
+fn Updater.passes_last_tests(edit self, goal: Lineup, timeout: Duration) -> Bool {
+  var have_passed = true
+  for id in goal {
+    is_pass = if not @journey.tested.has(id) {
+      @passes_owed_test(goal, id, timeout)
+    } else if @journey.failed.has(id) {
+      @bench.remember(id, :failed)  // An older halfway recorded this only in the journey.
+      false
+    } else {
+      // A failure here stays out of the journey, where it would rule the release out.
+      @bench.passes_remembered_test(@catalog, goal, id, timeout)
+    }
+
+    if not is_pass { have_passed = false }
+  }
+
+  have_passed
+}
+
+// Runs the tests that the bench remembers, when no update is unfinished.
+pub fn Updater.retest(edit self, links: Lineup, timeout: Duration) -> Bool {
+  claim never uses Bench.save_journey
+
+  // A test isn't to blame for earlier damage. Only an update puts another program under a link.
+  for id in links {
+    if not @catalog.choices.has(id) { continue }
+    defect = @bench.defect_of(id, @catalog.releases[id]) else continue
+    if @bench.identify(id, @catalog.releases[id]) is :same and @catalog.defect_of(id) is none {
+      if @bench.stage(@catalog, id) { Console.print("restored {id}") }
+    } else {
+      @catalog.leave_out(id, "on the bench, {defect}")
+    }
+  }
+
+  var have_passed = true
+  for id in links {
+    if not @bench.passes_remembered_test(@catalog, links, id, timeout) { have_passed = false }
+  }
+
+  @bench.check_links(links)
+  have_passed
 }
 
 fn Updater.passes_owed_tests(edit self, links: Lineup, timeout: Duration) -> Bool {
@@ -437,13 +491,17 @@ fn Updater.passes_owed_tests(edit self, links: Lineup, timeout: Duration) -> Boo
 
     // A linked release that isn't among the choices is damaged, and the next flip replaces it.
     if @journey.tested.has(id) or not @catalog.choices.has(id) { continue }
-    is_pass = @bench.passes_self_test(@catalog, links, id, timeout)
-    @journey.record_test(id, is_pass)
-    @bench.save_journey(@journey)
-    if not is_pass { have_passed = false }
+    if not @passes_owed_test(links, id, timeout) { have_passed = false }
   }
 
   have_passed
+}
+
+fn Updater.passes_owed_test(edit self, links: Lineup, id: ReleaseId, timeout: Duration) -> Bool {
+  is_pass = @bench.passes_self_test(@catalog, links, id, timeout)
+  @journey.record_test(id, is_pass)
+  @bench.save_journey(@journey)
+  is_pass
 }
 
 fn print_route(route: [Lineup]) {

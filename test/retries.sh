@@ -1,0 +1,68 @@
+#!/bin/sh
+# Takes one bench through failed self-tests and retries, and checks all that the built program prints.
+set -eu
+
+# publish FOLDER [broken]: a broken release has a self-test that isn't executable.
+publish() {
+  mkdir -p "$1"
+  echo "$1" > "$1/run"
+  if [ $# = 1 ]; then
+    echo '{"speaks": {}, "accepts": {}}' > "$1/release.json"
+    "$PROGRAM" seal "$1" > /dev/null
+  else
+    echo '{"speaks": {}, "accepts": {}, "self_test": "check"}' > "$1/release.json"
+    echo '#!/bin/sh' > "$1/check"
+    chmod 755 "$1/check"
+    "$PROGRAM" seal "$1" > /dev/null
+    chmod 644 "$1/check"
+    sed -i "s/\"mode\": $((0755))/\"mode\": $((0644))/" "$1/seal.json"
+  fi
+}
+
+# expect CODE ARGUMENT...: the expected output is on standard input.
+expect() {
+  expected_code=$1
+  shift
+  code=0
+  "$PROGRAM" "$@" -b bench < /dev/null > out 2> err || code=$?
+  if ! diff - out || [ "$code" != "$expected_code" ]; then
+    echo "$*: expected exit code $expected_code, and got $code: $(cat err)"
+    exit 1
+  fi
+}
+
+publish catalog/a/1 broken
+for release in a/2 b/1 b/2; do publish "catalog/$release"; done
+
+expect 5 init -c catalog a=1 b=1 <<END
+staged a=1
+staged b=1
+linked a=1 b=1
+a=1 failed its self-test: access is denied
+END
+
+expect 5 status <<END
+linked a=1 b=1
+  a=1 failed its self-test
+END
+
+expect 5 update -c catalog b=2 <<END
+1 flip to a=1 b=2
+  1. b: 1 -> 2
+staged b=2
+flipped to b=2
+a=1 failed its self-test: access is denied
+END
+
+expect 5 resume <<END
+no update is unfinished, and the links are a=1 b=2
+a=1 failed its self-test: access is denied
+END
+
+expect 0 update -c catalog a=2 <<END
+1 flip to a=2 b=2
+  1. a: 1 -> 2
+staged a=2
+flipped to a=2
+updated to a=2 b=2
+END
