@@ -1239,3 +1239,21 @@ test "resume only runs a remembered test on a whole release, and doesn't blame i
     expect (status().exit_code == 0) == is_repaired
   })
 }
+
+test "an update that names a failed release tries it again, and so does its plan" {
+  with_bench(() => {
+    add_failing_test("planning=bridge")
+    lose_home()
+    expect halfway("update planning=bridge").exit_code == 5
+    expect halfway("update planning=bridge").exit_code == 5 and runs_of("planning=bridge") == 2
+
+    set_self_test("planning=bridge", Script {})
+    mended = "camera=1 planning=bridge radar=1"
+    expect halfway("plan planning=bridge") == CommandResult { stdout: "0 flips to {mended}\n" }
+    expect halfway("update planning=bridge") == CommandResult {
+      stdout: "0 flips to {mended}\nplanning=bridge passed its self-test\nupdated to {mended}\n",
+    }
+
+    expect status().exit_code == 0
+  })
+}
