@@ -158,12 +158,24 @@ fn journey_to(bench: Bench, wanted: [ReleaseId]) -> Journey {
       and every at, id in result.target { wanted.has(id) or id == result.home[at] }
   }
 
-  // Its home and verdicts are the unfinished update's, or else only the links are taken as tested.
+  // No release that it names is ruled out.
+  claim if succeeds {
+    every id in wanted { not result.failed.has(id) }
+  }
+
+  // Its home and verdicts are the unfinished update's, except that a failed release which it names
+  // is owed a self-test. With no such update, only the links are taken as tested.
   claim if succeeds {
     (last Bench.journey(_) returned some(saved)
         and result.home == saved.home
-        and result.tested == saved.tested
-        and result.failed == saved.failed)
+        and every id: ReleaseId {
+          if wanted.has(id) and saved.failed.has(id) {
+            not result.tested.has(id)
+          } else {
+            result.tested.has(id) == saved.tested.has(id)
+              and result.failed.has(id) == saved.failed.has(id)
+          }
+        })
       or (last Bench.journey(_) returned none
         and last Bench.links(_) returned links
         and result.home == links

@@ -1257,3 +1257,38 @@ test "an update that names a failed release tries it again, and so does its plan
     expect status().exit_code == 0
   })
 }
+
+// Leaves camera=2 and planning=bridge linked, in an update in which these releases have failed.
+fn stop_halfway_after_failures(failed: Str) {
+  for id in lineup("camera=2 planning=bridge radar=2") { _ = add_self_test("{id}", Script {}) }
+  stop_halfway()
+  var journey = json.decode<journeys.Journey>(io.read("bench/unfinished-update.json"))
+  for id in lineup("camera=2 planning=bridge") { journey.record_test(id, true) }
+  for id in lineup(failed) { journey.record_test(id, false) }
+  journey.record_test(samples.id("radar=1"), true)
+  io.save("bench/unfinished-update.json", json.encode(journey))
+}
+
+test "whichever release has failed, only an update that names it tries it again" {
+  with_bench(() => {
+    failed = each("camera=2", "planning=bridge", "radar=2")
+    stop_halfway_after_failures(failed)
+    is_cured = each(true, false)
+    if not is_cured { set_self_test(failed, Script { code: 1 }) }
+    earlier_runs = runs_of(failed)
+    wanted = each(target, "camera=2 planning=bridge radar=2", "")
+    is_named = wanted.contains(failed)
+    if wanted != "" { expect (halfway("plan {wanted}").exit_code == 0) == is_named }
+
+    result = halfway(if wanted == "" { "resume" } else { "update {wanted}" })
+    expect runs_of(failed) - earlier_runs == if is_named { 1 } else { 0 }
+    expect result.exit_code
+      == if is_named and is_cured { 0 } else if is_named or wanted == "" { 4 } else { 3 }
+
+    // If it was linked, its test came before any flip.
+    (before_flips, _) = result.stdout.cut_text("flipped to")
+    expect (before_flips.contains("\n{failed} passed")
+        or before_flips.contains("\n{failed} failed"))
+      == (is_named and failed != "radar=2")
+  })
+}
