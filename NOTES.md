@@ -5,8 +5,7 @@
   release is damaged and the catalog can't replace it, no flip may return there. So rule 3 says to
   go, and rule 5 says to stay. Taken as: a route of just one flip may mend it, with a warning, and a
   longer one is refused until then. If that one flip's self-test fails, the release stays linked,
-  and the exit code is 5. Even if the cause was a loose cable, that release can't be tried again,
-  since the update never ends. Only another release, a repaired home or a new `init` gets out.
+  and the exit code is 5.
 - **Should a self-test be kept from writing to the releases?** Taken as no. So one that damages a
   release which the catalog has dropped can leave the bench halfway, or a link incomplete. The
   alternatives are a sandbox, or a spare copy of home.
@@ -71,8 +70,11 @@
   at once, if the catalog still has it.
 - The way home prefers releases that are already staged. It crosses one that has failed only if
   there's no other way, and runs self-tests only on arrival.
-- `update` may take over from an unfinished update. It keeps that one's home and failures, and the
-  components that it doesn't name go home.
+- `update` may take over from an unfinished update. It keeps that one's home, and the components
+  that it doesn't name go home.
+- It gives a fresh try to each release that it names and that failed in the unfinished update, and
+  `plan` agrees. If one is linked, its test runs before any flip. One that passed isn't tested again.
+  The other failures stay ruled out, and `resume` retries none.
 - `rollback` doesn't undo a finished update. For that, update to the earlier releases.
 - A command waits 2 s for a bench that's in use, and then fails. That includes `status` during an
   update.

@@ -57,7 +57,8 @@ Plans leave out one that doesn't. A seal isn't a signature, so use only a catalo
 The **self-test** is optional, and passes by exiting with 0 and leaving the linked releases complete.
 It runs in the bench's folder, after its release's flip and before the next. `--test-timeout 90s`
 gives it a time limit. If it fails, the updater plans onward without that release, or else back
-**home**, to the links that it began with.
+**home**, to the links that it began with. To try a failed release again while that update is
+unfinished, name it in a new `update`.
 
 The bench remembers a self-test that failed or never finished, until it passes. While that release is
 linked, `status` says so and exits with 5. What's remembered from `init` or an ended update holds up

@@ -149,7 +149,8 @@ pub fn update(
   }
 }
 
-// An update that takes over from an unfinished one keeps that one's home.
+// An update that takes over from an unfinished one keeps that one's home, and gives a fresh try to
+// each failed release that it names.
 fn journey_to(bench: Bench, wanted: [ReleaseId]) -> Journey {
   // The target has each wanted release, and is otherwise home.
   claim if succeeds {
@@ -188,7 +189,10 @@ fn journey_to(bench: Bench, wanted: [ReleaseId]) -> Journey {
     fail BenchError.no_such_component(unknown.component)
   }
 
-  Journey { ..earlier, target, heading: :onward }
+  tested = earlier.tested.filter(id => not (wanted.has(id) and earlier.failed.has(id)))
+  var failed = earlier.failed
+  failed.retain(id => not wanted.has(id))
+  Journey { ..earlier, target, heading: :onward, tested, failed }
 }
 
 pub fn resume(bench_path: Path, catalog_path: Path?, test_timeout: Duration) -> Outcome {

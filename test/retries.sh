@@ -66,3 +66,29 @@ staged a=2
 flipped to a=2
 updated to a=2 b=2
 END
+
+# The bench's a=2 is damaged, the catalog has dropped it, and the one flip that mends this fails.
+echo edited > bench/releases/a/2/run
+publish later/a/3 broken
+stuck="no safe sequence leads to a=3 b=2
+  a=3 isn't available
+  a=3 is ruled out by its failed self-test
+no safe sequence leads to a=2 b=2
+  a=2 isn't available"
+
+expect 5 update -c later a=3 <<END
+1 flip to a=3 b=2
+  1. a: 2 -> 3
+there would be no way home to a=2 b=2
+  a=2 isn't available
+staged a=3
+flipped to a=3
+a=3 failed its self-test: access is denied
+$stuck
+END
+
+expect 5 update -c later a=3 <<END
+0 flips to a=3 b=2
+a=3 failed its self-test: access is denied
+$stuck
+END
