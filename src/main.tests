@@ -1292,3 +1292,14 @@ test "whichever release has failed, only an update that names it tries it again"
       == (is_named and failed != "radar=2")
   })
 }
+
+test "a catalog that isn't mounted yet doesn't stop resume or rollback" {
+  with_bench(() => {
+    stop_halfway()
+    (command, goal) = each(("resume", target), ("rollback", home))
+    result = run_command("{command} -b bench -c unmounted")
+    expect result.exit_code == 0 and linked() == goal
+    expect result.stderr
+      == "halfway: going on without the catalog: \"unmounted\": no such file or folder\n"
+  })
+}
