@@ -1303,3 +1303,56 @@ test "a catalog that isn't mounted yet doesn't stop resume or rollback" {
       == "halfway: going on without the catalog: \"unmounted\": no such file or folder\n"
   })
 }
+
+// Returns the path of a catalog that can't be opened, for one reason or another.
+fn each_unusable_catalog() -> Text {
+  (path, denied) = each(
+    ("unmounted", ""),
+    ("catalog/radar/1/seal.json", ""),
+    ("catalog", "catalog"),
+    ("catalog", "catalog/radar"),
+  )
+  if denied != "" { file_details.chmod(system.any_path(denied), 0) }
+  path
+}
+
+test "whyever the catalog can't be opened, recovery warns and does as it would without one" {
+  with_bench(() => {
+    (command, lost, code, goal) = each(
+      ("resume", "", 0, target),
+      ("resume", "radar/2", 4, home),
+      ("rollback", "", 0, home),
+      ("rollback", "camera/1", 3, "camera=2 planning=bridge radar=1"),
+    )
+    stop_halfway()
+    if lost != "" { io.remove_tree(system.any_path("bench/releases/{lost}")) }
+    catalog = each_unusable_catalog()
+    result = run_command("{command} -b bench -c {catalog}")
+    expect result.exit_code == code and linked() == goal
+    expect result.stderr.starts_with("halfway: going on without the catalog: \"{catalog}")
+  })
+}
+
+test "whyever the catalog can't be opened, remembered tests are run and no update begins" {
+  with_failed_radar(() => {
+    set_self_test("radar=1", Script {})
+    catalog = each_unusable_catalog()
+    for command in ["init {home} -b new", "plan {target} -b bench", "update {target} -b bench"] {
+      expect run_command("{command} -c {catalog}").exit_code == 1
+    }
+
+    result = run_command("resume -b bench -c {catalog}")
+    expect result.exit_code == 0 and runs_of("radar=1") == 2
+    expect result.stderr.starts_with("halfway: going on without the catalog: \"{catalog}")
+  })
+}
+
+test "with nothing to recover, a missing catalog is still named, and none is read" {
+  with_bench(() => {
+    remove_file("catalog/radar/2/seal.json")
+    (command, code) = each(("resume", 0), ("rollback", 2))
+    result = run_command("{command} -b bench -c unmounted")
+    expect result.exit_code == code and result.stderr.contains("unmounted")
+    expect halfway(command) == run_command("{command} -b bench")
+  })
+}
