@@ -11,8 +11,6 @@
   alternatives are a sandbox, or a spare copy of home.
 - **Should a repair leave a program's own files in place?** Taken as no. They go to `BENCH/replaced`
   with the old copy, so the program starts without them until someone moves them back.
-- **Should `resume` and `rollback` go on if their `-c` catalog is missing?** Taken as no. They exit
-  with 1, as at a boot before the catalog is mounted, though they'd work without `-c`.
 - **How small is the catalog?** Taken as a few components. README.md has the cost of more.
 - **Does a release need the messages that it accepts?** Taken as yes, which is the safer reading:
   some other linked release has to speak each one. So a manifest leaves out messages that come
@@ -39,6 +37,8 @@
 - Links in a catalog, such as `radar/latest`, aren't followed. A link inside a release is kept, if
   it's a plain relative path (no `./`) to something in that release.
 - A release in the catalog that the updater may not read is left out, with a warning.
+- A catalog can't be opened if its folder or a component's can't be listed, or a disk error comes
+  while its manifests are read. `resume` and `rollback` name a missing one even with nothing to do.
 - A release without a self-test is never owed one.
 - A verdict is still remembered after its release is unlinked, so linking that by hand brings it back.
 - A bench with no `self-tests.json` counts as having passed, unless an unfinished update says

@@ -86,6 +86,9 @@ is used or removed, so clear it when you need the space.
 | `rollback -b BENCH [-c CATALOG]` | Takes an unfinished update home |
 | `status -b BENCH` | Checks the linked releases, and reports failed or owed self-tests and an unfinished update |
 
+If their catalog can't be opened, `resume` and `rollback` name it in a warning, and go on as they do
+without `-c`. The other commands exit with 1.
+
 | Exit code | Meaning |
 |-|-|
 | 0 | Done |

@@ -15,9 +15,9 @@ pub type Catalog {
   }
 
 // Reads the seals and manifests of the releases for the lineup's components.
-pub fn Catalog.open(path: Path?, lineup: [ReleaseId]) -> Catalog {
+pub fn Catalog.open(path: Path, lineup: [ReleaseId]) -> Catalog {
   var catalog = Catalog {}
-  folder = io.Folder.open_to_read(path else return catalog)
+  folder = io.Folder.open_to_read(path)
   for linked in lineup {
     names = folder.list_names(linked.component) catch io.Error { reason: :missing, .. } { continue }
     for name in names {
@@ -34,6 +34,14 @@ pub fn Catalog.open(path: Path?, lineup: [ReleaseId]) -> Catalog {
 
   catalog.folder = folder
   catalog
+}
+
+// Recovery can make do with what's staged, so it goes on without a catalog that can't be opened.
+pub fn Catalog.open_if_possible(path: Path?, lineup: [ReleaseId]) -> Catalog {
+  Catalog.open(path else return Catalog {}, lineup) catch e {
+    io.print_error("halfway: going on without the catalog: {e}")
+    Catalog {}
+  }
 }
 
 pub fn Catalog.add(edit self, id: ReleaseId, take release: Release) {

@@ -108,7 +108,7 @@ pub fn plan(bench_path: Path, catalog_path: Path, wanted: [ReleaseId]) -> Outcom
 
   bench = Bench.open_to_read(bench_path)
   journey = journey_to(bench, wanted)
-  var run = Updater.new(bench, catalog_path, journey)
+  var run = Updater.new(bench, Catalog.open(catalog_path, journey.home), journey)
   if run.plan_onward() is none { :blocked } else { :done }
 }
 
@@ -140,7 +140,7 @@ pub fn update(
 
   bench = Bench.open_to_edit(bench_path)
   journey = journey_to(bench, wanted)
-  var run = Updater.new(bench, catalog_path, journey)
+  var run = Updater.new(bench, Catalog.open(catalog_path, journey.home), journey)
   route = run.plan_onward() else return :blocked
   match run.follow(:onward, route, test_timeout) {
     :passed => :done
@@ -209,14 +209,21 @@ pub fn resume(bench_path: Path, catalog_path: Path?, test_timeout: Duration) -> 
   journey = bench.journey() else {
     links = bench.links()
     Console.print("no update is unfinished, and the links are {describe(links)}")
-    if links.all(id => bench.verdict(id) is :passed) { return :done }
-    var run = Updater.new(bench, catalog_path, Journey.new(links))
+    if links.all(id => bench.verdict(id) is :passed) {
+      warn_unless_it_opens(catalog_path)
+      return :done
+    }
+
+    var run = Updater.new(bench, Catalog.open_if_possible(catalog_path, links), Journey.new(links))
     return if run.retest(links, test_timeout) { :done } else { :needs_attention }
   }
 
-  var run = Updater.new(bench, catalog_path, journey)
+  var run = Updater.new(bench, Catalog.open_if_possible(catalog_path, journey.home), journey)
   carry_on(edit run, test_timeout)
 }
+
+// With nothing to recover, none of the catalog's releases is read.
+fn warn_unless_it_opens(catalog_path: Path?) { _ = Catalog.open_if_possible(catalog_path, []) }
 
 // Goes on to the target if there's still a way, and otherwise home.
 fn carry_on(edit run: Updater, test_timeout: Duration) -> Outcome {
@@ -272,11 +279,12 @@ pub fn rollback(bench_path: Path, catalog_path: Path?, test_timeout: Duration) -
 
   bench = Bench.open_to_edit(bench_path)
   journey = bench.journey() else {
+    warn_unless_it_opens(catalog_path)
     io.print_error("halfway: no update is unfinished. To undo one, update to the earlier releases")
     return :refused
   }
 
-  var run = Updater.new(bench, catalog_path, journey)
+  var run = Updater.new(bench, Catalog.open_if_possible(catalog_path, journey.home), journey)
   route = run.plan(:homeward) else return :blocked
   if run.follow(:homeward, route, test_timeout) is :passed { :done } else { :needs_attention }
 }

@@ -16,7 +16,7 @@ pub type Updater { bench: Bench, pub readonly catalog: Catalog, pub readonly jou
 
 // Besides the catalog's releases, plans may use the bench's own copies of those that are linked,
 // that were linked at home, or that this update has staged.
-pub fn Updater.new(take bench: Bench, catalog_path: Path?, take journey: Journey) -> Updater {
+pub fn Updater.new(take bench: Bench, take catalog: Catalog, take journey: Journey) -> Updater {
   // It may owe more self-tests than the journey did, and is otherwise the same.
   claim if succeeds {
     identical(result.journey, Journey { ..journey, tested: result.journey.tested })
@@ -25,7 +25,6 @@ pub fn Updater.new(take bench: Bench, catalog_path: Path?, take journey: Journey
 
   _ = bench.verdicts()  // If they can't be read, the run stops before it flips anything.
   links = bench.links()
-  var catalog = Catalog.open(catalog_path, links)
 
   // With no seal on the bench, the catalog's release stands in, though it may be another program.
   var stand_ins = List<ReleaseId>()

@@ -92,3 +92,8 @@ expect 5 update -c later a=3 <<END
 a=3 failed its self-test: access is denied
 $stuck
 END
+
+expect 5 resume -c unmounted <<END
+$stuck
+END
+grep -q unmounted err
