@@ -1356,3 +1356,13 @@ test "with nothing to recover, a missing catalog is still named, and none is rea
     expect halfway(command) == run_command("{command} -b bench")
   })
 }
+
+test "a repair leaves a program's own file where the program looks for it" {
+  with_bench(() => {
+    write_file("bench/releases/camera/1/calibration", "a day's work")
+    write_file("bench/releases/camera/1/bin/program", "edited")
+    expect halfway("update planning=bridge").exit_code == 0
+    expect read_file("bench/releases/camera/1/bin/program") == "camera=1"
+    expect read_file("bench/releases/camera/1/calibration") == "a day's work"
+  })
+}
