@@ -1366,3 +1366,118 @@ test "a repair leaves a program's own file where the program looks for it" {
     expect read_file("bench/releases/camera/1/calibration") == "a day's work"
   })
 }
+
+// Each entry's path, kind, mode and contents, apart from what `publish` put there.
+fn own_entries(release: Str) -> List<Text> {
+  folder = io.Folder.open_to_read("bench").subfolder(release)
+  var lines = List<Text>()
+  for entry in folder.walk(enter: _ => true) {
+    if entry.name is "bin" | "bin/program" | "release.json" | "seal.json" { continue }
+    metadata = file_details.metadata_in(folder, entry.name) else panic("it was just listed")
+    contents = match metadata.kind {
+      :file => folder.read(entry.name)
+      :link => file_details.link_target_in(folder, entry.name)
+      else => []
+    }
+
+    mode = metadata.mode.to_radix(8, 4)
+    lines.push("{entry.name} {metadata.kind} {mode} {contents.utf8_lossy()}")
+  }
+
+  lines
+}
+
+fn add_own_entries(release: Str) -> List<Text> {
+  bench = io.Folder.open_to_edit("bench")
+  folder = bench.subfolder(release)
+  for (path, mode) in [("bin/state", 0o2775), ("empty", 0o700), ("maps/old", 0o555)] {
+    folder.make_folders(path)
+    if path != "empty" { folder.save("{path}/seal.json", path) }
+    file_details.set_metadata(folder, path, mode: mode)
+  }
+
+  for (path, mode) in [(".key", 0o400), ("bin/helper", 0o4755), ("calibration", 0o666)] {
+    folder.save(path, path)
+    file_details.set_metadata(folder, path, mode: mode)
+  }
+
+  for (path, to) in [("dangling", "gone"), ("latest", "maps"), ("shared", "../../../shared")] {
+    file_details.make_symlink_below(bench, "{release}/{path}", to)
+  }
+
+  own_entries(release)
+}
+
+test "whichever command repairs a copy from the same seal, both copies have all its own entries" {
+  with_bench(() => {
+    (release, command) =
+      each(("radar/1", "update planning=bridge"), ("radar/1", "rollback"), ("radar/2", "resume"))
+    if not command.starts_with("update") { stop_halfway() }
+    own = add_own_entries("releases/{release}")
+    io.remove_tree(
+      system.any_path("bench/releases/{release}/{each("bin/program", "release.json")}")
+    )
+    expect halfway(command).exit_code == 0 and status().exit_code == 0
+    expect own_entries("releases/{release}") == own
+    expect own_entries("replaced/{release}/copy-1") == own
+  })
+}
+
+test "a copy that's restored after a self-test has its own entries" {
+  with_bench(() => {
+    own = add_own_entries("releases/radar/1")
+    removed: Path = "bench/releases/radar/1/bin/program"
+    expect run_with_harmful_test("update {target}", "camera=2", removed) == 4
+    expect own_entries("releases/radar/1") == own
+  })
+}
+
+test "whatever fails, a repair never leaves a program without its own entries" {
+  set_time_limit(120s)
+  with_bench(() => {
+    own = add_own_entries("releases/radar/1")
+    write_file("bench/releases/radar/1/bin/program", "edited")
+    io.sync_tree("bench")
+    _ = simulate(() => halfway("update radar=1"))
+    expect own_entries("releases/radar/1") == own
+    if each(false, true) { power_loss() }
+    expect own_entries("releases/radar/1") == own
+
+    expect halfway("update radar=1").exit_code == 0
+    power_loss()
+    expect own_entries("releases/radar/1") == own and linked() == home
+  })
+}
+
+test "a sealed entry that's in the way wins, and what it displaces is kept in the old copy" {
+  with_bench(() => {
+    write_file("bench/releases/radar/1/calibration", "a day's work")
+    own = own_entries("releases/radar/1")
+    (sealed, displaced) = each(
+      ("bin/program", "bin/program/notes"),
+      ("release.json", "release.json/deep/notes"),
+      ("bin", "bin"),
+    )
+    io.remove_tree(system.any_path("bench/releases/radar/1/{sealed}"))
+    write_file("bench/releases/radar/1/{displaced}", "displaced")
+    expect halfway("update radar=1").exit_code == 0 and linked() == home
+    expect own_entries("releases/radar/1") == own
+    expect read_file("bench/replaced/radar/1/copy-1/{displaced}") == "displaced"
+  })
+}
+
+test "a copy whose seal is lost or differs passes nothing on, as it may be another program's" {
+  with_bench(() => {
+    expect halfway("update planning=bridge").exit_code == 0
+    own = add_own_entries("releases/planning/1")
+    if each(false, true) {
+      remove_file("bench/releases/planning/1/seal.json")
+    } else {
+      publish(["planning=1 <objects:1 <tracks:1,2"])
+    }
+
+    expect halfway("update planning=1").exit_code == 0
+    expect own_entries("releases/planning/1") == []
+    expect own_entries("replaced/planning/1/copy-1") == own
+  })
+}
