@@ -9,8 +9,6 @@
 - **Should a self-test be kept from writing to the releases?** Taken as no. So one that damages a
   release which the catalog has dropped can leave the bench halfway, or a link incomplete. The
   alternatives are a sandbox, or a spare copy of home.
-- **Should a repair leave a program's own files in place?** Taken as no. They go to `BENCH/replaced`
-  with the old copy, so the program starts without them until someone moves them back.
 - **How small is the catalog?** Taken as a few components. README.md has the cost of more.
 - **Does a release need the messages that it accepts?** Taken as yes, which is the safer reading:
   some other linked release has to speak each one. So a manifest leaves out messages that come
@@ -30,6 +28,7 @@
    self-test.
 7. `init`, `update`, `resume`, `rollback` and `status` never exit with 0 while a linked release's
    latest self-test has failed or is unfinished, whichever run that was in, and whenever a kill came.
+8. A repair from the same seal never leaves a program without its own files, even if it's killed.
 
 ## Other rules
 - A name has no `/`, `=`, space or ASCII control character, and doesn't begin with a dot. Catalog
@@ -48,8 +47,9 @@
 - If a self-test fails at home, "went home to" is still printed.
 - Before `resume` runs remembered tests with no update unfinished, it repairs the linked releases
   that its catalog has under the same seal. One that's still incomplete isn't tested.
-- Files that a seal doesn't list are neither copied nor checked. Staged files get their sealed
-  modes less the umask, without set-id bits. Of a mode, only the owner's execute bit is checked.
+- Files that a seal doesn't list are neither copied from the catalog nor checked. Staged files get
+  their sealed modes less the umask, without set-id bits. Of a mode, only the owner's execute bit is
+  checked.
 - A component that an update doesn't name ends where it began, but may cross a bridge meanwhile.
 - Between routes of equal length, the order of the names decides.
 - Plans may use the catalog, the linked releases, home, and what the unfinished update has staged.
@@ -61,6 +61,11 @@
 - A damaged copy that a route needs is replaced from the catalog, even while it's linked. That
   needs a file system that can exchange two names (NFS can't).
 - A kill during a repair may leave a spare copy of the catalog's release in `BENCH/replaced`.
+- A repair carries a program's own files over as hard links, so they keep their owners, and one that's
+  open stays the program's. One that may not be linked is copied. If an entry can't be carried over
+  at all, the repair changes nothing, and the exit code is 1.
+- The old copy then gets copies of those files. A set-id file stays shared between the two, and so
+  may others after a kill, or with a warning, as when the disk is full.
 - A damaged linked release is also replaced before an update flips away from it, for the way back.
 - An update that has left home goes on even if home is then lost, as that may be its only way out.
   So does one that takes over from it.

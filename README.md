@@ -71,8 +71,13 @@ the catalog. If it can't, there would be no way back, so it refuses anything but
 mends the links. To keep your edit to a linked release, `seal` its folder in `BENCH/releases`.
 
 A copy that's replaced is moved to `BENCH/replaced`, with its edits and any files that a program kept
-in it, and a warning says where. The new copy has only the sealed files. Nothing in `BENCH/replaced`
-is used or removed, so clear it when you need the space.
+in it, and a warning says where. Nothing in `BENCH/replaced` is used or removed, so clear it when you
+need the space.
+
+If the two copies have the same seal, a program's **own files** also stay at their paths, with their
+contents and modes. Those are the files, folders and links that the seal doesn't list, unless a
+sealed entry is in the way. If the bench's seal is lost or differs, the new copy has only the sealed
+files, and the program starts without its own until you move them back.
 
 ## Commands
 

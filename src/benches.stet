@@ -8,6 +8,7 @@ import ./catalogs { Catalog }
 import ./compatibility { is_safe }
 import ./journeys { Journey }
 import ./lineups { Lineup, Name, ReleaseId }
+import ./own_files
 import ./planner { is_flip }
 import ./releases { Defect, Identity, Release }
 import ./self_tests
@@ -181,17 +182,27 @@ pub fn Bench.stage(self, catalog: Catalog, id: ReleaseId) -> Bool {
 
   @folder.sync_tree(draft)
   catalog.releases[id].verify(@folder, draft)
-  if @folder.exists(path) { @replace_copy(id, draft) } else { @folder.rename_new(draft, path) }
+  if @folder.exists(path) {
+    @replace_copy(id, catalog.releases[id], draft)
+  } else {
+    @folder.rename_new(draft, path)
+  }
+
   @clear_scratch()
   true
 }
 
-// The old copy is kept, as it may hold someone's edits or a program's own files. It may also be
-// linked, so the two change places in one step.
-fn Bench.replace_copy(self, id: ReleaseId, draft: Str) {
+// The old copy is kept, as it may hold someone's edits. It may also be linked, so the two change
+// places in one step, when both have the program's own files.
+fn Bench.replace_copy(self, id: ReleaseId, release: Release, draft: Str) {
   // A copy that's replaced never ends up in the scratch folder, where it would be removed.
   claim before io.Folder.swap(_, from, to, _) {
     not from.starts_with(scratch) and not to.starts_with(scratch)
+  }
+
+  own = @carry_own_files(id, release, draft) catch e {
+    @clear_scratch()
+    fail e
   }
 
   @make_folders_above(id, "replaced")
@@ -208,6 +219,17 @@ fn Bench.replace_copy(self, id: ReleaseId, draft: Str) {
   }
 
   io.print_error("halfway: the bench's earlier copy of {id} is now in {aside}")
+  own_files.unshare(@folder, own, aside)
+}
+
+// Gives the draft what a program has put in the bench's copy, and returns those entries' names.
+fn Bench.carry_own_files(self, id: ReleaseId, release: Release, draft: Str) -> List<Text> {
+  // Under a lost or different seal, there's no telling which files are the program's own.
+  if @identify(id, release) is not :same { return [] }
+  own = release.own_entries(@folder, staged_path(id))
+  own_files.share(@folder, own, from: staged_path(id), to: draft)
+  if not own.is_empty() { @folder.sync_tree(draft) }
+  own
 }
 
 // This also syncs each folder's name, in case the run that made it was killed first.
@@ -326,4 +348,14 @@ pub fn Bench.passes_self_test(
   failure is none
 }
 
-fn Bench.clear_scratch(self) { @folder.remove_tree(scratch) }
+fn Bench.clear_scratch(self) {
+  @folder.remove_tree(scratch) catch io.Error { reason: :denied, .. } {
+    // A draft may have a program's read-only folder.
+    _ = @folder.walk(scratch, enter: below => {
+      file_details.set_metadata(@folder, "{scratch}/{below}", mode: 0o700)
+      true
+    })
+
+    @folder.remove_tree(scratch)
+  }
+}

@@ -1481,3 +1481,20 @@ test "a copy whose seal is lost or differs passes nothing on, as it may be anoth
     expect own_entries("replaced/planning/1/copy-1") == own
   })
 }
+
+test "a repair that can't be made changes no own entry, and leaves no draft in the way" {
+  with_bench(() => {
+    own = add_own_entries("releases/radar/1")
+    write_file("bench/releases/radar/1/bin/program", "edited")
+    if each(false, true) {
+      main_host().edit_disk(disk => { disk.supports_swaps = false })
+      expect halfway("update radar=1").exit_code == 1
+    } else {
+      file_details.chmod("bench/releases/radar/1/empty", 0)
+      expect halfway("update radar=1").exit_code == 1
+      file_details.chmod("bench/releases/radar/1/empty", 0o700)
+    }
+
+    expect own_entries("releases/radar/1") == own and not io.exists("bench/.halfway-scratch")
+  })
+}

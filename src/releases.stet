@@ -163,6 +163,17 @@ pub fn Release.copy_files(self, from: io.Folder, to: io.Folder) {
   to.save(seal_name, @seal_bytes, durable: false)
 }
 
+// What a program has put in the copy at `path`: the entries that the seal doesn't list, and that no
+// sealed file or link is in the way of. A folder comes before the entries inside it.
+pub fn Release.own_entries(self, parent: io.Folder, path: Str) -> List<Text> {
+  parent
+    .walk(path, enter: name => name != seal_name and @entry(name) is none | some(:folder(_)))
+    .map(found => found.name)
+    .filter(name => name != seal_name and @entry(name) is none)
+}
+
+fn Release.entry(self, name: Str) -> Entry? { @seal.entries.get(try InnerPath.of(name)) }
+
 fn parse_manifest(bytes: [u8]) -> Manifest {
   json.decode_strict<Manifest>(bytes) catch e { fail Defect.invalid(manifest_name, "{e}") }
 }
