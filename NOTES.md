@@ -44,7 +44,8 @@
   otherwise. If that file is damaged, the commands that need it exit with 1 before any flip.
 - A release that an update unlinks and links again is tested after that flip like any other, even if
   a failure was remembered. So failing there rules it out.
-- If a self-test fails at home, "went home to" is still printed.
+- At home, the tests that the flips owe come before the remembered ones. If any fails, "went home to"
+  is still printed.
 - Before `resume` runs remembered tests with no update unfinished, it repairs the linked releases
   that its catalog has under the same seal. One that's still incomplete isn't tested.
 - Files that a seal doesn't list are neither copied from the catalog nor checked. Staged files get

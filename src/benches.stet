@@ -126,7 +126,21 @@ pub fn Bench.verdicts(self) -> Verdicts {
 
 pub fn Bench.verdict(self, id: ReleaseId) -> Verdict { @verdicts().get(id) }
 
-pub fn Bench.remember(self, id: ReleaseId, verdict: Verdict) {
+pub fn Bench.remember_failure(self, id: ReleaseId) { @remember(id, :failed) }
+
+fn Bench.remember(self, id: ReleaseId, verdict: Verdict) {
+  // It records this verdict, and changes no other.
+  claim before Bench.save_verdicts(_, saved) {
+    last Bench.verdicts(_) returned known and every other: ReleaseId {
+      saved.get(other) == if other == id { verdict } else { known.get(other) }
+    }
+  }
+
+  claim if succeeds {
+    Bench.save_verdicts returned _
+      or (last Bench.verdicts(_) returned known and known.get(id) == verdict)
+  }
+
   var known = @verdicts()
   if known.get(id) == verdict { return }
   known.set(id, verdict)
@@ -242,6 +256,13 @@ fn Bench.make_folders_above(self, id: ReleaseId, top: Str) {
 pub fn Bench.link_all(self, catalog: Catalog, lineup: Lineup) {
   proved require is_safe(catalog.choices, lineup)
 
+  // No link appears until its self-test is on record as owed.
+  claim before io.Folder.rename_new(_, _, _, _, _) {
+    last Bench.save_verdicts(_, saved) returned _ and every id in lineup {
+      catalog.releases[id].manifest.self_test is none or saved.get(id) is :owed
+    }
+  }
+
   @clear_scratch()
   @folder.make_folders(scratch)
   for id in lineup { @draft_link(catalog.releases[id], id) }
@@ -288,20 +309,6 @@ fn Bench.draft_link(self, release: Release, id: ReleaseId) {
   @folder.sync(scratch)
 }
 
-// Runs a link's self-test again, unless the bench remembers nothing against it.
-pub fn Bench.passes_remembered_test(
-  self,
-  catalog: Catalog,
-  links: Lineup,
-  id: ReleaseId,
-  timeout: Duration,
-) -> Bool {
-  if @verdict(id) is :passed { return true }
-  if catalog.choices.has(id) { return @passes_self_test(catalog, links, id, timeout) }
-  Console.print("{id} can't be tested, as it's incomplete")
-  false
-}
-
 // Runs the self-test of one of the links, and prints and remembers the verdict. A release without
 // one passes.
 pub fn Bench.passes_self_test(
@@ -319,6 +326,24 @@ pub fn Bench.passes_self_test(
           not catalog.choices.has(linked) or Bench.defect_of(id: linked) returned none
         }
       }
+  }
+
+  // The bench has a test down as owed before it starts, and then remembers how it ended.
+  claim before self_tests.run(_, _, _) {
+    last Bench.remember(_, release, verdict) returned _ and release == id and verdict is :owed
+  }
+
+  claim if succeeds {
+    last Bench.remember(_, release, verdict) returned _
+      and release == id
+      and verdict == if result { :passed } else { :failed }
+  }
+
+  claim before Bench.remember(_, release, verdict) {
+    release == id
+      and (verdict is not :passed
+        or catalog.releases[id].manifest.self_test is none
+        or last self_tests.run returned none)
   }
 
   program = catalog.releases[id].manifest.self_test else {

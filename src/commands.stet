@@ -7,7 +7,7 @@ import ./compatibility { conflicts }
 import ./journeys { Journey }
 import ./lineups { Lineup, ReleaseId, describe }
 import ./releases { Defect }
-import ./updater { Updater, has_arrived, has_true_verdicts, print_blockage }
+import ./updater { Updater, has_arrived, has_true_verdicts, is_cleared, print_blockage }
 
 pub table Outcome | exit_code: u8 {
   done            | 0
@@ -201,6 +201,10 @@ pub fn resume(bench_path: Path, catalog_path: Path?, test_timeout: Duration) -> 
       and if found is some(journey) { has_arrived(journey, journey.target) }
   }
 
+  claim if succeeds and result is :done {
+    last Bench.links(_) returned links and every id in links { is_cleared(id) }
+  }
+
   claim if succeeds and result is :went_home {
     last Bench.journey(_) returned some(journey) and has_arrived(journey, journey.home)
   }
@@ -293,6 +297,13 @@ pub fn status(bench_path: Path) -> Outcome {
   claim never uses files except [files.read, io.Folder.lock]
   claim never uses programs
 
+  // It's only content if no update is unfinished, and nothing is remembered against any link.
+  claim if succeeds and result is :done {
+    last Bench.journey(_) returned none
+      and last Bench.links(_) returned links
+      and every release in links { Bench.verdict(id: release) returned :passed }
+  }
+
   bench = Bench.open_to_read(bench_path)
   links = bench.links()
   Console.print("linked {describe(links)}")
@@ -315,7 +326,11 @@ pub fn status(bench_path: Path) -> Outcome {
 
   for conflict in conflicts(choices, links) { problems.push("{conflict}") }
   unfinished = bench.journey()
-  for id in links {
+  for at, id in links {
+    invariant if problems.is_empty() {
+      every release in links[..at] { Bench.verdict(id: release) returned :passed }
+    }
+
     // An unfinished update also knows of the tests that it hasn't begun.
     var verdict = bench.verdict(id)
     if verdict is :passed and not without_test.has(id) and unfinished is some(journey) {

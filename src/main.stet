@@ -5,6 +5,7 @@ import ./benches
 import ./commands { Outcome }
 import ./lineups { ReleaseId }
 import ./releases
+import ./self_tests
 import ./updater
 
 // Updates a bench's release links one at a time, so that the linked releases always work together.
@@ -58,6 +59,15 @@ claim never uses io.Folder.rename except [benches.Bench.flip]
 claim never uses benches.Bench.flip except [updater.Updater.follow]
 claim never uses benches.Bench.end_journey except [updater.Updater.follow]
 
+// Every self-test is remembered, and only a pass or a new bench's links clear what's remembered.
+claim never uses benches.Bench.remember except [
+  benches.Bench.passes_self_test,
+  benches.Bench.remember_failure,
+]
+
+claim never uses benches.Bench.save_verdicts except [benches.Bench.remember, benches.Bench.link_all]
+claim never uses self_tests.run except [benches.Bench.passes_self_test]
+
 // The only tree that's ever removed is the scratch folder, and only one function swaps anything.
 claim never uses io.Folder.remove_tree except [benches.Bench.clear_scratch]
 claim never uses io.Folder.swap except [benches.Bench.replace_copy]
@@ -80,12 +90,13 @@ fn run(command: Command) -> Outcome {
 }
 
 fn main() -> u8 {
-  // A command that changes the links only exits with 0 if it says that it's done.
+  // A command that changes or checks the links only exits with 0 if it says that it's done.
   claim if result == 0 {
     (not commands.init called or commands.init returned :done)
       and (not commands.update called or commands.update returned :done)
       and (not commands.resume called or commands.resume returned :done)
       and (not commands.rollback called or commands.rollback returned :done)
+      and (not commands.status called or commands.status returned :done)
   }
 
   command = cli.read<Command>("halfway") catch e { return cli.report(e) }

@@ -317,10 +317,18 @@ pub spec fn has_true_verdicts(earlier: Journey, later: Journey) -> Bool {
   every id in later.tested { later.failed.has(id) or has_passed(earlier, id) }
 }
 
+// The release's latest self-test passed. If this run hasn't tested it, the bench remembers nothing
+// against it.
+pub spec fn is_cleared(release: ReleaseId) -> Bool {
+  last Bench.passes_self_test(id: release) returned true
+    or (Bench.passes_self_test(id: release) never called
+      and Bench.verdict(id: release) returned :passed)
+}
+
 // The links were last read as the goal, and each has passed its self-test.
 pub spec fn has_arrived(earlier: Journey, goal: Lineup) -> Bool {
   (last Bench.links(_) returned links and links == goal)
-    and every id in goal { has_passed(earlier, id) }
+    and every id in goal { has_passed(earlier, id) and is_cleared(id) }
 }
 
 // Going onward it tests after each flip, and turns back at a failure. Going home it only tests once
@@ -399,7 +407,8 @@ pub fn Updater.follow(edit self, heading: Heading, route: Route, test_timeout: D
   }
 
   goal = route[route.size - 1]
-  have_passed = @passes_last_tests(goal, test_timeout)
+  if heading is :homeward { _ = @passes_owed_tests(goal, test_timeout) }
+  have_passed = @passes_remembered_tests(goal, test_timeout)
   @bench.end_journey(goal)
   match heading {
     :onward => if have_passed { Console.print("updated to {describe(goal)}") }
@@ -409,29 +418,12 @@ pub fn Updater.follow(edit self, heading: Heading, route: Route, test_timeout: D
   if have_passed { :passed } else { :failed_at_end }
 }
 
-// Tests each link at most once, and leaves every failure among them in the bench's memory.
-fn Updater.passes_last_tests(edit self, goal: Lineup, timeout: Duration) -> Bool {
-  var have_passed = true
-  for id in goal {
-    is_pass = if not @journey.tested.has(id) {
-      @passes_owed_test(goal, id, timeout)
-    } else if @journey.failed.has(id) {
-      @bench.remember(id, :failed)  // An older halfway recorded this only in the journey.
-      false
-    } else {
-      // A failure here stays out of the journey, where it would rule the release out.
-      @bench.passes_remembered_test(@catalog, goal, id, timeout)
-    }
-
-    if not is_pass { have_passed = false }
-  }
-
-  have_passed
-}
-
 // Runs the tests that the bench remembers, when no update is unfinished.
 pub fn Updater.retest(edit self, links: Lineup, timeout: Duration) -> Bool {
   claim never uses Bench.save_journey
+  claim if succeeds and result {
+    (last Bench.links(_) returned found and found == links) and every id in links { is_cleared(id) }
+  }
 
   // A test isn't to blame for earlier damage. Only an update puts another program under a link.
   for id in links {
@@ -444,12 +436,55 @@ pub fn Updater.retest(edit self, links: Lineup, timeout: Duration) -> Bool {
     }
   }
 
-  var have_passed = true
-  for id in links {
-    if not @bench.passes_remembered_test(@catalog, links, id, timeout) { have_passed = false }
+  have_passed = @passes_remembered_tests(links, timeout)
+  @bench.check_links(links)
+  have_passed
+}
+
+// Runs the links' self-tests that failed or were cut short before this update. A failure here stays
+// out of the journey, where it would rule the release out.
+fn Updater.passes_remembered_tests(self, links: Lineup, timeout: Duration) -> Bool {
+  claim if succeeds and result {
+    Bench.passes_self_test never returned false
+      and every id in links { not @journey.failed.has(id) and is_cleared(id) }
   }
 
-  @bench.check_links(links)
+  claim if succeeds and not result {
+    Bench.passes_self_test returned false
+      or any id in links { @journey.failed.has(id) or not @catalog.choices.has(id) }
+  }
+
+  var have_passed = true
+  for at, id in links {
+    invariant if have_passed {
+      Bench.passes_self_test never returned false
+        and every other in links[..at] { not @journey.failed.has(other) and is_cleared(other) }
+    }
+
+    invariant if have_passed {
+      every other in links {
+        Bench.passes_self_test(id: other) never called
+          or last Bench.passes_self_test(id: other) returned true
+      }
+    }
+
+    invariant have_passed or Bench.passes_self_test returned false or any other in links {
+      @journey.failed.has(other) or not @catalog.choices.has(other)
+    }
+
+    if @journey.failed.has(id) {
+      @bench.remember_failure(id)  // An older halfway recorded this only in the journey.
+      have_passed = false
+    } else if @bench.verdict(id) is :passed {
+      continue
+    } else if not @catalog.choices.has(id) {
+      Console.print("{id} can't be tested, as it's incomplete")
+      have_passed = false
+    } else if not @bench.passes_self_test(@catalog, links, id, timeout) {
+      have_passed = false
+    }
+  }
+
   have_passed
 }
 
@@ -490,17 +525,13 @@ fn Updater.passes_owed_tests(edit self, links: Lineup, timeout: Duration) -> Boo
 
     // A linked release that isn't among the choices is damaged, and the next flip replaces it.
     if @journey.tested.has(id) or not @catalog.choices.has(id) { continue }
-    if not @passes_owed_test(links, id, timeout) { have_passed = false }
+    is_pass = @bench.passes_self_test(@catalog, links, id, timeout)
+    @journey.record_test(id, is_pass)
+    @bench.save_journey(@journey)
+    if not is_pass { have_passed = false }
   }
 
   have_passed
-}
-
-fn Updater.passes_owed_test(edit self, links: Lineup, id: ReleaseId, timeout: Duration) -> Bool {
-  is_pass = @bench.passes_self_test(@catalog, links, id, timeout)
-  @journey.record_test(id, is_pass)
-  @bench.save_journey(@journey)
-  is_pass
 }
 
 fn print_route(route: [Lineup]) {
