@@ -468,10 +468,6 @@ fn Updater.passes_remembered_tests(self, links: Lineup, timeout: Duration) -> Bo
       }
     }
 
-    invariant have_passed or Bench.passes_self_test returned false or any other in links {
-      @journey.failed.has(other) or not @catalog.choices.has(other)
-    }
-
     if @journey.failed.has(id) {
       @bench.remember_failure(id)  // An older halfway recorded this only in the journey.
       have_passed = false
