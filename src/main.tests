@@ -1498,3 +1498,15 @@ test "a repair that can't be made changes no own entry, and leaves no draft in t
     expect own_entries("releases/radar/1") == own and not io.exists("bench/.halfway-scratch")
   })
 }
+
+test "an own file that may not be linked is copied, with its mode" {
+  with_bench(() => {
+    write_file("bench/releases/radar/1/calibration", "a day's work")
+    file_details.chmod("bench/releases/radar/1/calibration", 0o666)
+    own = own_entries("releases/radar/1")
+    write_file("bench/releases/radar/1/bin/program", "edited")
+    main_host().edit_disk(disk => { disk.supports_links = false })
+    expect halfway("update radar=1").exit_code == 0 and linked() == home
+    expect own_entries("releases/radar/1") == own
+  })
+}

@@ -16,8 +16,8 @@ pub fn share(bench: io.Folder, names: [Text], from: Str, to: Str) {
     file_details.make_hard_link_in(bench, "{from}/{name}", "{to}/{name}") catch e {
       if e.reason is :missing { continue }  // The program has just removed it.
 
-      // Only root may link to another user's file that it can't write.
-      if not (e.reason is :denied and found.kind is :file) { fail e }
+      // A disk may have no hard links, and only root may link to any other user's file.
+      if not (e.reason is :denied | :unsupported and found.kind is :file) { fail e }
       bench.copy_file("{from}/{name}", "{to}/{name}", durable: false)
       file_details.set_metadata(bench, "{to}/{name}", mode: found.mode & 0o777)
     }
