@@ -1,22 +1,10 @@
 # Notes
 
 ## Open questions
-- **May a bench that's already broken be updated?** If its links are incompatible, or a linked
-  release is damaged and the catalog can't replace it, no flip may return there. So rule 3 says to
-  go, and rule 5 says to stay. Taken as: a route of just one flip may mend it, with a warning, and a
-  longer one is refused until then. If that one flip's self-test fails, the release stays linked,
-  and the exit code is 5.
-- **Should a self-test be kept from writing to the releases?** Taken as no. So one that damages a
-  release which the catalog has dropped can leave the bench halfway, or a link incomplete. The
-  alternatives are a sandbox, or a spare copy of home.
-- **How small is the catalog?** Taken as a few components. README.md has the cost of more.
-- **Does a release need the messages that it accepts?** Taken as yes, which is the safer reading:
-  some other linked release has to speak each one. So a manifest leaves out messages that come
-  from outside the bench.
-- **What does it mean to speak two versions of a message?** Taken as sending both side by side, so
-  a listener needs just one of them. It needs that of every other linked release that speaks the
-  message.
-- **Who restarts the programs?** Not the updater. It changes the links that they start from.
+- **Does a takeover test a named release again if it passed in the unfinished update?** Taken as no.
+  The fresh try is for one that failed there.
+- **Is a remembered failure still excused if the route unlinks that release and links it again?**
+  Taken as no. It's tested after that flip like any other, so failing there turns the update back.
 
 ## Rules that must always hold
 1. After every single flip, the linked releases are compatible with one another.
@@ -27,10 +15,21 @@
 6. An update is never reported as done while a release that it linked has failed or missed its
    self-test.
 7. `init`, `update`, `resume`, `rollback` and `status` never exit with 0 while a linked release's
-   latest self-test has failed or is unfinished, whichever run that was in, and whenever a kill came.
+   latest self-test has failed or is unfinished, whichever run that was in, and whenever a kill
+   came.
 8. A repair from the same seal never leaves a program without its own files, even if it's killed.
 
 ## Other rules
+- If the links are incompatible, or a linked release is damaged and the catalog can't replace it, no
+  flip may return there. A route of just one flip may mend that, with a warning, and a longer one is
+  refused until then. If that flip's self-test fails, the release stays linked, with exit code 5.
+- Self-tests are trusted, and aren't kept from writing to the releases.
+- The catalog is small, with a few components.
+- Some other linked release has to speak each message that a release accepts. So a manifest leaves
+  out messages that come from outside the bench.
+- To speak two versions of a message is to send both side by side, so a listener needs just one of
+  them. It needs that of every other linked release that speaks the message.
+- The updater doesn't restart the programs. It changes the links that they start from.
 - A name has no `/`, `=`, space or ASCII control character, and doesn't begin with a dot. Catalog
   entries with other names are skipped silently, so a release can be uploaded under a hidden name.
 - Links in a catalog, such as `radar/latest`, aren't followed. A link inside a release is kept, if
@@ -39,13 +38,11 @@
 - A catalog can't be opened if its folder or a component's can't be listed, or a disk error comes
   while its manifests are read. `resume` and `rollback` name a missing one even with nothing to do.
 - A release without a self-test is never owed one.
-- A verdict is still remembered after its release is unlinked, so linking that by hand brings it back.
+- A verdict is still remembered after its release is unlinked, in case it's linked by hand.
 - A bench with no `self-tests.json` counts as having passed, unless an unfinished update says
   otherwise. If that file is damaged, the commands that need it exit with 1 before any flip.
-- A release that an update unlinks and links again is tested after that flip like any other, even if
-  a failure was remembered. So failing there rules it out.
-- At home, the tests that the flips owe come before the remembered ones. If any fails, "went home to"
-  is still printed.
+- At home, the tests that the flips owe come before the remembered ones. If any fails, "went home
+  to" is still printed.
 - Before `resume` runs remembered tests with no update unfinished, it repairs the linked releases
   that its catalog has under the same seal. One that's still incomplete isn't tested.
 - Files that a seal doesn't list are neither copied from the catalog nor checked. Staged files get
@@ -62,9 +59,9 @@
 - A damaged copy that a route needs is replaced from the catalog, even while it's linked. That
   needs a file system that can exchange two names (NFS can't).
 - A kill during a repair may leave a spare copy of the catalog's release in `BENCH/replaced`.
-- A repair carries a program's own files over as hard links, so they keep their owners, and one that's
-  open stays the program's. One that may not be linked is copied. If an entry can't be carried over
-  at all, the repair changes nothing, and the exit code is 1.
+- A repair carries a program's own files over as hard links, so they keep their owners, and one
+  that's open stays the program's. One that can't be linked is copied. If an entry can't be carried
+  over at all, the repair changes nothing, and the exit code is 1.
 - The old copy then gets copies of those files. A set-id file stays shared between the two, and so
   may others after a kill, or with a warning, as when the disk is full.
 - A damaged linked release is also replaced before an update flips away from it, for the way back.
@@ -78,9 +75,9 @@
   there's no other way, and runs self-tests only on arrival.
 - `update` may take over from an unfinished update. It keeps that one's home, and the components
   that it doesn't name go home.
-- It gives a fresh try to each release that it names and that failed in the unfinished update, and
-  `plan` agrees. If one is linked, its test runs before any flip. One that passed isn't tested again.
-  The other failures stay ruled out, and `resume` retries none.
+- A takeover gives a fresh try to each failed release that it names, and `plan` agrees. If one is
+  linked, its test runs before any flip. The other failures stay ruled out, and `resume` retries
+  none.
 - `rollback` doesn't undo a finished update. For that, update to the earlier releases.
 - A command waits 2 s for a bench that's in use, and then fails. That includes `status` during an
   update.

@@ -54,25 +54,25 @@ release that speaks it has a version in common with the listener.
 A release is **complete** if it matches the checksums that `halfway seal` saved in its `seal.json`.
 Plans leave out one that doesn't. A seal isn't a signature, so use only a catalog that you trust.
 
-The **self-test** is optional, and passes by exiting with 0 and leaving the linked releases complete.
-It runs in the bench's folder, after its release's flip and before the next. `--test-timeout 90s`
-gives it a time limit. If it fails, the updater plans onward without that release, or else back
-**home**, to the links that it began with. To try a failed release again while that update is
-unfinished, name it in a new `update`.
+The **self-test** is optional, and passes by exiting with 0 and leaving the linked releases
+complete. It runs in the bench's folder, after its release's flip and before the next.
+`--test-timeout 90s` gives it a time limit. If it fails, the updater plans onward without that
+release, or else back **home**, to the links that it began with. To try a failed release again while
+that update is unfinished, name it in a new `update`.
 
-The bench remembers a self-test that failed or never finished, until it passes. While that release is
-linked, `status` says so and exits with 5. What's remembered from `init` or an ended update holds up
-no flip, since updating another component may be the cure. Those tests are run again on reaching the
-target or home, or by `resume` if no update is unfinished. If one fails, the links stay, the update
-ends, and the exit code is 5.
+The bench remembers a self-test that failed or never finished, until it passes. While that release
+is linked, `status` says so and exits with 5. What's remembered from `init` or an ended update holds
+up no flip, since updating another component may be the cure. Those tests are run again on reaching
+the target or home, or by `resume` if no update is unfinished. If one fails, the links stay, the
+update ends, and the exit code is 5.
 
 Before its first flip, an update checks that home is complete and compatible, and repairs it from
 the catalog. If it can't, there would be no way back, so it refuses anything but a single flip that
 mends the links. To keep your edit to a linked release, `seal` its folder in `BENCH/releases`.
 
-A copy that's replaced is moved to `BENCH/replaced`, with its edits and any files that a program kept
-in it, and a warning says where. Nothing in `BENCH/replaced` is used or removed, so clear it when you
-need the space.
+A copy that's replaced is moved to `BENCH/replaced`, with its edits and any files that a program
+kept in it, and a warning says where. Nothing in `BENCH/replaced` is used or removed, so clear it
+when you need the space.
 
 If the two copies have the same seal, a program's **own files** also stay at their paths, with their
 contents and modes. Those are the files, folders and links that the seal doesn't list, unless a
@@ -106,13 +106,15 @@ without `-c`. The other commands exit with 1.
 The search grows with the product of the components' release counts. Ruling out every route among
 five components with ten releases each takes about 2 s and 80 MB. Updating twenty components at once
 takes about 25 s and 1.7 GB, even if any order would do. After each self-test, all of the linked
-releases are read again, at roughly a second for each gigabyte.
+releases are read again, at roughly a second for each gigabyte. A repair copies a program's own
+files for the old copy, and takes about 2 s for 2,000 small ones.
 
 ## How sure it is
 
-The proofs are about what the program does with what it has read. Reading the links, loading a
-release and comparing it with its seal are only tested. So is the disk's part in any of this. An
-error can stop a command at any point with exit code 1, and no proof says that errors are rare.
+The proofs are about what the program does with what it has read. Reading the links and the
+bench's records, loading a release and comparing it with its seal are only tested. So is the disk's
+part in any of this. An error can stop a command at any point with exit code 1, and no proof says
+that errors are rare.
 
 **Proved:**
 - **Routes.** A route begins at the links, and ends at the target or at home. Each flip changes one
@@ -127,26 +129,36 @@ error can stop a command at any point with exit code 1, and no proof says that e
   no program. `plan` and `status` only read.
 - **The way home.** A route of two or more flips only leaves home if it can be retraced from every
   step, through releases that were found complete. They're staged, and recorded along with home,
-  before the first flip. After a failure, it only gives up if there's no route home, or a release
-  there has failed its self-test. This doesn't cover the single flip that mends a broken bench, or
+  before the first flip. After a failure, it only gives up if there's no route home, or a self-test
+  has failed at the end of a route. This doesn't cover the single flip that mends a broken bench, or
   releases that are damaged after the first flip.
 - **Exit 0.** `init`, `update` and `resume` only exit with 0 if the links were last read as the
   target, and `rollback` as home. Each of those releases has passed its self-test, has none, or was
-  linked when the update began, whatever its verdict was before that. A pass may be one that an
-  interrupted run recorded, and no run records one falsely. `resume` also exits with 0 if no update
-  is unfinished.
+  linked when the update began. A pass may be one that an interrupted run recorded, and no run
+  records one falsely. `resume` may also exit with 0 if no update is unfinished, and `status` only
+  then. For all five, each link either passed its latest test in that run, or wasn't tested in it
+  and has no failed or unfinished test in the bench's record.
+- **Remembered tests.** A self-test is recorded as owed before it starts, and `init`'s are before
+  its links appear. Only that release's pass, or a new `init`, clears the record.
+- **A fresh try.** An update rules out no release that it names, and owes a test to each of them
+  that had failed. It keeps the unfinished update's other failures.
 - **Self-tests.** A pass means that the release's own program exited with 0, and that the linked
   releases were then found complete, apart from any that was already known to be damaged. Going
-  onward, no flip is made while a test is owed.
+  onward, no flip is made while the update owes a test.
 
-**Checked before every flip,** and it's proved that a flip can't skip this: the release still matches
-its seal, and the links on disk are those that the plan expects. The checks themselves are tested.
+**Checked before every flip,** and it's proved that a flip can't skip this: the release still
+matches its seal, and the links on disk are those that the plan expects. The checks themselves are
+tested.
 
 **Only tested:**
 - That the links on disk stay complete and compatible, and can be resumed or rolled back, through
   simulated kills, power cuts and disk faults, and real kills of the built program.
-- That staging makes a complete copy, that the record of an update reads back, and that a self-test
-  which hangs or leaves a process running fails.
+- That staging makes a complete copy, that the records of an update and of the self-tests read back,
+  and that a self-test which hangs or leaves a process running fails.
+- That a remembered failure holds up no flip and is tested just once at the end, the lines that
+  `status` prints, and that recovery goes on without its catalog.
+- That a repair from the same seal leaves a program its own files, through simulated kills, power
+  cuts and disk faults.
 - That a repair keeps the old copy, and only puts a different program under a link if it's
   compatible, with a self-test to follow.
 - That two runs at once don't mix, that routes have no needless flips, which way home is preferred,
@@ -154,4 +166,6 @@ its seal, and the links on disk are those that the plan expects. The checks them
 
 **Not prevented:** a self-test runs with the updater's rights. A linked release that it damages is
 incomplete until the test ends, or after a kill until the next run. If the catalog has no copy of
-what it damaged, that link can stay incomplete, or the bench be left halfway, with exit code 5.
+what it damaged, that link can stay incomplete, or the bench be left halfway, with exit code 5. If a
+running program makes or replaces a file in the moments between a repair's listing of its files and
+the swap, that version is only in `BENCH/replaced`.
