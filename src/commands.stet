@@ -62,7 +62,7 @@ pub fn init(
   claim if succeeds and result is :done {
     last Bench.links(_) returned links
       and is_permutation(links, wanted)
-      and every release in links { Bench.passes_self_test(id: release) returned true }
+      and every release in links { last Bench.passes_self_test(id: release) returned true }
   }
 
   lineup = wanted.sorted_by(id => id.component[..])
@@ -89,7 +89,7 @@ pub fn init(
   var have_passed = true
   for at, id in lineup {
     invariant if have_passed {
-      every release in lineup[..at] { Bench.passes_self_test(id: release) returned true }
+      every release in lineup[..at] { last Bench.passes_self_test(id: release) returned true }
     }
 
     if not bench.passes_self_test(catalog, lineup, id, test_timeout) { have_passed = false }
