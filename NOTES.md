@@ -1,35 +1,52 @@
 # Notes
 
 ## Open questions
-- **Does a takeover test a named release again if it passed in the unfinished update?** Taken as no.
-  The fresh try is for one that failed there.
-- **Is a remembered failure still excused if the route unlinks that release and links it again?**
-  Taken as no. It's tested after that flip like any other, so failing there turns the update back.
+- **Is a release ruled out if its restart fails and no flip may return?** Taken as no. It stays
+  linked, so that `resume` can finish the update once the hook works.
+- **Does a `resume` that finds no route at all do an owed restart?** Taken as no, like any other
+  blocked command. It exits with 5, and the restart stays owed.
 
 ## Rules that must always hold
 1. After every single flip, the linked releases are compatible with one another.
 2. No link ever points to an incomplete release, even after a kill or a power cut.
 3. If the catalog has a safe sequence, the updater finds one, with bridges only when it needs them.
 4. If it has none, nothing changes, and I'm told which requirements are in the way.
-5. After a kill or a failed self-test, the bench can still get to the target or back home.
+5. After a kill, a failed self-test or a failed restart, the bench can still get to the target or
+   back home, once the hook works.
 6. An update is never reported as done while a release that it linked has failed or missed its
    self-test.
 7. `init`, `update`, `resume`, `rollback` and `status` never exit with 0 while a linked release's
    latest self-test has failed or is unfinished, whichever run that was in, and whenever a kill
    came.
 8. A repair from the same seal never leaves a program without its own files, even if it's killed.
+9. With a hook, a component is owed a restart from its flip until the hook succeeds, even across
+   kills and power cuts. Meanwhile no other is flipped or restarted and no self-test runs, so the
+   running programs stay as compatible as the links.
+10. `init`, `update`, `resume`, `rollback` and `status` never exit with 0 while a restart is owed.
+11. Programs that a finished hook leaves running outlive the updater, and neither delay it nor keep
+    the bench in use. A hook that times out, or whose updater is killed, is ended with all that it
+    started.
 
 ## Other rules
 - If the links are incompatible, or a linked release is damaged and the catalog can't replace it, no
   flip may return there. A route of just one flip may mend that, with a warning, and a longer one is
   refused until then. If that flip's self-test fails, the release stays linked, with exit code 5.
-- Self-tests are trusted, and aren't kept from writing to the releases.
+- Self-tests and the hook are trusted, and aren't kept from writing to the releases.
 - The catalog is small, with a few components.
 - Some other linked release has to speak each message that a release accepts. So a manifest leaves
   out messages that come from outside the bench.
 - To speak two versions of a message is to send both side by side, so a listener needs just one of
   them. It needs that of every other linked release that speaks the message.
-- The updater doesn't restart the programs. It changes the links that they start from.
+- `hook` needs a bench that has links. A command of only whitespace counts as empty.
+- If `BENCH/restart-hook` is blank or can't be read, the commands that need it exit with 1 before
+  any flip. `hook` can still replace or clear it.
+- An owed restart stays owed if its link is changed by hand. It's then for the release that's
+  linked, and has no flip back.
+- When an owed restart is skipped, the owed self-tests wait until after that flip and its restart.
+- A flip back first repairs the release that it returns to. If it can't, no flip may return, and a
+  warning says why.
+- A flip back may return to a release that has failed, which is then owed its self-test too.
+- `rollback` also flips back if an onward flip's owed restart fails, and then plans home again.
 - A name has no `/`, `=`, space or ASCII control character, and doesn't begin with a dot. Catalog
   entries with other names are skipped silently, so a release can be uploaded under a hidden name.
 - Links in a catalog, such as `radar/latest`, aren't followed. A link inside a release is kept, if
@@ -39,6 +56,8 @@
   while its manifests are read. `resume` and `rollback` name a missing one even with nothing to do.
 - A release without a self-test is never owed one.
 - A verdict is still remembered after its release is unlinked, in case it's linked by hand.
+- If a route unlinks a release whose failure is remembered and links it again, it's tested after
+  that flip like any other, so failing there turns the update back.
 - A bench with no `self-tests.json` counts as having passed, unless an unfinished update says
   otherwise. If that file is damaged, the commands that need it exit with 1 before any flip.
 - At home, the tests that the flips owe come before the remembered ones. If any fails, "went home
@@ -67,7 +86,8 @@
 - A damaged linked release is also replaced before an update flips away from it, for the way back.
 - An update that has left home goes on even if home is then lost, as that may be its only way out.
   So does one that takes over from it.
-- A failed self-test rules a release out until that update ends. The next update may try it again.
+- A failed self-test or restart rules a release out until that update ends, or until it passes a
+  self-test that it's owed after a flip back or at home. The next update may try it again.
 - A self-test also fails if it can't start, or leaves a process running, which is then killed.
 - It fails too if any linked release is incomplete afterward. That one is restored from the catalog
   at once, if the catalog still has it.
@@ -77,10 +97,10 @@
   that it doesn't name go home.
 - A takeover gives a fresh try to each failed release that it names, and `plan` agrees. If one is
   linked, its test runs before any flip. The other failures stay ruled out, and `resume` retries
-  none.
+  none. A named release that passed in the unfinished update isn't tested again.
 - `rollback` doesn't undo a finished update. For that, update to the earlier releases.
 - A command waits 2 s for a bench that's in use, and then fails. That includes `status` during an
   update.
 - `init` fixes a bench's components. To start afresh, remove `BENCH/current` and run it again, which
-  also drops an unfinished update and the remembered verdicts.
+  also drops an unfinished update, an owed restart and the remembered verdicts, but keeps the hook.
 - Staged releases are never removed, as a program may still be running from one.
