@@ -6,6 +6,7 @@ import json
 import system
 import ./catalogs { Catalog }
 import ./compatibility { is_safe }
+import ./hooks { Hook }
 import ./journeys { Journey }
 import ./lineups { Lineup, Name, ReleaseId }
 import ./own_files
@@ -17,6 +18,7 @@ import ./verdicts { Verdict, Verdicts }
 // Everything is built here and then renamed into place, so a kill leaves nothing else half made.
 const scratch = ".halfway-scratch"
 
+const hook_name = "restart-hook"
 const journey_name = "unfinished-update.json"
 const verdicts_name = "self-tests.json"
 
@@ -31,6 +33,7 @@ pub type BenchError =
   | has_no_links
   | stray_entry(name: Text)
   | no_such_component(name: Text)
+  | blank_hook
   | bad_journey(reason: Text)
   | bad_verdicts(reason: Text)
   | links_changed
@@ -44,6 +47,7 @@ pub BenchError is Shown {
       :has_links => "the bench already has links, so use update"
       :has_no_links => "the bench has no links yet, so use init"
       :no_such_component(name) => "the bench has no link for {name}"
+      :blank_hook => "{hook_name} has no command in it"
       :bad_journey(reason) => "{journey_name} can't be used: {reason}"
       :bad_verdicts(reason) => "{verdicts_name} can't be used: {reason}"
       :links_changed => "something else changed the links during the update"
@@ -103,6 +107,18 @@ fn Bench.read_link(self, component: Str) -> ReleaseId? {
   name = try target.strip_prefix("../releases/{component}/")
   ReleaseId { component: try Name.of(component), name: try Name.of(name) }
 }
+
+pub fn Bench.has_hook(self) -> Bool { @folder.exists(hook_name) }
+
+pub fn Bench.hook(self) -> Hook? {
+  text = @folder.read_text(hook_name) catch io.Error { reason: :missing, .. } { return none }
+  hook = Hook.of(text) else fail BenchError.blank_hook
+  hook
+}
+
+pub fn Bench.save_hook(self, hook: Hook) { @folder.save(hook_name, hook) }
+
+pub fn Bench.clear_hook(self) { @folder.remove(hook_name) }
 
 pub fn Bench.journey(self) -> Journey? {
   bytes = @folder.read(journey_name) catch io.Error { reason: :missing, .. } { return none }

@@ -4,6 +4,7 @@ import ./benches { Bench, BenchError }
 import ./blockages
 import ./catalogs { Catalog }
 import ./compatibility { conflicts }
+import ./hooks { Hook }
 import ./journeys { Journey }
 import ./lineups { Lineup, ReleaseId, describe }
 import ./releases { Defect }
@@ -351,4 +352,53 @@ pub fn status(bench_path: Path) -> Outcome {
 
   for problem in problems { Console.print("  {problem}") }
   if problems.is_empty() { :done } else { :needs_attention }
+}
+
+pub fn show_hook(bench_path: Path) -> Outcome {
+  claim never uses files except [files.read, io.Folder.lock]
+  claim never uses programs
+
+  bench = Bench.open_to_read(bench_path)
+  _ = bench.links()  // This fails in a folder that isn't a bench.
+  print_hook(bench.hook())
+  :done
+}
+
+pub fn set_hook(bench_path: Path, hook: Hook) -> Outcome {
+  claim never uses programs
+
+  // An update that has been without a hook never gets one.
+  claim before Bench.save_hook(_, _) {
+    last Bench.has_hook returned true or last Bench.journey returned none
+  }
+
+  bench = Bench.open_to_edit(bench_path)
+  _ = bench.links()
+  if not bench.has_hook() and bench.journey() is not none {
+    io.print_error(
+      "halfway: an update with no hook is unfinished, so nobody knows what's running. End it first"
+    )
+    return :refused
+  }
+
+  bench.save_hook(hook)
+  print_hook(hook)
+  :done
+}
+
+pub fn clear_hook(bench_path: Path) -> Outcome {
+  claim never uses programs
+
+  bench = Bench.open_to_edit(bench_path)
+  _ = bench.links()
+  bench.clear_hook()
+  print_hook(none)
+  :done
+}
+
+fn print_hook(hook: Hook?) {
+  match hook {
+    some(command) => Console.print("restart hook: {command}")
+    none => Console.print("no restart hook")
+  }
 }

@@ -3,6 +3,7 @@ import cli
 import io
 import ./benches
 import ./commands { Outcome }
+import ./hooks { Hook }
 import ./lineups { ReleaseId }
 import ./releases
 import ./self_tests
@@ -17,6 +18,8 @@ type Command =
   | resume(RecoveryOptions)  // finish an interrupted update, or go home if it can't be finished
   | rollback(RecoveryOptions)  // take an interrupted update back to where it began
   | status(StatusOptions)  // check the linked releases
+  // show, set or clear the shell command that restarts a program after its flip
+  | hook(HookOptions)
 
 type Wanted = List<ReleaseId>
   where names_each_once(it), "needs a release, and just one for a component"
@@ -46,6 +49,12 @@ data StatusOptions {
   bench: cli.File,  // the folder that has the links
 }
 
+data HookOptions {
+  bench: cli.File,  // the folder that has the links
+  command: Hook?,   // runs in that folder, with COMPONENT and RELEASE in its environment
+  clear: Bool,      // remove the hook, and forget any owed restart
+} where command is none or not clear, "--clear takes no command"
+
 type Timeout = Duration where it > 0s, "must be more than 0s"
 
 Command is cli.Cli
@@ -53,6 +62,7 @@ PlanOptions is cli.Cli { bench as "-b --bench DIR", catalog as "-c --catalog DIR
 UpdateOptions is cli.Cli { bench as "-b --bench DIR", catalog as "-c --catalog DIR" }
 RecoveryOptions is cli.Cli { bench as "-b --bench DIR", catalog as "-c --catalog DIR" }
 StatusOptions is cli.Cli { bench as "-b --bench DIR" }
+HookOptions is cli.Cli { bench as "-b --bench DIR", command as "LINE" }
 
 // A link is only moved, and an update only ended, by the functions whose claims say when.
 claim never uses io.Folder.rename except [benches.Bench.flip]
@@ -86,6 +96,9 @@ fn run(command: Command) -> Outcome {
     :rollback(RecoveryOptions { bench, catalog, test_timeout }) =>
       commands.rollback(bench.path(), catalog?.path(), test_timeout else forever)
     :status(StatusOptions { bench }) => commands.status(bench.path())
+    :hook(HookOptions { bench, command: some(hook), .. }) => commands.set_hook(bench.path(), hook)
+    :hook(HookOptions { bench, clear: true, .. }) => commands.clear_hook(bench.path())
+    :hook(HookOptions { bench, .. }) => commands.show_hook(bench.path())
   }
 }
 
