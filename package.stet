@@ -4,6 +4,6 @@ stet 55 sha384:26ddffcae810c9e652173bd82c143449b901fbec22662ef3d37be99e9c436ea6b
 limits src/main.stet
   may read $--catalog
   may edit $--bench, $1
-  // A release names its own self-test.
+  // A release names its own self-test, and the hook is any shell command.
   may run anything
-  only src/self_tests may use programs, exec.any_program
+  only src/self_tests, src/hooks may use programs, exec.any_program

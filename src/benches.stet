@@ -34,6 +34,7 @@ pub type BenchError =
   | stray_entry(name: Text)
   | no_such_component(name: Text)
   | blank_hook
+  | hook_removed
   | bad_journey(reason: Text)
   | bad_verdicts(reason: Text)
   | links_changed
@@ -48,6 +49,7 @@ pub BenchError is Shown {
       :has_no_links => "the bench has no links yet, so use init"
       :no_such_component(name) => "the bench has no link for {name}"
       :blank_hook => "{hook_name} has no command in it"
+      :hook_removed => "something else removed the hook during the update"
       :bad_journey(reason) => "{journey_name} can't be used: {reason}"
       :bad_verdicts(reason) => "{verdicts_name} can't be used: {reason}"
       :links_changed => "something else changed the links during the update"
@@ -122,11 +124,15 @@ pub fn Bench.clear_hook(self) { @folder.remove(hook_name) }
 
 pub fn Bench.journey(self) -> Journey? {
   bytes = @folder.read(journey_name) catch io.Error { reason: :missing, .. } { return none }
-  journey = json.decode_saved<Journey>(bytes) catch e { fail BenchError.bad_journey("{e}") }
-  if journey.home.map(id => id.component) != @links().map(id => id.component) {
+  var journey = json.decode_saved<Journey>(bytes) catch e { fail BenchError.bad_journey("{e}") }
+  links = @links()
+  if journey.home.map(id => id.component) != links.map(id => id.component) {
     fail BenchError.bad_journey("a link has been added or removed since it was saved")
   }
 
+  // Clearing the hook forgets an owed restart for good, as this update can't be given another.
+  journey.settle_restart(links)
+  if not @has_hook() { journey.owed_restart = none }
   journey
 }
 
@@ -323,6 +329,18 @@ fn Bench.draft_link(self, release: Release, id: ReleaseId) {
 
   file_details.make_symlink_below(@folder, "{scratch}/{id.component}", link_target(id))
   @folder.sync(scratch)
+}
+
+// Runs the hook for one of the links, and prints how that ended.
+pub fn Bench.restarts(self, id: ReleaseId, timeout: Duration) -> Bool {
+  hook = @hook() else fail BenchError.hook_removed
+  failure = hooks.run(@path, hook, id, timeout)
+  match failure {
+    none => Console.print("restarted {id}")
+    some(reason) => Console.print("{id} failed to restart: {reason}")
+  }
+
+  failure is none
 }
 
 // Runs the self-test of one of the links, and prints and remembers the verdict. A release without

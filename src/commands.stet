@@ -145,7 +145,7 @@ pub fn update(
   route = run.plan_onward() else return :blocked
   match run.follow(:onward, route, test_timeout) {
     :passed => :done
-    :failed_at_end => :needs_attention
+    :failed_at_end | :stopped => :needs_attention
     :turned_back => carry_on(edit run, test_timeout)
   }
 }
@@ -256,7 +256,7 @@ fn carry_on(edit run: Updater, test_timeout: Duration) -> Outcome {
 
     match run.follow(:onward, route, test_timeout) {
       :passed => return :done
-      :failed_at_end => return :needs_attention
+      :failed_at_end | :stopped => return :needs_attention
       :turned_back => {}
     }
   }
@@ -327,6 +327,7 @@ pub fn status(bench_path: Path) -> Outcome {
 
   for conflict in conflicts(choices, links) { problems.push("{conflict}") }
   unfinished = bench.journey()
+  if unfinished?.owed_restart is some(owed) { problems.push("{owed.release} is owed its restart") }
   for at, id in links {
     invariant if problems.is_empty() {
       every release in links[..at] { Bench.verdict(id: release) returned :passed }

@@ -6,6 +6,9 @@ import ./verdicts { Verdict }
 
 pub type Heading = onward | homeward
 
+// A restart that's owed from the flip that links this release.
+pub data Restart { release: ReleaseId }
+
 pub data Journey {
   home: Lineup,
   target: Lineup,
@@ -15,6 +18,9 @@ pub data Journey {
   // self-test, which is how one that a kill cut short gets run again.
   tested: List<ReleaseId>,
   failed: Set<ReleaseId> = Set(),  // The releases whose latest self-test failed.
+  owed_restart: Restart? = none,
+  // This is saved just before its flip, and is only owed if the links show that the flip was made.
+  next_restart: Restart? = none,
 }
 
 pub Journey is Json { is_saved = true }
@@ -44,6 +50,18 @@ pub fn Journey.record_test(edit self, id: ReleaseId, has_passed: Bool) {
   @tested.retain(other => other.component != id.component)
   @tested.push(id)
   if has_passed { @failed.swap_remove(id) } else { @failed.add(id) }
+}
+
+// Works out which restart is owed, now that these are the links.
+pub fn Journey.settle_restart(edit self, links: Lineup) {
+  if @next_restart is some(next) and links.has(next.release) { @owed_restart = next }
+  @next_restart = none
+
+  // A link that was changed by hand says nothing about what's running.
+  if @owed_restart is some(owed) and not links.has(owed.release) {
+    linked = links.first_where(id => id.component == owed.release.component)
+    @owed_restart = linked.map(release => Restart { release })
+  }
 }
 
 // The sets of releases that a route may be made from, best first.

@@ -36,13 +36,13 @@ data PlanOptions {
 data UpdateOptions {
   bench: cli.File,         // the folder that has the links
   catalog: cli.File,       // the folder that has the available releases
-  test_timeout: Timeout?,  // fail a self-test that takes longer, as in 90s
+  test_timeout: Timeout?,  // fail a self-test or restart that takes longer, as in 90s
 }
 
 data RecoveryOptions {
   bench: cli.File,         // the folder that has the links
   catalog: cli.File?,      // more releases than those that the update has staged
-  test_timeout: Timeout?,  // fail a self-test that takes longer, as in 90s
+  test_timeout: Timeout?,  // fail a self-test or restart that takes longer, as in 90s
 }
 
 data StatusOptions {

@@ -1568,3 +1568,177 @@ test "whatever fails, the bench has its old hook or its new one" {
     expect hook() == later or (result.exit_code != 0 and hook() == earlier)
   })
 }
+
+// Says what the hook does from now on.
+fn set_restart(script: Script) { Exec.register("/bin/sh", script) }
+
+// Says what the hook does the next few times.
+fn queue_restarts(scripts: [Script]) {
+  for script in scripts { Exec.register_once("/bin/sh", script) }
+}
+
+const works = Script {}
+const breaks = Script { code: 7 }
+const hangs = Script { steps: [:sleep(1h)] }
+
+// A bench at home with a hook that works, where every release has a self-test that passes.
+fn with_hook(scene: fn()) {
+  with_catalog(() => {
+    for id, _ in choices_of(generations) { _ = add_self_test("{id}", works) }
+    expect halfway("init {home}").exit_code == 0 and hook("restart").exit_code == 0
+    set_restart(works)
+    scene()
+  })
+}
+
+// The release that a child was started to restart, if it was the hook.
+fn restarted_by(call: Size) -> Text? {
+  if Exec.calls[call][0] != "/bin/sh" { return none }
+  Exec.start_settings[call].env.map(variable => variable.value).join("=")
+}
+
+fn restarts() -> Text {
+  List.filled_by(Exec.calls.size, call => restarted_by(call)).filter_map(id => id).join(" ")
+}
+
+// The lines that a command printed, apart from its routes, blockages and staging.
+fn progress(result: CommandResult) -> List<Text> {
+  result.stdout.lines()
+    .filter(line => not (line[0].is_digit() or line[0] == ' ' or line.starts_with("staged")))
+    .map(line => "{line}")
+}
+
+// Kills an update to the target during the restart that follows this many others.
+fn kill_during_restart(earlier: Size) {
+  queue_restarts(List.filled(earlier, works) + [hangs])
+  kill_during_test("update {target}")
+}
+
+test "each flip is followed by its restart, and then its self-test" {
+  with_hook(() => {
+    result = halfway("update {target}")
+    flips = lineup("planning=bridge camera=2 radar=2 planning=2")
+    steps = flips.flat_map(id => ["flipped to {id}", "restarted {id}", "{id} passed its self-test"])
+    expect result.exit_code == 0 and progress(result) == steps + ["updated to {target}"]
+    expect restarts() == "planning=bridge camera=2 radar=2 planning=2"
+    expect status() == CommandResult { stdout: "linked {target}\n" }
+  })
+}
+
+test "init, plan, repairs and blocked commands restart nothing" {
+  with_hook(() => {
+    write_file("bench/releases/radar/1/bin/program", "damaged")
+    expect halfway("update radar=1").exit_code == 0 and linked() == home
+
+    kill_during_restart(1)
+    expect halfway("plan {target}").exit_code == 0 and halfway("update camera=2").exit_code == 3
+    io.remove_tree("bench/current")
+    expect halfway("init {home}").exit_code == 0 and halfway("resume").exit_code == 0
+    expect restarts() == "planning=bridge camera=2"
+    expect status().exit_code == 0 and hook().stdout == "restart hook: restart\n"
+  })
+}
+
+test "a restart that a kill cut short is owed, and comes first unless its link flips first" {
+  with_hook(() => {
+    kill_during_restart(2)
+    power_loss()
+    expect status() == CommandResult {
+      exit_code: 5,
+      stdout: """
+        linked camera=2 planning=bridge radar=2
+          radar=2 is owed its restart
+          radar=2 is owed its self-test
+          an update is unfinished, heading onward to camera=2 planning=2 radar=2
+
+        """,
+    }
+
+    (command, first_steps) = each(
+      ("resume", "restarted radar=2, radar=2 passed its self-test, flipped to planning=2"),
+      ("rollback", "restarted radar=2, flipped to camera=1, restarted camera=1"),
+      (
+        "update camera=2 planning=bridge",
+        "flipped to radar=1, restarted radar=1, radar=1 passed its self-test",
+      ),
+    )
+    result = halfway(command)
+    expect result.exit_code == 0 and progress(result)[..3].join(", ") == first_steps
+  })
+}
+
+test "a restart that fails on the way home stops the run, until the hook works" {
+  with_hook(() => {
+    kill_during_restart(1)
+    (script, reason) = each(
+      (breaks, "it exited with 7"),
+      (hangs, "it timed out"),
+      (Script { runnable: false }, "it can't be run"),
+    )
+    set_restart(script)
+    failure = "camera=1 failed to restart: {reason}"
+    stopped = halfway("rollback --test-timeout 5s")
+    expect stopped.exit_code == 5 and progress(stopped) == ["flipped to camera=1", failure]
+    again = halfway("{each("resume", "rollback", "update radar=1")} --test-timeout 5s")
+    expect again.exit_code == 5 and progress(again) == [failure]
+    expect status().stdout.lines()[1] == "  camera=1 is owed its restart"
+
+    set_restart(works)
+    expect halfway("rollback").exit_code == 0 and linked() == home
+    expect restarts().ends_with("camera=1 camera=1 planning=1")
+  })
+}
+
+test "clearing the hook forgets an owed restart" {
+  with_hook(() => {
+    kill_during_restart(0)
+    expect hook("--clear") == no_hook and not status().stdout.contains("restart")
+    expect halfway("resume").exit_code == 0 and linked() == target
+    expect hook("restart").exit_code == 0 and status().exit_code == 0
+    expect restarts() == "planning=bridge"
+  })
+}
+
+test "a flip that isn't made is owed no restart" {
+  with_hook(() => {
+    queue_restarts([Script { steps: [:sleep(20s)] }])
+    update = start_command("update {target} -b bench -c catalog")
+    expect update.wait_for_exit(10s) is none
+    remove_file("bench/releases/camera/2/bin/program")
+    expect update.wait_for_exit(1m) == 1 and not status().stdout.contains("restart")
+    expect halfway("rollback").exit_code == 0 and restarts() == "planning=bridge planning=1"
+  })
+}
+
+test "a restart stays owed if its link is changed by hand, and is reported after the conflicts" {
+  with_hook(() => {
+    kill_during_restart(3)
+    link_by_hand("planning", "../releases/planning/1")
+    expect status().stdout.lines()[2..4] == [
+      "  planning=1 accepts tracks v1, but radar=2 speaks v2",
+      "  planning=1 is owed its restart",
+    ]
+  })
+}
+
+test "a hook that's been blanked stops an update before any flip, and can be replaced" {
+  with_hook(() => {
+    write_file("bench/restart-hook", "\n")
+    expect halfway("update {target}")
+      == CommandResult { exit_code: 1, stderr: "halfway: restart-hook has no command in it\n" }
+    expect hook("restart").exit_code == 0 and halfway("update {target}").exit_code == 0
+  })
+}
+
+test "an update that was recorded before there were hooks can be resumed" {
+  with_bench(() => {
+    write_file(
+      "bench/unfinished-update.json",
+      `{"home": ["camera=1", "planning=1", "radar=1"], "heading": "onward", "staged": [],`
+        + ` "target": ["camera=2", "planning=2", "radar=2"], "tested": [], "failed": ["radar=2"]}`,
+    )
+    result = halfway("resume")
+    expect result.exit_code == 4
+    expect result.stdout.contains("  radar=2 is ruled out by its failed self-test\n")
+  })
+}

@@ -12,7 +12,11 @@ pub fn run(bench: Path, program: Str, timeout: Duration) -> Text? {
     return if e.reason is :output_incomplete { "it left a process running" } else { "{e.reason}" }
   }
 
-  match result.status {
+  failure_in(result.status)
+}
+
+pub fn failure_in(status: exec.ExitStatus) -> Text? {
+  match status {
     :exited(0) => none
     :exited(code) => "it exited with {code}"
     :killed(signal) => "it was killed by signal {signal}"

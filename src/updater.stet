@@ -4,15 +4,21 @@ import ./benches { Bench, BenchError }
 import ./blockages { Blockage, explains }
 import ./catalogs { Catalog }
 import ./compatibility { Choices, conflicts, is_safe, narrow }
-import ./journeys { Heading, Journey }
+import ./journeys { Heading, Journey, Restart }
 import ./lineups { Lineup, ReleaseId, describe }
 import ./planner { Plan, Route, has_no_bridge, is_reversible, is_route, is_route_among }
 import ./releases { Defect }
 
 // How a route ended. At its end the update is over, whether or not all of the links have passed.
-pub type Ending = passed | failed_at_end | turned_back
+// One that's stopped leaves the update unfinished, with a restart owed.
+pub type Ending = passed | failed_at_end | turned_back | stopped
 
-pub type Updater { bench: Bench, pub readonly catalog: Catalog, pub readonly journey: Journey }
+pub type Updater {
+  bench: Bench,
+  has_hook: Bool,
+  pub readonly catalog: Catalog,
+  pub readonly journey: Journey,
+}
 
 // Besides the catalog's releases, plans may use the bench's own copies of those that are linked,
 // that were linked at home, or that this update has staged.
@@ -23,7 +29,9 @@ pub fn Updater.new(take bench: Bench, take catalog: Catalog, take journey: Journ
       and every id in result.journey.tested { journey.tested.has(id) }
   }
 
-  _ = bench.verdicts()  // If they can't be read, the run stops before it flips anything.
+  // If either of these can't be read, the run stops before it flips anything.
+  _ = bench.verdicts()
+  has_hook = bench.hook() is not none
   links = bench.links()
 
   // With no seal on the bench, the catalog's release stands in, though it may be another program.
@@ -52,7 +60,7 @@ pub fn Updater.new(take bench: Bench, take catalog: Catalog, take journey: Journ
   }
 
   tested = journey.tested.filter(id => not stand_ins.has(id))
-  Updater { bench, catalog, journey: Journey { ..journey, tested } }
+  Updater { bench, has_hook, catalog, journey: Journey { ..journey, tested } }
 }
 
 // The releases that rule out a route by being on it: going onward, those that have failed.
@@ -333,6 +341,7 @@ pub spec fn has_arrived(earlier: Journey, goal: Lineup) -> Bool {
 
 // Going onward it tests after each flip, and turns back at a failure. Going home it only tests once
 // it's there. Either way, the tests that the bench remembers from earlier wait until the end.
+// With a hook, each flip is followed by its restart before anything else.
 pub fn Updater.follow(edit self, heading: Heading, route: Route, test_timeout: Duration) -> Ending {
   proved require @can_follow(heading, route), heading is :homeward or @keeps_way_home(route)
 
@@ -398,9 +407,11 @@ pub fn Updater.follow(edit self, heading: Heading, route: Route, test_timeout: D
       }
     }
 
-    if step > 0 {
-      id = @bench.flip(@catalog, route[step - 1], lineup)
-      Console.print("flipped to {id}")
+    if step > 0 { @flip(heading, route[step - 1], lineup) }
+    if @journey.owed_restart is some(owed) {
+      // Another release may be the cure. The owed self-tests wait for its restart too.
+      if step == 0 and first_flips(route, owed.release.component) { continue }
+      if not @restarts(owed.release, test_timeout) { return :stopped }
     }
 
     if heading is :onward and not @passes_owed_tests(lineup, test_timeout) { return :turned_back }
@@ -416,6 +427,38 @@ pub fn Updater.follow(edit self, heading: Heading, route: Route, test_timeout: D
   }
 
   if have_passed { :passed } else { :failed_at_end }
+}
+
+fn first_flips(route: Route, component: Str) -> Bool {
+  route.size > 1 and lineups.flip_between(route[0], route[1]).1.component == component
+}
+
+// With a hook, the restart is on record before the link moves, so that no kill can lose it.
+fn Updater.flip(edit self, heading: Heading, from: Lineup, to: Lineup) {
+  proved require planner.is_flip(from, to), is_safe(@catalog.choices, to)
+
+  (_, id) = lineups.flip_between(from, to)
+  if @has_hook {
+    @journey.next_restart = Restart { release: id }
+
+    // It may still be down as tested, if the release that it replaces never got as far as a test.
+    if heading is :onward { @journey.tested.retain(other => other != id) }
+    @bench.save_journey(@journey)
+  }
+
+  _ = @bench.flip(@catalog, from, to)
+  Console.print("flipped to {id}")
+  if @has_hook {
+    @journey.settle_restart(to)
+    @bench.save_journey(@journey)
+  }
+}
+
+fn Updater.restarts(edit self, id: ReleaseId, timeout: Duration) -> Bool {
+  if not @bench.restarts(id, timeout) { return false }
+  @journey.owed_restart = none
+  @bench.save_journey(@journey)
+  true
 }
 
 // Runs the tests that the bench remembers, when no update is unfinished.
