@@ -193,7 +193,8 @@ fn journey_to(bench: Bench, wanted: [ReleaseId]) -> Journey {
   tested = earlier.tested.filter(id => not (wanted.has(id) and earlier.failed.has(id)))
   var failed = earlier.failed
   failed.retain(id => not wanted.has(id))
-  Journey { ..earlier, target, heading: :onward, tested, failed }
+  failed_restarts = earlier.failed_restarts.intersection(failed)
+  Journey { ..earlier, target, heading: :onward, tested, failed, failed_restarts }
 }
 
 pub fn resume(bench_path: Path, catalog_path: Path?, test_timeout: Duration) -> Outcome {
@@ -261,12 +262,16 @@ fn carry_on(edit run: Updater, test_timeout: Duration) -> Outcome {
     }
   }
 
-  way_home = run.plan(:homeward) else return :needs_attention
-  if run.follow(:homeward, way_home, test_timeout) is :passed {
-    :went_home
-  } else {
-    :needs_attention
+  // Only an onward flip's restart can turn this back, so it's planned twice at most.
+  while run.plan(:homeward) is some(route) {
+    match run.follow(:homeward, route, test_timeout) {
+      :passed => return :went_home
+      :failed_at_end | :stopped => return :needs_attention
+      :turned_back => {}
+    }
   }
+
+  :needs_attention
 }
 
 pub fn rollback(bench_path: Path, catalog_path: Path?, test_timeout: Duration) -> Outcome {
@@ -291,7 +296,15 @@ pub fn rollback(bench_path: Path, catalog_path: Path?, test_timeout: Duration) -
 
   var run = Updater.new(bench, Catalog.open_if_possible(catalog_path, journey.home), journey)
   route = run.plan(:homeward) else return :blocked
-  if run.follow(:homeward, route, test_timeout) is :passed { :done } else { :needs_attention }
+  match run.follow(:homeward, route, test_timeout) {
+    :passed => :done
+    :failed_at_end | :stopped => :needs_attention
+    :turned_back => if carry_on(edit run, test_timeout) is :went_home {
+      :done
+    } else {
+      :needs_attention
+    }
+  }
 }
 
 pub fn status(bench_path: Path) -> Outcome {

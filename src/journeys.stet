@@ -6,8 +6,10 @@ import ./verdicts { Verdict }
 
 pub type Heading = onward | homeward
 
-// A restart that's owed from the flip that links this release.
-pub data Restart { release: ReleaseId }
+// A restart that's owed from the flip that links this release. If that flip is onward, the fallback
+// is the release that it left, which the link flips back to if the restart fails.
+pub data Restart { release: ReleaseId, fallback: ReleaseId? = none }
+  where if fallback is some(left) { left.component == release.component and left != release }
 
 pub data Journey {
   home: Lineup,
@@ -17,7 +19,8 @@ pub data Journey {
   // For each component, the release that was tested last, if any. A link that isn't here is owed a
   // self-test, which is how one that a kill cut short gets run again.
   tested: List<ReleaseId>,
-  failed: Set<ReleaseId> = Set(),  // The releases whose latest self-test failed.
+  failed: Set<ReleaseId> = Set(),  // The releases whose latest self-test or onward restart failed.
+  failed_restarts: Set<ReleaseId> = Set(),  // Those of them for which it was the restart.
   owed_restart: Restart? = none,
   // This is saved just before its flip, and is only owed if the links show that the flip was made.
   next_restart: Restart? = none,
@@ -38,6 +41,7 @@ pub fn Journey.goal(self, heading: Heading) -> Lineup {
 
 // What this update knows of a linked release's self-test.
 pub fn Journey.verdict(self, id: ReleaseId) -> Verdict {
+  if @failed_restarts.has(id) { return :owed }
   if @failed.has(id) { :failed } else if @tested.has(id) { :passed } else { :owed }
 }
 
@@ -50,6 +54,14 @@ pub fn Journey.record_test(edit self, id: ReleaseId, has_passed: Bool) {
   @tested.retain(other => other.component != id.component)
   @tested.push(id)
   if has_passed { @failed.swap_remove(id) } else { @failed.add(id) }
+  @failed_restarts.swap_remove(id)
+}
+
+// Whichever of the component's releases is linked next is owed its self-test.
+pub fn Journey.record_failed_restart(edit self, id: ReleaseId) {
+  @tested.retain(other => other.component != id.component)
+  @failed.add(id)
+  @failed_restarts.add(id)
 }
 
 // Works out which restart is owed, now that these are the links.

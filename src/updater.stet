@@ -198,7 +198,10 @@ pub fn Updater.plan(edit self, heading: Heading) -> Route? {
       :blocked(blockage) => if at == preferences.size - 1 {
         print_blockage(goal, blockage)
         if heading is :onward {
-          for id in @journey.failed { Console.print("  {id} is ruled out by its failed self-test") }
+          for id in @journey.failed {
+            cause = if @journey.failed_restarts.has(id) { "restart" } else { "self-test" }
+            Console.print("  {id} is ruled out by its failed {cause}")
+          }
         }
 
         return none
@@ -407,11 +410,14 @@ pub fn Updater.follow(edit self, heading: Heading, route: Route, test_timeout: D
       }
     }
 
-    if step > 0 { @flip(heading, route[step - 1], lineup) }
-    if @journey.owed_restart is some(owed) {
+    if step > 0 {
+      @flip(route[step - 1], lineup, is_onward: heading is :onward)
+    }
+
+    if copy @journey.owed_restart is some(owed) {
       // Another release may be the cure. The owed self-tests wait for its restart too.
       if step == 0 and first_flips(route, owed.release.component) { continue }
-      if not @restarts(owed.release, test_timeout) { return :stopped }
+      if not @restarts(owed.release, test_timeout) { return @flip_back(lineup, owed, test_timeout) }
     }
 
     if heading is :onward and not @passes_owed_tests(lineup, test_timeout) { return :turned_back }
@@ -434,15 +440,15 @@ fn first_flips(route: Route, component: Str) -> Bool {
 }
 
 // With a hook, the restart is on record before the link moves, so that no kill can lose it.
-fn Updater.flip(edit self, heading: Heading, from: Lineup, to: Lineup) {
+fn Updater.flip(edit self, from: Lineup, to: Lineup, is_onward: Bool) {
   proved require planner.is_flip(from, to), is_safe(@catalog.choices, to)
 
-  (_, id) = lineups.flip_between(from, to)
+  (left, id) = lineups.flip_between(from, to)
   if @has_hook {
-    @journey.next_restart = Restart { release: id }
+    @journey.next_restart = Restart { release: id, fallback: if is_onward { left } else { none } }
 
     // It may still be down as tested, if the release that it replaces never got as far as a test.
-    if heading is :onward { @journey.tested.retain(other => other != id) }
+    if is_onward { @journey.tested.retain(other => other != id) }
     @bench.save_journey(@journey)
   }
 
@@ -459,6 +465,29 @@ fn Updater.restarts(edit self, id: ReleaseId, timeout: Duration) -> Bool {
   @journey.owed_restart = none
   @bench.save_journey(@journey)
   true
+}
+
+// Rules out a release whose restart has failed, and returns to the one that its onward flip left.
+fn Updater.flip_back(edit self, links: Lineup, failed: Restart, timeout: Duration) -> Ending {
+  left = failed.fallback else return :stopped
+  at = links.find(failed.release) else fail BenchError.links_changed
+  var back = links
+  back[at] = left
+
+  if conflicts(@catalog.choices, back).first() is some(conflict) {
+    io.print_error("halfway: no flip may return to {left}: {conflict}")
+    return :stopped
+  }
+
+  if find_incomplete(@bench, @catalog, Set.of([left])) is some((_, reason)) {
+    io.print_error("halfway: no flip may return to {left}: {reason}")
+    return :stopped
+  }
+
+  if @bench.stage(@catalog, left) { Console.print("staged {left}") }
+  @journey.record_failed_restart(failed.release)
+  @flip(links, back, is_onward: false)
+  if @restarts(left, timeout) { :turned_back } else { :stopped }
 }
 
 // Runs the tests that the bench remembers, when no update is unfinished.

@@ -79,8 +79,8 @@ assert result.stderr.decode() == f"{bench.path.resolve()}\n", result
 
 # Programs neither delay the updater nor keep the bench in use, even if their hook failed.
 bench = Bench("finished", START + '[ "$COMPONENT=$RELEASE" != b=2 ]')
-assert bench.start_update().wait(timeout=20) == 5
-assert bench.run("status").returncode == 5
+assert bench.start_update().wait(timeout=20) == 4
+assert bench.run("status").returncode == 0
 assert bench.is_running("a=2") and bench.is_running("b=2")
 bench.stop_programs()
 
@@ -104,7 +104,7 @@ for name, stop in {
 
 # So is one that times out, even if it then exits with 0.
 bench = Bench("timeout", "trap 'exit 0' TERM" + HANG_FOR_B)
-assert bench.start_update("--test-timeout", "3s").wait(timeout=30) == 5
+assert bench.start_update("--test-timeout", "3s").wait(timeout=30) == 4
 assert "b=2 failed to restart: it timed out\n" in (bench.path / "output").read_text()
 assert bench.is_running("a=2") and not bench.is_running("b=2")
 bench.stop_programs()
