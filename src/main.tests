@@ -10,6 +10,7 @@ import server/scenarios {
   remove_file, run_command, write_file,
 }
 import ./journeys
+import ./lineups
 import ./samples { choices_of, lineup }
 
 with scenarios
@@ -1874,5 +1875,115 @@ test "a release at home that has failed to restart isn't taken to have failed it
     expect result.stdout.contains("  camera=1 is ruled out by its failed restart\n")
     expect flips_in(result) == "camera=1 camera=2 camera=1 planning=1"
     expect result.exit_code == 4 and status().exit_code == 0
+  })
+}
+
+// What an observer of the hook knows: for each component, the releases that may be running.
+type Running = Map<Text, Set<Text>>
+
+fn running_at_home() -> Running {
+  Map.of(lineup(home), id => ("{id.component}", Set.of(["{id}"])))
+}
+
+fn unsure_components(running: Running) -> List<Text> {
+  running.filter((_, releases) => releases.size > 1).keys()
+}
+
+// Follows a command's progress, and checks that the programs stay compatible.
+fn observe(output: Str, edit running: Running) {
+  for line in output.lines() {
+    words = line.words().list()
+    unsure = unsure_components(running)
+    if line.starts_with("flipped to ") or line.starts_with("restarted ") {
+      id = samples.id(words[words.size - 1])
+      expect unsure.all(component => component == id.component)
+      edit releases = running.get(id.component) else panic("not a component")
+      if words[0] == "restarted" { releases = Set() } else { releases.add("the old program") }
+      releases.add("{id}")
+    } else if line.contains(" failed to restart") {
+      expect unsure == [samples.id(words[0]).component]
+    } else if line.contains("ed its self-test") {
+      expect unsure == [] and running[samples.id(words[0]).component].has(words[0])
+    }
+  }
+}
+
+// Replaces the hook with one that does these things first, and then works.
+fn set_flaky_hook(name: Str, scripts: [Script]) {
+  expect hook(name).exit_code == 0
+  for script in scripts { Exec.register_once("/bin/sh", script, [name]) }
+}
+
+test "in any history, nothing else happens while a restart is owed, and the bench can recover" {
+  set_time_limit(120s)
+  with_hook(() => {
+    publish(["planning=spare <objects:1,2 <tracks:1,2"])
+    commands: [Str] = [
+      "update {target}",
+      "update {home}",
+      "update planning=spare",
+      "update planning=bridge radar=2",
+      "resume",
+      "rollback",
+    ]
+    var rng = random.new(u64(each(0..24))), running = running_at_home()
+    for step in 0..10 {
+      set_flaky_hook(
+        "flaky-{step}",
+        List.filled_by(6, _ => [works, works, works, breaks, hangs][rng.below(5)]),
+      )
+      for id, _ in choices_of(generations) {
+        set_self_test("{id}", if rng.below(10) == 0 { breaks } else { works })
+      }
+
+      command = start_command("{commands[rng.below(commands.size)]} -b bench -c catalog")
+      code = command.wait_for_exit(1m)
+      if code is none { command.signal(:kill) }
+      observe(command.stdout(), edit running)
+
+      unsure = unsure_components(running)
+      owed = lineup(linked()).filter(id => unsure.has(id.component))
+      report = status()
+      expect report.stdout.lines().filter(line => line.contains("restart")).join("\n")
+        == owed.map(id => "  {id} is owed its restart").join("\n")
+      if not owed.is_empty() { expect code is not some(0 | 4) and report.exit_code == 5 }
+    }
+
+    for id, _ in choices_of(generations) { set_self_test("{id}", works) }
+    expect hook("restart").exit_code == 0
+    recovery = halfway("resume")
+    observe(recovery.stdout, edit running)
+    expect recovery.exit_code is 0 | 4 and status().exit_code == 0
+    for id in lineup(linked()) { expect running[id.component] == Set.of(["{id}"]) }
+  })
+}
+
+// The programs that have been started, if each run of the hook got as far as that.
+fn started_programs() -> Text {
+  var programs = lineup(home)
+  for id in lineup(restarts()) {
+    programs = lineups.changed(programs, [id])
+    expect working_lineups.has(lineups.describe(programs))
+  }
+
+  lineups.describe(programs)
+}
+
+test "whatever fails, no restart is lost, and the programs stay compatible" {
+  set_time_limit(120s)
+  with_bench(() => {
+    (second_restart, recovery) = each((works, "rollback"), (breaks, "resume"))
+    set_restart(works)
+    set_flaky_hook("flaky", [works, second_restart])
+    _ = simulate(() => halfway("update camera=2 planning=bridge"))
+    power_loss()
+    (report, programs) = (status(), started_programs())
+    for id in linked().words() {
+      expect programs.contains(id) or report.stdout.contains("  {id} is owed its restart\n")
+    }
+
+    expect hook("restart").exit_code == 0
+    if is_unfinished() { expect halfway(recovery).exit_code is 0 | 4 }
+    expect status().exit_code == 0 and started_programs() == linked()
   })
 }

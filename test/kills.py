@@ -1,7 +1,8 @@
 #!/usr/bin/env python3
 """Runs the built program on random catalogs, and freezes and kills it at random moments.
 
-The links are judged by a model of the spec that shares nothing with the program.
+The links are judged by a model of the spec that shares nothing with the program. On a bench with a
+hook, so are the programs that it has started.
 """
 import itertools
 import json
@@ -19,6 +20,14 @@ RELEASE_COUNT = 4
 HOME, TARGET = (0, 0, 0), (3, 3, 3)
 DONE, BLOCKED, WENT_HOME = 0, 3, 4
 
+# running/COMPONENT is a link to the release whose program was started last.
+HOOK = 'ln -sfn "$RELEASE" running/next && mv -T running/next "running/$COMPONENT"'
+SELF_TEST = """#!/bin/sh
+[ -d running ] && for name in $(ls current); do
+  [ "$(readlink current/$name)" = "../releases/$name/$(readlink running/$name)" ] || touch too-soon
+done
+"""
+
 
 def payload(component, release):
     return f"{component} {release}\n".encode() * 20_000
@@ -29,7 +38,8 @@ def operands(lineup):
 
 
 class Trial:
-    def __init__(self, seed):
+    def __init__(self, seed, has_hook):
+        self.has_hook = has_hook
         self.rng = rng = random.Random(seed)
         self.catalog, self.bench = Path(f"{seed}/catalog"), Path(f"{seed}/bench")
         ids = list(itertools.product(range(3), range(RELEASE_COUNT)))
@@ -48,7 +58,7 @@ class Trial:
             "self_test": "check",
         }))
         (folder / "payload").write_bytes(payload(COMPONENTS[c], r))
-        (folder / "check").write_text(f"#!/bin/sh\nexit {int((c, r) in self.faulty)}\n")
+        (folder / "check").write_text(f"{SELF_TEST}exit {int((c, r) in self.faulty)}\n")
         (folder / "check").chmod(0o755)
         subprocess.run([PROGRAM, "seal", folder], check=True, stdout=subprocess.DEVNULL)
 
@@ -77,6 +87,19 @@ class Trial:
             assert (current / component / "payload").read_bytes() == payload(component, release)
         return lineup
 
+    def add_hook(self):
+        (self.bench / "running").mkdir()
+        for component, release in zip(COMPONENTS, HOME):
+            (self.bench / "running" / component).symlink_to(str(release))
+        command = [PROGRAM, "hook", "-b", self.bench, HOOK]
+        subprocess.run(command, check=True, stdout=subprocess.DEVNULL)
+
+    def check_programs(self):
+        lineup = tuple(int(os.readlink(self.bench / "running" / name)) for name in COMPONENTS)
+        assert self.is_compatible(lineup), (self.bench, lineup)
+        assert not (self.bench / "too-soon").exists(), self.bench
+        return lineup
+
     def start(self, *words):
         command = [PROGRAM, *words, "-b", self.bench, "-c", self.catalog]
         return subprocess.Popen(command, stdout=subprocess.DEVNULL)
@@ -89,6 +112,8 @@ class Trial:
                 os.kill(process.pid, signal.SIGSTOP)
                 event = os.waitid(os.P_PID, process.pid, os.WSTOPPED | os.WEXITED | os.WNOWAIT)
                 self.check_links()
+                if self.has_hook:
+                    self.check_programs()
                 is_unfinished = (self.bench / "unfinished-update.json").exists()
                 if event.si_code != os.CLD_STOPPED:
                     break
@@ -102,6 +127,8 @@ class Trial:
 
     def play(self, tally):
         assert self.start("init", *operands(HOME)).wait() == DONE
+        if self.has_hook:
+            self.add_hook()
         code = self.run_watched(["update", *operands(TARGET)], kill_chance=0.2)
         for kill_chance in [0.2] * 10 + [0]:
             if code == -signal.SIGKILL:
@@ -113,11 +140,14 @@ class Trial:
         else:
             expected = (WENT_HOME if self.has_route(without=set()) else BLOCKED, HOME)
         assert (code, self.check_links()) == expected, (self.bench, code, expected)
+        if self.has_hook:
+            assert self.check_programs() == self.check_links(), self.bench
         tally[code] += 1
 
 
-tally = Counter()
-for seed in range(40):
-    Trial(seed).play(tally)
-print(dict(tally))
-assert all(tally[kind] > 0 for kind in ["kills", DONE, BLOCKED, WENT_HOME])
+for has_hook, seeds in [(False, range(40)), (True, range(40, 80))]:
+    tally = Counter()
+    for seed in seeds:
+        Trial(seed, has_hook).play(tally)
+    print(dict(tally))
+    assert all(tally[kind] > 0 for kind in ["kills", DONE, BLOCKED, WENT_HOME])
