@@ -79,6 +79,49 @@ contents and modes. Those are the files, folders and links that the seal doesn't
 sealed entry is in the way. If the bench's seal is lost or differs, the new copy has only the sealed
 files, and the program starts without its own until you move them back.
 
+## Restarts
+
+A bench may have a **hook**, a shell command line that restarts one program. `update`, `resume` and
+`rollback` run it after every flip, before any self-test or further flip, so the running programs
+cross the same bridges as the links. Without one, only the links change.
+
+This goes on from the demo above, whose programs keep running if they're given `--stay`. Each holds
+a lock, so that the hook can tell when the old one has gone:
+
+```sh
+restart='set -e
+  mkdir -p run
+  exec 9> "run/$COMPONENT.lock"
+  flock -n 9 || { kill "$(cat "run/$COMPONENT.pid")"; flock 9; }
+  : > "run/$COMPONENT.log"
+  "current/$COMPONENT/bin/run" --stay >> "run/$COMPONENT.log" 2>&1 &
+  echo $! > "run/$COMPONENT.pid"
+  until grep -qxF "$COMPONENT $RELEASE" "run/$COMPONENT.log"; do kill -0 $!; sleep 0.1; done'
+
+# Saving a hook starts nothing, so start the programs by hand.
+for name in camera planning radar; do (cd bench && COMPONENT=$name RELEASE=2 sh -c "$restart"); done
+"$halfway" hook   -b bench "$restart"
+"$halfway" update -b bench -c catalog camera=1 planning=1 radar=1 --test-timeout 30s
+cat bench/run/*.log  # camera 1, planning 1 and radar 1
+```
+
+To stop them, run `kill $(cat bench/run/*.pid)`.
+
+The hook runs under `/bin/sh` in the bench's folder, with COMPONENT and RELEASE in its environment
+and no input. It should exit with 0 only once the new program has replaced the old. What it leaves
+running outlives the updater, and shares its output unless that's sent elsewhere, as it is above.
+Whatever reads that output through a pipe would otherwise wait for those programs to end. A hook
+that outlasts `--test-timeout`, or whose updater is killed, is ended with all that it started.
+
+A component is **owed a restart** from its flip until the hook succeeds, even across kills and power
+cuts. Meanwhile no other is flipped or restarted, no self-test runs, and `status` says so and exits
+with 5. The next run does that restart first, unless its first flip is of the same component.
+
+If the restart for an onward flip fails, the link flips back to the release that it left, which is
+restarted and owed its self-test again. The failed release is ruled out as by a failed self-test. If
+a restart fails after a flip back or on the way home, or no flip may return, the run stops with exit
+code 5 and the restart stays owed. Mend the cause or replace the hook, and then `resume`.
+
 ## Commands
 
 | Command | What it does |
@@ -89,7 +132,9 @@ files, and the program starts without its own until you move them back.
 | `update -b BENCH -c CATALOG COMPONENT=RELEASE...` | Stages the whole route in `BENCH/releases`, then flips |
 | `resume -b BENCH [-c CATALOG]` | Carries on from the links that it finds, onward or else home. It's safe to run at every boot |
 | `rollback -b BENCH [-c CATALOG]` | Takes an unfinished update home |
-| `status -b BENCH` | Checks the linked releases, and reports failed or owed self-tests and an unfinished update |
+| `status -b BENCH` | Checks the linked releases, and reports an owed restart, failed or owed self-tests and an unfinished update |
+| `hook -b BENCH [COMMAND]` | Saves the restart hook, or else prints it. A bench with none can't get one while an update is unfinished |
+| `hook -b BENCH --clear` | Removes the hook, and forgets any owed restart |
 
 If their catalog can't be opened, `resume` and `rollback` name it in a warning, and go on as they do
 without `-c`. The other commands exit with 1.
@@ -98,10 +143,10 @@ without `-c`. The other commands exit with 1.
 |-|-|
 | 0 | Done |
 | 1 | An error, such as a full disk. An update that it cut short can be resumed or rolled back |
-| 2 | A wrong command line, a release that can't be sealed, or nothing to roll back |
+| 2 | A wrong command line, a release that can't be sealed, a refused hook, or nothing to roll back |
 | 3 | There's no safe sequence, or no way home from it, and nothing has changed |
 | 4 | The update went home |
-| 5 | The bench needs attention: it's stuck halfway, a linked release failed its self-test, or `status` found a problem |
+| 5 | The bench needs attention: it's stuck halfway, a restart is still owed, a linked release failed its self-test, or `status` found a problem |
 
 The search grows with the product of the components' release counts. Ruling out every route among
 five components with ten releases each takes about 2 s and 80 MB. Updating twenty components at once

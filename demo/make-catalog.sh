@@ -9,7 +9,9 @@ release() {
   mkdir -p "$folder/bin"
   printf '{"speaks": {%s}, "accepts": {%s}, "self_test": "bin/check"}\n' "$3" "$4" \
     > "$folder/release.json"
-  printf '#!/bin/sh\necho %s %s\n' "$1" "$2" > "$folder/bin/run"
+  # The program says what it is. With --stay, it then keeps running.
+  printf '#!/bin/sh\necho %s %s\n[ "$1" != --stay ] || exec sleep infinity\n' "$1" "$2" \
+    > "$folder/bin/run"
   printf '#!/bin/sh\n%s\n' "$5" > "$folder/bin/check"
   chmod +x "$folder/bin/run" "$folder/bin/check"
   "$halfway" seal "$folder" > /dev/null

@@ -51,7 +51,7 @@ data StatusOptions {
 
 data HookOptions {
   bench: cli.File,  // the folder that has the links
-  command: Hook?,   // runs in that folder, with COMPONENT and RELEASE in its environment
+  command: Hook?,   // runs in the bench's folder, with COMPONENT and RELEASE set
   clear: Bool,      // remove the hook, and forget any owed restart
 } where command is none or not clear, "--clear takes no command"
 
