@@ -298,6 +298,8 @@ pub fn Bench.link_all(self, catalog: Catalog, lineup: Lineup) {
 pub fn Bench.flip(self, catalog: Catalog, from: Lineup, to: Lineup) -> ReleaseId {
   proved require is_flip(from, to), is_safe(catalog.choices, to)
 
+  claim if succeeds { result == lineups.flip_between(from, to).1 }
+
   // A link only moves once its release has been found complete, and the links are as planned.
   claim io.Folder.rename.calls.size <= 1
   claim before io.Folder.rename(_, _, _, _, _) {
@@ -333,6 +335,8 @@ fn Bench.draft_link(self, release: Release, id: ReleaseId) {
 
 // Runs the hook for one of the links, and prints how that ended.
 pub fn Bench.restarts(self, id: ReleaseId, timeout: Duration) -> Bool {
+  claim if succeeds { result == (last hooks.run(id: id) returned none) }
+
   hook = @hook() else fail BenchError.hook_removed
   failure = hooks.run(@path, hook, id, timeout)
   match failure {

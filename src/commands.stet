@@ -130,7 +130,9 @@ pub fn update(
   // It's only blocked if the plan says so.
   claim if succeeds and result is :blocked { last Updater.plan_onward returned none }
 
-  // It's done only if the links are the target, and each has passed its self-test.
+  // It's done only if no restart is owed, the links are the target, and each has passed its
+  // self-test.
+  claim if succeeds and result is :done | :went_home { last Updater.follow returned :passed }
   claim if succeeds and result is :done {
     last journey_to(wanted: wanted) returned journey and has_arrived(journey, journey.target)
   }
@@ -141,12 +143,17 @@ pub fn update(
 
   bench = Bench.open_to_edit(bench_path)
   journey = journey_to(bench, wanted)
+  spec planned = journey
   var run = Updater.new(bench, Catalog.open(catalog_path, journey.home), journey)
   route = run.plan_onward() else return :blocked
   match run.follow(:onward, route, test_timeout) {
     :passed => :done
     :failed_at_end | :stopped => :needs_attention
-    :turned_back => carry_on(edit run, test_timeout)
+    :turned_back => {
+      prove has_true_verdicts(planned, run.journey)
+      prove run.journey.home == planned.home and run.journey.target == planned.target
+      carry_on(edit run, test_timeout)
+    }
   }
 }
 
@@ -163,6 +170,11 @@ fn journey_to(bench: Bench, wanted: [ReleaseId]) -> Journey {
   // No release that it names is ruled out.
   claim if succeeds {
     every id in wanted { not result.failed.has(id) }
+  }
+
+  // It takes over any restart that's owed.
+  claim if succeeds {
+    last Bench.journey(_) returned saved and result.owed_restart == saved?.owed_restart
   }
 
   // Its home and verdicts are the unfinished update's, except that a failed release which it names
@@ -198,6 +210,10 @@ fn journey_to(bench: Bench, wanted: [ReleaseId]) -> Journey {
 }
 
 pub fn resume(bench_path: Path, catalog_path: Path?, test_timeout: Duration) -> Outcome {
+  claim if succeeds and result is :done | :went_home {
+    last Bench.journey(_) returned none or last Updater.follow returned :passed
+  }
+
   claim if succeeds and result is :done {
     last Bench.journey(_) returned found
       and if found is some(journey) { has_arrived(journey, journey.target) }
@@ -240,12 +256,14 @@ fn carry_on(edit run: Updater, test_timeout: Duration) -> Outcome {
       or last Updater.plan_onward returned none
   }
 
-  // It only gives up if there's no way home, or a self-test has failed there or at the target.
+  // It only gives up if there's no way home, a self-test has failed there or at the target, or
+  // a restart has failed with no flip back to make.
   claim if succeeds and result is :needs_attention {
     last Updater.plan(heading: :homeward) returned none
-      or last Updater.follow returned :failed_at_end
+      or last Updater.follow returned :failed_at_end | :stopped
   }
 
+  claim if succeeds and result is :done | :went_home { last Updater.follow returned :passed }
   claim if succeeds and result is :done { has_arrived(old run.journey, old run.journey.target) }
   claim if succeeds and result is :went_home { has_arrived(old run.journey, old run.journey.home) }
 
@@ -264,6 +282,9 @@ fn carry_on(edit run: Updater, test_timeout: Duration) -> Outcome {
 
   // Only an onward flip's restart can turn this back, so it's planned twice at most.
   while run.plan(:homeward) is some(route) {
+    invariant has_true_verdicts(old run.journey, run.journey)
+    invariant run.journey.home == old run.journey.home
+
     match run.follow(:homeward, route, test_timeout) {
       :passed => return :went_home
       :failed_at_end | :stopped => return :needs_attention
@@ -280,6 +301,7 @@ pub fn rollback(bench_path: Path, catalog_path: Path?, test_timeout: Duration) -
   claim never uses programs except [Updater.follow]
   claim if succeeds and result is :blocked | :refused { Updater.follow never called }
 
+  claim if succeeds and result is :done { last Updater.follow returned :passed }
   claim if succeeds and result is :done {
     last Bench.journey(_) returned some(journey) and has_arrived(journey, journey.home)
   }

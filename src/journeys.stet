@@ -1,7 +1,7 @@
 // What a bench remembers about an unfinished update. How far it got isn't here, since only the
 // links can say that.
 import json { Json }
-import ./lineups { Lineup, ReleaseId }
+import ./lineups { Lineup, Name, ReleaseId }
 import ./verdicts { Verdict }
 
 pub type Heading = onward | homeward
@@ -59,13 +59,29 @@ pub fn Journey.record_test(edit self, id: ReleaseId, has_passed: Bool) {
 
 // Whichever of the component's releases is linked next is owed its self-test.
 pub fn Journey.record_failed_restart(edit self, id: ReleaseId) {
+  claim every other in @tested { other.component != id.component and (old @tested).has(other) }
+  claim every other: ReleaseId {
+    @failed.has(other) == (other == id or (old @failed).has(other))
+  }
+
   @tested.retain(other => other.component != id.component)
   @failed.add(id)
   @failed_restarts.add(id)
 }
 
+pub fn Journey.owed_component(self) -> Name? { @owed_restart?.release.component }
+
 // Works out which restart is owed, now that these are the links.
 pub fn Journey.settle_restart(edit self, links: Lineup) {
+  // A flip that was made is owed its restart, and otherwise no linked component's is forgotten.
+  claim if old @next_restart is some(next) and links.has(next.release) {
+    @owed_restart == next
+  } else {
+    every id in links {
+      (@owed_component() == id.component) == ((old self).owed_component() == id.component)
+    }
+  }
+
   if @next_restart is some(next) and links.has(next.release) { @owed_restart = next }
   @next_restart = none
 

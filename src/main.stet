@@ -78,6 +78,10 @@ claim never uses benches.Bench.remember except [
 claim never uses benches.Bench.save_verdicts except [benches.Bench.remember, benches.Bench.link_all]
 claim never uses self_tests.run except [benches.Bench.passes_self_test]
 
+// The hook only runs as a restart, on a route that's being followed.
+claim never uses hooks.run except [benches.Bench.restarts]
+claim never uses benches.Bench.restarts except [updater.Updater.follow]
+
 // The only tree that's ever removed is the scratch folder, and only one function swaps anything.
 claim never uses io.Folder.remove_tree except [benches.Bench.clear_scratch]
 claim never uses io.Folder.swap except [benches.Bench.replace_copy]

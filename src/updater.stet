@@ -5,7 +5,7 @@ import ./blockages { Blockage, explains }
 import ./catalogs { Catalog }
 import ./compatibility { Choices, conflicts, is_safe, narrow }
 import ./journeys { Heading, Journey, Restart }
-import ./lineups { Lineup, ReleaseId, describe }
+import ./lineups { Lineup, Name, ReleaseId, describe }
 import ./planner { Plan, Route, has_no_bridge, is_reversible, is_route, is_route_among }
 import ./releases { Defect }
 
@@ -27,6 +27,10 @@ pub fn Updater.new(take bench: Bench, take catalog: Catalog, take journey: Journ
   claim if succeeds {
     identical(result.journey, Journey { ..journey, tested: result.journey.tested })
       and every id in result.journey.tested { journey.tested.has(id) }
+  }
+
+  claim if succeeds {
+    last Bench.hook returned hook and result.has_hook == (hook is not none)
   }
 
   // If either of these can't be read, the run stops before it flips anything.
@@ -342,6 +346,22 @@ pub spec fn has_arrived(earlier: Journey, goal: Lineup) -> Bool {
     and every id in goal { has_passed(earlier, id) and is_cleared(id) }
 }
 
+// Of all the components that were owed a restart when the run began to follow its route, or that it
+// has flipped since, only this one may not have been restarted by now.
+spec fn owes_only(run: Updater, component: Name?) -> Bool {
+  (if run.journey.owed_restart is some(owed) {
+    component == owed.release.component or is_restarted(owed.release.component)
+  })
+    and (not run.has_hook
+      or after Bench.flip(_, _, _, _) returned id {
+        component == id.component or is_restarted(id.component)
+      })
+}
+
+spec fn is_restarted(component: Name) -> Bool {
+  any Bench.restarts(_, id, _) returned true { id.component == component }
+}
+
 // Going onward it tests after each flip, and turns back at a failure. Going home it only tests once
 // it's there. Either way, the tests that the bench remembers from earlier wait until the end.
 // With a hook, each flip is followed by its restart before anything else.
@@ -373,19 +393,45 @@ pub fn Updater.follow(edit self, heading: Heading, route: Route, test_timeout: D
   claim if succeeds and result is :turned_back { has_true_verdicts(old @journey, @journey) }
 
   // No flip follows a failed self-test, or one that's still owed on the way onward. A release
-  // that's damaged or has failed earlier isn't owed one, as the flip is what replaces it.
+  // that's damaged or has failed earlier isn't owed one, as the flip is what replaces it. No test
+  // can run while a restart is owed, so none holds up a flip of that component.
   claim before Bench.flip(_, _, _, _) { Bench.passes_self_test never returned false }
   claim before Bench.flip(_, _, from, _) {
-    heading is :homeward or every id in from {
-      not (old @catalog.choices).has(id)
-        or (old @journey.failed).has(id)
-        or has_passed(old @journey, id)
-    }
+    heading is :homeward
+      or last Bench.restarts returned false
+      or (old @journey.owed_restart is not none and Bench.restarts never called)
+      or every id in from {
+        not (old @catalog.choices).has(id)
+          or (old @journey.failed).has(id)
+          or has_passed(old @journey, id)
+      }
   }
 
-  // Only a failed self-test turns it back.
+  // Only a failed self-test or restart turns it back, and only a failed restart stops it.
   claim if succeeds and heading is :onward and result is not :passed {
-    Bench.passes_self_test returned false
+    Bench.passes_self_test returned false or Bench.restarts returned false
+  }
+
+  claim if succeeds and result is :stopped { last Bench.restarts returned false }
+
+  // While a component is owed a restart, no other is flipped or restarted, no self-test runs, and
+  // the update doesn't end.
+  claim before Bench.flip(_, _, from, to) {
+    owes_only(old self, lineups.flip_between(from, to).1.component)
+  }
+
+  claim before Bench.restarts(_, id, _) { owes_only(old self, id.component) }
+  claim before Bench.passes_self_test(_, _, _, _, _) { owes_only(old self, none) }
+  claim before Bench.end_journey(_, _) { owes_only(old self, none) }
+  claim if succeeds and result is not :stopped { owes_only(old self, none) }
+  claim if succeeds and result is :stopped | :turned_back { Bench.end_journey never called }
+
+  // Whenever a kill comes, the record has the restart that's owed, or the one that's about to be.
+  claim before Bench.save_journey(_, saved) { owes_only(old self, saved.owed_component()) }
+  claim before Bench.flip(_, _, from, to) {
+    not old @has_hook
+      or (last Bench.save_journey(_, saved) returned _
+        and saved.next_restart?.release == lineups.flip_between(from, to).1)
   }
 
   @journey.heading = heading
@@ -401,29 +447,52 @@ pub fn Updater.follow(edit self, heading: Heading, route: Route, test_timeout: D
   @bench.save_journey(@journey)
   for step, lineup in route {
     invariant @journey.staged.has_all(needed)
+    invariant last Bench.save_journey(_, saved) returned _ and is_same_update(@journey, saved)
     invariant has_true_verdicts(old @journey, @journey)
     invariant Bench.passes_self_test never returned false
     invariant every id in @journey.failed { (old @journey.failed).has(id) }
-    invariant if heading is :onward and step > 0 {
+    invariant owes_only(old self, @journey.owed_component())
+    invariant if step > 0 and @journey.owed_restart is not none {
+      step == 1
+        and route.size > 1
+        and flips_owed(@journey, route[0], route[1])
+        and old @journey.owed_restart is not none
+        and Bench.restarts never called
+    }
+
+    invariant if step == 0 {
+      @journey.owed_restart == old @journey.owed_restart and Bench.restarts never called
+    }
+
+    invariant if heading is :onward and step > 0 and @journey.owed_restart is none {
       every id in route[step - 1] {
         not @catalog.choices.has(id) or @journey.failed.has(id) or has_passed(old @journey, id)
       }
     }
 
     if step > 0 {
+      prove @has_hook == old @has_hook
+      prove @journey.owed_restart is none or flips_owed(@journey, route[step - 1], lineup)
+      prove owes_only(old self, lineups.flip_between(route[step - 1], lineup).1.component)
       @flip(route[step - 1], lineup, is_onward: heading is :onward)
+      prove owes_only(old self, @journey.owed_component())
     }
 
-    if copy @journey.owed_restart is some(owed) {
-      // Another release may be the cure. The owed self-tests wait for its restart too.
-      if step == 0 and first_flips(route, owed.release.component) { continue }
-      if not @restarts(owed.release, test_timeout) { return @flip_back(lineup, owed, test_timeout) }
+    // Another release may be the cure. The owed self-tests then wait for its restart too.
+    if step == 0 and route.size > 1 and flips_owed(@journey, lineup, route[1]) { continue }
+    if not @restart(test_timeout) {
+      prove has_true_verdicts(old @journey, @journey)
+      prove last Bench.save_journey(_, saved) returned _ and is_same_update(@journey, saved)
+      return @flip_back(lineup, test_timeout)
     }
 
+    prove owes_only(old self, none)
     if heading is :onward and not @passes_owed_tests(lineup, test_timeout) { return :turned_back }
   }
 
   goal = route[route.size - 1]
+  prove @journey.owed_restart is none
+  prove owes_only(old self, none)
   if heading is :homeward { _ = @passes_owed_tests(goal, test_timeout) }
   have_passed = @passes_remembered_tests(goal, test_timeout)
   @bench.end_journey(goal)
@@ -435,17 +504,54 @@ pub fn Updater.follow(edit self, heading: Heading, route: Route, test_timeout: D
   if have_passed { :passed } else { :failed_at_end }
 }
 
-fn first_flips(route: Route, component: Str) -> Bool {
-  route.size > 1 and lineups.flip_between(route[0], route[1]).1.component == component
+// The flip is of a component that the journey owes a restart.
+fn flips_owed(journey: Journey, from: Lineup, to: Lineup) -> Bool {
+  journey.owed_component() == lineups.flip_between(from, to).1.component
+}
+
+spec fn is_same_update(a: Journey, b: Journey) -> Bool {
+  a.home == b.home
+    and a.target == b.target
+    and a.heading == b.heading
+    and identical(a.staged, b.staged)
+}
+
+// The record that was saved last, if any has been, is of this update and what it has staged.
+spec fn keeps_record(journey: Journey) -> Bool {
+  Bench.save_journey never called
+    or (last Bench.save_journey(_, saved) returned _ and is_same_update(journey, saved))
+}
+
+// The later journey is the same, apart from its restarts, and self-tests that it owes again.
+spec fn only_owes_more(earlier: Journey, later: Journey) -> Bool {
+  identical(later, Journey {
+    ..earlier,
+    tested: later.tested,
+    owed_restart: later.owed_restart,
+    next_restart: later.next_restart,
+  }) and every id in later.tested { earlier.tested.has(id) }
 }
 
 // With a hook, the restart is on record before the link moves, so that no kill can lose it.
 fn Updater.flip(edit self, from: Lineup, to: Lineup, is_onward: Bool) {
   proved require planner.is_flip(from, to), is_safe(@catalog.choices, to)
 
+  claim identical(@catalog, old @catalog) and @has_hook == old @has_hook
+  claim only_owes_more(old @journey, @journey)
+  claim before Bench.save_journey(_, saved) { only_owes_more(old @journey, saved) }
+  claim before Bench.flip(_, _, _, _) { keeps_record(old @journey) }
+  claim if succeeds { keeps_record(old @journey) }
+  claim every Bench.flip(_, _, _, _) returned id { id == lineups.flip_between(from, to).1 }
+  claim if succeeds and @has_hook {
+    @journey.owed_component() == lineups.flip_between(from, to).1.component
+  }
+
+  claim if not @has_hook { @journey.owed_restart == old @journey.owed_restart }
+
   (left, id) = lineups.flip_between(from, to)
+  restart = Restart { release: id, fallback: if is_onward { left } else { none } }
   if @has_hook {
-    @journey.next_restart = Restart { release: id, fallback: if is_onward { left } else { none } }
+    @journey.next_restart = restart
 
     // It may still be down as tested, if the release that it replaces never got as far as a test.
     if is_onward { @journey.tested.retain(other => other != id) }
@@ -455,39 +561,90 @@ fn Updater.flip(edit self, from: Lineup, to: Lineup, is_onward: Bool) {
   _ = @bench.flip(@catalog, from, to)
   Console.print("flipped to {id}")
   if @has_hook {
-    @journey.settle_restart(to)
+    @journey.owed_restart = restart
+    @journey.next_restart = none
     @bench.save_journey(@journey)
   }
 }
 
-fn Updater.restarts(edit self, id: ReleaseId, timeout: Duration) -> Bool {
-  if not @bench.restarts(id, timeout) { return false }
+// Does the restart that's owed, if there is one. Returns false if it's still owed.
+fn Updater.restart(edit self, timeout: Duration) -> Bool {
+  claim identical(@catalog, old @catalog) and @has_hook == old @has_hook
+  claim identical(@journey, Journey { ..old @journey, owed_restart: @journey.owed_restart })
+  claim if succeeds { keeps_record(old @journey) }
+  claim if succeeds and result {
+    @journey.owed_restart is none
+      and if old @journey.owed_restart is some(owed) { is_restarted(owed.release.component) }
+  }
+
+  claim if succeeds and not result {
+    @journey.owed_restart is not none
+      and @journey.owed_restart == old @journey.owed_restart
+      and last Bench.restarts returned false
+  }
+
+  owed = @journey.owed_restart else return true
+  if not @bench.restarts(owed.release, timeout) { return false }
   @journey.owed_restart = none
   @bench.save_journey(@journey)
   true
 }
 
+spec fn excuses_nothing(earlier: Journey, later: Journey) -> Bool {
+  (every id in later.tested { earlier.tested.has(id) })
+    and every id in earlier.failed { later.failed.has(id) }
+}
+
 // Rules out a release whose restart has failed, and returns to the one that its onward flip left.
-fn Updater.flip_back(edit self, links: Lineup, failed: Restart, timeout: Duration) -> Ending {
-  left = failed.fallback else return :stopped
-  at = links.find(failed.release) else fail BenchError.links_changed
+fn Updater.flip_back(edit self, links: Lineup, timeout: Duration) -> Ending {
+  proved require @journey.owed_restart is not none
+
+  claim @journey.home == old @journey.home and @journey.target == old @journey.target
+  claim @journey.heading == old @journey.heading
+  claim before Bench.flip(_, _, _, _) { keeps_record(old @journey) }
+  claim if succeeds { result is :turned_back | :stopped }
+  claim excuses_nothing(old @journey, @journey)
+  claim before Bench.save_journey(_, saved) { excuses_nothing(old @journey, saved) }
+  claim if succeeds and result is :stopped {
+    Bench.restarts never called or last Bench.restarts returned false
+  }
+
+  // It only moves and restarts the component that's owed.
+  claim before Bench.flip(_, _, from, to) {
+    Bench.restarts never called and flips_owed(old @journey, from, to)
+  }
+
+  claim every Bench.flip(_, _, _, _) returned id { (old @journey).owed_component() == id.component }
+  claim before Bench.restarts(_, id, _) { (old @journey).owed_component() == id.component }
+  claim before Bench.save_journey(_, saved) { owes_only(old self, saved.owed_component()) }
+  claim if succeeds and result is :turned_back { owes_only(old self, none) }
+  claim if succeeds and result is :turned_back {
+    old @journey.owed_restart is some(owed) and is_restarted(owed.release.component)
+  }
+
+  some(Restart { release, fallback: some(left) }) = copy @journey.owed_restart else return :stopped
+  at = links.find(release) else fail BenchError.links_changed
   var back = links
   back[at] = left
 
-  if conflicts(@catalog.choices, back).first() is some(conflict) {
-    io.print_error("halfway: no flip may return to {left}: {conflict}")
-    return :stopped
-  }
-
-  if find_incomplete(@bench, @catalog, Set.of([left])) is some((_, reason)) {
+  if why_no_return(@bench, @catalog, back, left) is some(reason) {
     io.print_error("halfway: no flip may return to {left}: {reason}")
     return :stopped
   }
 
   if @bench.stage(@catalog, left) { Console.print("staged {left}") }
-  @journey.record_failed_restart(failed.release)
+  @journey.record_failed_restart(release)
+  prove excuses_nothing(old @journey, @journey)
   @flip(links, back, is_onward: false)
-  if @restarts(left, timeout) { :turned_back } else { :stopped }
+  if @restart(timeout) { :turned_back } else { :stopped }
+}
+
+fn why_no_return(bench: Bench, catalog: Catalog, back: Lineup, left: ReleaseId) -> Text? {
+  claim if succeeds and result is none { is_safe(catalog.choices, back) }
+
+  if conflicts(catalog.choices, back).first() is some(conflict) { return "{conflict}" }
+  (_, reason) = try find_incomplete(bench, catalog, Set.of([left]))
+  reason
 }
 
 // Runs the tests that the bench remembers, when no update is unfinished.
@@ -562,7 +719,12 @@ fn Updater.passes_owed_tests(edit self, links: Lineup, timeout: Duration) -> Boo
     ..old @journey,
     tested: @journey.tested,
     failed: @journey.failed,
+    failed_restarts: @journey.failed_restarts,
   })
+
+  claim @has_hook == old @has_hook
+  claim if succeeds { keeps_record(old @journey) }
+  claim before Bench.save_journey(_, saved) { saved.owed_restart == old @journey.owed_restart }
 
   claim before Bench.save_journey(_, saved) { has_true_verdicts(old @journey, saved) }
   claim if succeeds { has_true_verdicts(old @journey, @journey) }
@@ -579,6 +741,7 @@ fn Updater.passes_owed_tests(edit self, links: Lineup, timeout: Duration) -> Boo
 
   var have_passed = true
   for at, id in links {
+    invariant keeps_record(old @journey)
     invariant has_true_verdicts(old @journey, @journey)
     invariant if have_passed {
       every other in @journey.failed { (old @journey.failed).has(other) }
