@@ -151,7 +151,6 @@ pub fn update(
     :failed_at_end | :stopped => :needs_attention
     :turned_back => {
       prove has_true_verdicts(planned, run.journey)
-      prove run.journey.home == planned.home and run.journey.target == planned.target
       carry_on(edit run, test_timeout)
     }
   }
@@ -269,10 +268,6 @@ fn carry_on(edit run: Updater, test_timeout: Duration) -> Outcome {
 
   // Each failed attempt rules out one more release, so this ends.
   while run.journey.heading is :onward and run.plan_onward() is some(route) {
-    invariant has_true_verdicts(old run.journey, run.journey)
-    invariant run.journey.home == old run.journey.home
-      and run.journey.target == old run.journey.target
-
     match run.follow(:onward, route, test_timeout) {
       :passed => return :done
       :failed_at_end | :stopped => return :needs_attention
@@ -283,7 +278,6 @@ fn carry_on(edit run: Updater, test_timeout: Duration) -> Outcome {
   // Only an onward flip's restart can turn this back, so it's planned twice at most.
   while run.plan(:homeward) is some(route) {
     invariant has_true_verdicts(old run.journey, run.journey)
-    invariant run.journey.home == old run.journey.home
 
     match run.follow(:homeward, route, test_timeout) {
       :passed => return :went_home

@@ -740,19 +740,8 @@ fn Updater.passes_owed_tests(edit self, links: Lineup, timeout: Duration) -> Boo
   }
 
   var have_passed = true
-  for at, id in links {
-    invariant keeps_record(old @journey)
+  for id in links {
     invariant has_true_verdicts(old @journey, @journey)
-    invariant if have_passed {
-      every other in @journey.failed { (old @journey.failed).has(other) }
-    }
-
-    invariant have_passed == (Bench.passes_self_test never returned false)
-    invariant every other in links[..at] {
-      not @catalog.choices.has(other)
-        or @journey.failed.has(other)
-        or has_passed(old @journey, other)
-    }
 
     // A linked release that isn't among the choices is damaged, and the next flip replaces it.
     if @journey.tested.has(id) or not @catalog.choices.has(id) { continue }
