@@ -164,7 +164,8 @@ that errors are rare.
 **Proved:**
 - **Routes.** A route begins at the links, and ends at the target or at home. Each flip changes one
   component, and leaves releases whose manifests are compatible. So are the first links. That covers
-  the way home, and plans made after a failure. A repair isn't a flip, and is only tested.
+  the way home, a flip back, and plans made after a failure. A repair isn't a flip, and is only
+  tested.
 - **No route is missed.** "No safe sequence" means that there's none among the run's releases, less
   those found incomplete and, going onward, those that have failed. Going onward, it uses no bridge
   if none is needed. Gathering the releases from the catalog and the bench is only tested.
@@ -174,9 +175,9 @@ that errors are rare.
   no program. `plan` and `status` only read.
 - **The way home.** A route of two or more flips only leaves home if it can be retraced from every
   step, through releases that were found complete. They're staged, and recorded along with home,
-  before the first flip. After a failure, it only gives up if there's no route home, or a self-test
-  has failed at the end of a route. This doesn't cover the single flip that mends a broken bench, or
-  releases that are damaged after the first flip.
+  before the first flip. After a failure, it only gives up if there's no route home, a self-test has
+  failed at the end of a route, or its latest restart has failed. This doesn't cover the single flip
+  that mends a broken bench, or releases that are damaged after the first flip.
 - **Exit 0.** `init`, `update` and `resume` only exit with 0 if the links were last read as the
   target, and `rollback` as home. Each of those releases has passed its self-test, has none, or was
   linked when the update began. A pass may be one that an interrupted run recorded, and no run
@@ -189,7 +190,13 @@ that errors are rare.
   that had failed. It keeps the unfinished update's other failures.
 - **Self-tests.** A pass means that the release's own program exited with 0, and that the linked
   releases were then found complete, apart from any that was already known to be damaged. Going
-  onward, no flip is made while the update owes a test.
+  onward, no flip is made while the update owes a test, except of a component that's owed a restart.
+- **Restarts.** With a hook, a restart is recorded before its flip, and stays in the record until
+  the hook has exited with 0 for that component. Until then, no other is flipped or restarted, no
+  self-test runs, and the update doesn't end. That includes a restart that the run found owed. So
+  `update`, `resume` and `rollback` don't exit with 0 meanwhile, and nor does `status`, as the
+  update is unfinished. `init` and `plan` never run the hook. An unfinished update can't get a first
+  hook.
 
 **Checked before every flip,** and it's proved that a flip can't skip this: the release still
 matches its seal, and the links on disk are those that the plan expects. The checks themselves are
@@ -206,10 +213,17 @@ tested.
   cuts and disk faults.
 - That a repair keeps the old copy, and only puts a different program under a link if it's
   compatible, with a self-test to follow.
+- That an owed restart reads back after kills, power cuts and disk faults, that the running programs
+  stay compatible, and that the bench gets to the target or home once the hook works.
+- When a failed restart is flipped back and ruled out, when an owed one is skipped, and that `init`
+  and `hook --clear` forget it.
+- What the hook is given, that a finished hook's programs outlive the updater, and that one which is
+  cut short is ended with all that it started. The hook in this README is run by a test too.
 - That two runs at once don't mix, that routes have no needless flips, which way home is preferred,
   and the message that there would be no way home.
 
-**Not prevented:** a self-test runs with the updater's rights. A linked release that it damages is
+**Not prevented:** the hook's exit code is taken on trust, and programs that are started by hand
+aren't known of. A self-test runs with the updater's rights. A linked release that it damages is
 incomplete until the test ends, or after a kill until the next run. If the catalog has no copy of
 what it damaged, that link can stay incomplete, or the bench be left halfway, with exit code 5. If a
 running program makes or replaces a file in the moments between a repair's listing of its files and

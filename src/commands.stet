@@ -256,7 +256,7 @@ fn carry_on(edit run: Updater, test_timeout: Duration) -> Outcome {
   }
 
   // It only gives up if there's no way home, a self-test has failed there or at the target, or
-  // a restart has failed with no flip back to make.
+  // a failed restart has stopped it.
   claim if succeeds and result is :needs_attention {
     last Updater.plan(heading: :homeward) returned none
       or last Updater.follow returned :failed_at_end | :stopped
