@@ -1,10 +1,10 @@
 # Notes
 
 ## Open questions
-- **Is a release ruled out if its restart fails and no flip may return?** Taken as no. It stays
-  linked, so that `resume` can finish the update once the hook works.
-- **Does a `resume` that finds no route at all do an owed restart?** Taken as no, like any other
-  blocked command. It exits with 5, and the restart stays owed.
+- **Should `prune` remove the unlinked releases that an unfinished update may need?** The ticket
+  makes no exception, but rule 5 outranks it, as they may be the only way onward or home. So it
+  keeps that update's home, its target, what it has staged and the release that a flip back would
+  return to, and names each on standard error. The others go, and the exit code is 0.
 
 ## Rules that must always hold
 1. After every single flip, the linked releases are compatible with one another.
@@ -26,6 +26,9 @@
 11. Programs that a finished hook leaves running outlive the updater, and neither delay it nor keep
     the bench in use. A hook that times out, or whose updater is killed, is ended with all that it
     started.
+12. `prune` never changes a link or a linked release, even if it's killed. Running it again finishes
+    the job.
+13. `prune` never follows a symbolic link to remove something elsewhere.
 
 ## Other rules
 - If the links are incompatible, or a linked release is damaged and the catalog can't replace it, no
@@ -43,6 +46,9 @@
 - An owed restart stays owed if its link is changed by hand. It's then for the release that's
   linked, and has no flip back.
 - When an owed restart is skipped, the owed self-tests wait until after that flip and its restart.
+- If a restart fails and no flip may return, its release stays linked and isn't ruled out, so that
+  `resume` can finish the update once the hook works.
+- A `resume` that finds no route at all doesn't do an owed restart, and exits with 5.
 - A flip back first repairs the release that it returns to. If it can't, no flip may return, and a
   warning says why.
 - A flip back may return to a release that has failed, which is then owed its self-test too.
@@ -55,7 +61,8 @@
 - A catalog can't be opened if its folder or a component's can't be listed, or a disk error comes
   while its manifests are read. `resume` and `rollback` name a missing one even with nothing to do.
 - A release without a self-test is never owed one.
-- A verdict is still remembered after its release is unlinked, in case it's linked by hand.
+- A verdict is still remembered after its release is unlinked or pruned, in case it's linked by
+  hand.
 - If a route unlinks a release whose failure is remembered and links it again, it's tested after
   that flip like any other, so failing there turns the update back.
 - A bench with no `self-tests.json` counts as having passed, unless an unfinished update says
@@ -103,4 +110,12 @@
   update.
 - `init` fixes a bench's components. To start afresh, remove `BENCH/current` and run it again, which
   also drops an unfinished update, an owed restart and the remembered verdicts, but keeps the hook.
-- Staged releases are never removed, as a program may still be running from one.
+- Only `prune` removes a staged release. It leaves a component's folder, even once that's empty.
+- `prune` removes nothing, and exits with 1, if `BENCH/current` is empty or has a stray entry, if an
+  unfinished update's record can't be used, or if `BENCH/releases` is itself a symbolic link.
+- A release also counts as linked for `prune` if a link ends in it by way of a hand-made symbolic
+  link, such as `releases/radar/latest`.
+- A component's folder that `prune` can't list is named like a release that can't be removed. If
+  nothing else goes, the last line is `pruned 0 releases`.
+- A release that can't be removed, or whose `prune` is killed, may be left in part. It loses its
+  seal first, so an update stages it afresh and carries none of its files over.
