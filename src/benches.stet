@@ -199,6 +199,20 @@ pub fn Bench.defect_of(self, id: ReleaseId, release: Release) -> Defect? {
   release.defect_in(@folder, staged_path(id))
 }
 
+pub fn Bench.staged_components(self) -> List<Name> { @named_folders("releases") }
+
+pub fn Bench.staged_releases(self, component: Name) -> List<ReleaseId> {
+  @named_folders("releases/{component}").map(name => ReleaseId { component, name })
+}
+
+// The folders at `path` that could be a component's or a release's, in order. A link isn't one.
+fn Bench.named_folders(self, path: Str) -> List<Name> {
+  entries = @folder.list(path) catch io.Error { reason: :missing, .. } { return [] }
+  entries.filter(entry => entry.stat.kind is :folder).filter_map(entry => Name.of(entry.name))
+}
+
+pub fn Bench.remove_release(self, id: ReleaseId) { @folder.remove_tree(staged_path(id)) }
+
 // Gives the bench a complete and durable copy of the release. Returns false if it had one.
 pub fn Bench.stage(self, catalog: Catalog, id: ReleaseId) -> Bool {
   (draft, path) = ("{scratch}/release", staged_path(id))

@@ -384,6 +384,36 @@ pub fn status(bench_path: Path) -> Outcome {
   if problems.is_empty() { :done } else { :needs_attention }
 }
 
+pub fn prune(bench_path: Path) -> Outcome {
+  bench = Bench.open_to_edit(bench_path)
+  links = bench.links()
+  if links.is_empty() { fail BenchError.has_no_links }
+  unfinished = bench.journey()
+
+  var count = 0
+  for component in bench.staged_components() {
+    for id in bench.staged_releases(component) {
+      if links.has(id) { continue }
+      if unfinished is some(journey) and journey.may_need(id) {
+        io.print_error("halfway: keeping {id}, as the unfinished update may need it")
+        continue
+      }
+
+      bench.remove_release(id)
+      Console.print("removed {id}")
+      count += 1
+    }
+  }
+
+  if count == 0 {
+    Console.print("nothing to prune")
+  } else {
+    Console.print("pruned {count.with_noun("release", "releases")}")
+  }
+
+  :done
+}
+
 pub fn show_hook(bench_path: Path) -> Outcome {
   claim never uses files except [files.read, io.Folder.lock]
   claim never uses programs

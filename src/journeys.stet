@@ -39,6 +39,12 @@ pub fn Journey.goal(self, heading: Heading) -> Lineup {
   }
 }
 
+// Whether getting to the target or back home may take the bench's copy of a release. Even one that
+// has failed may be the only way home.
+pub fn Journey.may_need(self, id: ReleaseId) -> Bool {
+  @home.has(id) or @target.has(id) or @staged.has(id) or @owed_restart?.fallback == id
+}
+
 // What this update knows of a linked release's self-test.
 pub fn Journey.verdict(self, id: ReleaseId) -> Verdict {
   if @failed_restarts.has(id) { return :owed }

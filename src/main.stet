@@ -17,7 +17,8 @@ type Command =
   | update(releases: Wanted, UpdateOptions)  // stage the releases, and flip the links to them
   | resume(RecoveryOptions)  // finish an interrupted update, or go home if it can't be finished
   | rollback(RecoveryOptions)  // take an interrupted update back to where it began
-  | status(StatusOptions)  // check the linked releases
+  | status(BenchOptions)  // check the linked releases
+  | prune(BenchOptions)  // remove the staged releases that aren't linked
   // show, set or clear the shell command that restarts a program after its flip
   | hook(HookOptions)
 
@@ -45,7 +46,7 @@ data RecoveryOptions {
   test_timeout: Timeout?,  // fail a self-test or restart that takes longer, as in 90s
 }
 
-data StatusOptions {
+data BenchOptions {
   bench: cli.File,  // the folder that has the links
 }
 
@@ -61,7 +62,7 @@ Command is cli.Cli
 PlanOptions is cli.Cli { bench as "-b --bench DIR", catalog as "-c --catalog DIR" }
 UpdateOptions is cli.Cli { bench as "-b --bench DIR", catalog as "-c --catalog DIR" }
 RecoveryOptions is cli.Cli { bench as "-b --bench DIR", catalog as "-c --catalog DIR" }
-StatusOptions is cli.Cli { bench as "-b --bench DIR" }
+BenchOptions is cli.Cli { bench as "-b --bench DIR" }
 HookOptions is cli.Cli { bench as "-b --bench DIR", command as "LINE" }
 
 // A link is only moved, and an update only ended, by the functions whose claims say when.
@@ -82,8 +83,15 @@ claim never uses self_tests.run except [benches.Bench.passes_self_test]
 claim never uses hooks.run except [benches.Bench.restarts]
 claim never uses benches.Bench.restarts except [updater.Updater.follow]
 
-// The only tree that's ever removed is the scratch folder, and only one function swaps anything.
-claim never uses io.Folder.remove_tree except [benches.Bench.clear_scratch]
+// The only trees that are ever removed are the scratch folder and, by prune alone, a release.
+claim never uses io.Folder.remove_tree except [
+  benches.Bench.clear_scratch,
+  benches.Bench.remove_release,
+]
+
+claim never uses benches.Bench.remove_release except [commands.prune]
+
+// Only one function swaps anything.
 claim never uses io.Folder.swap except [benches.Bench.replace_copy]
 
 fn run(command: Command) -> Outcome {
@@ -99,7 +107,8 @@ fn run(command: Command) -> Outcome {
       commands.resume(bench.path(), catalog?.path(), test_timeout else forever)
     :rollback(RecoveryOptions { bench, catalog, test_timeout }) =>
       commands.rollback(bench.path(), catalog?.path(), test_timeout else forever)
-    :status(StatusOptions { bench }) => commands.status(bench.path())
+    :status(BenchOptions { bench }) => commands.status(bench.path())
+    :prune(BenchOptions { bench }) => commands.prune(bench.path())
     :hook(HookOptions { bench, command: some(hook), .. }) => commands.set_hook(bench.path(), hook)
     :hook(HookOptions { bench, clear: true, .. }) => commands.clear_hook(bench.path())
     :hook(HookOptions { bench, .. }) => commands.show_hook(bench.path())

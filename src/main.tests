@@ -1987,3 +1987,163 @@ test "whatever fails, no restart is lost, and the programs stay compatible" {
     expect status().exit_code == 0 and started_programs() == linked()
   })
 }
+
+fn prune() -> CommandResult { run_command("prune -b bench") }
+
+// The paths two levels below bench/releases, written as releases.
+fn staged() -> Text {
+  folder = io.Folder.open_to_read("bench/releases")
+  folder.list_names()
+    .flat_map(component => folder.list_names(component).map(name => "{component}={name}"))
+    .join(" ")
+}
+
+// A bench that has crossed the bridge to the target, and so has four old releases.
+fn with_old_releases(scene: fn()) {
+  with_bench(() => {
+    expect halfway("update {target}").exit_code == 0
+    scene()
+  })
+}
+
+const pruned_old_releases = CommandResult {
+  stdout: """
+    removed camera=1
+    removed planning=1
+    removed planning=bridge
+    removed radar=1
+    pruned 4 releases
+
+    """,
+}
+
+test "prune removes the releases that aren't linked, and an update stages them again" {
+  with_old_releases(() => {
+    expect prune() == pruned_old_releases and staged() == target
+    expect prune() == CommandResult { stdout: "nothing to prune\n" }
+    expect status() == CommandResult { stdout: "linked {target}\n" }
+
+    result = halfway("update {home}")
+    expect result.exit_code == 0 and result.stderr == "" and linked() == home
+    expect result.stdout.count("staged ") == 4
+  })
+}
+
+test "prune goes in order of component and then of release, as text, whatever is in them" {
+  with_bench(() => {
+    for path in ["lidar/9", "lidar-2/1", "lidar/10", "Sonar/1"] {
+      write_file("bench/releases/{path}/logs/today", "")
+    }
+
+    expect prune().stdout.lines() == [
+      "removed Sonar=1",
+      "removed lidar=10",
+      "removed lidar=9",
+      "removed lidar-2=1",
+      "pruned 4 releases",
+    ]
+    io.make_folders("bench/releases/radar/0")
+    expect prune() == CommandResult { stdout: "removed radar=0\npruned 1 release\n" }
+    expect staged() == home
+  })
+}
+
+test "prune silently leaves what isn't a release's folder" {
+  with_bench(() => {
+    for path in ["notes", "radar/notes", "radar/.upload/run", "radar/a=b/run", "old stuff/1/run"] {
+      write_file("bench/releases/{path}", "mine")
+    }
+
+    write_file("bench/replaced/radar/0/copy-1/run", "mine")
+    bench = io.Folder.open_to_edit("bench")
+    file_details.make_symlink_below(bench, "releases/lidar", "../replaced/radar")
+    file_details.make_symlink_below(bench, "releases/radar/0", "../../replaced/radar/0")
+    file_details.make_symlink_below(bench, "releases/radar/dangling", "gone")
+    before = bench_files()
+    expect prune() == CommandResult { stdout: "nothing to prune\n" } and bench_files() == before
+  })
+}
+
+test "prune removes nothing unless it can tell what's linked and what an update needs" {
+  with_old_releases(() => {
+    match each("no folder", "no links", "stray link", "bad record") {
+      "no folder" => io.remove_tree("bench/current")
+      "no links" => for name in io.list_names("bench/current") {
+        io.Folder.open_to_edit("bench").remove("current/{name}")
+      }
+      "stray link" => link_by_hand("radar", "../releases/camera/1")
+      else => write_file("bench/unfinished-update.json", "[")
+    }
+
+    before = bench_files()
+    result = prune()
+    expect result.exit_code == 1 and result.stdout == "" and bench_files() == before
+    expect result.stderr
+      == if status().exit_code == 1 {
+        status().stderr
+      } else {
+        "halfway: the bench has no links yet, so use init\n"
+      }
+  })
+}
+
+test "prune keeps what an unfinished update may need, so it can end with no catalog" {
+  with_hook(() => {
+    write_file("bench/releases/radar/0/bin/program", "old")
+    kill_during_restart(each(0..4))
+    calls = Exec.calls.size
+    unlinked = staged().words().filter(id => id != "radar=0" and not linked().contains(id))
+    expect unlinked.size == 4
+      and prune() == CommandResult {
+        stdout: "removed radar=0\npruned 1 release\n",
+        stderr: unlinked
+          .map(id => "halfway: keeping {id}, as the unfinished update may need it\n")
+          .join(""),
+      }
+
+    expect Exec.calls.size == calls
+    (command, restart, code, goal) =
+      each(("resume", works, 0, target), ("resume", breaks, 4, home), ("rollback", works, 0, home))
+    queue_restarts([restart])
+    expect run_command("{command} -b bench").exit_code == code and linked() == goal
+    expect prune().exit_code == 0 and staged() == goal
+  })
+}
+
+test "prune keeps the home, target and flip back of an update that hasn't staged them" {
+  with_old_releases(() => {
+    expect hook("restart").exit_code == 0
+    var journey = journeys.Journey.new(lineup("camera=1 planning=2 radar=2"))
+    journey.target = lineup("camera=2 planning=2 radar=1")
+    journey.owed_restart = journeys.Restart {
+      release: samples.id("planning=2"),
+      fallback: samples.id("planning=1"),
+    }
+
+    io.save("bench/unfinished-update.json", json.encode(journey))
+    expect prune().stdout == "removed planning=bridge\npruned 1 release\n"
+  })
+}
+
+test "prune runs no self-test, and forgets no verdict" {
+  with_failed_radar(() => {
+    expect halfway("update {target}").exit_code == 0
+    verdicts = read_file("bench/self-tests.json")
+    expect prune() == pruned_old_releases and runs_of("radar=1") == 1
+    expect verdicts is not none and read_file("bench/self-tests.json") == verdicts
+  })
+}
+
+test "prune doesn't mix with an update to an old release, or with another prune" {
+  with_bench(() => {
+    expect halfway("update planning=bridge").exit_code == 0
+    (first, second) = each(
+      ("prune -b bench", "update planning=1 -b bench -c catalog"),
+      ("update planning=1 -b bench -c catalog", "prune -b bench"),
+      ("prune -b bench", "prune -b bench"),
+    )
+    check_concurrent(first, second, reads: ["status -b bench"], busy: [
+      "another run is using the bench",
+    ])
+  })
+}
