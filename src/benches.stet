@@ -211,7 +211,7 @@ fn Bench.named_folders(self, path: Str) -> List<Name> {
   entries.filter(entry => entry.stat.kind is :folder).filter_map(entry => Name.of(entry.name))
 }
 
-pub fn Bench.remove_release(self, id: ReleaseId) { @folder.remove_tree(staged_path(id)) }
+pub fn Bench.remove_release(self, id: ReleaseId) { @remove_tree(staged_path(id)) }
 
 // Gives the bench a complete and durable copy of the release. Returns false if it had one.
 pub fn Bench.stage(self, catalog: Catalog, id: ReleaseId) -> Bool {
@@ -425,14 +425,35 @@ pub fn Bench.passes_self_test(
   failure is none
 }
 
-fn Bench.clear_scratch(self) {
-  @folder.remove_tree(scratch) catch io.Error { reason: :denied, .. } {
-    // A draft may have a program's read-only folder.
-    _ = @folder.walk(scratch, enter: below => {
-      file_details.set_metadata(@folder, "{scratch}/{below}", mode: 0o700)
-      true
-    })
+fn Bench.clear_scratch(self) { @remove_tree(scratch) }
 
-    @folder.remove_tree(scratch)
+// A release or a draft may have read-only folders. No call here follows a link, and another disk
+// that's mounted below `path` is left as it is.
+fn Bench.remove_tree(self, path: Str) {
+  @folder.remove_tree(path) catch io.Error { reason: :denied, .. } {
+    @make_writable(path)
+    device = @device_of(path)
+    _ = @folder.walk(
+      path,
+      enter: below => {
+        if @device_of("{path}/{below}") != device { return false }
+        @make_writable("{path}/{below}")
+        true
+      },
+      on_failure: (_, _) => {},
+    )  // The removal reports a folder that's still in the way.
+
+    @folder.remove_tree(path)
+  }
+}
+
+fn Bench.device_of(self, path: Str) -> Int? { file_details.metadata_in(@folder, path)?.device }
+
+// Lets a folder's owner empty it. A file's mode is left alone, as a linked release may share it.
+fn Bench.make_writable(self, path: Str) {
+  found = file_details.metadata_in(@folder, path) else return
+  if found.kind is not :folder or (found.mode & 0o700) == 0o700 { return }
+  file_details.set_metadata(@folder, path, mode: found.mode | 0o700) catch e {
+    if e.reason is not :denied { fail e }  // Another user's folder may be empty, and so still go.
   }
 }

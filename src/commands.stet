@@ -12,6 +12,7 @@ import ./updater { Updater, has_arrived, has_true_verdicts, is_cleared, print_bl
 
 pub table Outcome | exit_code: u8 {
   done            | 0
+  partly_done     | 1
   refused         | 2
   blocked         | 3
   went_home       | 4
@@ -390,28 +391,39 @@ pub fn prune(bench_path: Path) -> Outcome {
   if links.is_empty() { fail BenchError.has_no_links }
   unfinished = bench.journey()
 
-  var count = 0
+  var count = 0, has_failed = false
   for component in bench.staged_components() {
-    for id in bench.staged_releases(component) {
+    staged = bench.staged_releases(component) catch e {
+      io.print_error("halfway: can't list the releases of {component}: {e}")
+      has_failed = true
+      continue
+    }
+
+    for id in staged {
       if links.has(id) { continue }
       if unfinished is some(journey) and journey.may_need(id) {
         io.print_error("halfway: keeping {id}, as the unfinished update may need it")
         continue
       }
 
-      bench.remove_release(id)
+      bench.remove_release(id) catch e {
+        io.print_error("halfway: can't remove {id}: {e}")
+        has_failed = true
+        continue
+      }
+
       Console.print("removed {id}")
       count += 1
     }
   }
 
-  if count == 0 {
+  if count == 0 and not has_failed {
     Console.print("nothing to prune")
   } else {
     Console.print("pruned {count.with_noun("release", "releases")}")
   }
 
-  :done
+  if has_failed { :partly_done } else { :done }
 }
 
 pub fn show_hook(bench_path: Path) -> Outcome {

@@ -84,7 +84,9 @@ claim never uses hooks.run except [benches.Bench.restarts]
 claim never uses benches.Bench.restarts except [updater.Updater.follow]
 
 // The only trees that are ever removed are the scratch folder and, by prune alone, a release.
-claim never uses io.Folder.remove_tree except [
+claim never uses io.Folder.remove_tree except [benches.Bench.remove_tree]
+
+claim never uses benches.Bench.remove_tree except [
   benches.Bench.clear_scratch,
   benches.Bench.remove_release,
 ]

@@ -1370,7 +1370,7 @@ test "a repair leaves a program's own file where the program looks for it" {
 
 // Each entry's path, kind, mode and contents, apart from what `publish` put there.
 fn own_entries(release: Str) -> List<Text> {
-  folder = io.Folder.open_to_read("bench").subfolder(release)
+  folder = io.Folder.open_to_read(system.any_path("bench/{release}"))
   var lines = List<Text>()
   for entry in folder.walk(enter: _ => true) {
     if entry.name is "bin" | "bin/program" | "release.json" | "seal.json" { continue }
@@ -2145,5 +2145,77 @@ test "prune doesn't mix with an update to an old release, or with another prune"
     check_concurrent(first, second, reads: ["status -b bench"], busy: [
       "another run is using the bench",
     ])
+  })
+}
+
+// Each entry's path, kind, mode and contents, outside the folders of the four old releases.
+fn all_but_old_releases() -> List<Text> {
+  old_paths = lineup("{home} planning=bridge").map(id => "releases/{id.path()}")
+  own_entries("").filter(line => not old_paths.any(path => line.starts_with(path)))
+}
+
+// Gives the old radar=1 folders that are hard to remove, and links to things that have to stay.
+fn add_awkward_entries() {
+  _ = add_own_entries("releases/radar/1")
+  bench = io.Folder.open_to_edit("bench")
+  write_file("bench/shared/maps", "mine")
+  file_details.chmod("bench/shared", 0o555)
+  file_details.chmod("bench/releases/radar/2/bin/program", 0o444)
+  file_details.make_symlink_below(bench, "releases/radar/1/maps/new", "../../2")
+  file_details.make_hard_link_in(
+    bench,
+    "releases/radar/2/bin/program",
+    "releases/radar/1/maps/same",
+  )
+}
+
+test "prune removes read-only folders, and changes nothing that a link in them leads to" {
+  with_old_releases(() => {
+    add_awkward_entries()
+    before = all_but_old_releases()
+    mode = each(0o555, 0o444, 0o111, 0)
+    for path in each(["/maps/old", "/maps", ""], ["/maps", "/bin", "/empty"]) {
+      file_details.chmod(system.any_path("bench/releases/radar/1{path}"), mode)
+    }
+
+    expect prune() == pruned_old_releases
+    expect staged() == target and all_but_old_releases() == before
+  })
+}
+
+test "prune names what it can't remove or list, and the others still go" {
+  with_old_releases(() => {
+    (mode, message) = each(
+      (0o555, "can't remove camera=1: \"bench/releases/camera/1\""),
+      (0, "can't list the releases of camera: \"bench/releases/camera\""),
+    )
+    file_details.chmod("bench/releases/camera", mode)
+    stderr = "halfway: {message}: access is denied\n"
+    expect prune() == CommandResult {
+      exit_code: 1,
+      stdout: "removed planning=1\nremoved planning=bridge\nremoved radar=1\npruned 3 releases\n",
+      stderr,
+    }
+
+    expect prune() == CommandResult { exit_code: 1, stdout: "pruned 0 releases\n", stderr }
+    file_details.chmod("bench/releases/camera", 0o755)
+    expect prune() == CommandResult { stdout: "removed camera=1\npruned 1 release\n" }
+  })
+}
+
+test "prune leaves a disk that's mounted in an old release as it is, and can still update" {
+  with_old_releases(() => {
+    write_file("bench/releases/radar/1/data/recordings/monday", "mine")
+    main_host().edit_disk(disk => disk.mount("bench/releases/radar/1/data"))
+    for path in ["1/data/recordings", "1/data", "1/bin", "1"] {
+      file_details.chmod(system.any_path("bench/releases/radar/{path}"), 0o555)
+    }
+
+    before = own_entries("releases/radar/1/data")
+    result = prune()
+    expect result.exit_code == 1 and result.stdout.ends_with("pruned 3 releases\n")
+    expect result.stderr.starts_with("halfway: can't remove radar=1: ")
+    expect own_entries("releases/radar/1/data") == before
+    expect halfway("update planning=bridge").exit_code == 0
   })
 }
