@@ -202,6 +202,7 @@ pub fn Bench.defect_of(self, id: ReleaseId, release: Release) -> Defect? {
 pub fn Bench.staged_components(self) -> List<Name> { @named_folders("releases") }
 
 pub fn Bench.staged_releases(self, component: Name) -> List<ReleaseId> {
+  @folder.sync("releases/{component}")  // A killed prune may not have synced its last removal.
   @named_folders("releases/{component}").map(name => ReleaseId { component, name })
 }
 
@@ -211,7 +212,13 @@ fn Bench.named_folders(self, path: Str) -> List<Name> {
   entries.filter(entry => entry.stat.kind is :folder).filter_map(entry => Name.of(entry.name))
 }
 
-pub fn Bench.remove_release(self, id: ReleaseId) { @remove_tree(staged_path(id)) }
+// The seal goes first, so that what a kill leaves can't pass for a copy with all of its own files.
+pub fn Bench.remove_release(self, id: ReleaseId) {
+  path = staged_path(id)
+  @make_writable(path)
+  @remove_tree("{path}/{releases.seal_name}")
+  @remove_tree(path)
+}
 
 // Gives the bench a complete and durable copy of the release. Returns false if it had one.
 pub fn Bench.stage(self, catalog: Catalog, id: ReleaseId) -> Bool {
@@ -440,8 +447,8 @@ fn Bench.remove_tree(self, path: Str) {
         @make_writable("{path}/{below}")
         true
       },
-      on_failure: (_, _) => {},
-    )  // The removal reports a folder that's still in the way.
+      on_failure: (_, _) => {},  // The removal reports a folder that's still in the way.
+    )
 
     @folder.remove_tree(path)
   }

@@ -2219,3 +2219,51 @@ test "prune leaves a disk that's mounted in an old release as it is, and can sti
     expect halfway("update planning=bridge").exit_code == 0
   })
 }
+
+test "whatever fails, prune changes only the old releases, and running it again finishes the job" {
+  set_time_limit(120s)
+  with_old_releases(() => {
+    add_awkward_entries()
+    file_details.chmod("bench/releases/radar/1", 0o555)
+    io.sync_tree("bench")
+    before = all_but_old_releases()
+    result = simulate(() => prune())
+    if each(false, true) { power_loss() }
+    expect all_but_old_releases() == before
+    if result.exit_code == 0 { expect result == pruned_old_releases }
+    for id in result.stdout.lines().filter_map(line => line.strip_prefix("removed ")) {
+      expect not staged().words().has(id)
+    }
+
+    expect prune().exit_code == 0
+    power_loss()
+    expect staged() == target and all_but_old_releases() == before
+  })
+}
+
+test "whatever fails in prune, a later update gives a program all of its own entries or none" {
+  set_time_limit(120s)
+  with_bench(() => {
+    expect halfway("update planning=bridge").exit_code == 0
+    own = add_own_entries("releases/planning/1")
+    io.sync_tree("bench")
+    _ = simulate(() => prune())
+    expect halfway("update planning=1").exit_code == 0 and linked() == home
+    expect own_entries("releases/planning/1") == own or own_entries("releases/planning/1") == []
+  })
+}
+
+test "wherever an update was cut short, it can be resumed or rolled back after a prune" {
+  set_time_limit(120s)
+  with_bench(() => {
+    bridged = "camera=2 planning=bridge radar=1"
+    (command, goal) = each(("resume", bridged), ("rollback", home))
+    _ = simulate(only: [:crash], () => halfway("update {bridged}"))
+    expect prune().exit_code == 0
+    power_loss()
+    expect working_lineups.has(linked())
+    if not is_unfinished() { return }
+    catalog = if linked() == home { "-c catalog" } else { "" }
+    expect run_command("{command} -b bench {catalog}").exit_code == 0 and linked() == goal
+  })
+}

@@ -10,7 +10,7 @@ import system
 import ./compatibility { Messages, Versions }
 
 const manifest_name = "release.json"
-const seal_name = "seal.json"
+pub const seal_name = "seal.json"
 
 pub data Manifest is Json {
   speaks: Map<Text, Versions>,
