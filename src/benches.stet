@@ -110,6 +110,22 @@ fn Bench.read_link(self, component: Str) -> ReleaseId? {
   ReleaseId { component: try Name.of(component), name: try Name.of(name) }
 }
 
+// Whether a link names the release, or ends in it by way of a hand-made one such as radar/latest.
+pub fn Bench.is_linked(self, id: ReleaseId) -> Bool {
+  links = @links()
+  links.has(id) or links.any(link => @ends_in(link.component, id))
+}
+
+fn Bench.ends_in(self, component: Name, id: ReleaseId) -> Bool {
+  end = file_details.resolve_inside_text(@path, "current/{component}", :follow) catch e {
+    // The link dangles, loops or leaves the bench.
+    if e.reason is :missing | :not_folder | :invalid | :denied { return false }
+    fail e
+  }
+
+  "{end}/".starts_with("{staged_path(id)}/")
+}
+
 pub fn Bench.has_hook(self) -> Bool { @folder.exists(hook_name) }
 
 pub fn Bench.hook(self) -> Hook? {

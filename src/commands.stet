@@ -387,8 +387,7 @@ pub fn status(bench_path: Path) -> Outcome {
 
 pub fn prune(bench_path: Path) -> Outcome {
   bench = Bench.open_to_edit(bench_path)
-  links = bench.links()
-  if links.is_empty() { fail BenchError.has_no_links }
+  if bench.links().is_empty() { fail BenchError.has_no_links }
   unfinished = bench.journey()
 
   var count = 0, has_failed = false
@@ -400,7 +399,7 @@ pub fn prune(bench_path: Path) -> Outcome {
     }
 
     for id in staged {
-      if links.has(id) { continue }
+      if bench.is_linked(id) { continue }
       if unfinished is some(journey) and journey.may_need(id) {
         io.print_error("halfway: keeping {id}, as the unfinished update may need it")
         continue

@@ -2267,3 +2267,43 @@ test "wherever an update was cut short, it can be resumed or rolled back after a
     expect run_command("{command} -b bench {catalog}").exit_code == 0 and linked() == goal
   })
 }
+
+test "prune keeps the release that a link ends in, by whatever name" {
+  with_old_releases(() => {
+    bench = io.Folder.open_to_edit("bench")
+    write_file("bench/releases/radar/10/bin/program", "radar=10")
+    (to, kept) = each(
+      ("1", "radar=1"),
+      ("10", "radar=10"),
+      ("../camera/1/bin", "camera=1"),
+      ("latest", "radar=latest"),
+      ("gone", "radar=latest"),
+    )
+    file_details.make_symlink_below(bench, "releases/radar/latest", to)
+    link_by_hand("radar", "../releases/radar/latest")
+    expect prune().exit_code == 0
+    expect Set.of(lineup(staged())) == Set.of(lineup("camera=2 planning=2 radar=latest {kept}"))
+  })
+}
+
+test "prune keeps a linked release whose component's folder has been moved" {
+  with_old_releases(() => {
+    bench = io.Folder.open_to_edit("bench")
+    (moved, removes_old) = each(("releases/sensor", true), ("elsewhere", false))
+    bench.rename("releases/radar", moved)
+    file_details.make_symlink_below(bench, "releases/radar", "../{moved}")
+    expect prune().exit_code == 0
+    expect bench.read_text("{moved}/2/bin/program") == "radar=2"
+    expect bench.exists("{moved}/1") == not removes_old
+  })
+}
+
+test "prune doesn't go through a link that's in place of the releases' folder" {
+  with_old_releases(() => {
+    bench = io.Folder.open_to_edit("bench")
+    bench.rename("releases", "elsewhere")
+    file_details.make_symlink_below(bench, "releases", "elsewhere")
+    before = bench_files()
+    expect prune().exit_code == 1 and bench_files() == before
+  })
+}
