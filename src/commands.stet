@@ -416,10 +416,10 @@ pub fn prune(bench_path: Path) -> Outcome {
     }
   }
 
-  if count == 0 and not has_failed {
-    Console.print("nothing to prune")
-  } else {
-    Console.print("pruned {count.with_noun("release", "releases")}")
+  match count {
+    0 if not has_failed => Console.print("nothing to prune")
+    1 => Console.print("pruned 1 release")
+    else => Console.print("pruned {count} releases")
   }
 
   if has_failed { :partly_done } else { :done }
