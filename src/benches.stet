@@ -228,8 +228,19 @@ fn Bench.named_folders(self, path: Str) -> List<Name> {
   entries.filter(entry => entry.stat.kind is :folder).filter_map(entry => Name.of(entry.name))
 }
 
+spec fn is_in_release(path: Str, id: ReleaseId) -> Bool {
+  folder = "releases/{id.component}/{id.name}"
+  path == folder or path.starts_with("{folder}/")
+}
+
 // The seal goes first, so that what a kill leaves can't pass for a copy with all of its own files.
 pub fn Bench.remove_release(self, id: ReleaseId) {
+  // All that it removes or unlocks is this release's folder, or is below that.
+  claim never uses files except [files.read, io.Folder.remove_tree, file_details.set_metadata]
+  claim before io.Folder.remove_tree(_, removed, _) { is_in_release(removed, id) }
+  claim before file_details.set_metadata(_, changed, _, _, _, _, _) { is_in_release(changed, id) }
+  claim if succeeds { io.Folder.remove_tree(path: staged_path(id)) returned _ }
+
   path = staged_path(id)
   @make_writable(path)
   @remove_tree("{path}/{releases.seal_name}")

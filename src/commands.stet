@@ -385,20 +385,74 @@ pub fn status(bench_path: Path) -> Outcome {
   if problems.is_empty() { :done } else { :needs_attention }
 }
 
+// Each release that has been listed, apart from these, was removed or had a reason to stay.
+spec fn leaves_only(pending: [ReleaseId]) -> Bool {
+  after Bench.staged_releases(_, _) returned staged {
+    every release in staged {
+      pending.has(release)
+        or Bench.remove_release(id: release) returned _
+        or Bench.is_linked(id: release) returned true
+        or Journey.may_need(id: release) returned true
+    }
+  }
+}
+
 pub fn prune(bench_path: Path) -> Outcome {
+  // It runs nothing, and changes the bench only by removing releases.
+  claim never uses programs
+  claim never uses files except [
+    files.read,
+    io.Folder.sync,
+    Bench.open_to_edit,
+    Bench.remove_release,
+  ]
+
+  // It never removes a linked release, or any from a bench that has no links.
+  claim before Bench.remove_release(_, id) {
+    last Bench.links(_) returned links and not links.has(id)
+  }
+
+  claim before Bench.remove_release(_, _) {
+    any Bench.links(_) returned links { links.size > 0 }
+  }
+
+  // It takes nothing that an unfinished update could use without a catalog, or is heading for.
+  claim before Bench.remove_release(_, id) {
+    last Bench.journey(_) returned found
+      and if found is some(journey) {
+        not (journey.home + journey.target).has(id)
+          and not journey.staged.has(id)
+          and journey.owed_restart?.fallback != id
+      }
+  }
+
+  // It's only done if every release that it found is gone, linked or kept for such an update.
+  claim if succeeds and result is :done { leaves_only([]) }
+  claim if succeeds and result is :done {
+    last Bench.staged_components(_) returned found
+      and every name in found { Bench.staged_releases(component: name) returned _ }
+  }
+
   bench = Bench.open_to_edit(bench_path)
   if bench.links().is_empty() { fail BenchError.has_no_links }
   unfinished = bench.journey()
 
   var count = 0, has_failed = false
-  for component in bench.staged_components() {
+  components = bench.staged_components()
+  for listed, component in components {
+    invariant has_failed or leaves_only([])
+    invariant has_failed
+      or every name in components[..listed] { Bench.staged_releases(component: name) returned _ }
+
     staged = bench.staged_releases(component) catch e {
       io.print_error("halfway: can't list the releases of {component}: {e}")
       has_failed = true
       continue
     }
 
-    for id in staged {
+    for at, id in staged {
+      invariant has_failed or leaves_only(staged[at..])
+
       if bench.is_linked(id) { continue }
       if unfinished is some(journey) and journey.may_need(id) {
         io.print_error("halfway: keeping {id}, as the unfinished update may need it")

@@ -118,13 +118,15 @@ fn run(command: Command) -> Outcome {
 }
 
 fn main() -> u8 {
-  // A command that changes or checks the links only exits with 0 if it says that it's done.
+  // A command that changes or checks the links, or prunes, only exits with 0 if it says that it's
+  // done.
   claim if result == 0 {
     (not commands.init called or commands.init returned :done)
       and (not commands.update called or commands.update returned :done)
       and (not commands.resume called or commands.resume returned :done)
       and (not commands.rollback called or commands.rollback returned :done)
       and (not commands.status called or commands.status returned :done)
+      and (not commands.prune called or commands.prune returned :done)
   }
 
   command = cli.read<Command>("halfway") catch e { return cli.report(e) }
