@@ -122,6 +122,27 @@ restarted and owed its self-test again. The failed release is ruled out as by a 
 a restart fails after a flip back or on the way home, or no flip may return, the run stops with exit
 code 5 and the restart stays owed. Mend the cause or replace the hook, and then `resume`.
 
+## Clearing old releases
+
+Every release that has been staged stays in `BENCH/releases` until you run `halfway prune -b BENCH`,
+which removes those that aren't linked. A later update stages one from the catalog again.
+
+**First save any files that you want from an old release,** as it goes whole, with all that a
+program kept in it. **And restart any program that you started from one by hand,** since `prune`
+can't tell that it's still running.
+
+    removed camera=1
+    removed planning=1
+    removed planning=1.5
+    removed radar=1
+    pruned 4 releases
+
+While an update is unfinished, it keeps the releases that the update may need to go onward or home,
+and names them on standard error. Run it again once the update has ended. It leaves
+`BENCH/replaced` alone, and anything in `BENCH/releases` that isn't a release's folder. If a release
+can't be removed, that's named on standard error, the others still go, and the exit code is 1. After
+that or a kill, run it again to finish the job.
+
 ## Commands
 
 | Command | What it does |
@@ -133,6 +154,7 @@ code 5 and the restart stays owed. Mend the cause or replace the hook, and then 
 | `resume -b BENCH [-c CATALOG]` | Carries on from the links that it finds, onward or else home. It's safe to run at every boot |
 | `rollback -b BENCH [-c CATALOG]` | Takes an unfinished update home |
 | `status -b BENCH` | Checks the linked releases, and reports an owed restart, failed or owed self-tests and an unfinished update |
+| `prune -b BENCH` | Removes the staged releases that aren't linked, unless an unfinished update may need them |
 | `hook -b BENCH [COMMAND]` | Saves the restart hook, or else prints it. A bench with none can't get one while an update is unfinished |
 | `hook -b BENCH --clear` | Removes the hook, and forgets any owed restart |
 
@@ -142,7 +164,7 @@ without `-c`. The other commands exit with 1.
 | Exit code | Meaning |
 |-|-|
 | 0 | Done |
-| 1 | An error, such as a full disk. An update that it cut short can be resumed or rolled back |
+| 1 | An error, such as a full disk or a release that can't be pruned. An update that it cut short can be resumed or rolled back |
 | 2 | A wrong command line, a release that can't be sealed, a refused hook, or nothing to roll back |
 | 3 | There's no safe sequence, or no way home from it, and nothing has changed |
 | 4 | The update went home |
@@ -152,7 +174,8 @@ The search grows with the product of the components' release counts. Ruling out 
 five components with ten releases each takes about 2 s and 80 MB. Updating twenty components at once
 takes about 25 s and 1.7 GB, even if any order would do. After each self-test, all of the linked
 releases are read again, at roughly a second for each gigabyte. A repair copies a program's own
-files for the old copy, and takes about 2 s for 2,000 small ones.
+files for the old copy, and takes about 2 s for 2,000 small ones. Pruning 300,000 files takes about
+5 s and 45 MB.
 
 ## How sure it is
 
@@ -197,6 +220,12 @@ that errors are rare.
   `update`, `resume` and `rollback` don't exit with 0 meanwhile, and nor does `status`, as the
   update is unfinished. `init` and `plan` never run the hook. An unfinished update can't get a first
   hook.
+- **Pruning.** `prune` runs no program, and no other command calls on the code that removes a
+  release. It removes none that the links name, as last read, and none if it found no links. Nor
+  does it remove an unfinished update's home, its target, what it has staged or what it would flip
+  back to. Each path that it removes or makes writable is in the folder of the release that's going.
+  Exit 0 means that each release that it listed was removed, or was judged to be linked or needed.
+  The listing and that judgment are only tested.
 
 **Checked before every flip,** and it's proved that a flip can't skip this: the release still
 matches its seal, and the links on disk are those that the plan expects. The checks themselves are
@@ -219,6 +248,10 @@ tested.
   and `hook --clear` forget it.
 - What the hook is given, that a finished hook's programs outlive the updater, and that one which is
   cut short is ended with all that it started. The hook in this README is run by a test too.
+- That `prune` follows no symbolic link, keeps a release that's linked under another name, and
+  changes nothing but the old releases, through simulated kills, power cuts and disk faults, and
+  real kills. Also that running it again finishes the job, that an unfinished update can still end
+  afterward, and what it prints.
 - That two runs at once don't mix, that routes have no needless flips, which way home is preferred,
   and the message that there would be no way home.
 
@@ -227,4 +260,6 @@ aren't known of. A self-test runs with the updater's rights. A linked release th
 incomplete until the test ends, or after a kill until the next run. If the catalog has no copy of
 what it damaged, that link can stay incomplete, or the bench be left halfway, with exit code 5. If a
 running program makes or replaces a file in the moments between a repair's listing of its files and
-the swap, that version is only in `BENCH/replaced`.
+the swap, that version is only in `BENCH/replaced`. `prune` doesn't see that an old release is still
+in use through a program's own symbolic link, or through a hand-made one that leaves the bench and
+comes back.
