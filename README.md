@@ -179,38 +179,40 @@ files for the old copy, and takes about 2 s for 2,000 small ones. Pruning 300,00
 
 ## How sure it is
 
-The proofs are about what the program does with what it has read. Reading the links and the
-bench's records, loading a release and comparing it with its seal are only tested. So is the disk's
-part in any of this. An error can stop a command at any point with exit code 1, and no proof says
-that errors are rare.
+The proofs are about what the program decides from what it has read. Reading the links, the bench's
+records and the manifests is only tested, as is comparing a release with its seal. So is what gets
+written to the disk, such as which link a flip replaces. An error can stop a command at any point
+with exit code 1, and no proof says that errors are rare. REVIEWS.md lists the known bugs.
 
 **Proved:**
 - **Routes.** A route begins at the links, and ends at the target or at home. Each flip changes one
-  component, and leaves releases whose manifests are compatible. So are the first links. That covers
-  the way home, a flip back, and plans made after a failure. A repair isn't a flip, and is only
-  tested.
-- **No route is missed.** "No safe sequence" means that there's none among the run's releases, less
-  those found incomplete and, going onward, those that have failed. Going onward, it uses no bridge
-  if none is needed. Gathering the releases from the catalog and the bench is only tested.
+  component. The linked releases' manifests are compatible after `init` and after every flip, even
+  a flip back or one on the way home. A repair isn't a flip, and is only tested.
+- **No route is missed.** "No safe sequence" means that there's none through the complete releases
+  that it found. Going onward, it also leaves out those that have failed, and uses no bridge if none
+  is needed. Finding the releases in the catalog and on the bench is only tested.
 - **Blockers.** With "no safe sequence", it prints at least one conflict. Each is true of the goal,
   or of a flip toward it from a lineup that can be reached. The wording is only tested.
 - **Blocked means unchanged.** A blocked `init`, `update` or `rollback` has written no file and run
   no program. `plan` and `status` only read.
 - **The way home.** A route of two or more flips only leaves home if it can be retraced from every
   step, through releases that were found complete. They're staged, and recorded along with home,
-  before the first flip. After a failure, it only gives up if there's no route home, a self-test has
-  failed at the end of a route, or its latest restart has failed. This doesn't cover the single flip
-  that mends a broken bench, or releases that are damaged after the first flip.
+  before the first flip. This doesn't cover the single flip that mends a broken bench, or releases
+  that are damaged after the first flip.
+- **Recovery.** Recovery plans onward or else home. It only gives up if there's no route home, a
+  self-test has failed at the end of a route, or its latest restart has failed. That a failed update
+  goes on to recovery at all is only tested.
 - **Exit 0.** `init`, `update` and `resume` only exit with 0 if the links were last read as the
-  target, and `rollback` as home. Each of those releases has passed its self-test, has none, or was
-  linked when the update began. A pass may be one that an interrupted run recorded, and no run
-  records one falsely. `resume` may also exit with 0 if no update is unfinished, and `status` only
-  then. For all five, each link either passed its latest test in that run, or wasn't tested in it
-  and has no failed or unfinished test in the bench's record.
+  target, and `rollback` as home. Each of those releases has passed its self-test, in this run or
+  the interrupted one, unless it has none or was linked when the update began. `resume` may also
+  exit with 0 if no update is unfinished, and `status` only then. None of the five exits with 0
+  while a linked release's latest self-test is known to be failed or unfinished. That `status`
+  notices damaged or incompatible releases is only tested.
 - **Remembered tests.** A self-test is recorded as owed before it starts, and `init`'s are before
-  its links appear. Only that release's pass, or a new `init`, clears the record.
-- **A fresh try.** An update rules out no release that it names, and owes a test to each of them
-  that had failed. It keeps the unfinished update's other failures.
+  its links appear. A test only clears its own release's record, and only by passing. That nothing
+  else clears it, apart from a new `init`, is only tested.
+- **A fresh try.** If a new `update` names a release that failed in the unfinished one, that release
+  is allowed again, and is owed a self-test. The other failed releases stay ruled out.
 - **Self-tests.** A pass means that the release's own program exited with 0, and that the linked
   releases were then found complete, apart from any that was already known to be damaged. Going
   onward, no flip is made while the update owes a test, except of a component that's owed a restart.
@@ -220,12 +222,12 @@ that errors are rare.
   `update`, `resume` and `rollback` don't exit with 0 meanwhile, and nor does `status`, as the
   update is unfinished. `init` and `plan` never run the hook. An unfinished update can't get a first
   hook.
-- **Pruning.** `prune` runs no program, and no other command calls on the code that removes a
-  release. It removes none that the links name, as last read, and none if it found no links. Nor
-  does it remove an unfinished update's home, its target, what it has staged or what it would flip
-  back to. Each path that it removes or makes writable is in the folder of the release that's going.
-  Exit 0 means that each release that it listed was removed, or was judged to be linked or needed.
-  The listing and that judgment are only tested.
+- **Pruning.** `prune` runs no program. It removes no release that a link in `BENCH/current` names
+  directly, and none if it found no links. Nor does it remove an unfinished update's home, its
+  target, what it has staged or what it would flip back to. Each path that it removes or makes
+  writable is in the folder of the release that's going. Exit 0 means that each release that it
+  listed was removed, or was judged to be linked or needed. The listing and that judgment are only
+  tested, and so is the rule that no other command removes a release.
 
 **Checked before every flip,** and it's proved that a flip can't skip this: the release still
 matches its seal, and the links on disk are those that the plan expects. The checks themselves are
