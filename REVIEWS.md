@@ -95,3 +95,82 @@ Each of these was seen. They follow the documents or look deliberate, but could 
   file of 1 GB took up a full gigabyte in `BENCH/replaced`.
 - **Should `seal` say what it skips?** It silently leaves out a file or folder with a name such as
   `.partial-tree-of-x`, so the linked copy lacks it.
+
+## 2027-01-08, again, at ac072ff
+
+The code is as it was, so the bugs and questions above stand. Tried on the built program: self-tests
+in a terminal; what a hook or self-test inherits; other ways to kill the updater; odd file names in
+seals, repairs and links; owners and modes after a repair; repairs under a busy program; links in
+place of folders; the bench as its own catalog; and a release of 30,000 files. 1,500 random histories
+on random manifests mixed damage, resealed or withdrawn releases, takeovers, kills and failures. They
+broke no rule, though they didn't check for bug 2.
+
+The examples start as above.
+
+### Bugs, worst first
+
+**5. An incompatible program is put under a link if another linked release has lost its seal too,
+and the bench can be stuck there.**
+
+```sh
+sed -i 's/"tracks": \[1\]/"tracks": [2]/' catalog/planning/1/release.json
+echo 'current/radar/bin/run | grep -qx "radar 2"' >> catalog/planning/1/bin/check
+halfway seal catalog/planning/1
+rm -r bench/current/planning/seal.json bench/current/radar/seal.json catalog/radar/1
+halfway update radar=2
+```
+
+- Right: it's refused and nothing changes, as when radar keeps its seal. NOTES.md says that the
+  catalog's copy "is only put under a link if the links are compatible with it".
+- Seen: the working planning is replaced by one that accepts only tracks v2, while radar speaks v1.
+  It fails its self-test against that radar, so radar never flips, and the exit code is 5. The links
+  were compatible, and now aren't. `resume`, `rollback` and `update planning=1 radar=2` all leave
+  them so.
+
+**6. What a hook started outlives an updater that's killed by its path, and can undo a later
+restart.** `pidof` lists two processes for the program's full path, which is `$halfway` here.
+
+```sh
+halfway hook '(sleep 2; echo $RELEASE > $COMPONENT.running); true'  # stands for a slow restart
+halfway update planning=1.5 & sleep 1; kill -9 $(pidof "$halfway")
+halfway hook 'echo $RELEASE > $COMPONENT.running'; halfway rollback
+sleep 2; cat bench/planning.running
+```
+
+- Right: 1. By rule 11, a hook whose updater is killed is ended with all that it started.
+- Seen: 1.5, while the link is planning=1, and `rollback` and `status` exit with 0. The hook does end
+  if just the first process is killed, or both get SIGTERM.
+
+**7. A good self-test fails if it touches the terminal, so an update that works from a script goes
+home when it's typed.** In a terminal:
+
+```sh
+echo 'echo fine | less -F' >> catalog/radar/2/bin/check; halfway seal catalog/radar/2
+halfway update camera=2 planning=2 radar=2
+```
+
+- Right: it's updated. The test exits with 0 by hand, needs no input, and passes if the update is
+  piped to `cat`. Neither README.md nor NOTES.md gives this as a way to fail.
+- Seen: "radar=2 failed its self-test: it needed the terminal, as to ask for a password", advice on
+  `group: :inherit` that's meant for a programmer, and exit code 4. The same happens with `stty`,
+  `bash -i` or Python's curses, and with a plain `echo` after `stty tostop`.
+
+**8. `status` calls a bench with no links good.** Run `rm bench/current/*; halfway status`.
+
+- Right: exit code 1. The ticket says that on a bench with no links, `prune` "fails as `status` does,
+  with exit code 1", and no program can start.
+- Seen: `status` prints `linked ` and exits with 0. `resume` exits with 0 too. `prune` says that the
+  bench has no links "so use init", and `init` says that it has links "so use update".
+
+### For the owner to decide
+
+Each of these was seen.
+
+- **Should a repair keep the owners and modes of sealed folders?** I gave a sealed `var` of mode 700
+  to the program's user, with its files in it. After root repaired another file, `var` was root's
+  again, which shuts that user out of its own files, and the exit code was 0. A folder that I had
+  made private went back to 755, with the program's files in it.
+- **Should staging keep more of a release's permissions?** A program's `cap_net_raw` is dropped
+  without a word from `seal` or `update`. A release whose top folder has mode 700 is staged as 755.
+- **Should every seal in the catalog be held in memory?** With 100 releases of 30,000 files each,
+  planning one flip of another component took 1.1 GB and 2 s.
