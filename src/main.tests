@@ -2307,3 +2307,12 @@ test "prune doesn't go through a link that's in place of the releases' folder" {
     expect prune().exit_code == 1 and bench_files() == before
   })
 }
+
+test "a target that has failed is ruled out, and isn't called unavailable" {
+  with_bench(() => {
+    add_failing_test("radar=2")
+    expect halfway("update {target}").stdout.contains(
+      "no safe sequence leads to {target}\n  radar=2 is ruled out by its failed self-test\n"
+    )
+  })
+}
