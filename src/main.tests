@@ -2316,3 +2316,20 @@ test "a target that has failed is ruled out, and isn't called unavailable" {
     )
   })
 }
+
+test "whichever release fails and however, only one that's missing is called unavailable" {
+  with_hook(() => {
+    flips = lineup("planning=bridge camera=2 radar=2 planning=2")
+    (at, cause) = (each(0..4), each("self-test", "restart"))
+    if cause == "restart" {
+      queue_restarts(List.filled(at, works) + [breaks])
+    } else {
+      set_self_test("{flips[at]}", breaks)
+    }
+
+    result = halfway("update {target}")
+    expect result.stdout.contains("  {flips[at]} is ruled out by its failed {cause}\n")
+    expect result.exit_code == 4 and not result.stdout.contains("available")
+    expect halfway("update radar=9").stdout.ends_with("\n  radar=9 isn't available\n")
+  })
+}
