@@ -95,6 +95,8 @@
   So does one that takes over from it.
 - A failed self-test or restart rules a release out until that update ends, or until it passes a
   self-test that it's owed after a flip back or at home. The next update may try it again.
+- Where a release is said to be ruled out, no line calls it unavailable, not even one that names a
+  blocked flip.
 - A self-test also fails if it can't start, or leaves a process running, which is then killed.
 - It fails too if any linked release is incomplete afterward. That one is restored from the catalog
   at once, if the catalog still has it.

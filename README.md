@@ -191,8 +191,9 @@ with exit code 1, and no proof says that errors are rare. REVIEWS.md lists the k
 - **No route is missed.** "No safe sequence" means that there's none through the complete releases
   that it found. Going onward, it also leaves out those that have failed, and uses no bridge if none
   is needed. Finding the releases in the catalog and on the bench is only tested.
-- **Blockers.** With "no safe sequence", it prints at least one conflict. Each is true of the goal,
-  or of a flip toward it from a lineup that can be reached. The wording is only tested.
+- **Blockers.** With "no safe sequence", it prints at least one conflict, or a release that's ruled
+  out. Each conflict is true of the goal, or of a flip toward it from a lineup that can be reached.
+  The wording is only tested.
 - **Blocked means unchanged.** A blocked `init`, `update` or `rollback` has written no file and run
   no program. `plan` and `status` only read.
 - **The way home.** A route of two or more flips only leaves home if it can be retraced from every

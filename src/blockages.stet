@@ -83,24 +83,45 @@ proof fn flip_gets_closer(from: Lineup, goal: Lineup, at: Int) {
   claim distance(from.with_item_at(at, goal[at]), goal) < distance(from, goal)
 }
 
-pub fn Blockage.lines(self) -> List<Text> {
-  // Every conflict has its line.
+// The releases that a route may not use, each with what it failed: its self-test or its restart.
+pub type RuledOut = Map<ReleaseId, Text>
+
+// The search takes a release that's ruled out for one that's missing.
+fn is_only_ruled_out(conflict: Conflict, ruled_out: RuledOut) -> Bool {
+  conflict is :unavailable(id) and ruled_out.has(id)
+}
+
+pub fn Blockage.lines(self, ruled_out: RuledOut) -> List<Text> {
+  // Every conflict has its line, or else is a release whose line says that it's ruled out.
   claim match self {
-    :unsafe_goal(found) => every conflict in found { result.has("  {conflict}") }
+    :unsafe_goal(found) => every conflict in found {
+      is_only_ruled_out(conflict, ruled_out) or result.has("  {conflict}")
+    }
     :dead_end(_, flips) => every flip in flips {
-      every conflict in flip.conflicts { result.has("  {flip.to} is blocked: {conflict}") }
-    }
-  }
-
-  match self {
-    :unsafe_goal(found) => found.map(conflict => "  {conflict}")
-    :dead_end(closest, flips) => {
-      var lines: List<Text> = ["  the closest that the links can get is {describe(closest)}"]
-      for flip in flips {
-        for conflict in flip.conflicts { lines.push("  {flip.to} is blocked: {conflict}") }
+      every conflict in flip.conflicts {
+        is_only_ruled_out(conflict, ruled_out) or result.has("  {flip.to} is blocked: {conflict}")
       }
-
-      lines
     }
   }
+
+  claim every id, cause in ruled_out { result.has("  {id} is ruled out by its failed {cause}") }
+
+  var lines = List<Text>()
+  match self {
+    :unsafe_goal(found) => for conflict in found {
+      if not is_only_ruled_out(conflict, ruled_out) { lines.push("  {conflict}") }
+    }
+    :dead_end(closest, flips) => {
+      lines.push("  the closest that the links can get is {describe(closest)}")
+      for flip in flips {
+        for conflict in flip.conflicts {
+          if is_only_ruled_out(conflict, ruled_out) { continue }
+          lines.push("  {flip.to} is blocked: {conflict}")
+        }
+      }
+    }
+  }
+
+  for id, cause in ruled_out { lines.push("  {id} is ruled out by its failed {cause}") }
+  lines
 }

@@ -55,7 +55,7 @@ pub fn init(
 
   // It prints at least one conflict, and each is real.
   claim if succeeds and result is :blocked { print_blockage called }
-  claim before print_blockage(goal, blockage) {
+  claim before print_blockage(goal, blockage, _) {
     last compatibility.conflicts(choices, _) returned _
       and blockages.explains(choices, goal, blockage)
   }

@@ -1770,7 +1770,6 @@ test "a target that fails to restart sends the bench home, where what it left is
       flipped to planning=1
       restarted planning=1
       no safe sequence leads to camera=1 planning=bridge radar=1
-        planning=bridge isn't available
         planning=bridge is ruled out by its failed restart
       0 flips to camera=1 planning=1 radar=1
       planning=1 passed its self-test

@@ -6,7 +6,7 @@ fn route_of(outcome: Plan) -> List<Text>? {
 }
 
 fn explanation_of(outcome: Plan) -> List<Text> {
-  if outcome is :blocked(blockage) { blockage.lines() } else { [] }
+  if outcome is :blocked(blockage) { blockage.lines(ruled_out: Map()) } else { [] }
 }
 
 test "a listener that accepts both versions goes first" {

@@ -1,7 +1,7 @@
 // Plans routes for a real bench, and takes the bench along them.
 import io
 import ./benches { Bench, BenchError }
-import ./blockages { Blockage, explains }
+import ./blockages { Blockage, RuledOut, explains }
 import ./catalogs { Catalog }
 import ./compatibility { Choices, conflicts, is_safe, narrow }
 import ./journeys { Heading, Journey, Restart }
@@ -156,7 +156,7 @@ pub fn Updater.plan(edit self, heading: Heading) -> Route? {
 
   // It then prints conflicts that are real, among all the releases that aren't ruled out.
   claim if succeeds and result is none {
-    last print_blockage(goal, blockage) returned _
+    last print_blockage(goal, blockage, _) returned _
       and goal == @journey.goal(heading)
       and any allowed: List<ReleaseId> {
         allows_all(@catalog.choices, @journey, heading, allowed)
@@ -200,20 +200,21 @@ pub fn Updater.plan(edit self, heading: Heading) -> Route? {
         return route
       }
       :blocked(blockage) => if at == preferences.size - 1 {
-        print_blockage(goal, blockage)
-        if heading is :onward {
-          for id in @journey.failed {
-            cause = if @journey.failed_restarts.has(id) { "restart" } else { "self-test" }
-            Console.print("  {id} is ruled out by its failed {cause}")
-          }
-        }
-
+        print_blockage(goal, blockage, ruled_out(@journey, heading))
         return none
       }
     }
   }
 
   panic("the last preference ends with a route or a blockage")
+}
+
+fn ruled_out(journey: Journey, heading: Heading) -> RuledOut {
+  if heading is :homeward { return Map() }
+  Map.of(
+    journey.failed.keys(),
+    id => (id, if journey.failed_restarts.has(id) { "restart" } else { "self-test" }),
+  )
 }
 
 spec fn allows_all(
@@ -764,9 +765,9 @@ fn print_route(route: [Lineup]) {
   }
 }
 
-pub fn print_blockage(goal: Lineup, blockage: Blockage) {
-  claim every line in blockage.lines() { Console.print(line) called }
+pub fn print_blockage(goal: Lineup, blockage: Blockage, excluded: RuledOut = Map()) {
+  claim every line in blockage.lines(excluded) { Console.print(line) called }
 
   Console.print("no safe sequence leads to {describe(goal)}")
-  for line in blockage.lines() { Console.print(line) }
+  for line in blockage.lines(excluded) { Console.print(line) }
 }

@@ -58,7 +58,6 @@ flipped to radar=1
 starting radar 1
 restarted radar=1
 no safe sequence leads to camera=2 planning=2 radar=2
-  radar=2 isn't available
   radar=2 is ruled out by its failed restart
 2 flips to camera=1 planning=1 radar=1
   1. camera: 2 -> 1
@@ -144,7 +143,6 @@ starting radar 2x
 restarted radar=2x
 radar=2x failed its self-test: access is denied
 no safe sequence leads to camera=2 planning=2 radar=2x
-  radar=2x isn't available
   radar=2x is ruled out by its failed self-test
 1 flip to camera=2 planning=2 radar=2
   1. radar: 2x -> 2

@@ -71,7 +71,6 @@ END
 echo edited > bench/releases/a/2/run
 publish later/a/3 broken
 stuck="no safe sequence leads to a=3 b=2
-  a=3 isn't available
   a=3 is ruled out by its failed self-test
 no safe sequence leads to a=2 b=2
   a=2 isn't available"
