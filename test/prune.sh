@@ -118,3 +118,19 @@ cp -R catalog/radar/1 bench/releases/radar
 expect 1 prune < /dev/null
 grep -q links err
 diff -r catalog/radar/1 bench/releases/radar/1
+
+# Links that work, by way of others that leave the bench or pass through an old release.
+unset IFS
+for latest in ../../../bench/releases/radar/1 1/next; do
+  rm -r bench
+  "$PROGRAM" init -b bench -c catalog camera=1 planning=1.5 radar=2 > /dev/null
+  "$PROGRAM" update -b bench -c catalog radar=1 > /dev/null
+  ln -s ../2 bench/releases/radar/1/next
+  ln -s "$latest" bench/releases/radar/latest
+  ln -sfn ../releases/radar/latest bench/current/radar
+  cp bench/current/radar/run before
+  expect 1 prune < /dev/null
+  echo 'halfway: current/radar reaches its release through another symbolic link' | diff - err
+  diff before bench/current/radar/run
+  ls -d bench/releases/radar/1 bench/releases/radar/2 > /dev/null
+done
