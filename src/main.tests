@@ -2332,3 +2332,29 @@ test "whichever release fails and however, only one that's missing is called una
     expect halfway("update radar=9").stdout.ends_with("\n  radar=9 isn't available\n")
   })
 }
+
+test "wherever a link's way has another symbolic link, prune names it and removes nothing" {
+  with_old_releases(() => {
+    bench = io.Folder.open_to_edit("bench")
+    component = each("camera", "planning", "radar")
+    (path, up) =
+      each(("releases", ""), ("releases/{component}", "../"), ("releases/{component}/2", "../../"))
+    (moved, to) = each(
+      ("kept", "kept"),
+      ("kept", "../bench/kept"),
+      ("kept", "gone"),
+      ("kept", path),
+      ("old/1/kept", "old/1/kept"),
+    )
+    bench.make_folders("old/1")
+    bench.rename(path, moved)
+    file_details.make_symlink_below(bench, path, "{up}{to}")
+
+    before = bench_files()
+    result = prune()
+    expect result.exit_code == 1 and result.stdout == "" and bench_files() == before
+    for name in ["camera", "planning", "radar"] {
+      expect result.stderr.contains("current/{name} ") == (name == component or path == "releases")
+    }
+  })
+}
