@@ -1,10 +1,7 @@
 # Notes
 
 ## Open questions
-- **Should `prune` remove the unlinked releases that an unfinished update may need?** The ticket
-  makes no exception, but rule 5 outranks it, as they may be the only way onward or home. So it
-  keeps that update's home, its target, what it has staged and the release that a flip back would
-  return to, and names each on standard error. The others go, and the exit code is 0.
+None.
 
 ## Rules that must always hold
 1. After every single flip, the linked releases are compatible with one another.
@@ -26,8 +23,8 @@
 11. Programs that a finished hook leaves running outlive the updater, and neither delay it nor keep
     the bench in use. A hook that times out, or whose updater is killed, is ended with all that it
     started.
-12. `prune` never changes a link or a linked release, even if it's killed. Running it again finishes
-    the job.
+12. `prune` never changes a link or a linked release, or leaves a working link broken, even if it's
+    killed. Running it again finishes the job.
 13. `prune` never follows a symbolic link to remove something elsewhere.
 
 ## Other rules
@@ -114,9 +111,9 @@
   also drops an unfinished update, an owed restart and the remembered verdicts, but keeps the hook.
 - Only `prune` removes a staged release. It leaves a component's folder, even once that's empty.
 - `prune` removes nothing, and exits with 1, if `BENCH/current` is empty or has a stray entry, if an
-  unfinished update's record can't be used, or if `BENCH/releases` is itself a symbolic link.
-- A release also counts as linked for `prune` if a link ends in it by way of a hand-made symbolic
-  link, such as `releases/radar/latest`.
+  unfinished update's record can't be used, or if it may not look where a link leads.
+- `prune` keeps an unfinished update's home, its target, what it has staged and the release that a
+  flip back would return to. The others go, and the exit code is 0.
 - A component's folder that `prune` can't list is named like a release that can't be removed. If
   nothing else goes, the last line is `pruned 0 releases`.
 - A release that can't be removed, or whose `prune` is killed, may be left in part. It loses its

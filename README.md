@@ -143,6 +143,10 @@ and names them on standard error. Run it again once the update has ended. It lea
 can't be removed, that's named on standard error, the others still go, and the exit code is 1. After
 that or a kill, run it again to finish the job.
 
+If a link in `BENCH/current` reaches its release through another symbolic link, such as
+`releases/radar/latest`, `prune` names the component, removes nothing and exits with 1. Point the
+link straight at the release's folder first.
+
 ## Commands
 
 | Command | What it does |
@@ -223,12 +227,12 @@ with exit code 1, and no proof says that errors are rare. REVIEWS.md lists the k
   `update`, `resume` and `rollback` don't exit with 0 meanwhile, and nor does `status`, as the
   update is unfinished. `init` and `plan` never run the hook. An unfinished update can't get a first
   hook.
-- **Pruning.** `prune` runs no program. It removes no release that a link in `BENCH/current` names
-  directly, and none if it found no links. Nor does it remove an unfinished update's home, its
-  target, what it has staged or what it would flip back to. Each path that it removes or makes
-  writable is in the folder of the release that's going. Exit 0 means that each release that it
-  listed was removed, or was judged to be linked or needed. The listing and that judgment are only
-  tested, and so is the rule that no other command removes a release.
+- **Pruning.** `prune` runs no program. It removes no release that a link in `BENCH/current` names,
+  and none if it found no links, or one that goes through another symbolic link. Nor does it remove
+  an unfinished update's home, its target, what it has staged or what it would flip back to. Each
+  path that it removes or makes writable is in the folder of the release that's going. Exit 0 means
+  that each release that it listed was removed, or was judged to be linked or needed. The listing
+  and that judgment are only tested, and so is the rule that no other command removes a release.
 
 **Checked before every flip,** and it's proved that a flip can't skip this: the release still
 matches its seal, and the links on disk are those that the plan expects. The checks themselves are
@@ -251,7 +255,7 @@ tested.
   and `hook --clear` forget it.
 - What the hook is given, that a finished hook's programs outlive the updater, and that one which is
   cut short is ended with all that it started. The hook in this README is run by a test too.
-- That `prune` follows no symbolic link, keeps a release that's linked under another name, and
+- That `prune` follows no symbolic link, notices one on a link's way to its release, and
   changes nothing but the old releases, through simulated kills, power cuts and disk faults, and
   real kills. Also that running it again finishes the job, that an unfinished update can still end
   afterward, and what it prints.
@@ -264,5 +268,4 @@ incomplete until the test ends, or after a kill until the next run. If the catal
 what it damaged, that link can stay incomplete, or the bench be left halfway, with exit code 5. If a
 running program makes or replaces a file in the moments between a repair's listing of its files and
 the swap, that version is only in `BENCH/replaced`. `prune` doesn't see that an old release is still
-in use through a program's own symbolic link, or through a hand-made one that leaves the bench and
-comes back.
+in use through a program's own symbolic link.

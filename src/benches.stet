@@ -32,6 +32,7 @@ pub type BenchError =
   | has_links
   | has_no_links
   | stray_entry(name: Text)
+  | indirect_links(components: List<Name>)
   | no_such_component(name: Text)
   | blank_hook
   | hook_removed
@@ -56,6 +57,9 @@ pub BenchError is Shown {
       :other_components => "the links aren't for the same components as the update"
       :damaged(id, defect) => "{id} was damaged after it was staged: {defect}"
       :stray_entry(name) => "current/{name} isn't a link to ../releases/{name}/RELEASE"
+      :indirect_links(components) => components
+        .map(name => "current/{name} reaches its release through another symbolic link")
+        .join(", and ")
     }
   }
 }
@@ -110,21 +114,35 @@ fn Bench.read_link(self, component: Str) -> ReleaseId? {
   ReleaseId { component: try Name.of(component), name: try Name.of(name) }
 }
 
-// Whether a link names the release, or ends in it by way of a hand-made one such as radar/latest.
-pub fn Bench.is_linked(self, id: ReleaseId) -> Bool {
-  links = @links()
-  links.has(id) or links.any(link => @ends_in(link.component, id))
-}
-
-fn Bench.ends_in(self, component: Name, id: ReleaseId) -> Bool {
-  end = file_details.resolve_inside_text(@path, "current/{component}", :follow) catch e {
-    // The link dangles, loops or leaves the bench.
-    if e.reason is :missing | :not_folder | :invalid | :denied { return false }
-    fail e
+// The links, each of which leads straight to the folder that it names. One that goes through
+// another symbolic link, such as radar/latest, could depend on any release.
+pub fn Bench.direct_links(self) -> Lineup {
+  claim if succeeds {
+    last Bench.links(_) returned links
+      and result == links
+      and every link in links { Bench.is_indirect(id: link) returned false }
   }
 
-  "{end}/".starts_with("{staged_path(id)}/")
+  links = @links()
+  var indirect = List<Name>()
+  for id in links {
+    if @is_indirect(id) { indirect.push(id.component) }
+  }
+
+  if not indirect.is_empty() { fail BenchError.indirect_links(indirect) }
+  links
 }
+
+fn Bench.is_indirect(self, id: ReleaseId) -> Bool {
+  for path in ["releases", "releases/{id.component}", staged_path(id)] {
+    kind = file_details.metadata_in(@folder, path)?.kind
+    if kind != :folder { return kind == :link }
+  }
+
+  false
+}
+
+pub fn Bench.is_linked(self, id: ReleaseId) -> Bool { @direct_links().has(id) }
 
 pub fn Bench.has_hook(self) -> Bool { @folder.exists(hook_name) }
 

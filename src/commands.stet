@@ -416,6 +416,12 @@ pub fn prune(bench_path: Path) -> Outcome {
     any Bench.links(_) returned links { links.size > 0 }
   }
 
+  // Nor does it remove any if a link goes through another, and so may need more than it names.
+  claim before Bench.remove_release(_, _) {
+    last Bench.links(_) returned links
+      and every link in links { Bench.is_indirect(id: link) returned false }
+  }
+
   // It takes nothing that an unfinished update could use without a catalog, or is heading for.
   claim before Bench.remove_release(_, id) {
     last Bench.journey(_) returned found
@@ -434,7 +440,7 @@ pub fn prune(bench_path: Path) -> Outcome {
   }
 
   bench = Bench.open_to_edit(bench_path)
-  if bench.links().is_empty() { fail BenchError.has_no_links }
+  if bench.direct_links().is_empty() { fail BenchError.has_no_links }
   unfinished = bench.journey()
 
   var count = 0, has_failed = false

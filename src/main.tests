@@ -2186,7 +2186,7 @@ test "prune names what it can't remove or list, and the others still go" {
   with_old_releases(() => {
     (mode, message) = each(
       (0o555, "can't remove camera=1: \"bench/releases/camera/1\""),
-      (0, "can't list the releases of camera: \"bench/releases/camera\""),
+      (0o111, "can't list the releases of camera: \"bench/releases/camera\""),
     )
     file_details.chmod("bench/releases/camera", mode)
     stderr = "halfway: {message}: access is denied\n"
@@ -2267,33 +2267,43 @@ test "wherever an update was cut short, it can be resumed or rolled back after a
   })
 }
 
-test "prune keeps the release that a link ends in, by whatever name" {
+const indirect_radar = CommandResult {
+  exit_code: 1,
+  stderr: "halfway: current/radar reaches its release through another symbolic link\n",
+}
+
+test "prune removes nothing if a link goes by another name, wherever that leads" {
   with_old_releases(() => {
     bench = io.Folder.open_to_edit("bench")
     write_file("bench/releases/radar/10/bin/program", "radar=10")
-    (to, kept) = each(
-      ("1", "radar=1"),
-      ("10", "radar=10"),
-      ("../camera/1/bin", "camera=1"),
-      ("latest", "radar=latest"),
-      ("gone", "radar=latest"),
-    )
+    file_details.make_symlink_below(bench, "releases/radar/1/next", "../2")
+    to = each("1", "10", "../camera/1/bin", "latest", "gone", "1/next")
     file_details.make_symlink_below(bench, "releases/radar/latest", to)
     link_by_hand("radar", "../releases/radar/latest")
-    expect prune().exit_code == 0
-    expect Set.of(lineup(staged())) == Set.of(lineup("camera=2 planning=2 radar=latest {kept}"))
+    before = bench_files()
+    expect prune() == indirect_radar and bench_files() == before
   })
 }
 
-test "prune keeps a linked release whose component's folder has been moved" {
+test "prune removes nothing if a linked release's component's folder has been moved" {
   with_old_releases(() => {
     bench = io.Folder.open_to_edit("bench")
-    (moved, removes_old) = each(("releases/sensor", true), ("elsewhere", false))
+    moved = each("releases/sensor", "elsewhere")
     bench.rename("releases/radar", moved)
     file_details.make_symlink_below(bench, "releases/radar", "../{moved}")
-    expect prune().exit_code == 0
-    expect bench.read_text("{moved}/2/bin/program") == "radar=2"
-    expect bench.exists("{moved}/1") == not removes_old
+    before = bench_files()
+    expect prune() == indirect_radar and bench_files() == before
+  })
+}
+
+test "prune removes nothing if it may not look where a link leads" {
+  with_old_releases(() => {
+    before = bench_files()
+    file_details.chmod("bench/releases/radar", 0)
+    result = prune()
+    expect result.exit_code == 1 and result.stdout == "" and result.stderr.contains("radar")
+    file_details.chmod("bench/releases/radar", 0o755)
+    expect bench_files() == before
   })
 }
 
@@ -2348,7 +2358,7 @@ test "wherever a link's way has another symbolic link, prune names it and remove
     )
     bench.make_folders("old/1")
     bench.rename(path, moved)
-    file_details.make_symlink_below(bench, path, "{up}{to}")
+    file_details.make_symlink_below(io.Folder.open_to_edit("."), "bench/{path}", "{up}{to}")
 
     before = bench_files()
     result = prune()
