@@ -2368,3 +2368,16 @@ test "wherever a link's way has another symbolic link, prune names it and remove
     }
   })
 }
+
+test "the catalog's copy doesn't stand in beside a link that nothing is known about" {
+  with_bench(() => {
+    publish(["planning=1 <objects:1 <tracks:2"])
+    io.remove_tree("catalog/radar/1")
+    for path in ["planning/1", "radar/1"] { remove_file("bench/releases/{path}/seal.json") }
+    before = bench_files()
+    result = halfway("update radar=2")
+    expect result.exit_code == 3 and bench_files() == before
+    expect result.stdout
+      == "no safe sequence leads to camera=1 planning=1 radar=2\n  planning=1 isn't available\n"
+  })
+}
