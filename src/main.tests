@@ -2381,3 +2381,36 @@ test "the catalog's copy doesn't stand in beside a link that nothing is known ab
       == "no safe sequence leads to camera=1 planning=1 radar=2\n  planning=1 isn't available\n"
   })
 }
+
+test "whatever is lost of another link, a replaced program fits what's left under the links" {
+  with_bench(() => {
+    version = each(1, 2)
+    publish(["planning=1 <objects:1 <tracks:{version}", "radar=1.1 >tracks:1"])
+    write_file("catalog/planning/1/bin/program", "stranger")
+    expect run_command("seal catalog/planning/1").exit_code == 0
+    remove_file("bench/releases/planning/1/seal.json")
+
+    (on_bench, in_catalog) = (each("", "seal.json", "release.json"), each("", "1", "1/bin"))
+    if on_bench != "" { remove_file("bench/releases/radar/1/{on_bench}") }
+    is_resealed = each(false, true)
+    if is_resealed { publish(["radar=1 >tracks:2"]) }
+    if in_catalog != "" {
+      io.remove_tree(system.any_path("catalog/radar/{in_catalog}"))
+    }
+
+    // Radar's messages are known by its own seal, or by the whole copy that takes its place.
+    radar_version = match on_bench {
+      "" => 1
+      "release.json" => if is_resealed or in_catalog == "1" { 0 } else { 1 }
+      else => if in_catalog != "" { 0 } else if is_resealed { 2 } else { 1 }
+    }
+
+    before = bench_files()
+    code = halfway("update radar={if version == 1 { "1.1" } else { "2" }}").exit_code
+    if version == radar_version {
+      expect code == 0 and linked().contains("stranger")
+    } else {
+      expect code == 3 and bench_files() == before
+    }
+  })
+}

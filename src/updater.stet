@@ -33,6 +33,15 @@ pub fn Updater.new(take bench: Bench, take catalog: Catalog, take journey: Journ
     last Bench.hook returned hook and result.has_hook == (hook is not none)
   }
 
+  // The catalog's copy only stands in for a linked release if all the links then work together.
+  claim if succeeds {
+    last Bench.links(_) returned links and every release in links {
+      if Bench.identify(id: release) returned :unknown and result.catalog.choices.has(release) {
+        is_safe(result.catalog.choices, links)
+      }
+    }
+  }
+
   // If either of these can't be read, the run stops before it flips anything.
   _ = bench.verdicts()
   has_hook = bench.hook() is not none
