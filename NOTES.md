@@ -26,6 +26,8 @@ None.
 12. `prune` never changes a link or a linked release, or leaves a working link broken, even if it's
     killed. Running it again finishes the job.
 13. `prune` never follows a symbolic link to remove something elsewhere.
+14. Replacing a linked release never puts a program under a link unless it's known to fit the other
+    links. If several have lost their seals, the catalog's copies are judged together.
 
 ## Other rules
 - If the links are incompatible, or a linked release is damaged and the catalog can't replace it, no
@@ -78,7 +80,7 @@ None.
 - If one of those last three kinds is resealed in the catalog under the same name, the bench's copy
   is kept, with a warning, even if it's damaged. Any other staged copy is replaced.
 - If the bench's copy has lost its seal, the catalog's may be another program. So it's owed a
-  self-test, and is only put under a link if the links are compatible with it.
+  self-test. An incomplete copy in the catalog says nothing about what such a link speaks.
 - A damaged copy that a route needs is replaced from the catalog, even while it's linked. That
   needs a file system that can exchange two names (NFS can't).
 - A kill during a repair may leave a spare copy of the catalog's release in `BENCH/replaced`.

@@ -79,6 +79,12 @@ contents and modes. Those are the files, folders and links that the seal doesn't
 sealed entry is in the way. If the bench's seal is lost or differs, the new copy has only the sealed
 files, and the program starts without its own until you move them back.
 
+If a linked release's seal is lost, the catalog's copy only **stands in** for it if that's known to
+be compatible with every other link. Otherwise the release isn't available. If several have lost
+their seals, the catalog needs a complete copy of each, and those are judged together. Nothing says
+whether they fit the programs that they replace, so the links and the running programs may be
+incompatible until the last has been replaced and restarted.
+
 ## Restarts
 
 A bench may have a **hook**, a shell command line that restarts one program. `update`, `resume` and
@@ -191,7 +197,9 @@ with exit code 1, and no proof says that errors are rare. REVIEWS.md lists the k
 **Proved:**
 - **Routes.** A route begins at the links, and ends at the target or at home. Each flip changes one
   component. The linked releases' manifests are compatible after `init` and after every flip, even
-  a flip back or one on the way home. A repair isn't a flip, and is only tested.
+  a flip back or one on the way home.
+- **Stand-ins.** A run only counts the catalog's copy as a linked release that it found unsealed if the
+  manifests of all the links are then known and compatible. The repair itself is only tested.
 - **No route is missed.** "No safe sequence" means that there's none through the complete releases
   that it found. Going onward, it also leaves out those that have failed, and uses no bridge if none
   is needed. Finding the releases in the catalog and on the bench is only tested.

@@ -50,6 +50,10 @@ pub fn Updater.new(take bench: Bench, take catalog: Catalog, take journey: Journ
   // With no seal on the bench, the catalog's release stands in, though it may be another program.
   var stand_ins = List<ReleaseId>()
   for id in Set.of(links + journey.home).union(journey.staged) {
+    invariant every release in links {
+      if Bench.identify(id: release) returned :unknown { stand_ins.has(release) }
+    }
+
     identity = catalog.releases.get(id).map(offered => bench.identify(id, offered))
     if identity == :unknown { stand_ins.push(id) }
     if identity == :different {
@@ -65,15 +69,36 @@ pub fn Updater.new(take bench: Bench, take catalog: Catalog, take journey: Journ
   }
 
   // Putting one under a link is like a flip, so it has to fit, and is owed a self-test.
-  found = conflicts(catalog.choices, links)
-  if found.first_where(conflict => conflict is not :unavailable(_)) is some(misfit) {
-    for id in stand_ins.filter(id => links.has(id)) {
-      catalog.leave_out(id, "its seal is lost, and with the catalog's copy, {misfit}")
+  leave_out_misfits(edit catalog, links, stand_ins.filter(id => links.has(id)))
+  tested = journey.tested.filter(id => not stand_ins.has(id))
+  Updater { bench, has_hook, catalog, journey: Journey { ..journey, tested } }
+}
+
+// Leaves out the stand-ins, unless the links are known to be compatible with all of them in place.
+fn leave_out_misfits(edit catalog: Catalog, links: Lineup, stand_ins: [ReleaseId]) {
+  claim if succeeds {
+    is_safe(catalog.choices, links) or every id in stand_ins { not catalog.choices.has(id) }
+  }
+
+  // An incomplete copy will never be put in place, so the others can't be judged by it.
+  if stand_ins.size > 1 {
+    for id in stand_ins {
+      defect = catalog.defect_of(id) else continue
+      catalog.leave_out(id, "its seal is lost, and in the catalog, {defect}")
     }
   }
 
-  tested = journey.tested.filter(id => not stand_ins.has(id))
-  Updater { bench, has_hook, catalog, journey: Journey { ..journey, tested } }
+  doubt = match conflicts(catalog.choices, links).first() {
+    none => return
+    some(:unavailable(other)) => "there's no telling whether the catalog's copy fits {other}"
+    some(misfit) => "with the catalog's copy, {misfit}"
+  }
+
+  for at, id in stand_ins {
+    invariant every other in stand_ins[..at] { not catalog.choices.has(other) }
+
+    if catalog.choices.has(id) { catalog.leave_out(id, "its seal is lost, and {doubt}") }
+  }
 }
 
 // The releases that rule out a route by being on it: going onward, those that have failed.
