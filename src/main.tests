@@ -2414,3 +2414,28 @@ test "whatever is lost of another link, a replaced program fits what's left unde
     }
   })
 }
+
+test "a linked release that's repaired is restarted before any flip" {
+  with_hook(() => {
+    write_file("bench/releases/radar/1/bin/program", "damaged")
+    result = halfway("update planning=bridge")
+    expect result.stdout.contains("staged radar=1\nrestarted radar=1\n")
+    expect result.exit_code == 0 and restarts() == "radar=1 planning=bridge"
+  })
+}
+
+test "a stand-in is restarted before the flip that relies on it" {
+  with_hook(() => {
+    publish(["planning=1 <objects:1 <tracks:1,2"])
+    remove_file("bench/releases/planning/1/seal.json")
+    expect halfway("update radar=2").exit_code == 0 and restarts() == "planning=1 radar=2"
+  })
+}
+
+test "with no hook, a warning says to restart a linked release that's repaired" {
+  with_bench(() => {
+    write_file("bench/releases/radar/1/bin/program", "damaged")
+    result = halfway("update planning=bridge")
+    expect result.exit_code == 0 and result.stderr.contains("restart radar")
+  })
+}
