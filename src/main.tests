@@ -1899,6 +1899,12 @@ fn observe(output: Str, edit running: Running) {
       edit releases = running.get(id.component) else panic("not a component")
       if words[0] == "restarted" { releases = Set() } else { releases.add("the old program") }
       releases.add("{id}")
+    } else if words[0] is "staged" | "restored" {
+      component = samples.id(words[1]).component
+      edit releases = running.get(component) else panic("not a component")
+      if not releases.has(words[1]) { continue }
+      expect unsure.all(other => other == component)
+      releases.add("the old program")
     } else if line.contains(" failed to restart") {
       expect unsure == [samples.id(words[0]).component]
     } else if line.contains("ed its self-test") {
@@ -1926,7 +1932,14 @@ test "in any history, nothing else happens while a restart is owed, and the benc
       "rollback",
     ]
     var rng = random.new(u64(each(0..24))), running = running_at_home()
+    has_damage = each(false, true)
     for step in 0..10 {
+      for id in lineup(linked()) {
+        if not has_damage or rng.below(4) > 0 { continue }
+        file = if rng.below(2) == 0 { "release.json" } else { "seal.json" }
+        write_file("bench/releases/{id.component}/{id.name}/{file}", `{}`)
+      }
+
       set_flaky_hook(
         "flaky-{step}",
         List.filled_by(6, _ => [works, works, works, breaks, hangs][rng.below(5)]),
@@ -1952,6 +1965,7 @@ test "in any history, nothing else happens while a restart is owed, and the benc
     expect hook("restart").exit_code == 0
     recovery = halfway("resume")
     observe(recovery.stdout, edit running)
+    if has_damage { observe(halfway("update {linked()}").stdout, edit running) }
     expect recovery.exit_code is 0 | 4 and status().exit_code == 0
     for id in lineup(linked()) { expect running[id.component] == Set.of(["{id}"]) }
   })
@@ -2437,5 +2451,112 @@ test "with no hook, a warning says to restart a linked release that's repaired" 
     write_file("bench/releases/radar/1/bin/program", "damaged")
     result = halfway("update planning=bridge")
     expect result.exit_code == 0 and result.stderr.contains("restart radar")
+  })
+}
+
+// Returns a command that will find camera=1 and radar=1 linked, and will replace any that's
+// damaged.
+fn each_repairing_command() -> Text {
+  (command, is_unfinished) = each(
+    ("update planning=bridge", false),
+    ("update {target}", true),
+    ("resume", true),
+    ("rollback", true),
+    ("resume", false),
+  )
+  if is_unfinished {
+    set_self_test("planning=bridge", hangs)
+    kill_during_test("update {target}")
+    set_self_test("planning=bridge", works)
+  } else if command == "resume" {
+    write_file("bench/self-tests.json", `{"failed": ["planning=1"], "owed": []}`)
+  }
+
+  command
+}
+
+test "whichever command replaces linked releases, it does nothing else until each has restarted" {
+  with_hook(() => {
+    command = each_repairing_command()
+    for path in ["camera/1", "radar/1"] { remove_file("bench/releases/{path}/bin/program") }
+    earlier = restarts()
+    first_restarts = each([works, works], [breaks, works], [works, breaks], [works, hangs])
+    queue_restarts(first_restarts)
+
+    var running = running_at_home()
+    was_unfinished = is_unfinished()
+    if was_unfinished { running["planning"] = Set.of(["planning=bridge"]) }
+    var result = halfway("{command} --test-timeout 5s")
+    observe(result.stdout, edit running)
+    if first_restarts != [works, works] {
+      failed = if first_restarts[0] == breaks { "camera=1" } else { "radar=1" }
+      expect result.exit_code == 5 and flips_in(result) == ""
+      expect is_unfinished() == (was_unfinished or command != "resume")
+      report = status()
+      expect report.exit_code == 5 and report.stdout.contains("  {failed} is owed its restart\n")
+      result = halfway(command)
+      observe(result.stdout, edit running)
+    }
+
+    expect result.exit_code == 0 and unsure_components(running) == []
+    expect restarts()[earlier.size..].contains("camera=1 radar=1") and status().exit_code == 0
+  })
+}
+
+test "whichever command restores what a self-test damaged, it restarts that before anything else" {
+  with_hook(() => {
+    command = each_repairing_command()
+    is_retest = command == "resume" and not is_unfinished()
+    tested = if is_retest or command == "rollback" { "planning=1" } else { "planning=bridge" }
+    if command == "rollback" {
+      write_file("bench/self-tests.json", `{"failed": ["planning=1"], "owed": []}`)
+    }
+
+    set_self_test(tested, Script { steps: [:sleep(20s)] })
+    run = start_command("{command} -b bench -c catalog")
+    expect run.wait_for_exit(10s) is none
+    for path in ["camera/1", "radar/1"] { remove_file("bench/releases/{path}/bin/program") }
+    verdict = "{tested} failed its self-test: it left camera=1 incomplete: bin/program is missing"
+    if each(false, true) {
+      expect run.wait_for_exit(1m) == if tested == "planning=1" { 5 } else { 4 }
+      expect run.stdout().contains(
+        "restored camera=1\nrestarted camera=1\nrestored radar=1\nrestarted radar=1\n{verdict}\n"
+      )
+      return
+    }
+
+    queue_restarts([breaks])
+    expect run.wait_for_exit(1m) == 5
+    expect run.stdout()
+      .ends_with("restored camera=1\ncamera=1 failed to restart: it exited with 7\n{verdict}\n")
+    expect status().stdout.contains("  camera=1 is owed its restart\n  {tested} failed its self-")
+
+    // The failed self-test still counts.
+    recovery = halfway("resume")
+    verb = if is_retest { "restored" } else { "staged" }
+    expect recovery.stdout.contains("restarted camera=1\n{verb} radar=1\nrestarted radar=1\n")
+    expect recovery.exit_code == if is_retest { 0 } else { 4 }
+    expect linked() == home and status().exit_code == 0
+  })
+}
+
+test "whatever fails, a linked release that has been replaced is restarted or owed its restart" {
+  set_time_limit(120s)
+  with_bench(() => {
+    set_restart(works)
+    expect hook("restart").exit_code == 0
+    command = each("update radar=1", "resume")
+    write_file("bench/self-tests.json", `{"failed": ["planning=1"], "owed": []}`)
+    write_file("bench/releases/radar/1/bin/program", "damaged")
+    io.sync_tree("bench")
+    result = simulate(() => halfway(command))
+    power_loss()
+    is_owed = status().stdout.contains("  radar=1 is owed its restart\n")
+    if linked() == home { expect is_owed or restarts().contains("radar=1") }
+    if result.exit_code == 0 { expect linked() == home and not is_owed }
+
+    earlier = restarts()
+    expect halfway(command).exit_code == 0 and linked() == home and status().exit_code == 0
+    if is_owed { expect restarts() != earlier }
   })
 }
