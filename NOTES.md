@@ -16,9 +16,10 @@ None.
    latest self-test has failed or is unfinished, whichever run that was in, and whenever a kill
    came.
 8. A repair from the same seal never leaves a program without its own files, even if it's killed.
-9. With a hook, a component is owed a restart from its flip until the hook succeeds, even across
-   kills and power cuts. Meanwhile no other is flipped or restarted and no self-test runs, so the
-   running programs stay as compatible as the links.
+9. With a hook, a component is owed a restart from its flip, or from when any command but `init`
+   replaces its linked release, until the hook succeeds, even across kills and power cuts. Meanwhile
+   no other is flipped or restarted and no self-test runs, so the running programs stay as
+   compatible as the links.
 10. `init`, `update`, `resume`, `rollback` and `status` never exit with 0 while a restart is owed.
 11. Programs that a finished hook leaves running outlive the updater, and neither delay it nor keep
     the bench in use. A hook that times out, or whose updater is killed, is ended with all that it
@@ -45,6 +46,17 @@ None.
 - An owed restart stays owed if its link is changed by hand. It's then for the release that's
   linked, and has no flip back.
 - When an owed restart is skipped, the owed self-tests wait until after that flip and its restart.
+- Each linked release is restarted before the next is replaced. So if that restart fails, the others
+  stay damaged until the next run, and the rest of the route may not be staged.
+- A repair waits while another component is owed a restart, and that restart isn't skipped. If it
+  fails, a first flip of that component still goes ahead, unless the damaged release has lost its
+  seal.
+- A repair that's killed or fails at its last step may leave a restart owed, though it replaced
+  nothing.
+- If a release is restored after a self-test and then fails to restart, the self-test has still
+  failed, and rules its own release out.
+- If `BENCH/owed-restart` doesn't name a linked component, the commands that need it exit with 1
+  before any flip. `hook --clear` removes it.
 - If a restart fails and no flip may return, its release stays linked and isn't ruled out, so that
   `resume` can finish the update once the hook works.
 - A `resume` that finds no route at all doesn't do an owed restart, and exits with 5.

@@ -79,6 +79,11 @@ contents and modes. Those are the files, folders and links that the seal doesn't
 sealed entry is in the way. If the bench's seal is lost or differs, the new copy has only the sealed
 files, and the program starts without its own until you move them back.
 
+A program that's running when its linked release is replaced has to be **restarted**. A hook does
+that at once, and without one a warning tells you to. Until then, a program that works in its
+release's folder is still in the old copy, so **the files that it saves go to `BENCH/replaced`.**
+Move back any that you want before you clear that.
+
 If a linked release's seal is lost, the catalog's copy only **stands in** for it if that's known to
 be compatible with every other link. Otherwise the release isn't available. If several have lost
 their seals, the catalog needs a complete copy of each, and those are judged together. Nothing says
@@ -127,6 +132,11 @@ If the restart for an onward flip fails, the link flips back to the release that
 restarted and owed its self-test again. The failed release is ruled out as by a failed self-test. If
 a restart fails after a flip back or on the way home, or no flip may return, the run stops with exit
 code 5 and the restart stays owed. Mend the cause or replace the hook, and then `resume`.
+
+A component is also owed a restart when any command but `init` replaces its linked release, as in a
+repair. The `restarted` line follows its `staged` or `restored` line, and several are replaced and
+restarted one at a time. If that restart fails, nothing flips back or is ruled out, it stays owed,
+and the exit code is 5. Give `resume` the catalog then, as there may be more to stage.
 
 ## Clearing old releases
 
@@ -274,6 +284,6 @@ tested.
 aren't known of. A self-test runs with the updater's rights. A linked release that it damages is
 incomplete until the test ends, or after a kill until the next run. If the catalog has no copy of
 what it damaged, that link can stay incomplete, or the bench be left halfway, with exit code 5. If a
-running program makes or replaces a file in the moments between a repair's listing of its files and
-the swap, that version is only in `BENCH/replaced`. `prune` doesn't see that an old release is still
+running program makes or replaces a file between a repair's listing of its files and its restart,
+that version may only be in `BENCH/replaced`. `prune` doesn't see that an old release is still
 in use through a program's own symbolic link.

@@ -17,9 +17,11 @@ import ./verdicts { Verdict, Verdicts }
 
 // Everything is built here and then renamed into place, so a kill leaves nothing else half made.
 const scratch = ".halfway-scratch"
+const draft = "{scratch}/release"
 
 const hook_name = "restart-hook"
 const journey_name = "unfinished-update.json"
+const restart_name = "owed-restart"
 const verdicts_name = "self-tests.json"
 
 // Long enough for a status to finish, or for a killed run to be cleaned up.
@@ -38,6 +40,7 @@ pub type BenchError =
   | hook_removed
   | bad_journey(reason: Text)
   | bad_verdicts(reason: Text)
+  | bad_restart
   | links_changed
   | other_components
   | damaged(ReleaseId, Defect)
@@ -53,6 +56,7 @@ pub BenchError is Shown {
       :hook_removed => "something else removed the hook during the update"
       :bad_journey(reason) => "{journey_name} can't be used: {reason}"
       :bad_verdicts(reason) => "{verdicts_name} can't be used: {reason}"
+      :bad_restart => "{restart_name} doesn't name a linked component"
       :links_changed => "something else changed the links during the update"
       :other_components => "the links aren't for the same components as the update"
       :damaged(id, defect) => "{id} was damaged after it was staged: {defect}"
@@ -63,6 +67,10 @@ pub BenchError is Shown {
     }
   }
 }
+
+// A program whose linked release was replaced has failed to restart. There's nothing to flip back
+// to, so this ends the run, with the restart still owed.
+pub data RestartFailed {}
 
 fn Bench.locked(path: Path, take folder: io.Folder, shared: Bool) -> Bench {
   lock = folder.lock(lock_wait, shared) catch io.Error { reason: :busy, .. } {
@@ -154,7 +162,22 @@ pub fn Bench.hook(self) -> Hook? {
 
 pub fn Bench.save_hook(self, hook: Hook) { @folder.save(hook_name, hook) }
 
-pub fn Bench.clear_hook(self) { @folder.remove(hook_name) }
+pub fn Bench.clear_hook(self) {
+  @folder.remove(hook_name)
+  @folder.remove(restart_name)
+}
+
+// The link that's owed a restart because its release was replaced. This isn't kept in the journey,
+// as there may be no unfinished update.
+pub fn Bench.replaced_link(self) -> ReleaseId? {
+  if not @has_hook() { return none }
+  component = @folder.read_text(restart_name) catch io.Error { reason: :missing, .. } {
+    return none
+  }
+
+  id = @links().first_where(id => id.component == component) else fail BenchError.bad_restart
+  id
+}
 
 pub fn Bench.journey(self) -> Journey? {
   bytes = @folder.read(journey_name) catch io.Error { reason: :missing, .. } { return none }
@@ -265,14 +288,39 @@ pub fn Bench.remove_release(self, id: ReleaseId) {
   @remove_tree(path)
 }
 
-// Gives the bench a complete and durable copy of the release. Returns false if it had one.
+// Gives the bench a complete and durable copy of a release, and restarts nothing. Returns false if
+// it had one.
 pub fn Bench.stage(self, catalog: Catalog, id: ReleaseId) -> Bool {
-  (draft, path) = ("{scratch}/release", staged_path(id))
+  own = @draft_copy(catalog, id) else return false
+  @place_copy(id, own)
+  true
+}
+
+// Stages a linked release whose program may be running. If that replaces the bench's copy, it
+// prints `verb` and restarts the program, which would otherwise go on in the old one.
+pub fn Bench.repair(self, catalog: Catalog, id: ReleaseId, verb: Str, timeout: Duration) {
+  own = @draft_copy(catalog, id) else return
+  has_hook = @has_hook()
+  if has_hook {
+    @folder.save(restart_name, id.component)
+  } else {
+    io.print_error("halfway: replacing the linked {id}, so restart {id.component} afterward")
+  }
+
+  @place_copy(id, own)
+  Console.print("{verb} {id}")
+  if has_hook and not @restarts(id, timeout) { fail RestartFailed {} }
+}
+
+// Makes a copy in the scratch folder, and returns the names of the program's own entries in it.
+// Returns none if the bench's copy is complete.
+fn Bench.draft_copy(self, catalog: Catalog, id: ReleaseId) -> List<Text>? {
+  release = catalog.releases[id]
   @make_folders_above(id, "releases")
-  if @defect_of(id, catalog.releases[id]) is none {
-    @folder.sync_tree(path)
+  if @defect_of(id, release) is none {
+    @folder.sync_tree(staged_path(id))
     @folder.sync("releases/{id.component}")
-    return false
+    return none
   }
 
   @clear_scratch()
@@ -283,28 +331,24 @@ pub fn Bench.stage(self, catalog: Catalog, id: ReleaseId) -> Bool {
   }
 
   @folder.sync_tree(draft)
-  catalog.releases[id].verify(@folder, draft)
-  if @folder.exists(path) {
-    @replace_copy(id, catalog.releases[id], draft)
-  } else {
-    @folder.rename_new(draft, path)
+  release.verify(@folder, draft)
+  @carry_own_files(id, release) catch e {
+    @clear_scratch()
+    fail e
   }
+}
 
+fn Bench.place_copy(self, id: ReleaseId, own: [Text]) {
+  if @has_copy(id) { @replace_copy(id, own) } else { @folder.rename_new(draft, staged_path(id)) }
   @clear_scratch()
-  true
 }
 
 // The old copy is kept, as it may hold someone's edits. It may also be linked, so the two change
 // places in one step, when both have the program's own files.
-fn Bench.replace_copy(self, id: ReleaseId, release: Release, draft: Str) {
+fn Bench.replace_copy(self, id: ReleaseId, own: [Text]) {
   // A copy that's replaced never ends up in the scratch folder, where it would be removed.
   claim before io.Folder.swap(_, from, to, _) {
     not from.starts_with(scratch) and not to.starts_with(scratch)
-  }
-
-  own = @carry_own_files(id, release, draft) catch e {
-    @clear_scratch()
-    fail e
   }
 
   @make_folders_above(id, "replaced")
@@ -325,7 +369,7 @@ fn Bench.replace_copy(self, id: ReleaseId, release: Release, draft: Str) {
 }
 
 // Gives the draft what a program has put in the bench's copy, and returns those entries' names.
-fn Bench.carry_own_files(self, id: ReleaseId, release: Release, draft: Str) -> List<Text> {
+fn Bench.carry_own_files(self, id: ReleaseId, release: Release) -> List<Text> {
   // Under a lost or different seal, there's no telling which files are the program's own.
   if @identify(id, release) is not :same { return [] }
   own = release.own_entries(@folder, staged_path(id))
@@ -355,6 +399,7 @@ pub fn Bench.link_all(self, catalog: Catalog, lineup: Lineup) {
   @folder.make_folders(scratch)
   for id in lineup { @draft_link(catalog.releases[id], id) }
   @folder.remove(journey_name)  // Any that's here was for links that have since been removed.
+  @folder.remove(restart_name)
   testable = lineup.filter(id => catalog.releases[id].manifest.self_test is not none)
   @save_verdicts(Verdicts { owed: Set.of(testable) })
   @folder.rename_new(scratch, "current")
@@ -406,7 +451,10 @@ pub fn Bench.restarts(self, id: ReleaseId, timeout: Duration) -> Bool {
   hook = @hook() else fail BenchError.hook_removed
   failure = hooks.run(@path, hook, id, timeout)
   match failure {
-    none => Console.print("restarted {id}")
+    none => {
+      Console.print("restarted {id}")
+      @folder.remove(restart_name)
+    }
     some(reason) => Console.print("{id} failed to restart: {reason}")
   }
 
@@ -421,6 +469,7 @@ pub fn Bench.passes_self_test(
   links: Lineup,
   id: ReleaseId,
   timeout: Duration,
+  are_links_in_use: Bool,
 ) -> Bool {
   // It passes only if its own program did, and the links' releases were then found complete.
   claim if succeeds and result and catalog.releases[id].manifest.self_test is some(program) {
@@ -459,12 +508,20 @@ pub fn Bench.passes_self_test(
   var failure = self_tests.run(@path, "{staged_path(id)}/{program}", timeout)
 
   // A self-test can write anywhere in the bench, so it may have damaged any of the links' releases.
+  var is_restart_owed = false
   for linked in links {
     if not catalog.choices.has(linked) { continue }  // It was damaged already.
     defect = @defect_of(linked, catalog.releases[linked]) else continue
     failure = failure else "it left {linked} incomplete: {defect}"
-    if catalog.defect_of(linked) is none and @stage(catalog, linked) {
-      Console.print("restored {linked}")
+    if catalog.defect_of(linked) is not none { continue }
+    if not are_links_in_use {
+      if @stage(catalog, linked) { Console.print("restored {linked}") }
+      continue
+    }
+
+    @repair(catalog, linked, "restored", timeout) catch RestartFailed(_) {
+      is_restart_owed = true
+      break
     }
   }
 
@@ -474,6 +531,7 @@ pub fn Bench.passes_self_test(
   }
 
   @remember(id, if failure is none { :passed } else { :failed })
+  if is_restart_owed { fail RestartFailed {} }
   failure is none
 }
 

@@ -94,7 +94,9 @@ pub fn init(
       every release in lineup[..at] { last Bench.passes_self_test(id: release) returned true }
     }
 
-    if not bench.passes_self_test(catalog, lineup, id, test_timeout) { have_passed = false }
+    if not bench.passes_self_test(catalog, lineup, id, test_timeout, are_links_in_use: false) {
+      have_passed = false
+    }
   }
 
   bench.check_links(lineup)
@@ -231,7 +233,7 @@ pub fn resume(bench_path: Path, catalog_path: Path?, test_timeout: Duration) -> 
   journey = bench.journey() else {
     links = bench.links()
     Console.print("no update is unfinished, and the links are {describe(links)}")
-    if links.all(id => bench.verdict(id) is :passed) {
+    if bench.replaced_link() is none and links.all(id => bench.verdict(id) is :passed) {
       warn_unless_it_opens(catalog_path)
       return :done
     }
@@ -357,7 +359,8 @@ pub fn status(bench_path: Path) -> Outcome {
 
   for conflict in conflicts(choices, links) { problems.push("{conflict}") }
   unfinished = bench.journey()
-  if unfinished?.owed_restart is some(owed) { problems.push("{owed.release} is owed its restart") }
+  owed = unfinished?.owed_restart?.release else bench.replaced_link()
+  if owed is some(id) { problems.push("{id} is owed its restart") }
   for at, id in links {
     invariant if problems.is_empty() {
       every release in links[..at] { Bench.verdict(id: release) returned :passed }

@@ -79,9 +79,14 @@ claim never uses benches.Bench.remember except [
 claim never uses benches.Bench.save_verdicts except [benches.Bench.remember, benches.Bench.link_all]
 claim never uses self_tests.run except [benches.Bench.passes_self_test]
 
-// The hook only runs as a restart, on a route that's being followed.
+// The hook only runs as a restart, on a route that's being followed or after a repair.
 claim never uses hooks.run except [benches.Bench.restarts]
-claim never uses benches.Bench.restarts except [updater.Updater.follow]
+
+claim never uses benches.Bench.restarts except [
+  updater.Updater.follow,
+  updater.Updater.retest,
+  benches.Bench.repair,
+]
 
 // The only trees that are ever removed are the scratch folder and, by prune alone, a release.
 claim never uses io.Folder.remove_tree except [benches.Bench.remove_tree]
@@ -131,6 +136,7 @@ fn main() -> u8 {
 
   command = cli.read<Command>("halfway") catch e { return cli.report(e) }
   outcome = run(command) catch e {
+    if e is benches.RestartFailed(_) { return Outcome.needs_attention.exit_code }
     io.print_error("halfway: {e}")
     return 1
   }

@@ -824,8 +824,10 @@ test "a repair doesn't destroy a file that a program keeps in its release" {
     write_file("bench/releases/camera/1/bin/program", "edited")
     result = halfway("update planning=bridge")
     expect result.exit_code == 0 and linked() == "camera=1 planning=bridge radar=1"
-    expect result.stderr
-      == "halfway: the bench's earlier copy of camera=1 is now in replaced/camera/1/copy-1\n"
+    expect result.stderr.lines() == [
+      "halfway: replacing the linked camera=1, so restart camera afterward",
+      "halfway: the bench's earlier copy of camera=1 is now in replaced/camera/1/copy-1",
+    ]
     expect read_file("bench/replaced/camera/1/copy-1/calibration") == "a day's work"
   })
 }
@@ -1626,14 +1628,12 @@ test "each flip is followed by its restart, and then its self-test" {
   })
 }
 
-test "init, plan, repairs and blocked commands restart nothing" {
+test "init, plan and blocked commands restart nothing" {
   with_hook(() => {
-    write_file("bench/releases/radar/1/bin/program", "damaged")
-    expect halfway("update radar=1").exit_code == 0 and linked() == home
-
     kill_during_restart(1)
     expect halfway("plan {target}").exit_code == 0 and halfway("update camera=2").exit_code == 3
     io.remove_tree("bench/current")
+    write_file("bench/releases/radar/1/bin/program", "damaged")
     expect halfway("init {home}").exit_code == 0 and halfway("resume").exit_code == 0
     expect restarts() == "planning=bridge camera=2"
     expect status().exit_code == 0 and hook().stdout == "restart hook: restart\n"
@@ -2558,5 +2558,92 @@ test "whatever fails, a linked release that has been replaced is restarted or ow
     earlier = restarts()
     expect halfway(command).exit_code == 0 and linked() == home and status().exit_code == 0
     if is_owed { expect restarts() != earlier }
+  })
+}
+
+test "a repair waits for another component's owed restart, or for the flip that's its cure" {
+  with_hook(() => {
+    kill_during_restart(1)
+    (command, restart, expected) = each(
+      ("resume", works, "camera=2 radar=1 radar=2 planning=2"),
+      ("resume", breaks, "camera=2 camera=1 radar=1 planning=1"),
+      ("rollback", works, "camera=2 radar=1 camera=1 planning=1"),
+      ("rollback", breaks, "camera=2 camera=1 radar=1 planning=1"),
+    )
+    remove_file("bench/releases/radar/1/{each("bin/program", "seal.json")}")
+    queue_restarts([restart])
+    expect halfway(command).exit_code
+      == if (command, restart) == ("resume", breaks) { 4 } else { 0 }
+    expect restarts() == "planning=bridge camera=2 {expected}" and status().exit_code == 0
+  })
+}
+
+test "the cure for a failed restart may come before a repair, but not before a stand-in" {
+  with_hook(() => {
+    publish(["radar=1.1 >tracks:1"])
+    fail_restart_in_resume()
+    (file, code, later) = each(("bin/program", 0, " radar=1.1 planning=1"), ("seal.json", 5, ""))
+    remove_file("bench/releases/planning/1/{file}")
+    queue_restarts([breaks])
+    expect halfway("update radar=1.1").exit_code == code and restarts() == "radar=1 radar=1{later}"
+  })
+}
+
+// Leaves radar=1 owed a restart for its repair, with no update unfinished.
+fn fail_restart_in_resume() {
+  write_file("bench/self-tests.json", `{"failed": ["planning=1"], "owed": []}`)
+  write_file("bench/releases/radar/1/bin/program", "damaged")
+  queue_restarts([breaks])
+  expect halfway("resume").exit_code == 5 and not is_unfinished()
+  remove_file("bench/self-tests.json")
+}
+
+test "a restart that's owed with no update unfinished is done first by the next run" {
+  with_hook(() => {
+    fail_restart_in_resume()
+    expect status()
+      == CommandResult { exit_code: 5, stdout: "linked {home}\n  radar=1 is owed its restart\n" }
+    command = each("resume", "update planning=bridge")
+    queue_restarts([breaks])
+    expect halfway(command).exit_code == 5 and linked() == home
+    expect halfway(command).exit_code == 0 and status().exit_code == 0
+    expect restarts().starts_with("radar=1 radar=1 radar=1")
+  })
+}
+
+test "another release can be the cure for a repaired one that won't restart" {
+  with_hook(() => {
+    publish(["radar=1.1 >tracks:1"])
+    fail_restart_in_resume()
+    expect halfway("update radar=1.1").exit_code == 0 and status().exit_code == 0
+    expect restarts() == "radar=1 radar=1.1"
+  })
+}
+
+test "a repair's restart is forgotten with the hook or the links, and a damaged record is reported" {
+  with_hook(() => {
+    fail_restart_in_resume()
+    if each(false, true) {
+      write_file("bench/owed-restart", "lidar")
+      expect status().exit_code == 1 and halfway(each("resume", "update radar=1")).exit_code == 1
+    }
+
+    if each(false, true) {
+      expect hook("--clear") == no_hook and hook("restart").exit_code == 0
+    } else {
+      io.remove_tree("bench/current")
+      expect halfway("init {home}").exit_code == 0
+    }
+
+    expect status().exit_code == 0 and restarts() == "radar=1"
+  })
+}
+
+test "init owes no restart for a release that it restores" {
+  with_hook(() => {
+    io.remove_tree("bench/current")
+    expect run_with_harmful_test("init {home}", "radar=1", "bench/releases/radar/1/bin/program")
+      == 5
+    expect restarts() == "" and status().stdout == "linked {home}\n  radar=1 failed its self-test\n"
   })
 }

@@ -1,6 +1,6 @@
 // Plans routes for a real bench, and takes the bench along them.
 import io
-import ./benches { Bench, BenchError }
+import ./benches { Bench, BenchError, RestartFailed }
 import ./blockages { Blockage, RuledOut, explains }
 import ./catalogs { Catalog }
 import ./compatibility { Choices, conflicts, is_safe, narrow }
@@ -23,10 +23,15 @@ pub type Updater {
 // Besides the catalog's releases, plans may use the bench's own copies of those that are linked,
 // that were linked at home, or that this update has staged.
 pub fn Updater.new(take bench: Bench, take catalog: Catalog, take journey: Journey) -> Updater {
-  // It may owe more self-tests than the journey did, and is otherwise the same.
+  // It may owe more than the journey did, and is otherwise the same.
+  claim if succeeds { only_owes_more(journey, result.journey) }
   claim if succeeds {
-    identical(result.journey, Journey { ..journey, tested: result.journey.tested })
-      and every id in result.journey.tested { journey.tested.has(id) }
+    if journey.owed_restart is some(owed) {
+      result.journey.owed_restart == owed
+    } else {
+      last Bench.replaced_link returned replaced
+        and result.journey.owed_restart?.release == replaced
+    }
   }
 
   claim if succeeds {
@@ -42,9 +47,10 @@ pub fn Updater.new(take bench: Bench, take catalog: Catalog, take journey: Journ
     }
   }
 
-  // If either of these can't be read, the run stops before it flips anything.
+  // If any of these can't be read, the run stops before it flips anything.
   _ = bench.verdicts()
   has_hook = bench.hook() is not none
+  owed_restart = journey.owed_restart else bench.replaced_link().map(release => Restart { release })
   links = bench.links()
 
   // With no seal on the bench, the catalog's release stands in, though it may be another program.
@@ -71,7 +77,7 @@ pub fn Updater.new(take bench: Bench, take catalog: Catalog, take journey: Journ
   // Putting one under a link is like a flip, so it has to fit, and is owed a self-test.
   leave_out_misfits(edit catalog, links, stand_ins.filter(id => links.has(id)))
   tested = journey.tested.filter(id => not stand_ins.has(id))
-  Updater { bench, has_hook, catalog, journey: Journey { ..journey, tested } }
+  Updater { bench, has_hook, catalog, journey: Journey { ..journey, tested, owed_restart } }
 }
 
 // Leaves out the stand-ins, unless the links are known to be compatible with all of them in place.
@@ -456,7 +462,7 @@ pub fn Updater.follow(edit self, heading: Heading, route: Route, test_timeout: D
   }
 
   claim before Bench.restarts(_, id, _) { owes_only(old self, id.component) }
-  claim before Bench.passes_self_test(_, _, _, _, _) { owes_only(old self, none) }
+  claim before Bench.passes_self_test(_, _, _, _, _, _) { owes_only(old self, none) }
   claim before Bench.end_journey(_, _) { owes_only(old self, none) }
   claim if succeeds and result is not :stopped { owes_only(old self, none) }
   claim if succeeds and result is :stopped | :turned_back { Bench.end_journey never called }
@@ -474,10 +480,7 @@ pub fn Updater.follow(edit self, heading: Heading, route: Route, test_timeout: D
 
   // Everything is staged before the first flip, so that a lost catalog can't strand the bench.
   needed = releases_needed(@catalog.choices, heading, route)
-  for id in needed {
-    if @bench.stage(@catalog, id) { Console.print("staged {id}") }
-  }
-
+  var waiting = @stage_all(needed, route[0], test_timeout)
   @journey.staged.add_all(needed)
   @bench.save_journey(@journey)
   for step, lineup in route {
@@ -514,13 +517,18 @@ pub fn Updater.follow(edit self, heading: Heading, route: Route, test_timeout: D
     }
 
     // Another release may be the cure. The owed self-tests then wait for its restart too.
-    if step == 0 and route.size > 1 and flips_owed(@journey, lineup, route[1]) { continue }
+    is_cure_next = step == 0 and route.size > 1 and flips_owed(@journey, lineup, route[1])
+    if is_cure_next and @are_complete(waiting) { continue }
     if not @restart(test_timeout) {
+      // A repair can wait for the cure as well, unless that flip would rely on a stand-in.
+      if is_cure_next and @have_seals(waiting) { continue }
       prove has_true_verdicts(old @journey, @journey)
       prove last Bench.save_journey(_, saved) returned _ and is_same_update(@journey, saved)
       return @flip_back(lineup, test_timeout)
     }
 
+    for id in waiting { @bench.repair(@catalog, id, "staged", test_timeout) }
+    waiting.clear()
     prove owes_only(old self, none)
     if heading is :onward and not @passes_owed_tests(lineup, test_timeout) { return :turned_back }
   }
@@ -537,6 +545,36 @@ pub fn Updater.follow(edit self, heading: Heading, route: Route, test_timeout: D
   }
 
   if have_passed { :passed } else { :failed_at_end }
+}
+
+// A link's repair ends with a restart, so it has to wait while another component is owed one.
+// Returns those links, and stages the rest.
+fn Updater.stage_all(
+  self,
+  ids: Set<ReleaseId>,
+  links: Lineup,
+  timeout: Duration,
+) -> List<ReleaseId> {
+  var waiting = List<ReleaseId>()
+  for id in ids {
+    if not links.has(id) or @journey.owed_component() == id.component {
+      if @bench.stage(@catalog, id) { Console.print("staged {id}") }
+    } else if @journey.owed_restart is none {
+      @bench.repair(@catalog, id, "staged", timeout)
+    } else {
+      waiting.push(id)
+    }
+  }
+
+  waiting
+}
+
+fn Updater.are_complete(self, ids: [ReleaseId]) -> Bool {
+  ids.all(id => @bench.defect_of(id, @catalog.releases[id]) is none)
+}
+
+fn Updater.have_seals(self, ids: [ReleaseId]) -> Bool {
+  ids.all(id => @bench.identify(id, @catalog.releases[id]) is :same)
 }
 
 // The flip is of a component that the journey owes a restart.
@@ -682,27 +720,43 @@ fn why_no_return(bench: Bench, catalog: Catalog, back: Lineup, left: ReleaseId) 
   reason
 }
 
-// Runs the tests that the bench remembers, when no update is unfinished.
+// Does the restart and runs the tests that the bench remembers, when no update is unfinished.
 pub fn Updater.retest(edit self, links: Lineup, timeout: Duration) -> Bool {
   claim never uses Bench.save_journey
   claim if succeeds and result {
     (last Bench.links(_) returned found and found == links) and every id in links { is_cleared(id) }
   }
 
-  // A test isn't to blame for earlier damage. Only an update puts another program under a link.
-  for id in links {
-    if not @catalog.choices.has(id) { continue }
-    defect = @bench.defect_of(id, @catalog.releases[id]) else continue
-    if @bench.identify(id, @catalog.releases[id]) is :same and @catalog.defect_of(id) is none {
-      if @bench.stage(@catalog, id) { Console.print("restored {id}") }
-    } else {
-      @catalog.leave_out(id, "on the bench, {defect}")
+  if copy @journey.owed_restart is some(Restart { release, .. }) {
+    // A kill may have come before its release was replaced.
+    if @can_restore(release) and @bench.stage(@catalog, release) {
+      Console.print("restored {release}")
     }
+
+    if not @bench.restarts(release, timeout) { return false }
+  }
+
+  // A test isn't to blame for earlier damage.
+  for id in links {
+    if @can_restore(id) { @bench.repair(@catalog, id, "restored", timeout) }
   }
 
   have_passed = @passes_remembered_tests(links, timeout)
   @bench.check_links(links)
   have_passed
+}
+
+// Whether a linked release is damaged, and the catalog has it under the same seal. Only an update
+// puts another program under a link, so any other that's damaged is left out.
+fn Updater.can_restore(edit self, id: ReleaseId) -> Bool {
+  if not @catalog.choices.has(id) { return false }
+  defect = @bench.defect_of(id, @catalog.releases[id]) else return false
+  if @bench.identify(id, @catalog.releases[id]) is :same and @catalog.defect_of(id) is none {
+    return true
+  }
+
+  @catalog.leave_out(id, "on the bench, {defect}")
+  false
 }
 
 // Runs the links' self-tests that failed or were cut short before this update. A failure here stays
@@ -740,7 +794,7 @@ fn Updater.passes_remembered_tests(self, links: Lineup, timeout: Duration) -> Bo
     } else if not @catalog.choices.has(id) {
       Console.print("{id} can't be tested, as it's incomplete")
       have_passed = false
-    } else if not @bench.passes_self_test(@catalog, links, id, timeout) {
+    } else if not @bench.passes_self_test(@catalog, links, id, timeout, are_links_in_use: true) {
       have_passed = false
     }
   }
@@ -780,7 +834,18 @@ fn Updater.passes_owed_tests(edit self, links: Lineup, timeout: Duration) -> Boo
 
     // A linked release that isn't among the choices is damaged, and the next flip replaces it.
     if @journey.tested.has(id) or not @catalog.choices.has(id) { continue }
-    is_pass = @bench.passes_self_test(@catalog, links, id, timeout)
+    is_pass = @bench.passes_self_test(
+      @catalog,
+      links,
+      id,
+      timeout,
+      are_links_in_use: true,
+    ) catch RestartFailed(failure) {
+      @journey.record_test(id, false)  // It had damaged that program's release.
+      @bench.save_journey(@journey)
+      fail failure
+    }
+
     @journey.record_test(id, is_pass)
     @bench.save_journey(@journey)
     if not is_pass { have_passed = false }
