@@ -220,8 +220,8 @@ with exit code 1, and no proof says that errors are rare. REVIEWS.md lists the k
   no program. `plan` and `status` only read.
 - **The way home.** A route of two or more flips only leaves home if it can be retraced from every
   step, through releases that were found complete. They're staged, and recorded along with home,
-  before the first flip. This doesn't cover the single flip that mends a broken bench, or releases
-  that are damaged after the first flip.
+  before the first flip. This doesn't cover the single flip that mends a broken bench, releases that
+  are damaged after the first flip, or a link whose repair is waiting for a restart that has failed.
 - **Recovery.** Recovery plans onward or else home. It only gives up if there's no route home, a
   self-test has failed at the end of a route, or its latest restart has failed. That a failed update
   goes on to recovery at all is only tested.
@@ -245,6 +245,11 @@ with exit code 1, and no proof says that errors are rare. REVIEWS.md lists the k
   `update`, `resume` and `rollback` don't exit with 0 meanwhile, and nor does `status`, as the
   update is unfinished. `init` and `plan` never run the hook. An unfinished update can't get a first
   hook.
+- **Restarts after repairs.** With a hook, a repair writes its record before it replaces the linked
+  copy. No flip, self-test or exit code 0 follows until the hook has exited with 0 for that release.
+  `resume` and `status` don't exit with 0 while they find such a restart owed, and a new route takes
+  it over. That no linked release is replaced in another way is proved for the links that a route
+  begins with and for damage by a self-test, unless that component is owed a restart already.
 - **Pruning.** `prune` runs no program. It removes no release that a link in `BENCH/current` names,
   and none if it found no links, or one that goes through another symbolic link. Nor does it remove
   an unfinished update's home, its target, what it has staged or what it would flip back to. Each
@@ -269,6 +274,8 @@ tested.
   compatible, with a self-test to follow.
 - That an owed restart reads back after kills, power cuts and disk faults, that the running programs
   stay compatible, and that the bench gets to the target or home once the hook works.
+- That a repair's record names its component and lasts until the restart, through simulated kills,
+  power cuts and disk faults, and the warning on a bench with no hook.
 - When a failed restart is flipped back and ruled out, when an owed one is skipped, and that `init`
   and `hook --clear` forget it.
 - What the hook is given, that a finished hook's programs outlive the updater, and that one which is

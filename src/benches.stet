@@ -299,6 +299,16 @@ pub fn Bench.stage(self, catalog: Catalog, id: ReleaseId) -> Bool {
 // Stages a linked release whose program may be running. If that replaces the bench's copy, it
 // prints `verb` and restarts the program, which would otherwise go on in the old one.
 pub fn Bench.repair(self, catalog: Catalog, id: ReleaseId, verb: Str, timeout: Duration) {
+  // With a hook, the restart is on record before the copy is replaced, and done before it returns.
+  claim before Bench.place_copy(_, _, _) {
+    last Bench.has_hook returned false or io.Folder.save(path: restart_name) returned _
+  }
+
+  claim if succeeds {
+    last Bench.has_hook returned false
+      or after Bench.place_copy(_, _, _) returned _ { last Bench.restarts(id: id) returned true }
+  }
+
   own = @draft_copy(catalog, id) else return
   has_hook = @has_hook()
   if has_hook {
@@ -498,6 +508,10 @@ pub fn Bench.passes_self_test(
         or catalog.releases[id].manifest.self_test is none
         or last self_tests.run returned none)
   }
+
+  // What it restores is restarted, unless nothing has started from the links yet.
+  claim if are_links_in_use { Bench.stage never called } else { hooks.run never called }
+  claim if succeeds { Bench.repair never failed }
 
   program = catalog.releases[id].manifest.self_test else {
     @remember(id, :passed)

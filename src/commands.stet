@@ -46,6 +46,7 @@ pub fn init(
     Bench.passes_self_test,
   ]
   claim never uses programs except [Bench.passes_self_test]
+  claim hooks.run never called
   claim if succeeds and result is :blocked {
     Bench.create never called
       and Bench.stage never called
@@ -217,6 +218,12 @@ pub fn resume(bench_path: Path, catalog_path: Path?, test_timeout: Duration) -> 
   }
 
   claim if succeeds and result is :done {
+    last Updater.follow returned :passed
+      or last Updater.retest returned true
+      or last Bench.replaced_link returned none
+  }
+
+  claim if succeeds and result is :done {
     last Bench.journey(_) returned found
       and if found is some(journey) { has_arrived(journey, journey.target) }
   }
@@ -333,6 +340,7 @@ pub fn status(bench_path: Path) -> Outcome {
   // It's only content if no update is unfinished, and nothing is remembered against any link.
   claim if succeeds and result is :done {
     last Bench.journey(_) returned none
+      and last Bench.replaced_link returned none
       and last Bench.links(_) returned links
       and every release in links { Bench.verdict(id: release) returned :passed }
   }

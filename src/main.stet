@@ -98,7 +98,8 @@ claim never uses benches.Bench.remove_tree except [
 
 claim never uses benches.Bench.remove_release except [commands.prune]
 
-// Only one function swaps anything.
+// Only one function swaps anything, and only staging and repairs lead to it.
+claim never uses benches.Bench.place_copy except [benches.Bench.stage, benches.Bench.repair]
 claim never uses io.Folder.swap except [benches.Bench.replace_copy]
 
 fn run(command: Command) -> Outcome {

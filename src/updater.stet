@@ -403,6 +403,19 @@ spec fn is_restarted(component: Name) -> Bool {
   any Bench.restarts(_, id, _) returned true { id.component == component }
 }
 
+// Each of the links has passed its self-test, unless it's damaged or is known to have failed.
+spec fn were_tested(earlier: Journey, run: Updater, links: Lineup) -> Bool {
+  every id in links {
+    not run.catalog.choices.has(id) or run.journey.failed.has(id) or has_passed(earlier, id)
+  }
+}
+
+spec fn is_staged(release: ReleaseId, links: Lineup) -> Bool {
+  Bench.stage(id: release) returned _
+    or Bench.repair(id: release) returned _
+    or (links.has(release) and Bench.defect_of(id: release) returned none)
+}
+
 // Going onward it tests after each flip, and turns back at a failure. Going home it only tests once
 // it's there. Either way, the tests that the bench remembers from earlier wait until the end.
 // With a hook, each flip is followed by its restart before anything else.
@@ -410,10 +423,13 @@ pub fn Updater.follow(edit self, heading: Heading, route: Route, test_timeout: D
   proved require @can_follow(heading, route), heading is :homeward or @keeps_way_home(route)
 
   // No link moves until the route and the way back along it are staged, and the bench has a record
-  // of that and of its home.
+  // of that and of its home. Only a link's repair may have to wait, for a restart that has failed.
   claim before Bench.flip(_, _, _, _) {
     every id in releases_needed(old @catalog.choices, heading, route) {
-      Bench.stage(id: id) returned _
+      is_staged(id, route[0])
+        or (route[0].has(id)
+          and old @journey.owed_restart is not none
+          and last Bench.restarts returned false)
     }
   }
 
@@ -467,6 +483,22 @@ pub fn Updater.follow(edit self, heading: Heading, route: Route, test_timeout: D
   claim if succeeds and result is not :stopped { owes_only(old self, none) }
   claim if succeeds and result is :stopped | :turned_back { Bench.end_journey never called }
 
+  // A release that it found linked is only replaced by a repair, which restarts it or ends the run,
+  // unless its component is owed a restart anyway, or it's about to be flipped back to.
+  claim before Bench.stage(_, _, id) {
+    not route[0].has(id)
+      or (Bench.restarts never called and (old @journey).owed_component() == id.component)
+      or last Bench.restarts returned false
+  }
+
+  claim before Bench.repair(_, _, _, _, _) {
+    owes_only(old self, none) and Bench.repair never failed
+  }
+
+  claim before Bench.flip(_, _, _, _) { Bench.repair never failed }
+  claim before Bench.passes_self_test(_, _, _, _, _, _) { Bench.repair never failed }
+  claim if succeeds { Bench.repair never failed }
+
   // Whenever a kill comes, the record has the restart that's owed, or the one that's about to be.
   claim before Bench.save_journey(_, saved) { owes_only(old self, saved.owed_component()) }
   claim before Bench.flip(_, _, from, to) {
@@ -495,21 +527,31 @@ pub fn Updater.follow(edit self, heading: Heading, route: Route, test_timeout: D
         and route.size > 1
         and flips_owed(@journey, route[0], route[1])
         and old @journey.owed_restart is not none
-        and Bench.restarts never called
+        and (Bench.restarts never called or last Bench.restarts returned false)
     }
 
     invariant if step == 0 {
-      @journey.owed_restart == old @journey.owed_restart and Bench.restarts never called
+      @journey.owed_restart == old @journey.owed_restart
+        and (@journey.owed_restart is none or Bench.restarts never called)
+    }
+
+    invariant Bench.repair never failed
+    invariant every id in needed {
+      is_staged(id, route[0])
+        or (waiting.has(id)
+          and route[0].has(id)
+          and @journey.owed_restart is not none
+          and (step == 0 or last Bench.restarts returned false))
     }
 
     invariant if heading is :onward and step > 0 and @journey.owed_restart is none {
-      every id in route[step - 1] {
-        not @catalog.choices.has(id) or @journey.failed.has(id) or has_passed(old @journey, id)
-      }
+      were_tested(old @journey, self, route[step - 1])
     }
 
     if step > 0 {
       prove @has_hook == old @has_hook
+      prove planner.is_flip(route[step - 1], lineup)
+      prove route[step - 1].size == lineup.size
       prove @journey.owed_restart is none or flips_owed(@journey, route[step - 1], lineup)
       prove owes_only(old self, lineups.flip_between(route[step - 1], lineup).1.component)
       @flip(route[step - 1], lineup, is_onward: heading is :onward)
@@ -527,16 +569,21 @@ pub fn Updater.follow(edit self, heading: Heading, route: Route, test_timeout: D
       return @flip_back(lineup, test_timeout)
     }
 
-    for id in waiting { @bench.repair(@catalog, id, "staged", test_timeout) }
+    @repair_all(waiting, test_timeout)
     waiting.clear()
+    prove every id in needed { is_staged(id, route[0]) }
     prove owes_only(old self, none)
+    prove has_true_verdicts(old @journey, @journey)
     if heading is :onward and not @passes_owed_tests(lineup, test_timeout) { return :turned_back }
+    prove if heading is :onward { were_tested(old @journey, self, lineup) }
   }
 
   goal = route[route.size - 1]
   prove @journey.owed_restart is none
   prove owes_only(old self, none)
   if heading is :homeward { _ = @passes_owed_tests(goal, test_timeout) }
+  prove were_tested(old @journey, self, goal)
+  prove every id in goal { @catalog.choices.has(id) }
   have_passed = @passes_remembered_tests(goal, test_timeout)
   @bench.end_journey(goal)
   match heading {
@@ -555,6 +602,18 @@ fn Updater.stage_all(
   links: Lineup,
   timeout: Duration,
 ) -> List<ReleaseId> {
+  claim if @journey.owed_restart is not none {
+    Bench.repair never called and Bench.restarts never called
+  }
+
+  claim if succeeds { Bench.repair never failed }
+  claim if succeeds {
+    every id in ids {
+      is_staged(id, links)
+        or (result.has(id) and links.has(id) and @journey.owed_restart is not none)
+    }
+  }
+
   var waiting = List<ReleaseId>()
   for id in ids {
     if not links.has(id) or @journey.owed_component() == id.component {
@@ -569,7 +628,19 @@ fn Updater.stage_all(
   waiting
 }
 
+fn Updater.repair_all(self, ids: [ReleaseId], timeout: Duration) {
+  claim if succeeds {
+    Bench.repair never failed and every release in ids { Bench.repair(id: release) returned _ }
+  }
+
+  for id in ids { @bench.repair(@catalog, id, "staged", timeout) }
+}
+
 fn Updater.are_complete(self, ids: [ReleaseId]) -> Bool {
+  claim if succeeds and result {
+    every release in ids { Bench.defect_of(id: release) returned none }
+  }
+
   ids.all(id => @bench.defect_of(id, @catalog.releases[id]) is none)
 }
 
@@ -720,9 +791,23 @@ fn why_no_return(bench: Bench, catalog: Catalog, back: Lineup, left: ReleaseId) 
   reason
 }
 
+spec fn has_done_restarts(run: Updater) -> Bool {
+  Bench.repair never failed
+    and if run.journey.owed_restart is some(owed) { is_restarted(owed.release.component) }
+}
+
 // Does the restart and runs the tests that the bench remembers, when no update is unfinished.
 pub fn Updater.retest(edit self, links: Lineup, timeout: Duration) -> Bool {
   claim never uses Bench.save_journey
+
+  // An owed restart comes before any repair or test, and it's only content once all are done.
+  claim before Bench.repair(_, _, _, _, _) { has_done_restarts(old self) }
+  claim before Bench.passes_self_test(_, _, _, _, _, _) { has_done_restarts(old self) }
+  claim if succeeds and result { has_done_restarts(old self) }
+  claim before Bench.stage(_, _, id) {
+    Bench.restarts never called and old @journey.owed_restart?.release == id
+  }
+
   claim if succeeds and result {
     (last Bench.links(_) returned found and found == links) and every id in links { is_cleared(id) }
   }
@@ -762,6 +847,7 @@ fn Updater.can_restore(edit self, id: ReleaseId) -> Bool {
 // Runs the links' self-tests that failed or were cut short before this update. A failure here stays
 // out of the journey, where it would rule the release out.
 fn Updater.passes_remembered_tests(self, links: Lineup, timeout: Duration) -> Bool {
+  claim if succeeds { Bench.repair never failed }
   claim if succeeds and result {
     Bench.passes_self_test never returned false
       and every id in links { not @journey.failed.has(id) and is_cleared(id) }
@@ -818,6 +904,7 @@ fn Updater.passes_owed_tests(edit self, links: Lineup, timeout: Duration) -> Boo
   claim before Bench.save_journey(_, saved) { has_true_verdicts(old @journey, saved) }
   claim if succeeds { has_true_verdicts(old @journey, @journey) }
   claim if succeeds { result == (Bench.passes_self_test never returned false) }
+  claim if succeeds { Bench.repair never failed }
   claim if succeeds and result {
     every id in @journey.failed { (old @journey.failed).has(id) }
   }
