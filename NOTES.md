@@ -109,7 +109,9 @@ None.
 - Where a release is said to be ruled out, no line calls it unavailable, not even one that names a
   blocked flip.
 - A self-test also fails if it can't start, or leaves a process running, which is then killed.
-- It fails too if any linked release is incomplete afterward. That one is restored from the catalog
+- In a terminal, a self-test is run by a second copy of the program, as `run-self-test`, which needs
+  /proc. If standard output and standard error are both terminals, all its output goes to the first.
+- A self-test fails if any linked release is incomplete afterward. That one is restored from the catalog
   at once, if the catalog still has it.
 - The way home prefers releases that are already staged. It crosses one that has failed only if
   there's no other way, and runs self-tests only on arrival.

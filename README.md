@@ -60,6 +60,9 @@ complete. It runs in the bench's folder, after its release's flip and before the
 release, or else back **home**, to the links that it began with. To try a failed release again while
 that update is unfinished, name it in a new `update`.
 
+A self-test has no input and **no terminal,** even if you type the update in one, so it gets the same
+verdict as from a script. You still see its output, and Ctrl-C or the time limit ends it.
+
 The bench remembers a self-test that failed or never finished, until it passes. While that release
 is linked, `status` says so and exits with 5. What's remembered from `init` or an ended update holds
 up no flip, since updating another component may be the cure. Those tests are run again on reaching
@@ -237,8 +240,10 @@ with exit code 1, and no proof says that errors are rare. REVIEWS.md lists the k
 - **A fresh try.** If a new `update` names a release that failed in the unfinished one, that release
   is allowed again, and is owed a self-test. The other failed releases stay ruled out.
 - **Self-tests.** A pass means that the release's own program exited with 0, and that the linked
-  releases were then found complete, apart from any that was already known to be damaged. Going
-  onward, no flip is made while the update owes a test, except of a component that's owed a restart.
+  releases were then found complete, apart from any that was already known to be damaged. In a
+  terminal, it's a helper that exited with 0, which it only does if its test did. That it's given the
+  right test is only tested. Going onward, no flip is made while the update owes a test, except of a
+  component that's owed a restart.
 - **Restarts.** With a hook, a restart is recorded before its flip, and stays in the record until
   the hook has exited with 0 for that component. Until then, no other is flipped or restarted, no
   self-test runs, and the update doesn't end. That includes a restart that the run found owed. So
@@ -266,6 +271,8 @@ tested.
   simulated kills, power cuts and disk faults, and real kills of the built program.
 - That staging makes a complete copy, that the records of an update and of the self-tests read back,
   and that a self-test which hangs or leaves a process running fails.
+- That a self-test gets the same verdict and output in a real terminal as with none, and is ended
+  there by Ctrl-C, a kill or its time limit.
 - That a remembered failure holds up no flip and is tested just once at the end, the lines that
   `status` prints, and that recovery goes on without its catalog.
 - That a repair from the same seal leaves a program its own files, through simulated kills, power

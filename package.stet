@@ -3,7 +3,8 @@ stet 55 sha384:26ddffcae810c9e652173bd82c143449b901fbec22662ef3d37be99e9c436ea6b
 // All that this program may access. If its code needs more, stet check says what to add.
 limits src/main.stet
   may read $--catalog
-  may edit $--bench, $1
+  // The terminal is only opened to see whether a self-test has to be kept from it.
+  may edit $--bench, $1, /dev/tty
   // A release names its own self-test, and the hook is any shell command.
   may run anything
   only src/self_tests, src/hooks may use programs, exec.any_program

@@ -21,6 +21,7 @@ type Command =
   | prune(BenchOptions)  // remove the staged releases that aren't linked
   // show, set or clear the shell command that restarts a program after its flip
   | hook(HookOptions)
+  | run_self_test(HelperOptions)  // (internal) run a self-test for an update that has a terminal
 
 type Wanted = List<ReleaseId>
   where names_each_once(it), "needs a release, and just one for a component"
@@ -56,6 +57,8 @@ data HookOptions {
   clear: Bool,      // remove the hook, and forget any owed restart
 } where command is none or not clear, "--clear takes no command"
 
+data HelperOptions { bench: cli.File, program: Text, test_timeout: Timeout }
+
 type Timeout = Duration where it > 0s, "must be more than 0s"
 
 Command is cli.Cli
@@ -64,6 +67,7 @@ UpdateOptions is cli.Cli { bench as "-b --bench DIR", catalog as "-c --catalog D
 RecoveryOptions is cli.Cli { bench as "-b --bench DIR", catalog as "-c --catalog DIR" }
 BenchOptions is cli.Cli { bench as "-b --bench DIR" }
 HookOptions is cli.Cli { bench as "-b --bench DIR", command as "LINE" }
+HelperOptions is cli.Cli { bench as "-b --bench DIR" }
 
 // A link is only moved, and an update only ended, by the functions whose claims say when.
 claim never uses io.Folder.rename except [benches.Bench.flip]
@@ -120,12 +124,16 @@ fn run(command: Command) -> Outcome {
     :hook(HookOptions { bench, command: some(hook), .. }) => commands.set_hook(bench.path(), hook)
     :hook(HookOptions { bench, clear: true, .. }) => commands.clear_hook(bench.path())
     :hook(HookOptions { bench, .. }) => commands.show_hook(bench.path())
+    :run_self_test(HelperOptions { bench, program, test_timeout }) => {
+      has_passed = self_tests.run_and_report(bench.path(), program, test_timeout)
+      if has_passed { :done } else { :needs_attention }
+    }
   }
 }
 
 fn main() -> u8 {
-  // A command that changes or checks the links, or prunes, only exits with 0 if it says that it's
-  // done.
+  // A command that changes or checks the links, prunes or runs a self-test only exits with 0 if it
+  // says that it's done.
   claim if result == 0 {
     (not commands.init called or commands.init returned :done)
       and (not commands.update called or commands.update returned :done)
@@ -133,6 +141,7 @@ fn main() -> u8 {
       and (not commands.rollback called or commands.rollback returned :done)
       and (not commands.status called or commands.status returned :done)
       and (not commands.prune called or commands.prune returned :done)
+      and (not self_tests.run_and_report called or self_tests.run_and_report returned true)
   }
 
   command = cli.read<Command>("halfway") catch e { return cli.report(e) }
