@@ -606,6 +606,10 @@ fn Updater.stage_all(
     Bench.repair never called and Bench.restarts never called
   }
 
+  claim before Bench.stage(_, _, id) {
+    not links.has(id) or (Bench.restarts never called and @journey.owed_component() == id.component)
+  }
+
   claim if succeeds { Bench.repair never failed }
   claim if succeeds {
     every id in ids {
@@ -616,6 +620,8 @@ fn Updater.stage_all(
 
   var waiting = List<ReleaseId>()
   for id in ids {
+    invariant @journey.owed_restart is none or Bench.restarts never called
+
     if not links.has(id) or @journey.owed_component() == id.component {
       if @bench.stage(@catalog, id) { Console.print("staged {id}") }
     } else if @journey.owed_restart is none {
@@ -905,6 +911,7 @@ fn Updater.passes_owed_tests(edit self, links: Lineup, timeout: Duration) -> Boo
   claim if succeeds { has_true_verdicts(old @journey, @journey) }
   claim if succeeds { result == (Bench.passes_self_test never returned false) }
   claim if succeeds { Bench.repair never failed }
+  claim Bench.stage never called
   claim if succeeds and result {
     every id in @journey.failed { (old @journey.failed).has(id) }
   }
