@@ -1,7 +1,9 @@
 # Notes
 
 ## Open questions
-None.
+- **Should a failed release also be left out of the lines that name a blocked flip?** After a bridge
+  fails, those would say `camera=2 is blocked: planning=1.5 isn't available`. The ticket only shows
+  the plain line, but this one is as false, so it's left out too.
 
 ## Rules that must always hold
 1. After every single flip, the linked releases are compatible with one another.
@@ -50,7 +52,7 @@ None.
   stay damaged until the next run, and the rest of the route may not be staged.
 - A repair waits while another component is owed a restart, and that restart isn't skipped. If it
   fails, a first flip of that component still goes ahead, unless the damaged release has lost its
-  seal.
+  seal. A flip back goes ahead even then, judged by the catalog's copy.
 - A repair that's killed or fails at its last step may leave a restart owed, though it replaced
   nothing.
 - If a release is restored after a self-test and then fails to restart, the self-test has still
@@ -106,13 +108,11 @@ None.
   So does one that takes over from it.
 - A failed self-test or restart rules a release out until that update ends, or until it passes a
   self-test that it's owed after a flip back or at home. The next update may try it again.
-- Where a release is said to be ruled out, no line calls it unavailable, not even one that names a
-  blocked flip.
 - A self-test also fails if it can't start, or leaves a process running, which is then killed.
 - In a terminal, a self-test is run by a second copy of the program, as `run-self-test`, which needs
   /proc. If standard output and standard error are both terminals, all its output goes to the first.
-- A self-test fails if any linked release is incomplete afterward. That one is restored from the catalog
-  at once, if the catalog still has it.
+- A self-test fails if any linked release is incomplete afterward. That one is restored from the
+  catalog at once, if the catalog still has it.
 - The way home prefers releases that are already staged. It crosses one that has failed only if
   there's no other way, and runs self-tests only on arrival.
 - `update` may take over from an unfinished update. It keeps that one's home, and the components

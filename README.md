@@ -60,8 +60,8 @@ complete. It runs in the bench's folder, after its release's flip and before the
 release, or else back **home**, to the links that it began with. To try a failed release again while
 that update is unfinished, name it in a new `update`.
 
-A self-test has no input and **no terminal,** even if you type the update in one, so it gets the same
-verdict as from a script. You still see its output, and Ctrl-C or the time limit ends it.
+A self-test has no input and **no terminal,** even if you type the update in one, so it gets the
+same verdict as from a script. You still see its output, and Ctrl-C or the time limit ends it.
 
 The bench remembers a self-test that failed or never finished, until it passes. While that release
 is linked, `status` says so and exits with 5. What's remembered from `init` or an ended update holds
@@ -129,7 +129,8 @@ that outlasts `--test-timeout`, or whose updater is killed, is ended with all th
 
 A component is **owed a restart** from its flip until the hook succeeds, even across kills and power
 cuts. Meanwhile no other is flipped or restarted, no self-test runs, and `status` says so and exits
-with 5. The next run does that restart first, unless its first flip is of the same component.
+with 5. The next run does that restart first, unless its first flip is of the same component and no
+other link needs a repair.
 
 If the restart for an onward flip fails, the link flips back to the release that it left, which is
 restarted and owed its self-test again. The failed release is ruled out as by a failed self-test. If
@@ -211,8 +212,8 @@ with exit code 1, and no proof says that errors are rare. REVIEWS.md lists the k
 - **Routes.** A route begins at the links, and ends at the target or at home. Each flip changes one
   component. The linked releases' manifests are compatible after `init` and after every flip, even
   a flip back or one on the way home.
-- **Stand-ins.** A run only counts the catalog's copy as a linked release that it found unsealed if the
-  manifests of all the links are then known and compatible. The repair itself is only tested.
+- **Stand-ins.** A run only counts the catalog's copy as a linked release that it found unsealed if
+  the manifests of all the links are then known and compatible. The repair itself is only tested.
 - **No route is missed.** "No safe sequence" means that there's none through the complete releases
   that it found. Going onward, it also leaves out those that have failed, and uses no bridge if none
   is needed. Finding the releases in the catalog and on the bench is only tested.
@@ -241,9 +242,9 @@ with exit code 1, and no proof says that errors are rare. REVIEWS.md lists the k
   is allowed again, and is owed a self-test. The other failed releases stay ruled out.
 - **Self-tests.** A pass means that the release's own program exited with 0, and that the linked
   releases were then found complete, apart from any that was already known to be damaged. In a
-  terminal, it's a helper that exited with 0, which it only does if its test did. That it's given the
-  right test is only tested. Going onward, no flip is made while the update owes a test, except of a
-  component that's owed a restart.
+  terminal, it's a helper that exited with 0, which it only does if its test did. That it's given
+  the right test is only tested. Going onward, no flip is made while the update owes a test, except
+  of a component that's owed a restart.
 - **Restarts.** With a hook, a restart is recorded before its flip, and stays in the record until
   the hook has exited with 0 for that component. Until then, no other is flipped or restarted, no
   self-test runs, and the update doesn't end. That includes a restart that the run found owed. So
@@ -252,9 +253,10 @@ with exit code 1, and no proof says that errors are rare. REVIEWS.md lists the k
   hook.
 - **Restarts after repairs.** With a hook, a repair writes its record before it replaces the linked
   copy. No flip, self-test or exit code 0 follows until the hook has exited with 0 for that release.
-  `resume` and `status` don't exit with 0 while they find such a restart owed, and a new route takes
-  it over. That no linked release is replaced in another way is proved for the links that a route
-  begins with and for damage by a self-test, unless that component is owed a restart already.
+  A run that finds such a restart owed takes it over, and `status` doesn't exit with 0. A link that
+  the route began with, or that a self-test damaged, is only replaced without such a repair by
+  `init`, if its component is owed a restart already, or after a failed restart. That the last of
+  those is only for the flip back is only tested.
 - **Pruning.** `prune` runs no program. It removes no release that a link in `BENCH/current` names,
   and none if it found no links, or one that goes through another symbolic link. Nor does it remove
   an unfinished update's home, its target, what it has staged or what it would flip back to. Each

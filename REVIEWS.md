@@ -1,5 +1,8 @@
 # Reviews
 
+Bugs 1, 2, 3, 5 and 7 have since been fixed, and `prune` now refuses a link that it would have to
+follow. Bugs 4, 6 and 8 and the other questions are still open.
+
 ## 2027-01-08, at 9f80706
 
 Tried on the built program: odd names, manifests and time limits; hand-made links; read-only,
