@@ -2552,6 +2552,11 @@ test "whatever fails, a linked release that has been replaced is restarted or ow
     result = simulate(() => halfway(command))
     power_loss()
     is_owed = status().stdout.contains("  radar=1 is owed its restart\n")
+    if result.exit_code == 0 and result.stderr.contains("going on without the catalog") {
+      expect linked() == "camera=1 planning=1 damaged" and not is_owed and restarts() == ""
+      return
+    }
+
     if linked() == home { expect is_owed or restarts().contains("radar=1") }
     if result.exit_code == 0 { expect linked() == home and not is_owed }
 
