@@ -72,6 +72,7 @@ update ends, and the exit code is 5.
 Before its first flip, an update checks that home is complete and compatible, and repairs it from
 the catalog. If it can't, there would be no way back, so it refuses anything but a single flip that
 mends the links. To keep your edit to a linked release, `seal` its folder in `BENCH/releases`.
+That also seals any log that the program keeps there, which can strand a later update.
 
 A copy that's replaced is moved to `BENCH/replaced`, with its edits and any files that a program
 kept in it, and a warning says where. Nothing in `BENCH/replaced` is used or removed, so clear it
@@ -194,19 +195,28 @@ without `-c`. The other commands exit with 1.
 | 4 | The update went home |
 | 5 | The bench needs attention: it's stuck halfway, a restart is still owed, a linked release failed its self-test, or `status` found a problem |
 
-The search grows with the product of the components' release counts. Ruling out every route among
-five components with ten releases each takes about 2 s and 80 MB. Updating twenty components at once
-takes about 25 s and 1.7 GB, even if any order would do. After each self-test, all of the linked
-releases are read again, at roughly a second for each gigabyte. A repair copies a program's own
-files for the old copy, and takes about 2 s for 2,000 small ones. Pruning 300,000 files takes about
-5 s and 45 MB.
+## Limits
+
+- A damaged release in a read-only folder can't be repaired without root's rights, and each try
+  leaves a copy in `BENCH/replaced`. An unreadable sealed file is an error, and isn't repaired.
+- The updater runs as two processes. If both get SIGKILL, what a hook started lives on. A pager in a
+  hook can wait for a key.
+- `status` and `resume` exit with 0 if `BENCH/current` is empty.
+- `seal` on the bench also seals a program's log, which can strand a later update. `seal` silently
+  skips names such as `.partial-tree-of-x`.
+- Staging drops files' times and capabilities, and the top folder's mode. So a release with a sealed
+  `__pycache__` can fail its self-test.
+- A repair resets the owners and modes of sealed folders, and copies sparse files in full.
+- A self-test that logs through `>(tee …)` fails for leaving a process running.
+- Large catalogs take much time and memory. Planning can take 2 s and 80 MB for five components with
+  ten releases each, but 45 s and 1 GB for eight with six each.
 
 ## How sure it is
 
 The proofs are about what the program decides from what it has read. Reading the links, the bench's
 records and the manifests is only tested, as is comparing a release with its seal. So is what gets
 written to the disk, such as which link a flip replaces. An error can stop a command at any point
-with exit code 1, and no proof says that errors are rare. REVIEWS.md lists the known bugs.
+with exit code 1, and no proof says that errors are rare.
 
 **Proved:**
 - **Routes.** A route begins at the links, and ends at the target or at home. Each flip changes one
