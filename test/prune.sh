@@ -1,34 +1,9 @@
 #!/bin/sh
 # Clears the old releases off one bench, and checks all that the program prints.
 set -eu
+. "$(dirname "$0")/helpers.sh"
 
-# publish COMPONENT RELEASE SPEAKS ACCEPTS
-publish() {
-  mkdir -p "catalog/$1/$2"
-  echo "$1 $2" > "catalog/$1/$2/run"
-  echo "{\"speaks\": {$3}, \"accepts\": {$4}}" > "catalog/$1/$2/release.json"
-  "$PROGRAM" seal "catalog/$1/$2" > /dev/null
-}
-
-# expect CODE ARGUMENT...: the expected output is on standard input.
-expect() {
-  expected_code=$1
-  shift
-  code=0
-  "$PROGRAM" "$@" -b bench < /dev/null > out 2> err || code=$?
-  if ! diff - out || [ "$code" != "$expected_code" ]; then
-    echo "$*: expected exit code $expected_code, and got $code: $(cat err)"
-    exit 1
-  fi
-}
-
-for n in 1 2; do
-  publish camera $n "\"objects\": [$n]" "\"trigger\": [$n]"
-  publish radar $n "\"tracks\": [$n]" ''
-  publish planning $n "\"trigger\": [$n]" "\"objects\": [$n], \"tracks\": [$n]"
-done
-publish planning 1.5 '"trigger": [1, 2]' '"objects": [1, 2], "tracks": [1, 2]'
-
+publish_generations
 expect 0 init -c catalog camera=1 planning=1 radar=1 <<END
 staged camera=1
 staged planning=1
@@ -81,7 +56,7 @@ removed radar=1
 pruned 6 releases
 END
 
-publish radar 0 '"tracks": [1]' ''
+publish catalog/radar/0 '"tracks": [1]' ''
 mv catalog/radar/0 bench/releases/radar/0
 expect 0 prune <<END
 removed radar=0

@@ -1,34 +1,9 @@
 #!/bin/sh
 # Takes one bench through failed restarts with a real hook, and checks all that the program prints.
 set -eu
+. "$(dirname "$0")/helpers.sh"
 
-# publish COMPONENT RELEASE SPEAKS ACCEPTS
-publish() {
-  mkdir -p "catalog/$1/$2"
-  echo "$1 $2" > "catalog/$1/$2/run"
-  echo "{\"speaks\": {$3}, \"accepts\": {$4}}" > "catalog/$1/$2/release.json"
-  "$PROGRAM" seal "catalog/$1/$2" > /dev/null
-}
-
-# expect CODE ARGUMENT...: the expected output is on standard input.
-expect() {
-  expected_code=$1
-  shift
-  code=0
-  "$PROGRAM" "$@" -b bench < /dev/null > out 2> err || code=$?
-  if ! diff - out || [ "$code" != "$expected_code" ]; then
-    echo "$*: expected exit code $expected_code, and got $code: $(cat err)"
-    exit 1
-  fi
-}
-
-for n in 1 2; do
-  publish camera $n "\"objects\": [$n]" "\"trigger\": [$n]"
-  publish radar $n "\"tracks\": [$n]" ''
-  publish planning $n "\"trigger\": [$n]" "\"objects\": [$n], \"tracks\": [$n]"
-done
-publish planning 1.5 '"trigger": [1, 2]' '"objects": [1, 2], "tracks": [1, 2]'
-
+publish_generations
 expect 0 init -c catalog camera=1 planning=1 radar=1 <<END
 staged camera=1
 staged planning=1
@@ -36,7 +11,6 @@ staged radar=1
 linked camera=1 planning=1 radar=1
 END
 
-hook='grep -qxF "$COMPONENT=$RELEASE" ../broken && exit 7; echo "starting $(cat current/$COMPONENT/run)"'
 expect 0 hook "$hook" <<END
 restart hook: $hook
 END
@@ -122,18 +96,7 @@ restarted planning=2
 updated to camera=2 planning=2 radar=2
 END
 
-# This release's self-test isn't executable.
-mkdir catalog/radar/2x
-cd catalog/radar/2x
-echo 'radar 2x' > run
-echo '{"speaks": {"tracks": [2]}, "accepts": {}, "self_test": "check"}' > release.json
-echo '#!/bin/sh' > check
-chmod 755 check
-"$PROGRAM" seal . > /dev/null
-chmod 644 check
-sed -i "s/\"mode\": $((0755))/\"mode\": $((0644))/" seal.json
-cd ../../..
-
+publish_broken catalog/radar/2x '"tracks": [2]' ''
 expect 4 update -c catalog radar=2x <<END
 1 flip to camera=2 planning=2 radar=2x
   1. radar: 2 -> 2x

@@ -1,37 +1,9 @@
 #!/bin/sh
 # Takes one bench through failed self-tests and retries, and checks all that the built program prints.
 set -eu
+. "$(dirname "$0")/helpers.sh"
 
-# publish FOLDER [broken]: a broken release has a self-test that isn't executable.
-publish() {
-  mkdir -p "$1"
-  echo "$1" > "$1/run"
-  if [ $# = 1 ]; then
-    echo '{"speaks": {}, "accepts": {}}' > "$1/release.json"
-    "$PROGRAM" seal "$1" > /dev/null
-  else
-    echo '{"speaks": {}, "accepts": {}, "self_test": "check"}' > "$1/release.json"
-    echo '#!/bin/sh' > "$1/check"
-    chmod 755 "$1/check"
-    "$PROGRAM" seal "$1" > /dev/null
-    chmod 644 "$1/check"
-    sed -i "s/\"mode\": $((0755))/\"mode\": $((0644))/" "$1/seal.json"
-  fi
-}
-
-# expect CODE ARGUMENT...: the expected output is on standard input.
-expect() {
-  expected_code=$1
-  shift
-  code=0
-  "$PROGRAM" "$@" -b bench < /dev/null > out 2> err || code=$?
-  if ! diff - out || [ "$code" != "$expected_code" ]; then
-    echo "$*: expected exit code $expected_code, and got $code: $(cat err)"
-    exit 1
-  fi
-}
-
-publish catalog/a/1 broken
+publish_broken catalog/a/1
 for release in a/2 b/1 b/2; do publish "catalog/$release"; done
 
 expect 5 init -c catalog a=1 b=1 <<END
@@ -69,7 +41,7 @@ END
 
 # The bench's a=2 is damaged, the catalog has dropped it, and the one flip that mends this fails.
 echo edited > bench/releases/a/2/run
-publish later/a/3 broken
+publish_broken later/a/3
 stuck="no safe sequence leads to a=3 b=2
   a=3 is ruled out by its failed self-test
 no safe sequence leads to a=2 b=2

@@ -1,38 +1,18 @@
 #!/bin/sh
 # Replaces one bench's linked releases under a real hook, and checks all that the program prints.
 set -eu
+. "$(dirname "$0")/helpers.sh"
 
-# publish FOLDER COMPONENT RELEASE SPEAKS ACCEPTS
-publish() {
-  mkdir -p "$1/$2/$3"
-  echo "$2 $3" > "$1/$2/$3/run"
-  echo "{\"speaks\": {$4}, \"accepts\": {$5}}" > "$1/$2/$3/release.json"
-  "$PROGRAM" seal "$1/$2/$3" > /dev/null
-}
-
-# expect CODE ARGUMENT...: the expected output is on standard input.
-expect() {
-  expected_code=$1
-  shift
-  code=0
-  "$PROGRAM" "$@" -b bench < /dev/null > out 2> err || code=$?
-  if ! diff - out || [ "$code" != "$expected_code" ]; then
-    echo "$*: expected exit code $expected_code, and got $code: $(cat err)"
-    exit 1
-  fi
-}
-
-publish catalog camera 1 '"objects": [1]' ''
+publish catalog/camera/1 '"objects": [1]' ''
 for n in 1 2; do
-  publish catalog planning $n '' '"objects": [1], "tracks": [1]'
-  publish catalog radar $n "\"tracks\": [$n]" ''
+  publish catalog/planning/$n '' '"objects": [1], "tracks": [1]'
+  publish catalog/radar/$n "\"tracks\": [$n]" ''
 done
 
 echo none > broken
 echo true > extra
 "$PROGRAM" init -b bench -c catalog camera=1 planning=1 radar=1 > /dev/null
-"$PROGRAM" hook -b bench 'grep -qxF "$COMPONENT=$RELEASE" ../broken && exit 7
-  echo "starting $(cat current/$COMPONENT/run)"; . ../extra' > /dev/null
+"$PROGRAM" hook -b bench "$hook; . ../extra" > /dev/null
 
 echo damaged > bench/releases/radar/1/run
 cp -R catalog/planning/2 bench/releases/planning
@@ -49,7 +29,7 @@ updated to camera=1 planning=2 radar=1
 END
 
 echo lost > bench/releases/planning/2/seal.json
-publish catalog planning 2 '' '"objects": [1], "tracks": [1, 2]'
+publish catalog/planning/2 '' '"objects": [1], "tracks": [1, 2]'
 cp -R catalog/radar/2 bench/releases/radar
 expect 0 update -c catalog radar=2 <<END
 1 flip to camera=1 planning=2 radar=2
@@ -65,9 +45,9 @@ END
 
 # Two seals are lost, and this catalog only has a copy of one of those releases.
 for path in planning/2 radar/2; do echo lost > bench/releases/$path/seal.json; done
-publish later camera 1 '"objects": [1]' ''
-publish later radar 3 '"tracks": [3]' ''
-publish later planning 2 '' '"objects": [1], "tracks": [3]'
+publish later/camera/1 '"objects": [1]' ''
+publish later/radar/3 '"tracks": [3]' ''
+publish later/planning/2 '' '"objects": [1], "tracks": [3]'
 expect 3 update -c later radar=3 <<END
 no safe sequence leads to camera=1 planning=2 radar=3
   planning=2 isn't available
