@@ -1,19 +1,17 @@
 #!/usr/bin/env python3
 """Checks what a real hook is given, and which of the processes that it starts live on."""
-import fcntl
 import os
 import signal
 import subprocess
 import time
 from pathlib import Path
 
-PROGRAM = os.environ["PROGRAM"]
+from helpers import PROGRAM, is_locked, publish
+
 ODD_NAME = os.fsdecode(b"$(x)'\xfc")
 
 for release in ["a/1", "a/2", f"a/{ODD_NAME}", "b/1", "b/2"]:
-    Path("catalog", release).mkdir(parents=True)
-    Path("catalog", release, "release.json").write_text('{"speaks": {}, "accepts": {}}')
-    subprocess.run([PROGRAM, "seal", f"catalog/{release}"], check=True, stdout=subprocess.DEVNULL)
+    publish(f"catalog/{release}")
 
 
 def wait_until(condition):
@@ -47,12 +45,7 @@ class Bench:
 
     def is_running(self, release):
         """All that the hook starts for a release share a lock on the file of that name."""
-        with open(self.path / release, "a") as file:
-            try:
-                fcntl.flock(file, fcntl.LOCK_EX | fcntl.LOCK_NB)
-            except BlockingIOError:
-                return True
-        return False
+        return is_locked(self.path / release)
 
     def stop_programs(self):
         (self.path / "stop").touch()

@@ -5,7 +5,6 @@ The links are judged by a model of the spec that shares nothing with the program
 hook, so are the programs that it has started.
 """
 import itertools
-import json
 import os
 import random
 import signal
@@ -14,7 +13,8 @@ import time
 from collections import Counter
 from pathlib import Path
 
-PROGRAM = os.environ["PROGRAM"]
+from helpers import PROGRAM, halfway, publish
+
 COMPONENTS = ["camera", "planning", "radar"]  # Each listens to the next, in a ring.
 RELEASE_COUNT = 4
 HOME, TARGET = (0, 0, 0), (3, 3, 3)
@@ -47,20 +47,16 @@ class Trial:
         self.accepts = {(c, r): [rng.randrange(3), self.speaks[(c + 1) % 3, r]] for c, r in ids}
         self.faulty = {(c, r) for c, r in ids if r != 0 and rng.random() < 0.15}
         for c, r in ids:
-            self.publish(c, r)
+            self.add_release(c, r)
 
-    def publish(self, c, r):
-        folder = self.catalog / COMPONENTS[c] / str(r)
-        folder.mkdir(parents=True)
-        (folder / "release.json").write_text(json.dumps({
-            "speaks": {f"m{c}": [self.speaks[c, r]]},
-            "accepts": {f"m{(c + 1) % 3}": self.accepts[c, r]},
-            "self_test": "check",
-        }))
-        (folder / "payload").write_bytes(payload(COMPONENTS[c], r))
-        (folder / "check").write_text(f"{SELF_TEST}exit {int((c, r) in self.faulty)}\n")
-        (folder / "check").chmod(0o755)
-        subprocess.run([PROGRAM, "seal", folder], check=True, stdout=subprocess.DEVNULL)
+    def add_release(self, c, r):
+        publish(
+            self.catalog / COMPONENTS[c] / str(r),
+            speaks={f"m{c}": [self.speaks[c, r]]},
+            accepts={f"m{(c + 1) % 3}": self.accepts[c, r]},
+            self_test=f"{SELF_TEST}exit {int((c, r) in self.faulty)}\n",
+            files={"payload": payload(COMPONENTS[c], r)},
+        )
 
     def is_compatible(self, lineup):
         return all(
@@ -91,8 +87,7 @@ class Trial:
         (self.bench / "running").mkdir()
         for component, release in zip(COMPONENTS, HOME):
             (self.bench / "running" / component).symlink_to(str(release))
-        command = [PROGRAM, "hook", "-b", self.bench, HOOK]
-        subprocess.run(command, check=True, stdout=subprocess.DEVNULL)
+        halfway("hook", "-b", self.bench, HOOK)
 
     def check_programs(self):
         lineup = tuple(int(os.readlink(self.bench / "running" / name)) for name in COMPONENTS)

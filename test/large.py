@@ -1,18 +1,11 @@
 #!/usr/bin/env python3
 """Runs the built program on far more than a three-program bench needs, and prints the times."""
-import json
 import os
 import subprocess
 import time
 from pathlib import Path
 
-PROGRAM = os.environ["PROGRAM"]
-
-
-def publish(folder, speaks, accepts):
-    Path(folder).mkdir(parents=True, exist_ok=True)
-    Path(folder, "release.json").write_text(json.dumps({"speaks": speaks, "accepts": accepts}))
-    subprocess.run([PROGRAM, "seal", folder], check=True, stdout=subprocess.DEVNULL)
+from helpers import PROGRAM, publish
 
 
 def run(expected_code, bench, words):
@@ -37,18 +30,18 @@ for component in COMPONENTS:
 newest = " ".join(f"{component}=9" for component in COMPONENTS)
 run(0, "wide", "init " + newest.replace("9", "0"))
 assert "camera=9 is blocked" in run(3, "wide", f"update {newest}")
-publish("catalog/planning/bridge", {}, {"objects": [1, 2]})
+publish("catalog/planning/bridge", accepts={"objects": [1, 2]})
 assert run(0, "wide", f"update {newest}").startswith("6 flips")
 
 # A release with one large file and many small ones.
-publish("catalog/maps/1", {}, {})
+publish("catalog/maps/1")
 tiles = Path("catalog/maps/2/tiles")
 tiles.mkdir(parents=True)
 for number in range(2000):
     (tiles / str(number)).write_text(str(number))
 with open("catalog/maps/2/model", "wb") as model:
     model.truncate(256 << 20)
-publish("catalog/maps/2", {}, {})
+publish("catalog/maps/2")
 
 run(0, "heavy", "init maps=1")
 run(0, "heavy", "update maps=2")

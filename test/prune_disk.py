@@ -8,7 +8,8 @@ import subprocess
 import time
 from pathlib import Path
 
-PROGRAM = os.environ["PROGRAM"]
+from helpers import PROGRAM, halfway, publish
+
 PRUNE = [PROGRAM, "prune", "-b", "bench"]
 RELEASES = Path("bench/releases/camera")
 PR_CAPBSET_DROP, CAP_DAC_OVERRIDE, CAP_DAC_READ_SEARCH = 24, 1, 2
@@ -47,12 +48,8 @@ def add_release(name, file_count):
     folder.chmod(0o555)
 
 
-release = Path("catalog/camera/linked")
-release.mkdir(parents=True)
-(release / "release.json").write_text('{"speaks": {}, "accepts": {}}')
-subprocess.run([PROGRAM, "seal", release], check=True, stdout=subprocess.DEVNULL)
-init = [PROGRAM, "init", "camera=linked", "-b", "bench", "-c", "catalog"]
-subprocess.run(init, check=True, stdout=subprocess.DEVNULL)
+publish("catalog/camera/linked")
+halfway("init", "camera=linked", "-b", "bench", "-c", "catalog")
 Path("outside/1").mkdir(parents=True)
 Path("outside/1/maps").write_text("mine")
 Path("outside/1").chmod(0o555)

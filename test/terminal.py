@@ -10,7 +10,8 @@ import termios
 import time
 from pathlib import Path
 
-PROGRAM = os.environ["PROGRAM"]
+from helpers import PROGRAM, halfway, is_locked, publish
+
 BENCH = ["-b", "bench", "-c", "catalog"]
 UPDATE = [PROGRAM, "update", "a=2", *BENCH]
 
@@ -19,14 +20,9 @@ def set_up(self_test):
     """Makes a bench at a=1, and gives a=2 this self-test."""
     for folder in ["bench", "catalog"]:
         shutil.rmtree(folder, ignore_errors=True)
-    for name, extra in [("1", ""), ("2", ', "self_test": "check"')]:
-        folder = Path("catalog/a", name)
-        folder.mkdir(parents=True)
-        (folder / "release.json").write_text(f'{{"speaks": {{}}, "accepts": {{}}{extra}}}')
-        (folder / "check").write_text(self_test)
-        (folder / "check").chmod(0o755)
-        subprocess.run([PROGRAM, "seal", folder], check=True, stdout=subprocess.DEVNULL)
-    subprocess.run([PROGRAM, "init", "a=1", *BENCH], check=True, stdout=subprocess.DEVNULL)
+    publish("catalog/a/1")
+    publish("catalog/a/2", self_test=self_test)
+    halfway("init", "a=1", *BENCH)
 
 
 class Typed:
@@ -113,16 +109,6 @@ for self_test in SELF_TESTS:
         assert Typed(stdin=subprocess.DEVNULL, **files).finish() == (code, on_screen), self_test
         assert all(Path(name).read_bytes() == expected[name] for name in files), self_test
 
-
-def is_running():
-    with open("bench/held") as file:
-        try:
-            fcntl.flock(file, fcntl.LOCK_EX | fcntl.LOCK_NB)
-        except BlockingIOError:
-            return True
-    return False
-
-
 # Its output is shown as it comes, and it's still ended with all that it started.
 HANGS = SHELL + "exec 9> held; flock 9; setsid sleep 60 & echo waiting; sleep 60"
 for stop, words, expected_code in [
@@ -134,7 +120,7 @@ for stop, words, expected_code in [
     update = Typed(*words)
     update.watch(lambda: b"waiting" in update.shown)
     stop(update)
-    update.watch(lambda: not is_running())
+    update.watch(lambda: not is_locked("bench/held"))
     code, shown = update.finish()
     assert code == expected_code, shown
     assert (b"a=2 failed its self-test: it timed out\n" in shown) == (code == 4), shown

@@ -2,18 +2,17 @@
 """Repairs a release on a real disk, with the kinds of own files that the simulated one lacks."""
 import os
 import stat
-import subprocess
 import time
 from pathlib import Path
 
-PROGRAM = os.environ["PROGRAM"]
+from helpers import halfway, publish
+
 LIVE, KEPT = Path("bench/current/camera"), Path("bench/replaced/camera/1/copy-1")
 SEALED = {"release.json", "run", "seal.json"}
 
 
-def halfway(verb):
-    command = [PROGRAM, verb, "camera=1", "-b", "bench", "-c", "catalog"]
-    subprocess.run(command, check=True, stdout=subprocess.DEVNULL, umask=0o077)
+def run(verb):
+    halfway(verb, "camera=1", "-b", "bench", "-c", "catalog", umask=0o077)
 
 
 def own_entries(top):
@@ -29,12 +28,8 @@ def own_entries(top):
     return {name: entry for name, entry in found.items() if name not in SEALED}
 
 
-release = Path("catalog/camera/1")
-release.mkdir(parents=True)
-(release / "release.json").write_text('{"speaks": {}, "accepts": {}}')
-(release / "run").write_text("camera")
-subprocess.run([PROGRAM, "seal", release], check=True, stdout=subprocess.DEVNULL)
-halfway("init")
+publish("catalog/camera/1", files={"run": b"camera"})
+run("init")
 
 (LIVE / "cache").mkdir()
 (LIVE / "spool").mkdir()
@@ -52,7 +47,7 @@ with open(LIVE / "log", "a", buffering=1) as log:
     own = own_entries(LIVE)
     (LIVE / "run").write_text("edited")
     began = time.monotonic()
-    halfway("update")
+    run("update")
     print(f"{time.monotonic() - began:.2f} s: a repair with {len(own)} own entries")
     assert (LIVE / "run").read_text() == "camera" and (KEPT / "run").read_text() == "edited"
     assert own_entries(LIVE) == own and own_entries(KEPT) == own
