@@ -6,10 +6,10 @@ import random
 import sim
 import system
 import server/scenarios {
-  CommandResult, check_concurrent, start_command, kill, main_host, power_loss, read_file,
-  remove_file, run_command, write_file,
+  CommandResult, HostProcess, check_concurrent, start_command, kill, main_host, power_loss,
+  read_file, remove_file, run_command, write_file,
 }
-import ./journeys
+import ./journeys { Journey, Restart }
 import ./lineups
 import ./samples { choices_of, lineup }
 
@@ -117,6 +117,31 @@ fn publish(lines: [Str]) {
 
 fn halfway(arguments: Str) -> CommandResult { run_command("{arguments} -b bench -c catalog") }
 fn status() -> CommandResult { run_command("status -b bench") }
+
+// What a self-test or the hook does.
+const works = Script {}
+const breaks = Script { code: 7 }
+const hangs = Script { steps: [:sleep(1h)] }
+const cannot_start = Script { runnable: false }
+const works_slowly = Script { steps: [:sleep(20s)] }
+const breaks_slowly = Script { steps: [:sleep(20s)], code: 7 }
+
+// Returns a command that's in the middle of its first slow or hanging self-test or restart.
+fn start_and_wait(arguments: Str) -> HostProcess {
+  command = start_command("{arguments} -b bench -c catalog")
+  expect command.wait_for_exit(10s) is none
+  command
+}
+
+fn kill_midway(arguments: Str) { start_and_wait(arguments).signal(:kill) }
+
+// Returns a command's exit code and output. If it hangs, it's killed, and has no code.
+fn run_or_kill(arguments: Str) -> (Int?, Text) {
+  command = start_command("{arguments} -b bench -c catalog")
+  code = command.wait_for_exit(1m)
+  if code is none { command.signal(:kill) }
+  (code, command.stdout())
+}
 
 // What the programs would start, read through the links without the updater's help.
 fn linked() -> Text {
@@ -239,8 +264,7 @@ test "a plan goes around a bridge that's incomplete" {
   })
 }
 
-test "a linked release is judged by the bench's copy, whatever the catalog now says"
-    with scenarios {
+test "a linked release is judged by the bench's copy, whatever the catalog now says" {
   with_bench(() => {
     publish(["planning=1 <objects:1,2 <tracks:1,2"])
     expect halfway("plan {target}") == CommandResult {
@@ -383,14 +407,26 @@ test "whatever fails, an update can be resumed or rolled back" {
   })
 }
 
+fn new_journey(from: Str, to: Str) -> Journey {
+  Journey { ..Journey.new(lineup(from)), target: lineup(to) }
+}
+
+fn save_journey(journey: Journey) {
+  io.save("bench/unfinished-update.json", json.encode(journey))
+}
+
+// Has the bench remember that this release failed its self-test, and nothing else.
+fn remember_failure(release: Str) {
+  write_file("bench/self-tests.json", `{"failed": ["` + release + `"], "owed": []}`)
+}
+
 // Leaves the bench as a kill after the second flip would.
 fn stop_halfway() {
   expect halfway("update {target}").exit_code == 0
   expect halfway("update planning=bridge radar=1").exit_code == 0
-  var journey = journeys.Journey.new(lineup(home))
-  journey.target = lineup(target)
+  var journey = new_journey(home, target)
   journey.staged = Set.of(choices_of(generations).keys())
-  io.save("bench/unfinished-update.json", json.encode(journey))
+  save_journey(journey)
 }
 
 test "a recovery can itself be interrupted" {
@@ -466,9 +502,7 @@ test "a damaged record of an update is reported, and not replaced" {
 
 test "a recorded target for other components is an error, and not a dead end with no conflict" {
   with_bench(() => {
-    var journey = journeys.Journey.new(lineup(home))
-    journey.target = lineup(each("camera=1", "radar=1 planning=1 camera=1"))
-    io.save("bench/unfinished-update.json", json.encode(journey))
+    save_journey(new_journey(home, each("camera=1", "radar=1 planning=1 camera=1")))
     expect halfway("resume") == CommandResult {
       exit_code: 1,
       stderr: "halfway: the links aren't for the same components as the update\n",
@@ -478,19 +512,21 @@ test "a recorded target for other components is an error, and not a dead end wit
   })
 }
 
-// Gives a release in the catalog a self-test, and returns the path that a bench runs it by.
-fn add_self_test(release: Str, script: Script) -> Text {
+// The path that a bench runs a release's self-test by.
+fn self_test_path(release: Str) -> Text { "releases/{samples.id(release).path()}/check" }
+
+// Gives a release in the catalog a self-test.
+fn add_self_test(release: Str, script: Script) {
   path = samples.id(release).path()
   folder = io.Folder.open_to_edit("catalog").subfolder(path)
   manifest = json.decode<releases.Manifest>(folder.read("release.json"))
   folder.save("release.json", json.encode(releases.Manifest { ..manifest, self_test: "check" }))
   folder.save("check", "", mode: 0o755)
   expect run_command("seal catalog/{path}").exit_code == 0
-  Exec.register("releases/{path}/check", script)
-  "releases/{path}/check"
+  set_self_test(release, script)
 }
 
-fn add_failing_test(release: Str) { _ = add_self_test(release, Script { code: 1 }) }
+fn add_failing_test(release: Str) { add_self_test(release, breaks) }
 
 fn flips_in(result: CommandResult) -> Text {
   result.stdout.lines().filter_map(line => line.strip_prefix("flipped to ")).join(" ")
@@ -508,8 +544,8 @@ test "a bridge that fails its self-test gives way to another" {
 
 test "a target that fails, hangs or won't start sends the bench home" {
   with_bench(() => {
-    script = each(Script { code: 1 }, Script { steps: [:sleep(1h)] }, Script { runnable: false })
-    _ = add_self_test("planning=2", script)
+    script = each(breaks, hangs, cannot_start)
+    add_self_test("planning=2", script)
     result = halfway("update {target} --test-timeout 5s")
     expect flips_in(result).ends_with("planning=2 planning=bridge camera=1 radar=1 planning=1")
     expect result.exit_code == 4 and linked() == home and not is_unfinished()
@@ -525,9 +561,9 @@ test "a bridge that has failed is still crossed, if it's the only way home" {
     ])
     expect halfway("init {home}").exit_code == 0
     expect halfway("update camera=3 planning=3").exit_code == 0
-    var journey = journeys.Journey.new(lineup(home))
+    var journey = new_journey(home, home)
     journey.failed.add(samples.id("planning=bridge"))
-    io.save("bench/unfinished-update.json", json.encode(journey))
+    save_journey(journey)
 
     has_spare = each(false, true)
     if has_spare { publish(["planning=spare <objects:1,2 <tracks:1"]) }
@@ -548,9 +584,9 @@ test "a failed self-test at home is reported, and the links stay there" {
 
 test "a self-test that a kill cut short is run again, except on the way home" {
   with_bench(() => {
-    program = add_self_test("planning=2", Script { steps: [:sleep(20s)] })
-    update = start_command("update {target} -b bench -c catalog")
-    expect update.wait_for_exit(10s) is none and linked() == target
+    add_self_test("planning=2", works_slowly)
+    update = start_and_wait("update {target}")
+    expect linked() == target
     update.signal(:kill)
 
     (command, runs, goal) = each(
@@ -559,15 +595,14 @@ test "a self-test that a kill cut short is run again, except on the way home" {
       ("rollback", 1, home),
     )
     expect halfway(command).exit_code == 0 and linked() == goal
-    expect Exec.calls.count(call => call[0] == program) == runs
+    expect runs_of("planning=2") == runs
   })
 }
 
 test "meddling during an update stops it before the next flip" {
   with_bench(() => {
-    _ = add_self_test("radar=2", Script { steps: [:sleep(20s)] })
-    update = start_command("update {target} -b bench -c catalog")
-    expect update.wait_for_exit(10s) is none
+    add_self_test("radar=2", works_slowly)
+    update = start_and_wait("update {target}")
     message = if each(false, true) {
       link_by_hand("camera", "../releases/camera/1")
       "something else changed the links during the update"
@@ -615,9 +650,8 @@ test "whatever else fails, a release that fails its self-test doesn't stay linke
 
 // Runs a command in which the release's self-test exits with 0, but removes a file the first time.
 fn run_with_harmful_test(arguments: Str, release: Str, removed: Path) -> Int? {
-  _ = add_self_test(release, Script { steps: [:sleep(20s)] })
-  command = start_command("{arguments} -b bench -c catalog")
-  expect command.wait_for_exit(10s) is none
+  add_self_test(release, works_slowly)
+  command = start_and_wait(arguments)
   io.remove(removed)
   command.wait_for_exit(1m)
 }
@@ -634,9 +668,9 @@ test "a self-test that damages any linked release has failed, and the bench goes
 
 test "the last self-test is checked too, even if the catalog can't undo its damage" {
   with_bench(() => {
-    _ = add_self_test("planning=2", Script { steps: [:sleep(20s)] })
-    update = start_command("update {target} -b bench -c catalog")
-    expect update.wait_for_exit(10s) is none and linked() == target
+    add_self_test("planning=2", works_slowly)
+    update = start_and_wait("update {target}")
+    expect linked() == target
     remove_file("bench/releases/planning/2/bin/program")
     if each(false, true) { io.remove_tree("catalog/planning") }
     expect update.wait_for_exit(1m) == 4
@@ -714,8 +748,7 @@ test "links that are incompatible are no home to set out from" {
 
 test "resume doesn't set out from a home that has been lost since" {
   with_bench(() => {
-    journey = journeys.Journey { ..journeys.Journey.new(lineup(home)), target: lineup(target) }
-    io.save("bench/unfinished-update.json", json.encode(journey))
+    save_journey(new_journey(home, target))
     lose_home()
     result = halfway("resume")
     expect result.exit_code == 5 and flips_in(result) == ""
@@ -733,9 +766,8 @@ test "an update that has left home goes on, even if home is then lost" {
 test "a damaged home is repaired before the first flip, so the way back needs no catalog" {
   with_bench(() => {
     write_file("bench/releases/planning/1/{each("bin/program", "seal.json")}", "damaged")
-    _ = add_self_test("radar=2", Script { steps: [:sleep(20s)], code: 1 })
-    update = start_command("update {target} -b bench -c catalog")
-    expect update.wait_for_exit(10s) is none
+    add_self_test("radar=2", breaks_slowly)
+    update = start_and_wait("update {target}")
     for component in ["camera", "planning", "radar"] { io.remove_tree("catalog/{component}") }
     expect update.wait_for_exit(1m) == 4
     expect status() == CommandResult { stdout: "linked {home}\n" }
@@ -744,11 +776,11 @@ test "a damaged home is repaired before the first flip, so the way back needs no
 
 test "a link that's changed during the last self-test isn't reported as done" {
   with_catalog(() => {
-    _ = add_self_test("planning=2", Script { steps: [:sleep(20s)] })
+    add_self_test("planning=2", works_slowly)
     verb = each("init", "update")
     if verb == "update" { expect halfway("init {home}").exit_code == 0 }
-    command = start_command("{verb} {target} -b bench -c catalog")
-    expect command.wait_for_exit(10s) is none and linked() == target
+    command = start_and_wait("{verb} {target}")
+    expect linked() == target
     link_by_hand("radar", "../releases/radar/1")
     expect command.wait_for_exit(1m) == 1
     expect command.stderr() == "halfway: something else changed the links during the update\n"
@@ -785,9 +817,9 @@ test "if the one flip that mends a lost home fails, that's reported and another 
 
 test "damage that a kill kept a self-test from answering for is found by the next run" {
   with_bench(() => {
-    _ = add_self_test("planning=2", Script { steps: [:sleep(20s)] })
-    update = start_command("update {target} -b bench -c catalog")
-    expect update.wait_for_exit(10s) is none and linked() == target
+    add_self_test("planning=2", works_slowly)
+    update = start_and_wait("update {target}")
+    expect linked() == target
     remove_file("bench/releases/planning/2/{each("bin/program", "seal.json")}")
     update.signal(:kill)
 
@@ -902,8 +934,8 @@ test "a repair doesn't make the links incompatible" {
   })
 }
 
-// Reseals the catalog's radar=1 as another program, and returns the path of its self-test.
-fn reseal_radar(version: Int, script: Script) -> Text {
+// Reseals the catalog's radar=1 as another program, with this self-test.
+fn reseal_radar(version: Int, script: Script) {
   publish(["radar=1 >tracks:{version}"])
   write_file("catalog/radar/1/bin/program", "stranger")
   add_self_test("radar=1", script)
@@ -919,7 +951,7 @@ test "however a linked copy is damaged, another program only replaces it if it f
       each((false, "update planning=bridge"), (true, "update planning=bridge"), (true, "rollback"))
     if is_halfway { stop_halfway() }
     (version, test_code) = each((1, 0), (1, 1), (2, 0), (3, 0))
-    program = reseal_radar(version, Script { code: test_code })
+    reseal_radar(version, Script { code: test_code })
     damaged = each("1/bin/program", "1/release.json", "1/seal.json", "1")
     io.remove_tree(system.any_path("bench/releases/radar/{damaged}"))
 
@@ -927,9 +959,7 @@ test "however a linked copy is damaged, another program only replaces it if it f
     has_lost_seal = damaged is "1/seal.json" | "1"
     if has_stranger() {
       expect has_lost_seal and (version == 1 or (version == 2 and is_halfway))
-      if is_done {
-        expect test_code == 0 and Exec.calls.any(call => call[0] == program)
-      }
+      if is_done { expect test_code == 0 and runs_of("radar=1") > 0 }
     }
 
     if has_lost_seal and version == 1 and test_code == 0 { expect is_done and has_stranger() }
@@ -938,7 +968,7 @@ test "however a linked copy is damaged, another program only replaces it if it f
 
 test "whatever fails, a program that has replaced a linked one is still owed its self-test" {
   with_bench(() => {
-    program = reseal_radar(1, Script {})
+    reseal_radar(1, works)
     remove_file("bench/releases/radar/1/seal.json")
     io.sync_tree("bench")
     first = simulate(() => halfway("update radar=1"))
@@ -948,7 +978,7 @@ test "whatever fails, a program that has replaced a linked one is still owed its
     }
 
     expect halfway("update radar=1").exit_code == 0
-    expect has_stranger() and Exec.calls.any(call => call[0] == program)
+    expect has_stranger() and runs_of("radar=1") > 0
   })
 }
 
@@ -997,24 +1027,15 @@ test "a plan goes around a release in the catalog, whichever part of it can't be
 }
 
 // Changes what the release's self-test does from now on, as plugging in a cable would.
-fn set_self_test(release: Str, script: Script) {
-  Exec.register("releases/{samples.id(release).path()}/check", script)
-}
-
-// Kills a command during a self-test that takes 20 s.
-fn kill_during_test(arguments: Str) {
-  command = start_command("{arguments} -b bench -c catalog")
-  expect command.wait_for_exit(10s) is none
-  command.signal(:kill)
-}
+fn set_self_test(release: Str, script: Script) { Exec.register(self_test_path(release), script) }
 
 test "a self-test that failed in init or at home is remembered until it passes" {
   with_catalog(() => {
     add_failing_test("radar=2")
-    _ = add_self_test("camera=1", Script {})
+    add_self_test("camera=1", works)
     is_at_init = each(true, false)
     if not is_at_init { expect halfway("init {home}").exit_code == 0 }
-    set_self_test("camera=1", Script { code: 1 })
+    set_self_test("camera=1", breaks)
     expect halfway(if is_at_init { "init {home}" } else { "update {target}" }).exit_code == 5
     expect status()
       == CommandResult { exit_code: 5, stdout: "linked {home}\n  camera=1 failed its self-test\n" }
@@ -1025,10 +1046,10 @@ test "a self-test that failed in init or at home is remembered until it passes" 
     )
     expect halfway(command) == CommandResult {
       exit_code: 5,
-      stdout: "{before}camera=1 failed its self-test: it exited with 1\n",
+      stdout: "{before}camera=1 failed its self-test: it exited with 7\n",
     }
 
-    set_self_test("camera=1", Script {})
+    set_self_test("camera=1", works)
     expect halfway(command)
       == CommandResult { stdout: "{before}camera=1 passed its self-test\n{after}" }
     expect halfway(command) == CommandResult { stdout: before + after }
@@ -1038,9 +1059,9 @@ test "a self-test that failed in init or at home is remembered until it passes" 
 
 test "the self-tests that a kill cut short in init are still owed" {
   with_catalog(() => {
-    _ = add_self_test("camera=1", Script { steps: [:sleep(20s)] })
-    _ = add_self_test("radar=1", Script {})
-    kill_during_test("init {home}")
+    add_self_test("camera=1", works_slowly)
+    add_self_test("radar=1", works)
+    kill_midway("init {home}")
     expect status() == CommandResult {
       exit_code: 5,
       stdout: "linked {home}\n  camera=1 is owed its self-test\n  radar=1 is owed its self-test\n",
@@ -1061,18 +1082,16 @@ fn run_observed(arguments: Str, edit rng: random.Rng, edit doubts: Doubts) -> In
   ends = Map.of(choices_of(generations).keys(), id => (id, rng.below(8)))
   for id, end in ends {
     set_self_test("{id}", match end {
-      0 => Script { steps: [:sleep(1h)] }
-      1 | 2 => Script { code: 1 }
-      else => Script {}
+      0 => hangs
+      1 | 2 => breaks
+      else => works
     })
   }
 
   earlier_calls = Exec.calls.size
-  command = start_command("{arguments} -b bench -c catalog")
-  code = command.wait_for_exit(1m)
-  if code is none { command.signal(:kill) }
+  (code, _) = run_or_kill(arguments)
   for call in Exec.calls[earlier_calls..] {
-    id = ends.keys().first_where(id => call[0] == "releases/{id.path()}/check") else continue
+    id = ends.keys().first_where(id => call[0] == self_test_path("{id}")) else continue
     match ends[id] {
       0 => doubts["{id}"] = "is owed its self-test"
       1 | 2 => doubts["{id}"] = "failed its self-test"
@@ -1086,7 +1105,7 @@ fn run_observed(arguments: Str, edit rng: random.Rng, edit doubts: Doubts) -> In
 test "in any history, a bench is only called good if each link's latest self-test passed" {
   set_time_limit(120s)
   with_catalog(() => {
-    for id, _ in choices_of(generations) { _ = add_self_test("{id}", Script {}) }
+    for id, _ in choices_of(generations) { add_self_test("{id}", works) }
     commands: [Str] = [
       "update {target}",
       "update {home}",
@@ -1130,9 +1149,7 @@ test "whatever fails, a linked release that can't pass its self-test is never ca
   })
 }
 
-fn runs_of(release: Str) -> Int {
-  Exec.calls.count(call => call[0] == "releases/{samples.id(release).path()}/check")
-}
+fn runs_of(release: Str) -> Int { Exec.calls.count(call => call[0] == self_test_path(release)) }
 
 // A bench whose radar=1 failed its self-test in init.
 fn with_failed_radar(scene: fn()) {
@@ -1146,13 +1163,13 @@ fn with_failed_radar(scene: fn()) {
 test "a remembered failure holds up no flip, and is tested once at the end if it's still linked" {
   with_failed_radar(() => {
     is_cured = each(false, true)
-    if is_cured { set_self_test("radar=1", Script {}) }
+    if is_cured { set_self_test("radar=1", works) }
     result = halfway("update camera=2 planning=bridge")
     expect result.stdout.ends_with(
       if is_cured {
         "radar=1 passed its self-test\nupdated to camera=2 planning=bridge radar=1\n"
       } else {
-        "flipped to camera=2\nradar=1 failed its self-test: it exited with 1\n"
+        "flipped to camera=2\nradar=1 failed its self-test: it exited with 7\n"
       }
     )
     expect result.exit_code == (if is_cured { 0 } else { 5 }) and not is_unfinished()
@@ -1176,8 +1193,8 @@ test "a remembered test is run once at home, and not at all by a blocked command
 
 test "a remembered test that a kill cuts short is owed, and still doesn't turn the update back" {
   with_failed_radar(() => {
-    set_self_test("radar=1", Script { steps: [:sleep(20s)], code: 1 })
-    kill_during_test("update planning=bridge")
+    set_self_test("radar=1", breaks_slowly)
+    kill_midway("update planning=bridge")
     expect status().stdout.lines()[1..] == [
       "  radar=1 is owed its self-test",
       "  an update is unfinished, heading onward to camera=1 planning=bridge radar=1",
@@ -1201,10 +1218,10 @@ test "a bench from before verdicts were kept has passed, unless its unfinished u
     remove_file("bench/self-tests.json")
     expect status().exit_code == 0
 
-    var journey = journeys.Journey.new(lineup(home))
+    var journey = new_journey(home, home)
     has_failed = each(true, false)
     if has_failed { journey.failed.add(samples.id("radar=1")) } else { journey.tested = [] }
-    io.save("bench/unfinished-update.json", json.encode(journey))
+    save_journey(journey)
     expect status().stdout.lines()[1..] == [
       if has_failed { "  radar=1 failed its self-test" } else { "  radar=1 is owed its self-test" },
       "  an update is unfinished, heading onward to {home}",
@@ -1225,7 +1242,7 @@ test "a damaged record of verdicts is reported before any flip, and not replaced
 
 test "resume only runs a remembered test on a whole release, and doesn't blame it for old damage" {
   with_failed_radar(() => {
-    set_self_test("radar=1", Script {})
+    set_self_test("radar=1", works)
     (damaged, file) =
       (each("radar/1", "camera/1"), each("bin/program", "release.json", "seal.json"))
     io.remove(system.any_path("bench/releases/{damaged}/{file}"))
@@ -1250,7 +1267,7 @@ test "an update that names a failed release tries it again, and so does its plan
     expect halfway("update planning=bridge").exit_code == 5
     expect halfway("update planning=bridge").exit_code == 5 and runs_of("planning=bridge") == 2
 
-    set_self_test("planning=bridge", Script {})
+    set_self_test("planning=bridge", works)
     mended = "camera=1 planning=bridge radar=1"
     expect halfway("plan planning=bridge") == CommandResult { stdout: "0 flips to {mended}\n" }
     expect halfway("update planning=bridge") == CommandResult {
@@ -1263,13 +1280,13 @@ test "an update that names a failed release tries it again, and so does its plan
 
 // Leaves camera=2 and planning=bridge linked, in an update in which these releases have failed.
 fn stop_halfway_after_failures(failed: Str) {
-  for id in lineup("camera=2 planning=bridge radar=2") { _ = add_self_test("{id}", Script {}) }
+  for id in lineup("camera=2 planning=bridge radar=2") { add_self_test("{id}", works) }
   stop_halfway()
-  var journey = json.decode<journeys.Journey>(io.read("bench/unfinished-update.json"))
+  var journey = json.decode<Journey>(io.read("bench/unfinished-update.json"))
   for id in lineup("camera=2 planning=bridge") { journey.record_test(id, true) }
   for id in lineup(failed) { journey.record_test(id, false) }
   journey.record_test(samples.id("radar=1"), true)
-  io.save("bench/unfinished-update.json", json.encode(journey))
+  save_journey(journey)
 }
 
 test "whichever release has failed, only an update that names it tries it again" {
@@ -1277,7 +1294,7 @@ test "whichever release has failed, only an update that names it tries it again"
     failed = each("camera=2", "planning=bridge", "radar=2")
     stop_halfway_after_failures(failed)
     is_cured = each(true, false)
-    if not is_cured { set_self_test(failed, Script { code: 1 }) }
+    if not is_cured { set_self_test(failed, breaks) }
     earlier_runs = runs_of(failed)
     wanted = each(target, "camera=2 planning=bridge radar=2", "")
     is_named = wanted.contains(failed)
@@ -1338,7 +1355,7 @@ test "whyever the catalog can't be opened, recovery warns and does as it would w
 
 test "whyever the catalog can't be opened, remembered tests are run and no update begins" {
   with_failed_radar(() => {
-    set_self_test("radar=1", Script {})
+    set_self_test("radar=1", works)
     catalog = each_unusable_catalog()
     for command in ["init {home} -b new", "plan {target} -b bench", "update {target} -b bench"] {
       expect run_command("{command} -c {catalog}").exit_code == 1
@@ -1554,7 +1571,7 @@ test "a folder with no links gets no hook" {
 test "an unfinished update's hook can be replaced or cleared, but it can't get a first one" {
   with_bench(() => {
     expect hook("restart").exit_code == 0
-    io.save("bench/unfinished-update.json", json.encode(journeys.Journey.new(lineup(home))))
+    save_journey(new_journey(home, home))
     expect hook("other").exit_code == 0 and hook("--clear") == no_hook
     expect hook("restart").exit_code == 2 and hook() == no_hook
     expect halfway("resume").exit_code == 0 and hook("restart").exit_code == 0
@@ -1580,14 +1597,10 @@ fn queue_restarts(scripts: [Script]) {
   for script in scripts { Exec.register_once("/bin/sh", script) }
 }
 
-const works = Script {}
-const breaks = Script { code: 7 }
-const hangs = Script { steps: [:sleep(1h)] }
-
 // A bench at home with a hook that works, where every release has a self-test that passes.
 fn with_hook(scene: fn()) {
   with_catalog(() => {
-    for id, _ in choices_of(generations) { _ = add_self_test("{id}", works) }
+    for id, _ in choices_of(generations) { add_self_test("{id}", works) }
     expect halfway("init {home}").exit_code == 0 and hook("restart").exit_code == 0
     set_restart(works)
     scene()
@@ -1614,7 +1627,7 @@ fn progress(result: CommandResult) -> List<Text> {
 // Kills an update to the target during the restart that follows this many others.
 fn kill_during_restart(earlier: Size) {
   queue_restarts(List.filled(earlier, works) + [hangs])
-  kill_during_test("update {target}")
+  kill_midway("update {target}")
 }
 
 test "each flip is followed by its restart, and then its self-test" {
@@ -1671,11 +1684,8 @@ test "a restart that a kill cut short is owed, and comes first unless its link f
 test "a restart that fails on the way home stops the run, until the hook works" {
   with_hook(() => {
     kill_during_restart(1)
-    (script, reason) = each(
-      (breaks, "it exited with 7"),
-      (hangs, "it timed out"),
-      (Script { runnable: false }, "it can't be run"),
-    )
+    (script, reason) =
+      each((breaks, "it exited with 7"), (hangs, "it timed out"), (cannot_start, "it can't be run"))
     set_restart(script)
     failure = "camera=1 failed to restart: {reason}"
     stopped = halfway("rollback --test-timeout 5s")
@@ -1702,9 +1712,8 @@ test "clearing the hook forgets an owed restart" {
 
 test "a flip that isn't made is owed no restart" {
   with_hook(() => {
-    queue_restarts([Script { steps: [:sleep(20s)] }])
-    update = start_command("update {target} -b bench -c catalog")
-    expect update.wait_for_exit(10s) is none
+    queue_restarts([works_slowly])
+    update = start_and_wait("update {target}")
     remove_file("bench/releases/camera/2/bin/program")
     expect update.wait_for_exit(1m) == 1 and not status().stdout.contains("restart")
     expect halfway("rollback").exit_code == 0 and restarts() == "planning=bridge planning=1"
@@ -1764,7 +1773,7 @@ test "a bridge that fails to restart is flipped back untested, and gives way to 
 
 test "a target that fails to restart sends the bench home, where what it left is tested again" {
   with_hook(() => {
-    queue_restarts([each(breaks, hangs, Script { runnable: false })])
+    queue_restarts([each(breaks, hangs, cannot_start)])
     result = halfway("update planning=bridge --test-timeout 5s")
     expect result.exit_code == 4 and result.stdout.ends_with("""
       flipped to planning=1
@@ -1841,7 +1850,7 @@ test "if no flip may return, a failed restart stays linked and owed, and resume 
       link_by_hand("radar", "../releases/radar/1")
     } else if is_lost_later {
       queue_restarts([hangs])
-      kill_during_test("update {wanted}")
+      kill_midway("update {wanted}")
     }
 
     if not is_incompatible { lose_home() }
@@ -1948,10 +1957,8 @@ test "in any history, nothing else happens while a restart is owed, and the benc
         set_self_test("{id}", if rng.below(10) == 0 { breaks } else { works })
       }
 
-      command = start_command("{commands[rng.below(commands.size)]} -b bench -c catalog")
-      code = command.wait_for_exit(1m)
-      if code is none { command.signal(:kill) }
-      observe(command.stdout(), edit running)
+      (code, output) = run_or_kill(commands[rng.below(commands.size)])
+      observe(output, edit running)
 
       unsure = unsure_components(running)
       owed = lineup(linked()).filter(id => unsure.has(id.component))
@@ -2126,14 +2133,13 @@ test "prune keeps what an unfinished update may need, so it can end with no cata
 test "prune keeps the home, target and flip back of an update that hasn't staged them" {
   with_old_releases(() => {
     expect hook("restart").exit_code == 0
-    var journey = journeys.Journey.new(lineup("camera=1 planning=2 radar=2"))
-    journey.target = lineup("camera=2 planning=2 radar=1")
-    journey.owed_restart = journeys.Restart {
+    var journey = new_journey("camera=1 planning=2 radar=2", "camera=2 planning=2 radar=1")
+    journey.owed_restart = Restart {
       release: samples.id("planning=2"),
       fallback: samples.id("planning=1"),
     }
 
-    io.save("bench/unfinished-update.json", json.encode(journey))
+    save_journey(journey)
     expect prune().stdout == "removed planning=bridge\npruned 1 release\n"
   })
 }
@@ -2466,10 +2472,10 @@ fn each_repairing_command() -> Text {
   )
   if is_unfinished {
     set_self_test("planning=bridge", hangs)
-    kill_during_test("update {target}")
+    kill_midway("update {target}")
     set_self_test("planning=bridge", works)
   } else if command == "resume" {
-    write_file("bench/self-tests.json", `{"failed": ["planning=1"], "owed": []}`)
+    remember_failure("planning=1")
   }
 
   command
@@ -2508,13 +2514,10 @@ test "whichever command restores what a self-test damaged, it restarts that befo
     command = each_repairing_command()
     is_retest = command == "resume" and not is_unfinished()
     tested = if is_retest or command == "rollback" { "planning=1" } else { "planning=bridge" }
-    if command == "rollback" {
-      write_file("bench/self-tests.json", `{"failed": ["planning=1"], "owed": []}`)
-    }
+    if command == "rollback" { remember_failure("planning=1") }
 
-    set_self_test(tested, Script { steps: [:sleep(20s)] })
-    run = start_command("{command} -b bench -c catalog")
-    expect run.wait_for_exit(10s) is none
+    set_self_test(tested, works_slowly)
+    run = start_and_wait(command)
     for path in ["camera/1", "radar/1"] { remove_file("bench/releases/{path}/bin/program") }
     verdict = "{tested} failed its self-test: it left camera=1 incomplete: bin/program is missing"
     if each(false, true) {
@@ -2546,7 +2549,7 @@ test "whatever fails, a linked release that has been replaced is restarted or ow
     set_restart(works)
     expect hook("restart").exit_code == 0
     command = each("update radar=1", "resume")
-    write_file("bench/self-tests.json", `{"failed": ["planning=1"], "owed": []}`)
+    remember_failure("planning=1")
     write_file("bench/releases/radar/1/bin/program", "damaged")
     io.sync_tree("bench")
     result = simulate(() => halfway(command))
@@ -2596,7 +2599,7 @@ test "the cure for a failed restart may come before a repair, but not before a s
 
 // Leaves radar=1 owed a restart for its repair, with no update unfinished.
 fn fail_restart_in_resume() {
-  write_file("bench/self-tests.json", `{"failed": ["planning=1"], "owed": []}`)
+  remember_failure("planning=1")
   write_file("bench/releases/radar/1/bin/program", "damaged")
   queue_restarts([breaks])
   expect halfway("resume").exit_code == 5 and not is_unfinished()
