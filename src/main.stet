@@ -5,7 +5,6 @@ import ./benches
 import ./commands { Outcome }
 import ./hooks { Hook }
 import ./lineups { ReleaseId }
-import ./releases
 import ./self_tests
 import ./updater
 

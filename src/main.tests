@@ -1,21 +1,30 @@
 // These tests run the real main on a simulated machine.
 import exec { Script }
 import file_details
+import io
 import json
 import random
-import sim
 import system
 import server/scenarios {
-  CommandResult, HostProcess, check_concurrent, start_command, kill, main_host, power_loss,
-  read_file, remove_file, run_command, write_file,
+  CommandResult, check_concurrent, main_host, power_loss, read_file, remove_file, run_command,
+  write_file,
 }
 import ./journeys { Journey, Restart }
 import ./lineups
 import ./samples { choices_of, lineup }
+import ./scenes/helpers {
+  add_failing_test, add_own_entries, add_self_test, bench_files, breaks, breaks_slowly,
+  bridged_plan, cannot_start, flips_in, generations, halfway, hangs, home, hook, is_unfinished,
+  kill_during_restart, kill_midway, link_by_hand, linked, lose_home, new_journey, no_hook, observe,
+  own_entries, progress, publish, queue_restarts, restarts, run_or_kill, run_with_harmful_test,
+  running_at_home, runs_of, save_journey, self_test_path, set_restart, set_self_test,
+  start_and_wait, status, stop_halfway, target, unsure_components, with_bench, with_catalog,
+  with_failed_radar, with_hook, working_lineups, works, works_slowly,
+}
 
 with scenarios
 
-fn with_machine(scene: fn()) { scenarios.run(main, autostart: false, scene) }
+pub fn with_machine(scene: fn()) { scenarios.run(main, autostart: false, scene) }
 
 fn refusal(message: Str) -> CommandResult {
   CommandResult { exit_code: 2, stderr: "halfway: {message}\n" }
@@ -91,86 +100,6 @@ test "a folder with no manifest is a release that can't be sealed" {
   })
 }
 
-// Both sensors change their messages in generation 2, and only planning=bridge understands both.
-const generations: [Str] = [
-  "camera=1 >objects:1",
-  "camera=2 >objects:2",
-  "radar=1 >tracks:1",
-  "radar=2 >tracks:2",
-  "planning=1 <objects:1 <tracks:1",
-  "planning=2 <objects:2 <tracks:2",
-  "planning=bridge <objects:1,2 <tracks:1,2",
-]
-
-const home = "camera=1 planning=1 radar=1"
-const target = "camera=2 planning=2 radar=2"
-
-// Adds releases to the catalog, written as for `choices_of`.
-fn publish(lines: [Str]) {
-  for id, messages in choices_of(lines) {
-    manifest = releases.Manifest { speaks: messages.speaks, accepts: messages.accepts }
-    write_file("catalog/{id.path()}/release.json", json.encode(manifest))
-    write_file("catalog/{id.path()}/bin/program", "{id}")
-    expect run_command("seal catalog/{id.path()}").exit_code == 0
-  }
-}
-
-fn halfway(arguments: Str) -> CommandResult { run_command("{arguments} -b bench -c catalog") }
-fn status() -> CommandResult { run_command("status -b bench") }
-
-// What a self-test or the hook does.
-const works = Script {}
-const breaks = Script { code: 7 }
-const hangs = Script { steps: [:sleep(1h)] }
-const cannot_start = Script { runnable: false }
-const works_slowly = Script { steps: [:sleep(20s)] }
-const breaks_slowly = Script { steps: [:sleep(20s)], code: 7 }
-
-// Returns a command that's in the middle of its first slow or hanging self-test or restart.
-fn start_and_wait(arguments: Str) -> HostProcess {
-  command = start_command("{arguments} -b bench -c catalog")
-  expect command.wait_for_exit(10s) is none
-  command
-}
-
-fn kill_midway(arguments: Str) { start_and_wait(arguments).signal(:kill) }
-
-// Returns a command's exit code and output. If it hangs, it's killed, and has no code.
-fn run_or_kill(arguments: Str) -> (Int?, Text) {
-  command = start_command("{arguments} -b bench -c catalog")
-  code = command.wait_for_exit(1m)
-  if code is none { command.signal(:kill) }
-  (code, command.stdout())
-}
-
-// What the programs would start, read through the links without the updater's help.
-fn linked() -> Text {
-  components: [Str] = ["camera", "planning", "radar"]
-  components
-    .map(component => {
-      for name in ["seal.json", "release.json"] {
-        _ = json.parse(io.read(system.any_path("bench/current/{component}/{name}")))
-      }
-
-      io.read_text(system.any_path("bench/current/{component}/bin/program"))
-    })
-    .join(" ")
-}
-
-fn with_catalog(scene: fn()) {
-  with_machine(() => {
-    publish(generations)
-    scene()
-  })
-}
-
-fn with_bench(scene: fn()) {
-  with_catalog(() => {
-    expect halfway("init {home}").exit_code == 0
-    scene()
-  })
-}
-
 test "init stages and links the first releases, once" {
   with_catalog(() => {
     expect halfway("init radar=1 camera=1 planning=1").exit_code == 0
@@ -209,12 +138,6 @@ test "whatever fails, init makes all of the links or none" {
   })
 }
 
-fn link_by_hand(component: Str, to: Str) {
-  bench = io.Folder.open_to_edit("bench")
-  bench.remove("current/{component}")
-  file_details.make_symlink_below(bench, "current/{component}", to)
-}
-
 test "status names a linked release that's damaged" {
   with_bench(() => {
     write_file("bench/releases/radar/1/bin/program", "")
@@ -234,15 +157,6 @@ test "a link to another component's release isn't trusted" {
     }
   })
 }
-
-const bridged_plan = """
-  4 flips to camera=2 planning=2 radar=2
-    1. planning: 1 -> bridge (bridge)
-    2. camera: 1 -> 2
-    3. radar: 1 -> 2
-    4. planning: bridge -> 2
-
-  """
 
 test "plan prints the flips, even if the catalog has dropped the linked releases" {
   with_bench(() => {
@@ -313,8 +227,6 @@ test "a link reads back under any name that a release may have, even one that is
   })
 }
 
-fn bench_files() -> List<io.Entry> { io.Folder.open_to_read("bench").walk(enter: _ => true) }
-
 test "with no safe sequence, nothing changes and the requirements are named" {
   with_bench(() => {
     remove_file("catalog/planning/bridge/bin/program")
@@ -356,16 +268,6 @@ test "an update repairs a damaged copy, without ever leaving its link dangling" 
   })
 }
 
-// Worked out by hand from `generations`.
-const working_lineups: [Str] = [
-  home,
-  "camera=1 planning=bridge radar=1",
-  "camera=1 planning=bridge radar=2",
-  "camera=2 planning=bridge radar=1",
-  "camera=2 planning=bridge radar=2",
-  target,
-]
-
 test "whatever fails, the links are complete and compatible" {
   with_bench(() => {
     result = simulate(() => halfway("update {target}"))
@@ -387,8 +289,6 @@ test "two updates that are each safe alone don't mix" {
   })
 }
 
-fn is_unfinished() -> Bool { io.exists("bench/unfinished-update.json") }
-
 test "whatever fails, an update can be resumed or rolled back" {
   with_bench(() => {
     (command, goal) = each(("resume", target), ("rollback", home))
@@ -407,26 +307,9 @@ test "whatever fails, an update can be resumed or rolled back" {
   })
 }
 
-fn new_journey(from: Str, to: Str) -> Journey {
-  Journey { ..Journey.new(lineup(from)), target: lineup(to) }
-}
-
-fn save_journey(journey: Journey) {
-  io.save("bench/unfinished-update.json", json.encode(journey))
-}
-
 // Has the bench remember that this release failed its self-test, and nothing else.
 fn remember_failure(release: Str) {
   write_file("bench/self-tests.json", `{"failed": ["` + release + `"], "owed": []}`)
-}
-
-// Leaves the bench as a kill after the second flip would.
-fn stop_halfway() {
-  expect halfway("update {target}").exit_code == 0
-  expect halfway("update planning=bridge radar=1").exit_code == 0
-  var journey = new_journey(home, target)
-  journey.staged = Set.of(choices_of(generations).keys())
-  save_journey(journey)
 }
 
 test "a recovery can itself be interrupted" {
@@ -510,26 +393,6 @@ test "a recorded target for other components is an error, and not a dead end wit
 
     expect halfway("rollback").exit_code == 0
   })
-}
-
-// The path that a bench runs a release's self-test by.
-fn self_test_path(release: Str) -> Text { "releases/{samples.id(release).path()}/check" }
-
-// Gives a release in the catalog a self-test.
-fn add_self_test(release: Str, script: Script) {
-  path = samples.id(release).path()
-  folder = io.Folder.open_to_edit("catalog").subfolder(path)
-  manifest = json.decode<releases.Manifest>(folder.read("release.json"))
-  folder.save("release.json", json.encode(releases.Manifest { ..manifest, self_test: "check" }))
-  folder.save("check", "", mode: 0o755)
-  expect run_command("seal catalog/{path}").exit_code == 0
-  set_self_test(release, script)
-}
-
-fn add_failing_test(release: Str) { add_self_test(release, breaks) }
-
-fn flips_in(result: CommandResult) -> Text {
-  result.stdout.lines().filter_map(line => line.strip_prefix("flipped to ")).join(" ")
 }
 
 test "a bridge that fails its self-test gives way to another" {
@@ -648,14 +511,6 @@ test "whatever else fails, a release that fails its self-test doesn't stay linke
   })
 }
 
-// Runs a command in which the release's self-test exits with 0, but removes a file the first time.
-fn run_with_harmful_test(arguments: Str, release: Str, removed: Path) -> Int? {
-  add_self_test(release, works_slowly)
-  command = start_and_wait(arguments)
-  io.remove(removed)
-  command.wait_for_exit(1m)
-}
-
 test "a self-test that damages any linked release has failed, and the bench goes home whole" {
   with_bench(() => {
     damaged = each("planning/bridge", "camera/2", "radar/1")
@@ -688,12 +543,6 @@ test "init restores a release that a self-test damaged, and reports it" {
     expect status()
       == CommandResult { exit_code: 5, stdout: "linked {home}\n  radar=1 failed its self-test\n" }
   })
-}
-
-// Damages the only copy of planning=1, which is the first release that an update flips away from.
-fn lose_home(file: Str = "bin/program") {
-  write_file("bench/releases/planning/1/{file}", "damaged")
-  io.remove_tree("catalog/planning/1")
 }
 
 const no_way_home = """
@@ -1026,9 +875,6 @@ test "a plan goes around a release in the catalog, whichever part of it can't be
   })
 }
 
-// Changes what the release's self-test does from now on, as plugging in a cable would.
-fn set_self_test(release: Str, script: Script) { Exec.register(self_test_path(release), script) }
-
 test "a self-test that failed in init or at home is remembered until it passes" {
   with_catalog(() => {
     add_failing_test("radar=2")
@@ -1146,17 +992,6 @@ test "whatever fails, a linked release that can't pass its self-test is never ca
     expect status().exit_code == 5
     for _ in 0..2 { expect halfway("resume").exit_code == 5 }
     expect status().stdout == "linked {home}\n  planning=1 failed its self-test\n"
-  })
-}
-
-fn runs_of(release: Str) -> Int { Exec.calls.count(call => call[0] == self_test_path(release)) }
-
-// A bench whose radar=1 failed its self-test in init.
-fn with_failed_radar(scene: fn()) {
-  with_catalog(() => {
-    add_failing_test("radar=1")
-    expect halfway("init {home}").exit_code == 5
-    scene()
   })
 }
 
@@ -1387,47 +1222,6 @@ test "a repair leaves a program's own file where the program looks for it" {
   })
 }
 
-// Each entry's path, kind, mode and contents, apart from what `publish` put there.
-fn own_entries(release: Str) -> List<Text> {
-  folder = io.Folder.open_to_read(system.any_path("bench/{release}"))
-  var lines = List<Text>()
-  for entry in folder.walk(enter: _ => true) {
-    if entry.name is "bin" | "bin/program" | "release.json" | "seal.json" { continue }
-    metadata = file_details.metadata_in(folder, entry.name) else panic("it was just listed")
-    contents = match metadata.kind {
-      :file => folder.read(entry.name)
-      :link => file_details.link_target_in(folder, entry.name)
-      else => []
-    }
-
-    mode = metadata.mode.to_radix(8, 4)
-    lines.push("{entry.name} {metadata.kind} {mode} {contents.utf8_lossy()}")
-  }
-
-  lines
-}
-
-fn add_own_entries(release: Str) -> List<Text> {
-  bench = io.Folder.open_to_edit("bench")
-  folder = bench.subfolder(release)
-  for (path, mode) in [("bin/state", 0o2775), ("empty", 0o700), ("maps/old", 0o555)] {
-    folder.make_folders(path)
-    if path != "empty" { folder.save("{path}/seal.json", path) }
-    file_details.set_metadata(folder, path, mode: mode)
-  }
-
-  for (path, mode) in [(".key", 0o400), ("bin/helper", 0o4755), ("calibration", 0o666)] {
-    folder.save(path, path)
-    file_details.set_metadata(folder, path, mode: mode)
-  }
-
-  for (path, to) in [("dangling", "gone"), ("latest", "maps"), ("shared", "../../../shared")] {
-    file_details.make_symlink_below(bench, "{release}/{path}", to)
-  }
-
-  own_entries(release)
-}
-
 test "whichever command repairs a copy from the same seal, both copies have all its own entries" {
   with_bench(() => {
     (release, command) =
@@ -1531,10 +1325,6 @@ test "an own file that may not be linked is copied, with its mode" {
   })
 }
 
-fn hook(arguments: Str = "") -> CommandResult { run_command("hook -b bench {arguments}") }
-
-const no_hook = CommandResult { stdout: "no restart hook\n" }
-
 test "a hook is saved, replaced, shown and cleared" {
   with_bench(() => {
     expect hook() == no_hook
@@ -1587,47 +1377,6 @@ test "whatever fails, the bench has its old hook or its new one" {
     power_loss()
     expect hook() == later or (result.exit_code != 0 and hook() == earlier)
   })
-}
-
-// Says what the hook does from now on.
-fn set_restart(script: Script) { Exec.register("/bin/sh", script) }
-
-// Says what the hook does the next few times.
-fn queue_restarts(scripts: [Script]) {
-  for script in scripts { Exec.register_once("/bin/sh", script) }
-}
-
-// A bench at home with a hook that works, where every release has a self-test that passes.
-fn with_hook(scene: fn()) {
-  with_catalog(() => {
-    for id, _ in choices_of(generations) { add_self_test("{id}", works) }
-    expect halfway("init {home}").exit_code == 0 and hook("restart").exit_code == 0
-    set_restart(works)
-    scene()
-  })
-}
-
-// The release that a child was started to restart, if it was the hook.
-fn restarted_by(call: Size) -> Text? {
-  if Exec.calls[call][0] != "/bin/sh" { return none }
-  Exec.start_settings[call].env.map(variable => variable.value).join("=")
-}
-
-fn restarts() -> Text {
-  List.filled_by(Exec.calls.size, call => restarted_by(call)).filter_map(id => id).join(" ")
-}
-
-// The lines that a command printed, apart from its routes, blockages and staging.
-fn progress(result: CommandResult) -> List<Text> {
-  result.stdout.lines()
-    .filter(line => not (line[0].is_digit() or line[0] == ' ' or line.starts_with("staged")))
-    .map(line => "{line}")
-}
-
-// Kills an update to the target during the restart that follows this many others.
-fn kill_during_restart(earlier: Size) {
-  queue_restarts(List.filled(earlier, works) + [hangs])
-  kill_midway("update {target}")
 }
 
 test "each flip is followed by its restart, and then its self-test" {
@@ -1884,42 +1633,6 @@ test "a release at home that has failed to restart isn't taken to have failed it
     expect flips_in(result) == "camera=1 camera=2 camera=1 planning=1"
     expect result.exit_code == 4 and status().exit_code == 0
   })
-}
-
-// What an observer of the hook knows: for each component, the releases that may be running.
-type Running = Map<Text, Set<Text>>
-
-fn running_at_home() -> Running {
-  Map.of(lineup(home), id => ("{id.component}", Set.of(["{id}"])))
-}
-
-fn unsure_components(running: Running) -> List<Text> {
-  running.filter((_, releases) => releases.size > 1).keys()
-}
-
-// Follows a command's progress, and checks that the programs stay compatible.
-fn observe(output: Str, edit running: Running) {
-  for line in output.lines() {
-    words = line.words().list()
-    unsure = unsure_components(running)
-    if line.starts_with("flipped to ") or line.starts_with("restarted ") {
-      id = samples.id(words[words.size - 1])
-      expect unsure.all(component => component == id.component)
-      edit releases = running.get(id.component) else panic("not a component")
-      if words[0] == "restarted" { releases = Set() } else { releases.add("the old program") }
-      releases.add("{id}")
-    } else if words[0] is "staged" | "restored" {
-      component = samples.id(words[1]).component
-      edit releases = running.get(component) else panic("not a component")
-      if not releases.has(words[1]) { continue }
-      expect unsure.all(other => other == component)
-      releases.add("the old program")
-    } else if line.contains(" failed to restart") {
-      expect unsure == [samples.id(words[0]).component]
-    } else if line.contains("ed its self-test") {
-      expect unsure == [] and running[samples.id(words[0]).component].has(words[0])
-    }
-  }
 }
 
 // Replaces the hook with one that does these things first, and then works.
