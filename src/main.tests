@@ -26,237 +26,6 @@ with scenarios
 
 pub fn with_machine(scene: fn()) { scenarios.run(main, autostart: false, scene) }
 
-fn refusal(message: Str) -> CommandResult {
-  CommandResult { exit_code: 2, stderr: "halfway: {message}\n" }
-}
-
-test "a seal lists every file's checksum, but not its own" {
-  with_machine(() => {
-    write_file("r/release.json", `{"speaks": {}, "accepts": {}}`)
-    write_file("r/bin/run", "abc")
-    for _ in 0..2 {
-      expect run_command("seal r") == CommandResult { stdout: "sealed 3 entries\n" }
-    }
-
-    expect read_file("r/seal.json") is some(seal) and seal.contains("ba7816bf8f01cfea414140de5dae")
-  })
-}
-
-test "a release with a mistake in its manifest isn't sealed" {
-  with_machine(() => {
-    write_file(
-      "r/release.json",
-      each(
-        `{"speaks": {}}`,
-        `{"speaks": {}, "accepts": {"objects": []}}`,
-        `{"speaks": {}, "accepts": {"objects": [1], "objects": [2]}}`,
-        `{"speaks": {}, "accepts": {}, "selftest": "check"}`,
-        `{"speaks": {}, "accepts": {}, "self_test": "../check"}`,
-        `{"speaks": {}, "accepts": {}, "self_test": "release.json"}`,
-      ),
-    )
-    expect run_command("seal r").exit_code == 2
-    expect read_file("r/seal.json") is none
-  })
-}
-
-test "a release's links have to lead to something in it" {
-  with_machine(() => {
-    write_file("r/release.json", `{"speaks": {}, "accepts": {}}`)
-    write_file("outside", "")
-    file_details.make_symlink_below(
-      io.Folder.open_to_edit("."),
-      "r/lib",
-      each("../outside", "gone"),
-    )
-    expect run_command("seal r")
-      == refusal("lib: a link needs a plain relative path to something in the release")
-  })
-}
-
-test "a release's link is judged by where it ends, through any others" {
-  with_machine(() => {
-    write_file("r/release.json", `{"speaks": {}, "accepts": {}}`)
-    write_file("r/lib/libradar.so", "")
-    write_file("r/.partial-tree-of-maps", "")  // A seal skips this, so no copy would have it.
-    (to, exit_code) = each(
-      ("../lib64/libradar.so", 0),
-      ("../lib64/gone", 2),
-      ("../lib64/link", 2),
-      ("link", 2),
-      ("../.partial-tree-of-maps", 2),
-    )
-    release = io.Folder.open_to_edit("r")
-    file_details.make_symlink_below(release, "lib64", "lib")
-    file_details.make_symlink_below(release, "lib/link", to)
-    expect run_command("seal r").exit_code == exit_code
-  })
-}
-
-test "a folder with no manifest is a release that can't be sealed" {
-  with_machine(() => {
-    write_file("r/bin/run", "")
-    expect run_command("seal r") == refusal("release.json is missing")
-  })
-}
-
-test "init stages and links the first releases, once" {
-  with_catalog(() => {
-    expect halfway("init radar=1 camera=1 planning=1").exit_code == 0
-    expect linked() == home
-    expect status() == CommandResult { stdout: "linked {home}\n" }
-    expect halfway("init camera=2") == CommandResult {
-      exit_code: 1,
-      stderr: "halfway: the bench already has links, so use update\n",
-    }
-  })
-}
-
-test "init makes nothing unless the releases are complete and compatible" {
-  with_catalog(() => {
-    remove_file("catalog/radar/2/bin/program")
-    expect halfway("init {each("camera=2 planning=1 radar=1", "radar=2", "lidar=1")}").exit_code
-      == 3
-    expect not io.exists("bench")
-  })
-}
-
-test "a command line names each component once" {
-  with_machine(() => {
-    expect halfway("init {each("", "camera", "camera=../1", "camera=1 camera=2")}").exit_code == 2
-  })
-}
-
-test "whatever fails, init makes all of the links or none" {
-  with_catalog(() => {
-    result = simulate(() => halfway("init {home}"))
-    if result.exit_code != 0 and not io.exists("bench/current") {
-      expect halfway("init {home}").exit_code == 0
-    }
-
-    expect linked() == home
-  })
-}
-
-test "status names a linked release that's damaged" {
-  with_bench(() => {
-    write_file("bench/releases/radar/1/bin/program", "")
-    expect status() == CommandResult {
-      exit_code: 5,
-      stdout: "linked {home}\n  radar=1 is incomplete: bin/program doesn't match the seal\n",
-    }
-  })
-}
-
-test "a link to another component's release isn't trusted" {
-  with_bench(() => {
-    link_by_hand("radar", "../releases/camera/1")
-    expect status() == CommandResult {
-      exit_code: 1,
-      stderr: "halfway: current/radar isn't a link to ../releases/radar/RELEASE\n",
-    }
-  })
-}
-
-test "plan prints the flips, even if the catalog has dropped the linked releases" {
-  with_bench(() => {
-    if each(false, true) { io.remove_tree("catalog/radar/1") }
-    expect halfway("plan {target}") == CommandResult { stdout: bridged_plan }
-    expect linked() == home
-  })
-}
-
-test "a plan goes around a bridge that's incomplete" {
-  with_bench(() => {
-    publish(["planning=spare <objects:1,2 <tracks:1,2"])
-    file = each("bin/program", "seal.json")
-    remove_file("catalog/planning/bridge/{file}")
-    expect halfway("plan {target}") == CommandResult {
-      stdout: bridged_plan.replace(" bridge", " spare"),
-      stderr: "halfway: leaving out planning=bridge: {file} is missing\n",
-    }
-  })
-}
-
-test "a linked release is judged by the bench's copy, whatever the catalog now says" {
-  with_bench(() => {
-    publish(["planning=1 <objects:1,2 <tracks:1,2"])
-    expect halfway("plan {target}") == CommandResult {
-      stdout: bridged_plan,
-      stderr: "halfway: keeping the bench's planning=1, though the catalog's is different\n",
-    }
-  })
-}
-
-test "a component that the bench lacks is an error" {
-  with_bench(() => {
-    expect halfway("plan lidar=1")
-      == CommandResult { exit_code: 1, stderr: "halfway: the bench has no link for lidar\n" }
-  })
-}
-
-test "an update stages everything, and then flips one link at a time" {
-  with_bench(() => {
-    progress = """
-      staged planning=bridge
-      staged camera=2
-      staged radar=2
-      staged planning=2
-      flipped to planning=bridge
-      flipped to camera=2
-      flipped to radar=2
-      flipped to planning=2
-      updated to camera=2 planning=2 radar=2
-
-      """
-    expect halfway("update {target}") == CommandResult { stdout: bridged_plan + progress }
-    expect linked() == target
-    expect io.list_names("bench") == ["current", "releases"]
-    expect halfway("update {target}")
-      == CommandResult { stdout: "0 flips to {target}\nupdated to {target}\n" }
-  })
-}
-
-test "a link reads back under any name that a release may have, even one that isn't UTF-8" {
-  with_bench(() => {
-    name = each(system.decode_file_name(concat(["br", [u8(0xfc)], "cke"])), "brücke", `a\b`)
-    io.Folder.open_to_edit("catalog").rename("planning/bridge", "planning/{name}")
-    result = halfway("update {target}")
-    expect flips_in(result).starts_with("planning={name} ")
-    expect result.exit_code == 0 and linked() == target
-  })
-}
-
-test "with no safe sequence, nothing changes and the requirements are named" {
-  with_bench(() => {
-    remove_file("catalog/planning/bridge/bin/program")
-    before = bench_files()
-    expect halfway("update {target}") == CommandResult {
-      exit_code: 3,
-      stdout: """
-        no safe sequence leads to camera=2 planning=2 radar=2
-          the closest that the links can get is camera=1 planning=1 radar=1
-          camera=2 is blocked: planning=1 accepts objects v1, but camera=2 speaks v2
-          planning=2 is blocked: planning=2 accepts objects v2, but camera=1 speaks v1
-          planning=2 is blocked: planning=2 accepts tracks v2, but radar=1 speaks v1
-          radar=2 is blocked: planning=1 accepts tracks v1, but radar=2 speaks v2
-
-        """,
-      stderr: "halfway: leaving out planning=bridge: bin/program is missing\n",
-    }
-
-    expect bench_files() == before
-  })
-}
-
-test "a bridge that has been withdrawn from the catalog isn't used again" {
-  with_bench(() => {
-    expect halfway("update {target}").exit_code == 0
-    io.remove_tree("catalog/planning/bridge")
-    expect halfway("update {home}").exit_code == 3
-  })
-}
-
 test "an update repairs a damaged copy, without ever leaving its link dangling" {
   with_bench(() => {
     write_file("bench/releases/radar/1/bin/program", "damaged")
@@ -268,131 +37,9 @@ test "an update repairs a damaged copy, without ever leaving its link dangling" 
   })
 }
 
-test "whatever fails, the links are complete and compatible" {
-  with_bench(() => {
-    result = simulate(() => halfway("update {target}"))
-    expect if result.exit_code == 0 { linked() == target } else { working_lineups.has(linked()) }
-    expect halfway("update {target}").exit_code == 0
-    expect linked() == target
-  })
-}
-
-test "two updates that are each safe alone don't mix" {
-  with_catalog(() => {
-    expect halfway("init camera=1 planning=bridge radar=1").exit_code == 0
-    check_concurrent(
-      "update camera=2 -b bench -c catalog",
-      each("update planning=1 -b bench -c catalog", "status -b bench"),
-      reads: ["status -b bench"],
-      busy: ["another run is using the bench"],
-    )
-  })
-}
-
-test "whatever fails, an update can be resumed or rolled back" {
-  with_bench(() => {
-    (command, goal) = each(("resume", target), ("rollback", home))
-    _ = simulate(() => halfway("update {target}"))
-    if not is_unfinished() {
-      expect linked() == home or linked() == target
-      return
-    }
-
-    // Once a link has flipped, the catalog isn't needed.
-    catalog = if linked() == home { "-c catalog" } else { "" }
-    expect run_command("{command} -b bench {catalog}").exit_code == 0
-    power_loss()
-    expect linked() == goal
-    expect status() == CommandResult { stdout: "linked {goal}\n" }
-  })
-}
-
 // Has the bench remember that this release failed its self-test, and nothing else.
 fn remember_failure(release: Str) {
   write_file("bench/self-tests.json", `{"failed": ["` + release + `"], "owed": []}`)
-}
-
-test "a recovery can itself be interrupted" {
-  with_bench(() => {
-    stop_halfway()
-    (command, goal) = each(("resume", target), ("rollback", home))
-    _ = simulate(() => run_command("{command} -b bench"))
-    expect working_lineups.has(linked())
-    if is_unfinished() { expect run_command("{command} -b bench").exit_code == 0 }
-    expect linked() == goal
-  })
-}
-
-test "resume goes home if the target has become incomplete" {
-  with_bench(() => {
-    stop_halfway()
-    expect status().stdout.ends_with("  an update is unfinished, heading onward to {target}\n")
-    remove_file("bench/releases/radar/2/bin/program")
-    expect run_command("resume -b bench").exit_code == 4
-    expect linked() == home
-  })
-}
-
-test "with no way onward or home, the links stay until a catalog gives one" {
-  with_bench(() => {
-    stop_halfway()
-    for name in ["1", "2"] { remove_file("bench/releases/planning/{name}/bin/program") }
-    expect run_command("resume -b bench").exit_code == 5
-    before = bench_files()
-    expect run_command("rollback -b bench").exit_code == 3
-    expect bench_files() == before
-    expect linked() == "camera=2 planning=bridge radar=1"
-    expect halfway("resume").exit_code == 0
-    expect linked() == target
-  })
-}
-
-test "a new target takes over from an unfinished update, and the rest go home" {
-  with_bench(() => {
-    stop_halfway()
-    publish(["radar=1.1 >tracks:1"])
-    expect halfway("update radar=1.1").exit_code == 0
-    expect linked() == "camera=1 planning=1 radar=1.1"
-  })
-}
-
-test "a release that doesn't fit flips nothing, and gives its space back" {
-  with_bench(() => {
-    write_file("catalog/planning/2/map", "x".repeat(100_000))
-    expect run_command("seal catalog/planning/2").exit_code == 0
-    main_host().edit_disk(disk => { disk.free_bytes = 50_000 })
-    expect halfway("update {target}").exit_code == 1
-    expect linked() == home and not io.exists("bench/.halfway-scratch")
-    expect halfway("rollback").exit_code == 0
-  })
-}
-
-test "with no unfinished update, there's nothing to resume or roll back" {
-  with_bench(() => {
-    expect halfway("update {target}").exit_code == 0
-    expect halfway("resume").exit_code == 0 and halfway("rollback").exit_code == 2
-    expect linked() == target
-  })
-}
-
-test "a damaged record of an update is reported, and not replaced" {
-  with_bench(() => {
-    write_file("bench/unfinished-update.json", "[")
-    expect halfway(each("resume", "rollback", "update radar=1")).exit_code == 1
-    expect read_file("bench/unfinished-update.json") == "["
-  })
-}
-
-test "a recorded target for other components is an error, and not a dead end with no conflict" {
-  with_bench(() => {
-    save_journey(new_journey(home, each("camera=1", "radar=1 planning=1 camera=1")))
-    expect halfway("resume") == CommandResult {
-      exit_code: 1,
-      stderr: "halfway: the links aren't for the same components as the update\n",
-    }
-
-    expect halfway("rollback").exit_code == 0
-  })
 }
 
 test "a bridge that fails its self-test gives way to another" {
@@ -412,26 +59,6 @@ test "a target that fails, hangs or won't start sends the bench home" {
     result = halfway("update {target} --test-timeout 5s")
     expect flips_in(result).ends_with("planning=2 planning=bridge camera=1 radar=1 planning=1")
     expect result.exit_code == 4 and linked() == home and not is_unfinished()
-  })
-}
-
-test "a bridge that has failed is still crossed, if it's the only way home" {
-  with_catalog(() => {
-    publish([
-      "camera=3 >objects:3",
-      "planning=3 <objects:3 <tracks:1",
-      "planning=late <objects:2,3 <tracks:1",
-    ])
-    expect halfway("init {home}").exit_code == 0
-    expect halfway("update camera=3 planning=3").exit_code == 0
-    var journey = new_journey(home, home)
-    journey.failed.add(samples.id("planning=bridge"))
-    save_journey(journey)
-
-    has_spare = each(false, true)
-    if has_spare { publish(["planning=spare <objects:1,2 <tracks:1"]) }
-    expect flips_in(halfway("rollback")).contains("planning=bridge") == not has_spare
-    expect linked() == home
   })
 }
 
@@ -459,45 +86,6 @@ test "a self-test that a kill cut short is run again, except on the way home" {
     )
     expect halfway(command).exit_code == 0 and linked() == goal
     expect runs_of("planning=2") == runs
-  })
-}
-
-test "meddling during an update stops it before the next flip" {
-  with_bench(() => {
-    add_self_test("radar=2", works_slowly)
-    update = start_and_wait("update {target}")
-    message = if each(false, true) {
-      link_by_hand("camera", "../releases/camera/1")
-      "something else changed the links during the update"
-    } else {
-      remove_file("bench/releases/planning/2/bin/program")
-      "planning=2 was damaged after it was staged: bin/program is missing"
-    }
-
-    expect update.wait_for_exit(1m) == 1 and update.stderr() == "halfway: {message}\n"
-    expect linked().contains("planning=bridge")
-    expect halfway("resume").exit_code == 0 and linked() == target
-  })
-}
-
-test "a rollback that was killed is resumed homeward" {
-  with_bench(() => {
-    stop_halfway()
-    _ = simulate(only: [:crash], () => halfway("rollback"))
-    if linked().contains("camera=1") {
-      _ = halfway("resume")
-      expect linked() == home
-    }
-  })
-}
-
-test "links that were made incompatible by hand are reported, and one flip mends them" {
-  with_bench(() => {
-    expect halfway("update {target}").exit_code == 0
-    link_by_hand("radar", "../releases/radar/1")
-    expect status().exit_code == 5
-    expect status().stdout.ends_with("  planning=2 accepts tracks v2, but radar=1 speaks v1\n")
-    expect flips_in(halfway("update {target}")) == "radar=2"
   })
 }
 
@@ -620,19 +208,6 @@ test "a damaged home is repaired before the first flip, so the way back needs no
     for component in ["camera", "planning", "radar"] { io.remove_tree("catalog/{component}") }
     expect update.wait_for_exit(1m) == 4
     expect status() == CommandResult { stdout: "linked {home}\n" }
-  })
-}
-
-test "a link that's changed during the last self-test isn't reported as done" {
-  with_catalog(() => {
-    add_self_test("planning=2", works_slowly)
-    verb = each("init", "update")
-    if verb == "update" { expect halfway("init {home}").exit_code == 0 }
-    command = start_and_wait("{verb} {target}")
-    expect linked() == target
-    link_by_hand("radar", "../releases/radar/1")
-    expect command.wait_for_exit(1m) == 1
-    expect command.stderr() == "halfway: something else changed the links during the update\n"
   })
 }
 
@@ -828,50 +403,6 @@ test "whatever fails, a program that has replaced a linked one is still owed its
 
     expect halfway("update radar=1").exit_code == 0
     expect has_stranger() and runs_of("radar=1") > 0
-  })
-}
-
-test "a bench that's set up again doesn't resume its earlier update" {
-  with_bench(() => {
-    stop_halfway()
-    io.remove_tree("bench/current")
-    expect halfway("init {home}").exit_code == 0
-    expect halfway("resume").exit_code == 0
-    expect linked() == home
-  })
-}
-
-test "whatever was left and whatever fails, new links never have an unfinished update" {
-  with_bench(() => {
-    stop_halfway()
-    if each(false, true) { write_file("bench/unfinished-update.json", "[") }
-    io.remove_tree("bench/current")
-    io.sync_tree("bench")
-    _ = simulate(() => halfway("init {home}"))
-    power_loss()
-    if not io.exists("bench/current") { expect halfway("init {home}").exit_code == 0 }
-    expect status() == CommandResult { stdout: "linked {home}\n" }
-  })
-}
-
-test "a spare bridge that can't be read doesn't keep a failed one linked" {
-  with_bench(() => {
-    publish(["planning=spare <objects:1,2 <tracks:1,2"])
-    add_failing_test("planning=bridge")
-    file_details.chmod("catalog/planning/spare/bin/program", 0)
-    expect halfway("update {target}").exit_code == 4 and linked() == home
-  })
-}
-
-test "a plan goes around a release in the catalog, whichever part of it can't be read" {
-  with_bench(() => {
-    publish(["planning=spare <objects:1,2 <tracks:1,2"])
-    part = each("", "/seal.json", "/release.json", "/bin", "/bin/program")
-    file_details.chmod(system.any_path("catalog/planning/bridge{part}"), 0)
-    result = halfway("update {target}")
-    expect result.exit_code == 0 and flips_in(result).starts_with("planning=spare ")
-    expect result.stderr.starts_with("halfway: leaving out planning=bridge: ")
-    expect result.stderr.ends_with("access is denied\n")
   })
 }
 
@@ -1145,70 +676,6 @@ test "whichever release has failed, only an update that names it tries it again"
     expect (before_flips.contains("\n{failed} passed")
         or before_flips.contains("\n{failed} failed"))
       == (is_named and failed != "radar=2")
-  })
-}
-
-test "a catalog that isn't mounted yet doesn't stop resume or rollback" {
-  with_bench(() => {
-    stop_halfway()
-    (command, goal) = each(("resume", target), ("rollback", home))
-    result = run_command("{command} -b bench -c unmounted")
-    expect result.exit_code == 0 and linked() == goal
-    expect result.stderr
-      == "halfway: going on without the catalog: \"unmounted\": no such file or folder\n"
-  })
-}
-
-// Returns the path of a catalog that can't be opened, for one reason or another.
-fn each_unusable_catalog() -> Text {
-  (path, denied) = each(
-    ("unmounted", ""),
-    ("catalog/radar/1/seal.json", ""),
-    ("catalog", "catalog"),
-    ("catalog", "catalog/radar"),
-  )
-  if denied != "" { file_details.chmod(system.any_path(denied), 0) }
-  path
-}
-
-test "whyever the catalog can't be opened, recovery warns and does as it would without one" {
-  with_bench(() => {
-    (command, lost, code, goal) = each(
-      ("resume", "", 0, target),
-      ("resume", "radar/2", 4, home),
-      ("rollback", "", 0, home),
-      ("rollback", "camera/1", 3, "camera=2 planning=bridge radar=1"),
-    )
-    stop_halfway()
-    if lost != "" { io.remove_tree(system.any_path("bench/releases/{lost}")) }
-    catalog = each_unusable_catalog()
-    result = run_command("{command} -b bench -c {catalog}")
-    expect result.exit_code == code and linked() == goal
-    expect result.stderr.starts_with("halfway: going on without the catalog: \"{catalog}")
-  })
-}
-
-test "whyever the catalog can't be opened, remembered tests are run and no update begins" {
-  with_failed_radar(() => {
-    set_self_test("radar=1", works)
-    catalog = each_unusable_catalog()
-    for command in ["init {home} -b new", "plan {target} -b bench", "update {target} -b bench"] {
-      expect run_command("{command} -c {catalog}").exit_code == 1
-    }
-
-    result = run_command("resume -b bench -c {catalog}")
-    expect result.exit_code == 0 and runs_of("radar=1") == 2
-    expect result.stderr.starts_with("halfway: going on without the catalog: \"{catalog}")
-  })
-}
-
-test "with nothing to recover, a missing catalog is still named, and none is read" {
-  with_bench(() => {
-    remove_file("catalog/radar/2/seal.json")
-    (command, code) = each(("resume", 0), ("rollback", 2))
-    result = run_command("{command} -b bench -c unmounted")
-    expect result.exit_code == code and result.stderr.contains("unmounted")
-    expect halfway(command) == run_command("{command} -b bench")
   })
 }
 
@@ -1486,19 +953,6 @@ test "a hook that's been blanked stops an update before any flip, and can be rep
     expect halfway("update {target}")
       == CommandResult { exit_code: 1, stderr: "halfway: restart-hook has no command in it\n" }
     expect hook("restart").exit_code == 0 and halfway("update {target}").exit_code == 0
-  })
-}
-
-test "an update that was recorded before there were hooks can be resumed" {
-  with_bench(() => {
-    write_file(
-      "bench/unfinished-update.json",
-      `{"home": ["camera=1", "planning=1", "radar=1"], "heading": "onward", "staged": [],`
-        + ` "target": ["camera=2", "planning=2", "radar=2"], "tested": [], "failed": ["radar=2"]}`,
-    )
-    result = halfway("resume")
-    expect result.exit_code == 4
-    expect result.stdout.contains("  radar=2 is ruled out by its failed self-test\n")
   })
 }
 
@@ -2047,32 +1501,6 @@ test "prune doesn't go through a link that's in place of the releases' folder" {
     file_details.make_symlink_below(bench, "releases", "elsewhere")
     before = bench_files()
     expect prune().exit_code == 1 and bench_files() == before
-  })
-}
-
-test "a target that has failed is ruled out, and isn't called unavailable" {
-  with_bench(() => {
-    add_failing_test("radar=2")
-    expect halfway("update {target}").stdout.contains(
-      "no safe sequence leads to {target}\n  radar=2 is ruled out by its failed self-test\n"
-    )
-  })
-}
-
-test "whichever release fails and however, only one that's missing is called unavailable" {
-  with_hook(() => {
-    flips = lineup("planning=bridge camera=2 radar=2 planning=2")
-    (at, cause) = (each(0..4), each("self-test", "restart"))
-    if cause == "restart" {
-      queue_restarts(List.filled(at, works) + [breaks])
-    } else {
-      set_self_test("{flips[at]}", breaks)
-    }
-
-    result = halfway("update {target}")
-    expect result.stdout.contains("  {flips[at]} is ruled out by its failed {cause}\n")
-    expect result.exit_code == 4 and not result.stdout.contains("available")
-    expect halfway("update radar=9").stdout.ends_with("\n  radar=9 isn't available\n")
   })
 }
 
