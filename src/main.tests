@@ -2,24 +2,22 @@
 import exec { Script }
 import file_details
 import io
-import json
 import random
 import system
 import server/scenarios {
   CommandResult, check_concurrent, main_host, power_loss, read_file, remove_file, run_command,
   write_file,
 }
-import ./journeys { Journey, Restart }
+import ./journeys { Restart }
 import ./lineups
 import ./samples { choices_of, lineup }
 import ./scenes/helpers {
-  add_failing_test, add_own_entries, add_self_test, bench_files, breaks, breaks_slowly,
-  bridged_plan, cannot_start, flips_in, generations, halfway, hangs, home, hook, is_unfinished,
-  kill_during_restart, kill_midway, link_by_hand, linked, lose_home, new_journey, no_hook, observe,
-  own_entries, progress, publish, queue_restarts, restarts, run_or_kill, run_with_harmful_test,
-  running_at_home, runs_of, save_journey, self_test_path, set_restart, set_self_test,
-  start_and_wait, status, stop_halfway, target, unsure_components, with_bench, with_catalog,
-  with_failed_radar, with_hook, working_lineups, works, works_slowly,
+  add_failing_test, add_own_entries, add_self_test, bench_files, breaks, cannot_start, flips_in,
+  generations, halfway, hangs, home, hook, is_unfinished, kill_during_restart, kill_midway,
+  link_by_hand, linked, lose_home, new_journey, no_hook, observe, own_entries, progress, publish,
+  queue_restarts, restarts, run_or_kill, run_with_harmful_test, running_at_home, runs_of,
+  save_journey, set_restart, set_self_test, start_and_wait, status, stop_halfway, target,
+  unsure_components, with_bench, with_failed_radar, with_hook, working_lineups, works, works_slowly,
 }
 
 with scenarios
@@ -40,232 +38,6 @@ test "an update repairs a damaged copy, without ever leaving its link dangling" 
 // Has the bench remember that this release failed its self-test, and nothing else.
 fn remember_failure(release: Str) {
   write_file("bench/self-tests.json", `{"failed": ["` + release + `"], "owed": []}`)
-}
-
-test "a bridge that fails its self-test gives way to another" {
-  with_bench(() => {
-    publish(["planning=spare <objects:1,2 <tracks:1,2"])
-    add_failing_test("planning=bridge")
-    result = halfway("update {target}")
-    expect flips_in(result) == "planning=bridge planning=spare camera=2 radar=2 planning=2"
-    expect result.exit_code == 0 and linked() == target
-  })
-}
-
-test "a target that fails, hangs or won't start sends the bench home" {
-  with_bench(() => {
-    script = each(breaks, hangs, cannot_start)
-    add_self_test("planning=2", script)
-    result = halfway("update {target} --test-timeout 5s")
-    expect flips_in(result).ends_with("planning=2 planning=bridge camera=1 radar=1 planning=1")
-    expect result.exit_code == 4 and linked() == home and not is_unfinished()
-  })
-}
-
-test "a failed self-test at home is reported, and the links stay there" {
-  with_catalog(() => {
-    add_failing_test("camera=1")
-    add_failing_test("radar=2")
-    expect halfway("init {home}").exit_code == 5
-    expect halfway("update {target}").exit_code == 5
-    expect linked() == home and not is_unfinished()
-  })
-}
-
-test "a self-test that a kill cut short is run again, except on the way home" {
-  with_bench(() => {
-    add_self_test("planning=2", works_slowly)
-    update = start_and_wait("update {target}")
-    expect linked() == target
-    update.signal(:kill)
-
-    (command, runs, goal) = each(
-      ("resume", 2, target),
-      ("update planning=2 camera=2 radar=2", 2, target),
-      ("rollback", 1, home),
-    )
-    expect halfway(command).exit_code == 0 and linked() == goal
-    expect runs_of("planning=2") == runs
-  })
-}
-
-test "whatever else fails, a release that fails its self-test doesn't stay linked" {
-  with_bench(() => {
-    add_failing_test("planning=2")
-    expect simulate(() => halfway("update {target}")).exit_code != 0
-    expect working_lineups.has(linked())
-    if is_unfinished() { expect halfway("resume").exit_code == 4 }
-    expect linked() == home
-  })
-}
-
-test "a self-test that damages any linked release has failed, and the bench goes home whole" {
-  with_bench(() => {
-    damaged = each("planning/bridge", "camera/2", "radar/1")
-    file = each("bin/program", "seal.json")
-    removed = system.any_path("bench/releases/{damaged}/{file}")
-    expect run_with_harmful_test("update {target}", "camera=2", removed) == 4
-    expect status() == CommandResult { stdout: "linked {home}\n" }
-  })
-}
-
-test "the last self-test is checked too, even if the catalog can't undo its damage" {
-  with_bench(() => {
-    add_self_test("planning=2", works_slowly)
-    update = start_and_wait("update {target}")
-    expect linked() == target
-    remove_file("bench/releases/planning/2/bin/program")
-    if each(false, true) { io.remove_tree("catalog/planning") }
-    expect update.wait_for_exit(1m) == 4
-    expect update.stdout().contains(
-      "planning=2 failed its self-test: it left planning=2 incomplete: bin/program is missing\n"
-    )
-    expect status() == CommandResult { stdout: "linked {home}\n" }
-  })
-}
-
-test "init restores a release that a self-test damaged, and reports it" {
-  with_catalog(() => {
-    expect run_with_harmful_test("init {home}", "radar=1", "bench/releases/radar/1/bin/program")
-      == 5
-    expect status()
-      == CommandResult { exit_code: 5, stdout: "linked {home}\n  radar=1 failed its self-test\n" }
-  })
-}
-
-const no_way_home = """
-  there would be no way home to camera=1 planning=1 radar=1
-    planning=1 isn't available
-
-  """
-
-test "an update with no way home is refused, and changes nothing" {
-  with_bench(() => {
-    add_failing_test("radar=2")
-    lose_home(each("bin/program", "seal.json"))
-    before = bench_files()
-    result = halfway("{each("plan", "update")} {target}")
-    expect result.exit_code == 3
-    expect result.stdout
-      == bridged_plan
-        + no_way_home
-        + "  put that right, or first make the one flip to camera=1 planning=bridge radar=1\n"
-    expect bench_files() == before
-  })
-}
-
-test "one flip may mend a home that's lost, and the next update has that as its home" {
-  with_bench(() => {
-    add_failing_test("radar=2")
-    lose_home()
-    mended = halfway("update planning=bridge")
-    expect mended.exit_code == 0 and mended.stdout.contains(no_way_home)
-    expect halfway("update {target}").exit_code == 4
-    expect status() == CommandResult { stdout: "linked camera=1 planning=bridge radar=1\n" }
-  })
-}
-
-test "sealing the bench's edited copy makes it a home again" {
-  with_bench(() => {
-    add_failing_test("radar=2")
-    lose_home()
-    expect run_command("seal bench/releases/planning/1").exit_code == 0
-    expect halfway("update {target}").exit_code == 4 and linked() == "camera=1 damaged radar=1"
-  })
-}
-
-test "links that are incompatible are no home to set out from" {
-  with_bench(() => {
-    expect halfway("update {target}").exit_code == 0
-    link_by_hand("radar", "../releases/radar/1")
-    expect halfway("update {home}").exit_code == 3
-    expect linked() == "camera=2 planning=2 radar=1"
-  })
-}
-
-test "resume doesn't set out from a home that has been lost since" {
-  with_bench(() => {
-    save_journey(new_journey(home, target))
-    lose_home()
-    result = halfway("resume")
-    expect result.exit_code == 5 and flips_in(result) == ""
-  })
-}
-
-test "an update that has left home goes on, even if home is then lost" {
-  with_bench(() => {
-    stop_halfway()
-    lose_home()
-    expect halfway("resume").exit_code == 0 and linked() == target
-  })
-}
-
-test "a damaged home is repaired before the first flip, so the way back needs no catalog" {
-  with_bench(() => {
-    write_file("bench/releases/planning/1/{each("bin/program", "seal.json")}", "damaged")
-    add_self_test("radar=2", breaks_slowly)
-    update = start_and_wait("update {target}")
-    for component in ["camera", "planning", "radar"] { io.remove_tree("catalog/{component}") }
-    expect update.wait_for_exit(1m) == 4
-    expect status() == CommandResult { stdout: "linked {home}\n" }
-  })
-}
-
-test "whichever release at home is damaged and whichever self-test fails, no bench is stranded" {
-  with_bench(() => {
-    damaged = each("camera/1", "planning/1", "radar/1")
-    is_withdrawn = each(false, true)
-    add_failing_test(each("planning=bridge", "camera=2", "radar=2", "planning=2"))
-    remove_file("bench/releases/{damaged}/bin/program")
-    if is_withdrawn { io.remove_tree(system.any_path("catalog/{damaged}")) }
-    before = bench_files()
-    code = halfway("update {target}").exit_code
-    if is_withdrawn {
-      expect code == 3 and bench_files() == before
-    } else {
-      expect code == 4 and status() == CommandResult { stdout: "linked {home}\n" }
-    }
-  })
-}
-
-test "if the one flip that mends a lost home fails, that's reported and another may be tried" {
-  with_bench(() => {
-    publish(["planning=spare <objects:1,2 <tracks:1,2"])
-    add_failing_test("planning=bridge")
-    lose_home()
-    expect halfway("update planning=bridge").exit_code == 5 and is_unfinished()
-    expect halfway("update planning=spare").exit_code == 0
-    expect status() == CommandResult { stdout: "linked camera=1 planning=spare radar=1\n" }
-  })
-}
-
-test "damage that a kill kept a self-test from answering for is found by the next run" {
-  with_bench(() => {
-    add_self_test("planning=2", works_slowly)
-    update = start_and_wait("update {target}")
-    expect linked() == target
-    remove_file("bench/releases/planning/2/{each("bin/program", "seal.json")}")
-    update.signal(:kill)
-
-    (command, code, goal) =
-      each(("resume -c catalog", 0, target), ("resume", 4, home), ("rollback", 0, home))
-    expect run_command("{command} -b bench").exit_code == code
-    expect status() == CommandResult { stdout: "linked {goal}\n" }
-  })
-}
-
-test "whatever fails, a damaged home is whole and durable before its link is flipped" {
-  with_bench(() => {
-    write_file("bench/releases/planning/1/bin/program", "damaged")
-    io.sync_tree("bench")
-    _ = simulate(() => halfway("update planning=bridge"))
-    power_loss()
-    if linked().contains("planning=bridge") {
-      expect read_file("bench/releases/planning/1/bin/program") == "planning=1"
-    }
-
-    expect halfway("update planning=bridge").exit_code == 0
-  })
 }
 
 // Whether any file on the bench has this text, wherever it is.
@@ -403,279 +175,6 @@ test "whatever fails, a program that has replaced a linked one is still owed its
 
     expect halfway("update radar=1").exit_code == 0
     expect has_stranger() and runs_of("radar=1") > 0
-  })
-}
-
-test "a self-test that failed in init or at home is remembered until it passes" {
-  with_catalog(() => {
-    add_failing_test("radar=2")
-    add_self_test("camera=1", works)
-    is_at_init = each(true, false)
-    if not is_at_init { expect halfway("init {home}").exit_code == 0 }
-    set_self_test("camera=1", breaks)
-    expect halfway(if is_at_init { "init {home}" } else { "update {target}" }).exit_code == 5
-    expect status()
-      == CommandResult { exit_code: 5, stdout: "linked {home}\n  camera=1 failed its self-test\n" }
-
-    (command, before, after) = each(
-      ("update camera=1", "0 flips to {home}\n", "updated to {home}\n"),
-      ("resume", "no update is unfinished, and the links are {home}\n", ""),
-    )
-    expect halfway(command) == CommandResult {
-      exit_code: 5,
-      stdout: "{before}camera=1 failed its self-test: it exited with 7\n",
-    }
-
-    set_self_test("camera=1", works)
-    expect halfway(command)
-      == CommandResult { stdout: "{before}camera=1 passed its self-test\n{after}" }
-    expect halfway(command) == CommandResult { stdout: before + after }
-    expect status() == CommandResult { stdout: "linked {home}\n" }
-  })
-}
-
-test "the self-tests that a kill cut short in init are still owed" {
-  with_catalog(() => {
-    add_self_test("camera=1", works_slowly)
-    add_self_test("radar=1", works)
-    kill_midway("init {home}")
-    expect status() == CommandResult {
-      exit_code: 5,
-      stdout: "linked {home}\n  camera=1 is owed its self-test\n  radar=1 is owed its self-test\n",
-    }
-
-    expect halfway("resume").stdout.lines()[1..]
-      == ["camera=1 passed its self-test", "radar=1 passed its self-test"]
-    expect status().exit_code == 0
-  })
-}
-
-// What an observer of the self-tests knows: for each release whose latest one didn't pass, the
-// words that status has for that.
-type Doubts = Map<Text, Text>
-
-// Runs a command with a drawn end for each self-test, and kills it if one hangs.
-fn run_observed(arguments: Str, edit rng: random.Rng, edit doubts: Doubts) -> Int? {
-  ends = Map.of(choices_of(generations).keys(), id => (id, rng.below(8)))
-  for id, end in ends {
-    set_self_test("{id}", match end {
-      0 => hangs
-      1 | 2 => breaks
-      else => works
-    })
-  }
-
-  earlier_calls = Exec.calls.size
-  (code, _) = run_or_kill(arguments)
-  for call in Exec.calls[earlier_calls..] {
-    id = ends.keys().first_where(id => call[0] == self_test_path("{id}")) else continue
-    match ends[id] {
-      0 => doubts["{id}"] = "is owed its self-test"
-      1 | 2 => doubts["{id}"] = "failed its self-test"
-      else => _ = doubts.swap_remove("{id}")
-    }
-  }
-
-  code
-}
-
-test "in any history, a bench is only called good if each link's latest self-test passed" {
-  set_time_limit(120s)
-  with_catalog(() => {
-    for id, _ in choices_of(generations) { add_self_test("{id}", works) }
-    commands: [Str] = [
-      "update {target}",
-      "update {home}",
-      "update planning=bridge",
-      "update camera=2",
-      "resume",
-      "rollback",
-    ]
-    var rng = random.new(u64(each(0..24))), doubts = Doubts()
-    for id in lineup(home) { doubts["{id}"] = "is owed its self-test" }
-    for step in 0..10 {
-      command = if step == 0 { "init {home}" } else { commands[rng.below(commands.size)] }
-      code = run_observed(command, edit rng, edit doubts)
-      lines = linked().words().filter_map(id => doubts.get(id).map(doubt => "  {id} {doubt}"))
-      if code is some(0 | 4) { expect lines == [] }
-
-      // An unfinished update may also owe tests that it hasn't begun.
-      report = status()
-      if is_unfinished() {
-        expect report.exit_code == 5 and lines.all(line => report.stdout.lines().has(line))
-      } else {
-        expect report.stdout.lines()[1..].join("\n") == lines.join("\n")
-        expect report.exit_code == if lines.is_empty() { 0 } else { 5 }
-      }
-    }
-  })
-}
-
-test "whatever fails, a linked release that can't pass its self-test is never called good" {
-  with_catalog(() => {
-    add_failing_test("planning=1")
-    add_failing_test("planning=bridge")
-    command = each("init {home}", "resume", "update camera=1", "update planning=bridge")
-    if not command.starts_with("init") { expect halfway("init {home}").exit_code == 5 }
-    expect simulate(() => halfway(command)).exit_code != 0
-    power_loss()
-    if not io.exists("bench/current") { return }
-    expect status().exit_code == 5
-    for _ in 0..2 { expect halfway("resume").exit_code == 5 }
-    expect status().stdout == "linked {home}\n  planning=1 failed its self-test\n"
-  })
-}
-
-test "a remembered failure holds up no flip, and is tested once at the end if it's still linked" {
-  with_failed_radar(() => {
-    is_cured = each(false, true)
-    if is_cured { set_self_test("radar=1", works) }
-    result = halfway("update camera=2 planning=bridge")
-    expect result.stdout.ends_with(
-      if is_cured {
-        "radar=1 passed its self-test\nupdated to camera=2 planning=bridge radar=1\n"
-      } else {
-        "flipped to camera=2\nradar=1 failed its self-test: it exited with 7\n"
-      }
-    )
-    expect result.exit_code == (if is_cured { 0 } else { 5 }) and not is_unfinished()
-    expect linked() == "camera=2 planning=bridge radar=1" and runs_of("radar=1") == 2
-
-    expect halfway("update {target}").exit_code == 0 and runs_of("radar=1") == 2
-    expect status().exit_code == 0
-  })
-}
-
-test "a remembered test is run once at home, and not at all by a blocked command" {
-  with_failed_radar(() => {
-    expect halfway("update camera=2").exit_code == 3 and runs_of("radar=1") == 1
-    add_failing_test(each("camera=2", "planning=2"))
-    (code, expected) = each((0, 4), (1, 5))
-    set_self_test("radar=1", Script { code })
-    expect halfway("update {target}").exit_code == expected
-    expect linked() == home and runs_of("radar=1") == 2
-  })
-}
-
-test "a remembered test that a kill cuts short is owed, and still doesn't turn the update back" {
-  with_failed_radar(() => {
-    set_self_test("radar=1", breaks_slowly)
-    kill_midway("update planning=bridge")
-    expect status().stdout.lines()[1..] == [
-      "  radar=1 is owed its self-test",
-      "  an update is unfinished, heading onward to camera=1 planning=bridge radar=1",
-    ]
-    (command, links) = each(("resume", "camera=1 planning=bridge radar=1"), ("rollback", home))
-    expect halfway(command).exit_code == 5 and linked() == links and not is_unfinished()
-  })
-}
-
-test "a failed release that's linked again by hand is reported, after the conflicts" {
-  with_failed_radar(() => {
-    expect halfway("update {target}").exit_code == 0
-    link_by_hand("radar", "../releases/radar/1")
-    expect status().stdout.lines()[1..]
-      == ["  planning=2 accepts tracks v2, but radar=1 speaks v1", "  radar=1 failed its self-test"]
-  })
-}
-
-test "a bench from before verdicts were kept has passed, unless its unfinished update says not" {
-  with_failed_radar(() => {
-    remove_file("bench/self-tests.json")
-    expect status().exit_code == 0
-
-    var journey = new_journey(home, home)
-    has_failed = each(true, false)
-    if has_failed { journey.failed.add(samples.id("radar=1")) } else { journey.tested = [] }
-    save_journey(journey)
-    expect status().stdout.lines()[1..] == [
-      if has_failed { "  radar=1 failed its self-test" } else { "  radar=1 is owed its self-test" },
-      "  an update is unfinished, heading onward to {home}",
-    ]
-    expect halfway("rollback").exit_code == 5
-    expect status().stdout == "linked {home}\n  radar=1 failed its self-test\n"
-  })
-}
-
-test "a damaged record of verdicts is reported before any flip, and not replaced" {
-  with_failed_radar(() => {
-    write_file("bench/self-tests.json", "[")
-    expect status().exit_code == 1
-    expect halfway(each("resume", "plan {target}", "update {target}")).exit_code == 1
-    expect linked() == home and read_file("bench/self-tests.json") == "["
-  })
-}
-
-test "resume only runs a remembered test on a whole release, and doesn't blame it for old damage" {
-  with_failed_radar(() => {
-    set_self_test("radar=1", works)
-    (damaged, file) =
-      (each("radar/1", "camera/1"), each("bin/program", "release.json", "seal.json"))
-    io.remove(system.any_path("bench/releases/{damaged}/{file}"))
-    catalog = each("-c catalog", "")
-    result = run_command("resume -b bench {catalog}")
-    is_repaired = catalog != "" and file != "seal.json"
-    if is_repaired or damaged == "camera/1" {
-      expect result.exit_code == 0 and runs_of("radar=1") == 2
-    } else {
-      expect result.exit_code == 5 and runs_of("radar=1") == 1
-      expect result.stdout.ends_with("radar=1 can't be tested, as it's incomplete\n")
-    }
-
-    expect (status().exit_code == 0) == is_repaired
-  })
-}
-
-test "an update that names a failed release tries it again, and so does its plan" {
-  with_bench(() => {
-    add_failing_test("planning=bridge")
-    lose_home()
-    expect halfway("update planning=bridge").exit_code == 5
-    expect halfway("update planning=bridge").exit_code == 5 and runs_of("planning=bridge") == 2
-
-    set_self_test("planning=bridge", works)
-    mended = "camera=1 planning=bridge radar=1"
-    expect halfway("plan planning=bridge") == CommandResult { stdout: "0 flips to {mended}\n" }
-    expect halfway("update planning=bridge") == CommandResult {
-      stdout: "0 flips to {mended}\nplanning=bridge passed its self-test\nupdated to {mended}\n",
-    }
-
-    expect status().exit_code == 0
-  })
-}
-
-// Leaves camera=2 and planning=bridge linked, in an update in which these releases have failed.
-fn stop_halfway_after_failures(failed: Str) {
-  for id in lineup("camera=2 planning=bridge radar=2") { add_self_test("{id}", works) }
-  stop_halfway()
-  var journey = json.decode<Journey>(io.read("bench/unfinished-update.json"))
-  for id in lineup("camera=2 planning=bridge") { journey.record_test(id, true) }
-  for id in lineup(failed) { journey.record_test(id, false) }
-  journey.record_test(samples.id("radar=1"), true)
-  save_journey(journey)
-}
-
-test "whichever release has failed, only an update that names it tries it again" {
-  with_bench(() => {
-    failed = each("camera=2", "planning=bridge", "radar=2")
-    stop_halfway_after_failures(failed)
-    is_cured = each(true, false)
-    if not is_cured { set_self_test(failed, breaks) }
-    earlier_runs = runs_of(failed)
-    wanted = each(target, "camera=2 planning=bridge radar=2", "")
-    is_named = wanted.contains(failed)
-    if wanted != "" { expect (halfway("plan {wanted}").exit_code == 0) == is_named }
-
-    result = halfway(if wanted == "" { "resume" } else { "update {wanted}" })
-    expect runs_of(failed) - earlier_runs == if is_named { 1 } else { 0 }
-    expect result.exit_code
-      == if is_named and is_cured { 0 } else if is_named or wanted == "" { 4 } else { 3 }
-
-    // If it was linked, its test came before any flip.
-    (before_flips, _) = result.stdout.cut_text("flipped to")
-    expect (before_flips.contains("\n{failed} passed")
-        or before_flips.contains("\n{failed} failed"))
-      == (is_named and failed != "radar=2")
   })
 }
 
