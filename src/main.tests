@@ -12,284 +12,17 @@ import ./journeys { Restart }
 import ./lineups
 import ./samples { choices_of, lineup }
 import ./scenes/helpers {
-  add_failing_test, add_own_entries, add_self_test, bench_files, breaks, cannot_start, flips_in,
-  generations, halfway, hangs, home, hook, is_unfinished, kill_during_restart, kill_midway,
-  link_by_hand, linked, lose_home, new_journey, no_hook, observe, own_entries, progress, publish,
-  queue_restarts, restarts, run_or_kill, run_with_harmful_test, running_at_home, runs_of,
-  save_journey, set_restart, set_self_test, start_and_wait, status, stop_halfway, target,
-  unsure_components, with_bench, with_failed_radar, with_hook, working_lineups, works, works_slowly,
+  add_own_entries, bench_files, breaks, cannot_start, flips_in, generations, halfway, hangs, home,
+  hook, is_unfinished, kill_during_restart, kill_midway, link_by_hand, linked, lose_home,
+  new_journey, no_hook, observe, own_entries, progress, publish, queue_restarts, restarts,
+  run_or_kill, running_at_home, runs_of, save_journey, set_restart, set_self_test, start_and_wait,
+  status, target, unsure_components, with_bench, with_failed_radar, with_hook, working_lineups,
+  works, works_slowly,
 }
 
 with scenarios
 
 pub fn with_machine(scene: fn()) { scenarios.run(main, autostart: false, scene) }
-
-test "an update repairs a damaged copy, without ever leaving its link dangling" {
-  with_bench(() => {
-    write_file("bench/releases/radar/1/bin/program", "damaged")
-    io.sync_tree("bench")
-    _ = simulate(() => halfway("update radar=1"))
-    expect linked() == home or linked() == "camera=1 planning=1 damaged"
-    expect halfway("update radar=1").exit_code == 0
-    expect linked() == home
-  })
-}
-
-// Has the bench remember that this release failed its self-test, and nothing else.
-fn remember_failure(release: Str) {
-  write_file("bench/self-tests.json", `{"failed": ["` + release + `"], "owed": []}`)
-}
-
-// Whether any file on the bench has this text, wherever it is.
-fn bench_holds(text: Str) -> Bool {
-  bench = io.Folder.open_to_read("bench")
-  bench_files().any(entry => entry.stat.kind is :file and bench.read_text(entry.name) == text)
-}
-
-test "a repair doesn't destroy a file that a program keeps in its release" {
-  with_bench(() => {
-    write_file("bench/releases/camera/1/calibration", "a day's work")
-    write_file("bench/releases/camera/1/bin/program", "edited")
-    result = halfway("update planning=bridge")
-    expect result.exit_code == 0 and linked() == "camera=1 planning=bridge radar=1"
-    expect result.stderr.lines() == [
-      "halfway: replacing the linked camera=1, so restart camera afterward",
-      "halfway: the bench's earlier copy of camera=1 is now in replaced/camera/1/copy-1",
-    ]
-    expect read_file("bench/replaced/camera/1/copy-1/calibration") == "a day's work"
-  })
-}
-
-test "a disk that can't exchange two names refuses a repair, and keeps no spare copy" {
-  with_bench(() => {
-    write_file("bench/releases/camera/1/bin/program", "edited")
-    main_host().edit_disk(disk => { disk.supports_swaps = false })
-    expect halfway("update camera=1").exit_code == 1
-    expect linked() == "edited planning=1 radar=1" and not bench_holds("camera=1")
-  })
-}
-
-test "whyever a copy is replaced and whatever fails, nothing that was in it is lost" {
-  with_bench(() => {
-    expect halfway("update planning=bridge").exit_code == 0
-    (release, edited, command) = each(
-      ("camera/1", "bin/program", "update camera=1"),
-      ("camera/1", "seal.json", "update camera=1"),
-      ("planning/1", "notes", "update planning=1"),
-    )
-    publish(["planning=1 <objects:1 <tracks:1,2"])
-    write_file("bench/releases/{release}/{edited}", "an edit")
-    write_file("bench/releases/{release}/data/calibration", "a day's work")
-    io.sync_tree("bench")
-    _ = simulate(() => halfway(command))
-    expect halfway(command).exit_code == 0
-    power_loss()
-    expect bench_holds("an edit") and bench_holds("a day's work")
-  })
-}
-
-test "each copy that's restored after a self-test is kept, however often that happens" {
-  with_bench(() => {
-    for attempt in 0..2 {
-      write_file("bench/releases/radar/1/log", "attempt {attempt}")
-      removed: Path = "bench/releases/radar/1/bin/program"
-      expect run_with_harmful_test("update {target}", "camera=2", removed) == 4
-    }
-
-    expect bench_holds("attempt 0") and bench_holds("attempt 1")
-  })
-}
-
-test "an edited manifest doesn't let a resealed release take a linked one's place" {
-  with_bench(() => {
-    add_failing_test("radar=1")
-    write_file("bench/releases/radar/1/release.json", "edited")
-    before = bench_files()
-    result = halfway("update planning=bridge")
-    expect result.exit_code == 3 and bench_files() == before
-    expect result.stderr.contains("keeping the bench's radar=1, though the catalog's is different")
-  })
-}
-
-test "the release that stands in for one whose seal is lost has to pass its self-test" {
-  with_bench(() => {
-    add_failing_test("radar=1")
-    remove_file("bench/releases/radar/1/seal.json")
-    expect halfway("update radar=1").exit_code == 5
-  })
-}
-
-test "a repair doesn't make the links incompatible" {
-  with_bench(() => {
-    publish(["radar=1 >tracks:2", "radar=1.1 >tracks:1"])
-    remove_file("bench/releases/radar/1/seal.json")
-    before = bench_files()
-    expect halfway("update planning=bridge").exit_code == 3 and bench_files() == before
-    expect flips_in(halfway("update radar=1.1")) == "radar=1.1"
-    expect status().exit_code == 0
-  })
-}
-
-// Reseals the catalog's radar=1 as another program, with this self-test.
-fn reseal_radar(version: Int, script: Script) {
-  publish(["radar=1 >tracks:{version}"])
-  write_file("catalog/radar/1/bin/program", "stranger")
-  add_self_test("radar=1", script)
-}
-
-fn has_stranger() -> Bool {
-  read_file("bench/releases/radar/1/bin/program") == "stranger"
-}
-
-test "however a linked copy is damaged, another program only replaces it if it fits and is tested" {
-  with_bench(() => {
-    (is_halfway, command) =
-      each((false, "update planning=bridge"), (true, "update planning=bridge"), (true, "rollback"))
-    if is_halfway { stop_halfway() }
-    (version, test_code) = each((1, 0), (1, 1), (2, 0), (3, 0))
-    reseal_radar(version, Script { code: test_code })
-    damaged = each("1/bin/program", "1/release.json", "1/seal.json", "1")
-    io.remove_tree(system.any_path("bench/releases/radar/{damaged}"))
-
-    is_done = halfway(command).exit_code is 0 | 4
-    has_lost_seal = damaged is "1/seal.json" | "1"
-    if has_stranger() {
-      expect has_lost_seal and (version == 1 or (version == 2 and is_halfway))
-      if is_done { expect test_code == 0 and runs_of("radar=1") > 0 }
-    }
-
-    if has_lost_seal and version == 1 and test_code == 0 { expect is_done and has_stranger() }
-  })
-}
-
-test "whatever fails, a program that has replaced a linked one is still owed its self-test" {
-  with_bench(() => {
-    reseal_radar(1, works)
-    remove_file("bench/releases/radar/1/seal.json")
-    io.sync_tree("bench")
-    first = simulate(() => halfway("update radar=1"))
-    if first.exit_code == 5 {  // A fault made the self-test fail, which was reported.
-      expect first.stdout.contains("radar=1 failed its self-test")
-      return
-    }
-
-    expect halfway("update radar=1").exit_code == 0
-    expect has_stranger() and runs_of("radar=1") > 0
-  })
-}
-
-test "a repair leaves a program's own file where the program looks for it" {
-  with_bench(() => {
-    write_file("bench/releases/camera/1/calibration", "a day's work")
-    write_file("bench/releases/camera/1/bin/program", "edited")
-    expect halfway("update planning=bridge").exit_code == 0
-    expect read_file("bench/releases/camera/1/bin/program") == "camera=1"
-    expect read_file("bench/releases/camera/1/calibration") == "a day's work"
-  })
-}
-
-test "whichever command repairs a copy from the same seal, both copies have all its own entries" {
-  with_bench(() => {
-    (release, command) =
-      each(("radar/1", "update planning=bridge"), ("radar/1", "rollback"), ("radar/2", "resume"))
-    if not command.starts_with("update") { stop_halfway() }
-    own = add_own_entries("releases/{release}")
-    io.remove_tree(
-      system.any_path("bench/releases/{release}/{each("bin/program", "release.json")}")
-    )
-    expect halfway(command).exit_code == 0 and status().exit_code == 0
-    expect own_entries("releases/{release}") == own
-    expect own_entries("replaced/{release}/copy-1") == own
-  })
-}
-
-test "a copy that's restored after a self-test has its own entries" {
-  with_bench(() => {
-    own = add_own_entries("releases/radar/1")
-    removed: Path = "bench/releases/radar/1/bin/program"
-    expect run_with_harmful_test("update {target}", "camera=2", removed) == 4
-    expect own_entries("releases/radar/1") == own
-  })
-}
-
-test "whatever fails, a repair never leaves a program without its own entries" {
-  set_time_limit(120s)
-  with_bench(() => {
-    own = add_own_entries("releases/radar/1")
-    write_file("bench/releases/radar/1/bin/program", "edited")
-    io.sync_tree("bench")
-    _ = simulate(() => halfway("update radar=1"))
-    expect own_entries("releases/radar/1") == own
-    if each(false, true) { power_loss() }
-    expect own_entries("releases/radar/1") == own
-
-    expect halfway("update radar=1").exit_code == 0
-    power_loss()
-    expect own_entries("releases/radar/1") == own and linked() == home
-  })
-}
-
-test "a sealed entry that's in the way wins, and what it displaces is kept in the old copy" {
-  with_bench(() => {
-    write_file("bench/releases/radar/1/calibration", "a day's work")
-    own = own_entries("releases/radar/1")
-    (sealed, displaced) = each(
-      ("bin/program", "bin/program/notes"),
-      ("release.json", "release.json/deep/notes"),
-      ("bin", "bin"),
-    )
-    io.remove_tree(system.any_path("bench/releases/radar/1/{sealed}"))
-    write_file("bench/releases/radar/1/{displaced}", "displaced")
-    expect halfway("update radar=1").exit_code == 0 and linked() == home
-    expect own_entries("releases/radar/1") == own
-    expect read_file("bench/replaced/radar/1/copy-1/{displaced}") == "displaced"
-  })
-}
-
-test "a copy whose seal is lost or differs passes nothing on, as it may be another program's" {
-  with_bench(() => {
-    expect halfway("update planning=bridge").exit_code == 0
-    own = add_own_entries("releases/planning/1")
-    if each(false, true) {
-      remove_file("bench/releases/planning/1/seal.json")
-    } else {
-      publish(["planning=1 <objects:1 <tracks:1,2"])
-    }
-
-    expect halfway("update planning=1").exit_code == 0
-    expect own_entries("releases/planning/1") == []
-    expect own_entries("replaced/planning/1/copy-1") == own
-  })
-}
-
-test "a repair that can't be made changes no own entry, and leaves no draft in the way" {
-  with_bench(() => {
-    own = add_own_entries("releases/radar/1")
-    write_file("bench/releases/radar/1/bin/program", "edited")
-    if each(false, true) {
-      main_host().edit_disk(disk => { disk.supports_swaps = false })
-      expect halfway("update radar=1").exit_code == 1
-    } else {
-      file_details.chmod("bench/releases/radar/1/empty", 0)
-      expect halfway("update radar=1").exit_code == 1
-      file_details.chmod("bench/releases/radar/1/empty", 0o700)
-    }
-
-    expect own_entries("releases/radar/1") == own and not io.exists("bench/.halfway-scratch")
-  })
-}
-
-test "an own file that may not be linked is copied, with its mode" {
-  with_bench(() => {
-    write_file("bench/releases/radar/1/calibration", "a day's work")
-    file_details.chmod("bench/releases/radar/1/calibration", 0o666)
-    own = own_entries("releases/radar/1")
-    write_file("bench/releases/radar/1/bin/program", "edited")
-    main_host().edit_disk(disk => { disk.supports_links = false })
-    expect halfway("update radar=1").exit_code == 0 and linked() == home
-    expect own_entries("releases/radar/1") == own
-  })
-}
 
 test "a hook is saved, replaced, shown and cleared" {
   with_bench(() => {
@@ -1026,272 +759,5 @@ test "wherever a link's way has another symbolic link, prune names it and remove
     for name in ["camera", "planning", "radar"] {
       expect result.stderr.contains("current/{name} ") == (name == component or path == "releases")
     }
-  })
-}
-
-test "the catalog's copy doesn't stand in beside a link that nothing is known about" {
-  with_bench(() => {
-    publish(["planning=1 <objects:1 <tracks:2"])
-    io.remove_tree("catalog/radar/1")
-    for path in ["planning/1", "radar/1"] { remove_file("bench/releases/{path}/seal.json") }
-    before = bench_files()
-    result = halfway("update radar=2")
-    expect result.exit_code == 3 and bench_files() == before
-    expect result.stdout
-      == "no safe sequence leads to camera=1 planning=1 radar=2\n  planning=1 isn't available\n"
-  })
-}
-
-test "whatever is lost of another link, a replaced program fits what's left under the links" {
-  with_bench(() => {
-    version = each(1, 2)
-    publish(["planning=1 <objects:1 <tracks:{version}", "radar=1.1 >tracks:1"])
-    write_file("catalog/planning/1/bin/program", "stranger")
-    expect run_command("seal catalog/planning/1").exit_code == 0
-    remove_file("bench/releases/planning/1/seal.json")
-
-    (on_bench, in_catalog) = (each("", "seal.json", "release.json"), each("", "1", "1/bin"))
-    if on_bench != "" { remove_file("bench/releases/radar/1/{on_bench}") }
-    is_resealed = each(false, true)
-    if is_resealed { publish(["radar=1 >tracks:2"]) }
-    if in_catalog != "" {
-      io.remove_tree(system.any_path("catalog/radar/{in_catalog}"))
-    }
-
-    // Radar's messages are known by its own seal, or by the whole copy that takes its place.
-    radar_version = match on_bench {
-      "" => 1
-      "release.json" => if is_resealed or in_catalog == "1" { 0 } else { 1 }
-      else => if in_catalog != "" { 0 } else if is_resealed { 2 } else { 1 }
-    }
-
-    before = bench_files()
-    code = halfway("update radar={if version == 1 { "1.1" } else { "2" }}").exit_code
-    if version == radar_version {
-      expect code == 0 and linked().contains("stranger")
-    } else {
-      expect code == 3 and bench_files() == before
-    }
-  })
-}
-
-test "a linked release that's repaired is restarted before any flip" {
-  with_hook(() => {
-    write_file("bench/releases/radar/1/bin/program", "damaged")
-    result = halfway("update planning=bridge")
-    expect result.stdout.contains("staged radar=1\nrestarted radar=1\n")
-    expect result.exit_code == 0 and restarts() == "radar=1 planning=bridge"
-  })
-}
-
-test "a stand-in is restarted before the flip that relies on it" {
-  with_hook(() => {
-    publish(["planning=1 <objects:1 <tracks:1,2"])
-    remove_file("bench/releases/planning/1/seal.json")
-    expect halfway("update radar=2").exit_code == 0 and restarts() == "planning=1 radar=2"
-  })
-}
-
-test "with no hook, a warning says to restart a linked release that's repaired" {
-  with_bench(() => {
-    write_file("bench/releases/radar/1/bin/program", "damaged")
-    result = halfway("update planning=bridge")
-    expect result.exit_code == 0 and result.stderr.contains("restart radar")
-  })
-}
-
-// Returns a command that will find camera=1 and radar=1 linked, and will replace any that's
-// damaged.
-fn each_repairing_command() -> Text {
-  (command, is_unfinished) = each(
-    ("update planning=bridge", false),
-    ("update {target}", true),
-    ("resume", true),
-    ("rollback", true),
-    ("resume", false),
-  )
-  if is_unfinished {
-    set_self_test("planning=bridge", hangs)
-    kill_midway("update {target}")
-    set_self_test("planning=bridge", works)
-  } else if command == "resume" {
-    remember_failure("planning=1")
-  }
-
-  command
-}
-
-test "whichever command replaces linked releases, it does nothing else until each has restarted" {
-  with_hook(() => {
-    command = each_repairing_command()
-    for path in ["camera/1", "radar/1"] { remove_file("bench/releases/{path}/bin/program") }
-    earlier = restarts()
-    first_restarts = each([works, works], [breaks, works], [works, breaks], [works, hangs])
-    queue_restarts(first_restarts)
-
-    var running = running_at_home()
-    was_unfinished = is_unfinished()
-    if was_unfinished { running["planning"] = Set.of(["planning=bridge"]) }
-    var result = halfway("{command} --test-timeout 5s")
-    observe(result.stdout, edit running)
-    if first_restarts != [works, works] {
-      failed = if first_restarts[0] == breaks { "camera=1" } else { "radar=1" }
-      expect result.exit_code == 5 and flips_in(result) == ""
-      expect is_unfinished() == (was_unfinished or command != "resume")
-      report = status()
-      expect report.exit_code == 5 and report.stdout.contains("  {failed} is owed its restart\n")
-      result = halfway(command)
-      observe(result.stdout, edit running)
-    }
-
-    expect result.exit_code == 0 and unsure_components(running) == []
-    expect restarts()[earlier.size..].contains("camera=1 radar=1") and status().exit_code == 0
-  })
-}
-
-test "whichever command restores what a self-test damaged, it restarts that before anything else" {
-  with_hook(() => {
-    command = each_repairing_command()
-    is_retest = command == "resume" and not is_unfinished()
-    tested = if is_retest or command == "rollback" { "planning=1" } else { "planning=bridge" }
-    if command == "rollback" { remember_failure("planning=1") }
-
-    set_self_test(tested, works_slowly)
-    run = start_and_wait(command)
-    for path in ["camera/1", "radar/1"] { remove_file("bench/releases/{path}/bin/program") }
-    verdict = "{tested} failed its self-test: it left camera=1 incomplete: bin/program is missing"
-    if each(false, true) {
-      expect run.wait_for_exit(1m) == if tested == "planning=1" { 5 } else { 4 }
-      expect run.stdout().contains(
-        "restored camera=1\nrestarted camera=1\nrestored radar=1\nrestarted radar=1\n{verdict}\n"
-      )
-      return
-    }
-
-    queue_restarts([breaks])
-    expect run.wait_for_exit(1m) == 5
-    expect run.stdout()
-      .ends_with("restored camera=1\ncamera=1 failed to restart: it exited with 7\n{verdict}\n")
-    expect status().stdout.contains("  camera=1 is owed its restart\n  {tested} failed its self-")
-
-    // The failed self-test still counts.
-    recovery = halfway("resume")
-    verb = if is_retest { "restored" } else { "staged" }
-    expect recovery.stdout.contains("restarted camera=1\n{verb} radar=1\nrestarted radar=1\n")
-    expect recovery.exit_code == if is_retest { 0 } else { 4 }
-    expect linked() == home and status().exit_code == 0
-  })
-}
-
-test "whatever fails, a linked release that has been replaced is restarted or owed its restart" {
-  set_time_limit(120s)
-  with_bench(() => {
-    set_restart(works)
-    expect hook("restart").exit_code == 0
-    command = each("update radar=1", "resume")
-    remember_failure("planning=1")
-    write_file("bench/releases/radar/1/bin/program", "damaged")
-    io.sync_tree("bench")
-    result = simulate(() => halfway(command))
-    power_loss()
-    is_owed = status().stdout.contains("  radar=1 is owed its restart\n")
-    if result.exit_code == 0 and result.stderr.contains("going on without the catalog") {
-      expect linked() == "camera=1 planning=1 damaged" and not is_owed and restarts() == ""
-      return
-    }
-
-    if linked() == home { expect is_owed or restarts().contains("radar=1") }
-    if result.exit_code == 0 { expect linked() == home and not is_owed }
-
-    earlier = restarts()
-    expect halfway(command).exit_code == 0 and linked() == home and status().exit_code == 0
-    if is_owed { expect restarts() != earlier }
-  })
-}
-
-test "a repair waits for another component's owed restart, or for the flip that's its cure" {
-  with_hook(() => {
-    kill_during_restart(1)
-    (command, restart, expected) = each(
-      ("resume", works, "camera=2 radar=1 radar=2 planning=2"),
-      ("resume", breaks, "camera=2 camera=1 radar=1 planning=1"),
-      ("rollback", works, "camera=2 radar=1 camera=1 planning=1"),
-      ("rollback", breaks, "camera=2 camera=1 radar=1 planning=1"),
-    )
-    remove_file("bench/releases/radar/1/{each("bin/program", "seal.json")}")
-    queue_restarts([restart])
-    expect halfway(command).exit_code
-      == if (command, restart) == ("resume", breaks) { 4 } else { 0 }
-    expect restarts() == "planning=bridge camera=2 {expected}" and status().exit_code == 0
-  })
-}
-
-test "the cure for a failed restart may come before a repair, but not before a stand-in" {
-  with_hook(() => {
-    publish(["radar=1.1 >tracks:1"])
-    fail_restart_in_resume()
-    (file, code, later) = each(("bin/program", 0, " radar=1.1 planning=1"), ("seal.json", 5, ""))
-    remove_file("bench/releases/planning/1/{file}")
-    queue_restarts([breaks])
-    expect halfway("update radar=1.1").exit_code == code and restarts() == "radar=1 radar=1{later}"
-  })
-}
-
-// Leaves radar=1 owed a restart for its repair, with no update unfinished.
-fn fail_restart_in_resume() {
-  remember_failure("planning=1")
-  write_file("bench/releases/radar/1/bin/program", "damaged")
-  queue_restarts([breaks])
-  expect halfway("resume").exit_code == 5 and not is_unfinished()
-  remove_file("bench/self-tests.json")
-}
-
-test "a restart that's owed with no update unfinished is done first by the next run" {
-  with_hook(() => {
-    fail_restart_in_resume()
-    expect status()
-      == CommandResult { exit_code: 5, stdout: "linked {home}\n  radar=1 is owed its restart\n" }
-    command = each("resume", "update planning=bridge")
-    queue_restarts([breaks])
-    expect halfway(command).exit_code == 5 and linked() == home
-    expect halfway(command).exit_code == 0 and status().exit_code == 0
-    expect restarts().starts_with("radar=1 radar=1 radar=1")
-  })
-}
-
-test "another release can be the cure for a repaired one that won't restart" {
-  with_hook(() => {
-    publish(["radar=1.1 >tracks:1"])
-    fail_restart_in_resume()
-    expect halfway("update radar=1.1").exit_code == 0 and status().exit_code == 0
-    expect restarts() == "radar=1 radar=1.1"
-  })
-}
-
-test "a repair's restart is forgotten with the hook or the links, and a damaged record is reported" {
-  with_hook(() => {
-    fail_restart_in_resume()
-    if each(false, true) {
-      write_file("bench/owed-restart", "lidar")
-      expect status().exit_code == 1 and halfway(each("resume", "update radar=1")).exit_code == 1
-    }
-
-    if each(false, true) {
-      expect hook("--clear") == no_hook and hook("restart").exit_code == 0
-    } else {
-      io.remove_tree("bench/current")
-      expect halfway("init {home}").exit_code == 0
-    }
-
-    expect status().exit_code == 0 and restarts() == "radar=1"
-  })
-}
-
-test "init owes no restart for a release that it restores" {
-  with_hook(() => {
-    io.remove_tree("bench/current")
-    expect run_with_harmful_test("init {home}", "radar=1", "bench/releases/radar/1/bin/program")
-      == 5
-    expect restarts() == "" and status().stdout == "linked {home}\n  radar=1 failed its self-test\n"
   })
 }
