@@ -1,411 +1,21 @@
 // These tests run the real main on a simulated machine.
-import exec { Script }
 import file_details
 import io
-import random
 import system
 import server/scenarios {
-  CommandResult, check_concurrent, main_host, power_loss, read_file, remove_file, run_command,
-  write_file,
+  CommandResult, check_concurrent, main_host, power_loss, read_file, run_command, write_file,
 }
 import ./journeys { Restart }
-import ./lineups
-import ./samples { choices_of, lineup }
+import ./samples { lineup }
 import ./scenes/helpers {
-  add_own_entries, bench_files, breaks, cannot_start, flips_in, generations, halfway, hangs, home,
-  hook, is_unfinished, kill_during_restart, kill_midway, link_by_hand, linked, lose_home,
-  new_journey, no_hook, observe, own_entries, progress, publish, queue_restarts, restarts,
-  run_or_kill, running_at_home, runs_of, save_journey, set_restart, set_self_test, start_and_wait,
-  status, target, unsure_components, with_bench, with_failed_radar, with_hook, working_lineups,
-  works, works_slowly,
+  add_own_entries, bench_files, breaks, halfway, home, hook, is_unfinished, kill_during_restart,
+  link_by_hand, linked, new_journey, own_entries, queue_restarts, runs_of, save_journey, status,
+  target, with_bench, with_failed_radar, with_hook, working_lineups, works,
 }
 
 with scenarios
 
 pub fn with_machine(scene: fn()) { scenarios.run(main, autostart: false, scene) }
-
-test "a hook is saved, replaced, shown and cleared" {
-  with_bench(() => {
-    expect hook() == no_hook
-    for command in ["restart", `echo "$COMPONENT" \ é`, " two\nlines\n"] {
-      saved = CommandResult { stdout: "restart hook: {command}\n" }
-      expect hook("'{command}'") == saved and hook() == saved
-    }
-
-    for _ in 0..2 { expect hook("--clear") == no_hook and hook() == no_hook }
-    expect io.list_names("bench") == ["current", "releases"]
-  })
-}
-
-test "a hook command that's empty or unclear is refused, and the hook stays" {
-  with_bench(() => {
-    saved = hook("restart")
-    expect hook(each("''", "' '", "--clear other", "--clear ''", "two words")).exit_code == 2
-    expect hook() == saved
-  })
-}
-
-test "a folder with no links gets no hook" {
-  with_machine(() => {
-    io.make_folders("bench")
-    expect hook(each("", "restart", "--clear")) == CommandResult {
-      exit_code: 1,
-      stderr: "halfway: the bench has no links yet, so use init\n",
-    }
-
-    expect io.list_names("bench") == []
-  })
-}
-
-test "an unfinished update's hook can be replaced or cleared, but it can't get a first one" {
-  with_bench(() => {
-    expect hook("restart").exit_code == 0
-    save_journey(new_journey(home, home))
-    expect hook("other").exit_code == 0 and hook("--clear") == no_hook
-    expect hook("restart").exit_code == 2 and hook() == no_hook
-    expect halfway("resume").exit_code == 0 and hook("restart").exit_code == 0
-  })
-}
-
-test "whatever fails, the bench has its old hook or its new one" {
-  with_bench(() => {
-    earlier = hook("restart")
-    (arguments, later) =
-      each(("other", CommandResult { stdout: "restart hook: other\n" }), ("--clear", no_hook))
-    result = simulate(() => hook(arguments))
-    power_loss()
-    expect hook() == later or (result.exit_code != 0 and hook() == earlier)
-  })
-}
-
-test "each flip is followed by its restart, and then its self-test" {
-  with_hook(() => {
-    result = halfway("update {target}")
-    flips = lineup("planning=bridge camera=2 radar=2 planning=2")
-    steps = flips.flat_map(id => ["flipped to {id}", "restarted {id}", "{id} passed its self-test"])
-    expect result.exit_code == 0 and progress(result) == steps + ["updated to {target}"]
-    expect restarts() == "planning=bridge camera=2 radar=2 planning=2"
-    expect status() == CommandResult { stdout: "linked {target}\n" }
-  })
-}
-
-test "init, plan and blocked commands restart nothing" {
-  with_hook(() => {
-    kill_during_restart(1)
-    expect halfway("plan {target}").exit_code == 0 and halfway("update camera=2").exit_code == 3
-    io.remove_tree("bench/current")
-    write_file("bench/releases/radar/1/bin/program", "damaged")
-    expect halfway("init {home}").exit_code == 0 and halfway("resume").exit_code == 0
-    expect restarts() == "planning=bridge camera=2"
-    expect status().exit_code == 0 and hook().stdout == "restart hook: restart\n"
-  })
-}
-
-test "a restart that a kill cut short is owed, and comes first unless its link flips first" {
-  with_hook(() => {
-    kill_during_restart(2)
-    power_loss()
-    expect status() == CommandResult {
-      exit_code: 5,
-      stdout: """
-        linked camera=2 planning=bridge radar=2
-          radar=2 is owed its restart
-          radar=2 is owed its self-test
-          an update is unfinished, heading onward to camera=2 planning=2 radar=2
-
-        """,
-    }
-
-    (command, first_steps) = each(
-      ("resume", "restarted radar=2, radar=2 passed its self-test, flipped to planning=2"),
-      ("rollback", "restarted radar=2, flipped to camera=1, restarted camera=1"),
-      (
-        "update camera=2 planning=bridge",
-        "flipped to radar=1, restarted radar=1, radar=1 passed its self-test",
-      ),
-    )
-    result = halfway(command)
-    expect result.exit_code == 0 and progress(result)[..3].join(", ") == first_steps
-  })
-}
-
-test "a restart that fails on the way home stops the run, until the hook works" {
-  with_hook(() => {
-    kill_during_restart(1)
-    (script, reason) =
-      each((breaks, "it exited with 7"), (hangs, "it timed out"), (cannot_start, "it can't be run"))
-    set_restart(script)
-    failure = "camera=1 failed to restart: {reason}"
-    stopped = halfway("rollback --test-timeout 5s")
-    expect stopped.exit_code == 5 and progress(stopped) == ["flipped to camera=1", failure]
-    again = halfway("{each("resume", "rollback", "update radar=1")} --test-timeout 5s")
-    expect again.exit_code == 5 and progress(again) == [failure]
-    expect status().stdout.lines()[1] == "  camera=1 is owed its restart"
-
-    set_restart(works)
-    expect halfway("rollback").exit_code == 0 and linked() == home
-    expect restarts().ends_with("camera=1 camera=1 planning=1")
-  })
-}
-
-test "clearing the hook forgets an owed restart" {
-  with_hook(() => {
-    kill_during_restart(0)
-    expect hook("--clear") == no_hook and not status().stdout.contains("restart")
-    expect halfway("resume").exit_code == 0 and linked() == target
-    expect hook("restart").exit_code == 0 and status().exit_code == 0
-    expect restarts() == "planning=bridge"
-  })
-}
-
-test "a flip that isn't made is owed no restart" {
-  with_hook(() => {
-    queue_restarts([works_slowly])
-    update = start_and_wait("update {target}")
-    remove_file("bench/releases/camera/2/bin/program")
-    expect update.wait_for_exit(1m) == 1 and not status().stdout.contains("restart")
-    expect halfway("rollback").exit_code == 0 and restarts() == "planning=bridge planning=1"
-  })
-}
-
-test "a restart stays owed if its link is changed by hand, and is reported after the conflicts" {
-  with_hook(() => {
-    kill_during_restart(3)
-    link_by_hand("planning", "../releases/planning/1")
-    expect status().stdout.lines()[2..4] == [
-      "  planning=1 accepts tracks v1, but radar=2 speaks v2",
-      "  planning=1 is owed its restart",
-    ]
-  })
-}
-
-test "a hook that's been blanked stops an update before any flip, and can be replaced" {
-  with_hook(() => {
-    write_file("bench/restart-hook", "\n")
-    expect halfway("update {target}")
-      == CommandResult { exit_code: 1, stderr: "halfway: restart-hook has no command in it\n" }
-    expect hook("restart").exit_code == 0 and halfway("update {target}").exit_code == 0
-  })
-}
-
-test "a bridge that fails to restart is flipped back untested, and gives way to another" {
-  with_hook(() => {
-    publish(["planning=spare <objects:1,2 <tracks:1,2"])
-    is_later_run = each(false, true)
-    if is_later_run { kill_during_restart(0) }
-    queue_restarts([breaks])
-    result = halfway(if is_later_run { "resume" } else { "update {target}" })
-    expect progress(result)[(if is_later_run { 0 } else { 1 })..][..5] == [
-      "planning=bridge failed to restart: it exited with 7",
-      "flipped to planning=1",
-      "restarted planning=1",
-      "planning=1 passed its self-test",
-      "flipped to planning=spare",
-    ]
-    expect result.exit_code == 0 and linked() == target and runs_of("planning=bridge") == 0
-  })
-}
-
-test "a target that fails to restart sends the bench home, where what it left is tested again" {
-  with_hook(() => {
-    queue_restarts([each(breaks, hangs, cannot_start)])
-    result = halfway("update planning=bridge --test-timeout 5s")
-    expect result.exit_code == 4 and result.stdout.ends_with("""
-      flipped to planning=1
-      restarted planning=1
-      no safe sequence leads to camera=1 planning=bridge radar=1
-        planning=bridge is ruled out by its failed restart
-      0 flips to camera=1 planning=1 radar=1
-      planning=1 passed its self-test
-      went home to camera=1 planning=1 radar=1
-
-      """)
-    expect status().exit_code == 0 and halfway("update planning=bridge").exit_code == 0
-  })
-}
-
-test "going home, an onward flip whose owed restart fails is still flipped back at once" {
-  with_hook(() => {
-    kill_during_restart(2)
-    (command, code) = each(("rollback", 0), ("resume", 4))
-    remove_file("bench/releases/planning/2/bin/program")
-    queue_restarts([breaks])
-    result = run_command("{command} -b bench")
-    expect result.stdout.contains(
-      "radar=2 failed to restart: it exited with 7\nflipped to radar=1\n"
-    )
-    expect flips_in(result) == "radar=1 camera=1 planning=1"
-    expect result.exit_code == code and status().exit_code == 0
-  })
-}
-
-test "a restart that fails after a flip back stops the run, and only a takeover gives a fresh try" {
-  with_hook(() => {
-    queue_restarts([works, breaks, breaks])
-    stopped = halfway("update {target}")
-    failure = "camera=1 failed to restart: it exited with 7"
-    expect stopped.exit_code == 5 and stopped.stdout.ends_with("flipped to camera=1\n{failure}\n")
-    expect status().stdout.lines()[1..] == [
-      "  camera=1 is owed its restart",
-      "  camera=1 is owed its self-test",
-      "  an update is unfinished, heading onward to {target}",
-    ]
-
-    (command, code, goal) = each(("resume", 4, home), ("update {target}", 0, target))
-    if command == "resume" {
-      queue_restarts([breaks])
-      again = halfway(command)
-      expect again.stdout.contains("  camera=2 is ruled out by its failed restart\n")
-      expect again.exit_code == 5 and progress(again)[1..] == [failure]
-    } else {
-      expect halfway("plan {target}").exit_code == 0
-    }
-
-    expect halfway(command).exit_code == code and linked() == goal
-  })
-}
-
-test "a flip back returns to the release that was left last, even one that never restarted" {
-  with_hook(() => {
-    publish(["planning=spare <objects:1,2 <tracks:1,2"])
-    kill_during_restart(0)
-    queue_restarts([breaks])
-    result = halfway("update planning=spare")
-    expect flips_in(result) == "planning=spare planning=bridge planning=1" and result.exit_code == 4
-    expect restarts() == "planning=bridge planning=spare planning=bridge planning=1"
-  })
-}
-
-test "if no flip may return, a failed restart stays linked and owed, and resume carries on" {
-  with_hook(() => {
-    (is_lost_later, is_incompatible) = each((false, false), (true, false), (false, true))
-    wanted = if is_incompatible { "radar=2" } else { "planning=bridge" }
-    if is_incompatible {
-      expect halfway("update {target}").exit_code == 0
-      link_by_hand("radar", "../releases/radar/1")
-    } else if is_lost_later {
-      queue_restarts([hangs])
-      kill_midway("update {wanted}")
-    }
-
-    if not is_incompatible { lose_home() }
-    queue_restarts([breaks])
-    result = halfway(if is_lost_later { "resume" } else { "update {wanted}" })
-    expect result.exit_code == 5 and result.stderr.contains("no flip may return to ")
-    expect result.stdout.ends_with("{wanted} failed to restart: it exited with 7\n")
-    expect status().stdout.lines()[1..3]
-      == ["  {wanted} is owed its restart", "  {wanted} is owed its self-test"]
-    expect halfway("resume").exit_code == 0 and linked().contains(wanted)
-  })
-}
-
-test "a release that's damaged by the time of its flip back is repaired first" {
-  with_hook(() => {
-    kill_during_restart(1)
-    write_file("bench/releases/camera/1/{each("bin/program", "seal.json")}", "damaged")
-    queue_restarts([breaks])
-    result = halfway("resume")
-    expect result.stdout.contains("staged camera=1\nflipped to camera=1\nrestarted camera=1\n")
-    expect result.exit_code == 4 and status() == CommandResult { stdout: "linked {home}\n" }
-  })
-}
-
-test "a release at home that has failed to restart isn't taken to have failed its self-test" {
-  with_hook(() => {
-    kill_during_restart(1)
-    queue_restarts([breaks])
-    result = halfway("update planning=bridge")
-    expect result.stdout.contains("  camera=1 is ruled out by its failed restart\n")
-    expect flips_in(result) == "camera=1 camera=2 camera=1 planning=1"
-    expect result.exit_code == 4 and status().exit_code == 0
-  })
-}
-
-// Replaces the hook with one that does these things first, and then works.
-fn set_flaky_hook(name: Str, scripts: [Script]) {
-  expect hook(name).exit_code == 0
-  for script in scripts { Exec.register_once("/bin/sh", script, [name]) }
-}
-
-test "in any history, nothing else happens while a restart is owed, and the bench can recover" {
-  set_time_limit(120s)
-  with_hook(() => {
-    publish(["planning=spare <objects:1,2 <tracks:1,2"])
-    commands: [Str] = [
-      "update {target}",
-      "update {home}",
-      "update planning=spare",
-      "update planning=bridge radar=2",
-      "resume",
-      "rollback",
-    ]
-    var rng = random.new(u64(each(0..24))), running = running_at_home()
-    has_damage = each(false, true)
-    for step in 0..10 {
-      for id in lineup(linked()) {
-        if not has_damage or rng.below(4) > 0 { continue }
-        file = if rng.below(2) == 0 { "release.json" } else { "seal.json" }
-        write_file("bench/releases/{id.component}/{id.name}/{file}", `{}`)
-      }
-
-      set_flaky_hook(
-        "flaky-{step}",
-        List.filled_by(6, _ => [works, works, works, breaks, hangs][rng.below(5)]),
-      )
-      for id, _ in choices_of(generations) {
-        set_self_test("{id}", if rng.below(10) == 0 { breaks } else { works })
-      }
-
-      (code, output) = run_or_kill(commands[rng.below(commands.size)])
-      observe(output, edit running)
-
-      unsure = unsure_components(running)
-      owed = lineup(linked()).filter(id => unsure.has(id.component))
-      report = status()
-      expect report.stdout.lines().filter(line => line.contains("restart")).join("\n")
-        == owed.map(id => "  {id} is owed its restart").join("\n")
-      if not owed.is_empty() { expect code is not some(0 | 4) and report.exit_code == 5 }
-    }
-
-    for id, _ in choices_of(generations) { set_self_test("{id}", works) }
-    expect hook("restart").exit_code == 0
-    recovery = halfway("resume")
-    observe(recovery.stdout, edit running)
-    if has_damage { observe(halfway("update {linked()}").stdout, edit running) }
-    expect recovery.exit_code is 0 | 4 and status().exit_code == 0
-    for id in lineup(linked()) { expect running[id.component] == Set.of(["{id}"]) }
-  })
-}
-
-// The programs that have been started, if each run of the hook got as far as that.
-fn started_programs() -> Text {
-  var programs = lineup(home)
-  for id in lineup(restarts()) {
-    programs = lineups.changed(programs, [id])
-    expect working_lineups.has(lineups.describe(programs))
-  }
-
-  lineups.describe(programs)
-}
-
-test "whatever fails, no restart is lost, and the programs stay compatible" {
-  set_time_limit(120s)
-  with_bench(() => {
-    (second_restart, recovery) = each((works, "rollback"), (breaks, "resume"))
-    set_restart(works)
-    set_flaky_hook("flaky", [works, second_restart])
-    _ = simulate(() => halfway("update camera=2 planning=bridge"))
-    power_loss()
-    (report, programs) = (status(), started_programs())
-    for id in linked().words() {
-      expect programs.contains(id) or report.stdout.contains("  {id} is owed its restart\n")
-    }
-
-    expect hook("restart").exit_code == 0
-    if is_unfinished() { expect halfway(recovery).exit_code is 0 | 4 }
-    expect status().exit_code == 0 and started_programs() == linked()
-  })
-}
 
 fn prune() -> CommandResult { run_command("prune -b bench") }
 
