@@ -114,6 +114,9 @@ pub fn Bench.links(self) -> Lineup {
   names.map(name => @read_link(name) else fail BenchError.stray_entry(name))
 }
 
+// Fails unless the folder is a bench, which init has given its links.
+pub fn Bench.check_is_set_up(self) { _ = @links() }
+
 fn Bench.read_link(self, component: Str) -> ReleaseId? {
   path = "current/{component}"
   if file_details.metadata_in(@folder, path)?.kind != :link { return none }
@@ -150,7 +153,9 @@ fn Bench.is_indirect(self, id: ReleaseId) -> Bool {
   false
 }
 
-pub fn Bench.is_linked(self, id: ReleaseId) -> Bool { @direct_links().has(id) }
+// The lock doesn't keep a person from changing a link during a long prune. So this reads them all
+// again, and fails if one has become stray or indirect, as it could then depend on any release.
+pub fn Bench.is_linked_now(self, id: ReleaseId) -> Bool { @direct_links().has(id) }
 
 pub fn Bench.has_hook(self) -> Bool { @folder.exists(hook_name) }
 

@@ -39,9 +39,20 @@ pub fn Catalog.open(path: Path, lineup: [ReleaseId]) -> Catalog {
 // Recovery can make do with what's staged, so it goes on without a catalog that can't be opened.
 pub fn Catalog.open_if_possible(path: Path?, lineup: [ReleaseId]) -> Catalog {
   Catalog.open(path else return Catalog {}, lineup) catch e {
-    io.print_error("halfway: going on without the catalog: {e}")
+    warn_of_absence(e)
     Catalog {}
   }
+}
+
+// A run with nothing to recover needs no catalog. It still names one whose folder can't be opened,
+// so that a wrong path is noticed before it matters.
+pub fn warn_if_absent(path: Path?) {
+  some(folder) = path else return
+  _ = io.Folder.open_to_read(folder) catch e { warn_of_absence(e) }
+}
+
+fn warn_of_absence(failure: io.Error) {
+  io.print_error("halfway: going on without the catalog: {failure}")
 }
 
 pub fn Catalog.add(edit self, id: ReleaseId, take release: Release) {

@@ -241,7 +241,7 @@ pub fn resume(bench_path: Path, catalog_path: Path?, test_timeout: Duration) -> 
     links = bench.links()
     Console.print("no update is unfinished, and the links are {describe(links)}")
     if bench.replaced_link() is none and links.all(id => bench.verdict(id) is :passed) {
-      warn_unless_it_opens(catalog_path)
+      catalogs.warn_if_absent(catalog_path)
       return :done
     }
 
@@ -252,9 +252,6 @@ pub fn resume(bench_path: Path, catalog_path: Path?, test_timeout: Duration) -> 
   var run = Updater.new(bench, Catalog.open_if_possible(catalog_path, journey.home), journey)
   carry_on(edit run, test_timeout)
 }
-
-// With nothing to recover, none of the catalog's releases is read.
-fn warn_unless_it_opens(catalog_path: Path?) { _ = Catalog.open_if_possible(catalog_path, []) }
 
 // Goes on to the target if there's still a way, and otherwise home.
 fn carry_on(edit run: Updater, test_timeout: Duration) -> Outcome {
@@ -315,7 +312,7 @@ pub fn rollback(bench_path: Path, catalog_path: Path?, test_timeout: Duration) -
 
   bench = Bench.open_to_edit(bench_path)
   journey = bench.journey() else {
-    warn_unless_it_opens(catalog_path)
+    catalogs.warn_if_absent(catalog_path)
     io.print_error("halfway: no update is unfinished. To undo one, update to the earlier releases")
     return :refused
   }
@@ -402,7 +399,7 @@ spec fn leaves_only(pending: [ReleaseId]) -> Bool {
     every release in staged {
       pending.has(release)
         or Bench.remove_release(id: release) returned _
-        or Bench.is_linked(id: release) returned true
+        or Bench.is_linked_now(id: release) returned true
         or Journey.may_need(id: release) returned true
     }
   }
@@ -470,7 +467,7 @@ pub fn prune(bench_path: Path) -> Outcome {
     for at, id in staged {
       invariant has_failed or leaves_only(staged[at..])
 
-      if bench.is_linked(id) { continue }
+      if bench.is_linked_now(id) { continue }
       if unfinished is some(journey) and journey.may_need(id) {
         io.print_error("halfway: keeping {id}, as the unfinished update may need it")
         continue
@@ -487,6 +484,7 @@ pub fn prune(bench_path: Path) -> Outcome {
     }
   }
 
+  // This count is printed in plain digits, and with_noun would turn 1001 into 1,001.
   match count {
     0 if not has_failed => Console.print("nothing to prune")
     1 => Console.print("pruned 1 release")
@@ -501,7 +499,7 @@ pub fn show_hook(bench_path: Path) -> Outcome {
   claim never uses programs
 
   bench = Bench.open_to_read(bench_path)
-  _ = bench.links()  // This fails in a folder that isn't a bench.
+  bench.check_is_set_up()
   print_hook(bench.hook())
   :done
 }
@@ -515,7 +513,7 @@ pub fn set_hook(bench_path: Path, hook: Hook) -> Outcome {
   }
 
   bench = Bench.open_to_edit(bench_path)
-  _ = bench.links()
+  bench.check_is_set_up()
   if not bench.has_hook() and bench.journey() is not none {
     io.print_error(
       "halfway: an update with no hook is unfinished, so nobody knows what's running. End it first"
@@ -532,7 +530,7 @@ pub fn clear_hook(bench_path: Path) -> Outcome {
   claim never uses programs
 
   bench = Bench.open_to_edit(bench_path)
-  _ = bench.links()
+  bench.check_is_set_up()
   bench.clear_hook()
   print_hook(none)
   :done

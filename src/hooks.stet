@@ -1,7 +1,7 @@
 // The shell command line that restarts one of a bench's programs.
 import exec
 import ./lineups { ReleaseId }
-import ./self_tests { failure_in }
+import ./exits
 
 pub type Hook = Text where not it.is_blank(), "can't be empty"
 
@@ -26,5 +26,5 @@ pub fn run(bench: Path, hook: Hook, id: ReleaseId, timeout: Duration) -> Text? {
     return "{e.reason}"
   }
 
-  failure_in(result.status)
+  exits.failure_in(result.status)
 }

@@ -7,6 +7,7 @@ import children { Children }
 import exec { Exec }
 import io
 import unix { Stderr, Terminal }
+import ./exits
 
 // Returns why the test failed, or none if it passed. It runs in the bench's folder, so it finds the
 // other components in current/, and `program` is relative to that.
@@ -38,7 +39,7 @@ fn run_as_tree(bench: Path, program: Str, timeout: Duration) -> Text? {
     return if e.reason is :output_incomplete { "it left a process running" } else { "{e.reason}" }
   }
 
-  failure_in(result.status)
+  exits.failure_in(result.status)
 }
 
 // Returns how the helper ended, and what it reported on descriptor 3. Output that's bound for a
@@ -86,13 +87,4 @@ pub fn run_and_report(bench: Path, program: Str, timeout: Duration) -> Bool {
   reason = run_as_tree(bench, program, timeout) else return true
   if Exec.inherited("3") is :ok(report) { report.add(reason) }
   false
-}
-
-pub fn failure_in(status: exec.ExitStatus) -> Text? {
-  match status {
-    :exited(0) => none
-    :exited(code) => "it exited with {code}"
-    :killed(signal) => "it was killed by signal {signal}"
-    else => panic("exec.run fails unless the child ended by itself")
-  }
 }
