@@ -7,7 +7,7 @@ import system
 import ./catalogs { Catalog }
 import ./compatibility { is_safe }
 import ./hooks { Hook }
-import ./journeys { Journey }
+import ./journeys { Journey, Restart }
 import ./lineups { Lineup, Name, ReleaseId }
 import ./own_files
 import ./planner { is_flip }
@@ -172,9 +172,21 @@ pub fn Bench.clear_hook(self) {
   @folder.remove(restart_name)
 }
 
-// The link that's owed a restart because its release was replaced. This isn't kept in the journey,
-// as there may be no unfinished update.
-pub fn Bench.replaced_link(self) -> ReleaseId? {
+// The restart that's owed, whichever record has it. A flip's is in the unfinished update. A
+// repair's has a file of its own, as there may be no update, until a run takes it into its journey.
+pub fn Bench.owed_restart(self, unfinished: read Journey?) -> Restart? {
+  claim if succeeds {
+    if unfinished?.owed_restart is some(owed) {
+      result == owed
+    } else {
+      last Bench.link_owed_for_repair returned id and result?.release == id
+    }
+  }
+
+  unfinished?.owed_restart else @link_owed_for_repair().map(release => Restart { release })
+}
+
+fn Bench.link_owed_for_repair(self) -> ReleaseId? {
   if not @has_hook() { return none }
   component = @folder.read_text(restart_name) catch io.Error { reason: :missing, .. } {
     return none

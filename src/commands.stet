@@ -220,7 +220,7 @@ pub fn resume(bench_path: Path, catalog_path: Path?, test_timeout: Duration) -> 
   claim if succeeds and result is :done {
     last Updater.follow returned :passed
       or last Updater.retest returned true
-      or last Bench.replaced_link returned none
+      or last Bench.link_owed_for_repair returned none
   }
 
   claim if succeeds and result is :done {
@@ -240,7 +240,8 @@ pub fn resume(bench_path: Path, catalog_path: Path?, test_timeout: Duration) -> 
   journey = bench.journey() else {
     links = bench.links()
     Console.print("no update is unfinished, and the links are {describe(links)}")
-    if bench.replaced_link() is none and links.all(id => bench.verdict(id) is :passed) {
+    if bench.owed_restart(unfinished: none) is none
+        and links.all(id => bench.verdict(id) is :passed) {
       catalogs.warn_if_absent(catalog_path)
       return :done
     }
@@ -337,7 +338,7 @@ pub fn status(bench_path: Path) -> Outcome {
   // It's only content if no update is unfinished, and nothing is remembered against any link.
   claim if succeeds and result is :done {
     last Bench.journey(_) returned none
-      and last Bench.replaced_link returned none
+      and last Bench.link_owed_for_repair returned none
       and last Bench.links(_) returned links
       and every release in links { Bench.verdict(id: release) returned :passed }
   }
@@ -364,8 +365,10 @@ pub fn status(bench_path: Path) -> Outcome {
 
   for conflict in conflicts(choices, links) { problems.push("{conflict}") }
   unfinished = bench.journey()
-  owed = unfinished?.owed_restart?.release else bench.replaced_link()
-  if owed is some(id) { problems.push("{id} is owed its restart") }
+  if bench.owed_restart(unfinished) is some(owed) {
+    problems.push("{owed.release} is owed its restart")
+  }
+
   for at, id in links {
     invariant if problems.is_empty() {
       every release in links[..at] { Bench.verdict(id: release) returned :passed }

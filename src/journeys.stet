@@ -6,8 +6,9 @@ import ./verdicts { Verdict }
 
 pub type Heading = onward | homeward
 
-// A restart that's owed from the flip that links this release. If that flip is onward, the fallback
-// is the release that it left, which the link flips back to if the restart fails.
+// A restart that's owed from the flip that links this release, or from the repair that replaces its
+// linked copy. After an onward flip, the fallback is the release that the link left, and flips back
+// to if the restart fails.
 pub data Restart { release: ReleaseId, fallback: ReleaseId? = none }
   where if fallback is some(left) { left.component == release.component and left != release }
 

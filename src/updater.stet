@@ -29,8 +29,8 @@ pub fn Updater.new(take bench: Bench, take catalog: Catalog, take journey: Journ
     if journey.owed_restart is some(owed) {
       result.journey.owed_restart == owed
     } else {
-      last Bench.replaced_link returned replaced
-        and result.journey.owed_restart?.release == replaced
+      last Bench.link_owed_for_repair returned repaired
+        and result.journey.owed_restart?.release == repaired
     }
   }
 
@@ -50,7 +50,7 @@ pub fn Updater.new(take bench: Bench, take catalog: Catalog, take journey: Journ
   // If any of these can't be read, the run stops before it flips anything.
   _ = bench.verdicts()
   has_hook = bench.hook() is not none
-  owed_restart = journey.owed_restart else bench.replaced_link().map(release => Restart { release })
+  owed_restart = bench.owed_restart(journey)
   links = bench.links()
 
   // With no seal on the bench, the catalog's release stands in, though it may be another program.
