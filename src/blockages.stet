@@ -1,5 +1,6 @@
 // Explains why there's no route to a goal.
 import ./compatibility { Choices, Conflict, are_real, conflicts, is_safe }
+import ./journeys { Failures }
 import ./lineups { Lineup, ReleaseId, describe }
 
 // The goal isn't safe itself, or it's out of reach. Then `closest` is a reachable lineup that has
@@ -83,15 +84,12 @@ proof fn flip_gets_closer(from: Lineup, goal: Lineup, at: Int) {
   claim distance(from.with_item_at(at, goal[at]), goal) < distance(from, goal)
 }
 
-// The releases that a route may not use, each with what it failed: its self-test or its restart.
-pub type RuledOut = Map<ReleaseId, Text>
-
 // The search takes a release that's ruled out for one that's missing.
-fn is_only_ruled_out(conflict: Conflict, ruled_out: RuledOut) -> Bool {
+fn is_only_ruled_out(conflict: Conflict, ruled_out: Failures) -> Bool {
   conflict is :unavailable(id) and ruled_out.has(id)
 }
 
-pub fn Blockage.lines(self, ruled_out: RuledOut) -> List<Text> {
+pub fn Blockage.lines(self, ruled_out: Failures) -> List<Text> {
   // Every conflict has its line, or else is a release whose line says that it's ruled out.
   claim match self {
     :unsafe_goal(found) => every conflict in found {
@@ -104,7 +102,9 @@ pub fn Blockage.lines(self, ruled_out: RuledOut) -> List<Text> {
     }
   }
 
-  claim every id, cause in ruled_out { result.has("  {id} is ruled out by its failed {cause}") }
+  claim every id, cause in ruled_out {
+    result.has("  {id} is ruled out by its failed {cause.noun}")
+  }
 
   var lines = List<Text>()
   match self {
@@ -122,6 +122,6 @@ pub fn Blockage.lines(self, ruled_out: RuledOut) -> List<Text> {
     }
   }
 
-  for id, cause in ruled_out { lines.push("  {id} is ruled out by its failed {cause}") }
+  for id, cause in ruled_out { lines.push("  {id} is ruled out by its failed {cause.noun}") }
   lines
 }

@@ -206,10 +206,8 @@ fn journey_to(bench: Bench, wanted: [ReleaseId]) -> Journey {
   }
 
   tested = earlier.tested.filter(id => not (wanted.has(id) and earlier.failed.has(id)))
-  var failed = earlier.failed
-  failed.retain(id => not wanted.has(id))
-  failed_restarts = earlier.failed_restarts.intersection(failed)
-  Journey { ..earlier, target, heading: :onward, tested, failed, failed_restarts }
+  failed = earlier.failed.filter((id, _) => not wanted.has(id))
+  Journey { ..earlier, target, heading: :onward, tested, failed }
 }
 
 pub fn resume(bench_path: Path, catalog_path: Path?, test_timeout: Duration) -> Outcome {

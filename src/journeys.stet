@@ -12,6 +12,15 @@ pub type Heading = onward | homeward
 pub data Restart { release: ReleaseId, fallback: ReleaseId? = none }
   where if fallback is some(left) { left.component == release.component and left != release }
 
+// What a release failed.
+pub table Cause | noun: Str {
+  self_test     | "self-test"
+  restart       | "restart"
+}
+
+// The releases whose latest self-test or onward restart failed, and which of the two it was.
+pub type Failures = Map<ReleaseId, Cause>
+
 pub data Journey {
   home: Lineup,
   target: Lineup,
@@ -20,14 +29,52 @@ pub data Journey {
   // For each component, the release that was tested last, if any. A link that isn't here is owed a
   // self-test, which is how one that a kill cut short gets run again.
   tested: List<ReleaseId>,
-  failed: Set<ReleaseId> = Set(),  // The releases whose latest self-test or onward restart failed.
-  failed_restarts: Set<ReleaseId> = Set(),  // Those of them for which it was the restart.
+  failed: Failures = Map(),
   owed_restart: Restart? = none,
   // This is saved just before its flip, and is only owed if the links show that the flip was made.
   next_restart: Restart? = none,
 }
 
+// A journey as it's saved. Its failures are two sets, since `failed` is older than restarts.
+pub data SavedJourney {
+  home: Lineup,
+  target: Lineup,
+  heading: Heading = :onward,
+  staged: Set<ReleaseId> = Set(),
+  tested: List<ReleaseId>,
+  failed: Set<ReleaseId> = Set(),
+  failed_restarts: Set<ReleaseId> = Set(),  // Those of `failed` for which it was the restart.
+  owed_restart: Restart? = none,
+  next_restart: Restart? = none,
+}
+
 pub Journey is Json { is_saved = true }
+
+pub Journey is StandIn {
+  fn stand_in(self) -> SavedJourney {
+    SavedJourney {
+      home: @home,
+      target: @target,
+      heading: @heading,
+      staged: @staged,
+      tested: @tested,
+      failed: Set.of(@failed.keys()),
+      failed_restarts: Set.of(@failed.filter((_, cause) => cause is :restart).keys()),
+      owed_restart: @owed_restart,
+      next_restart: @next_restart,
+    }
+  }
+
+  fn from_stand_in(take saved: SavedJourney) -> Journey? {
+    SavedJourney { home, target, heading, staged, tested, owed_restart, next_restart, .. } = saved
+    var failed = Failures()
+    for id in saved.failed {
+      failed[id] = if saved.failed_restarts.has(id) { :restart } else { :self_test }
+    }
+
+    Journey { home, target, heading, staged, tested, failed, owed_restart, next_restart }
+  }
+}
 
 pub fn Journey.new(links: Lineup) -> Journey {
   Journey { home: links, target: links, tested: links }
@@ -48,8 +95,11 @@ pub fn Journey.may_need(self, id: ReleaseId) -> Bool {
 
 // What this update knows of a linked release's self-test.
 pub fn Journey.verdict(self, id: ReleaseId) -> Verdict {
-  if @failed_restarts.has(id) { return :owed }
-  if @failed.has(id) { :failed } else if @tested.has(id) { :passed } else { :owed }
+  match @failed.get(id) {
+    some(:self_test) => :failed
+    some(:restart) => :owed
+    none => if @tested.has(id) { :passed } else { :owed }
+  }
 }
 
 pub fn Journey.record_test(edit self, id: ReleaseId, has_passed: Bool) {
@@ -60,8 +110,7 @@ pub fn Journey.record_test(edit self, id: ReleaseId, has_passed: Bool) {
 
   @tested.retain(other => other.component != id.component)
   @tested.push(id)
-  if has_passed { @failed.swap_remove(id) } else { @failed.add(id) }
-  @failed_restarts.swap_remove(id)
+  if has_passed { @failed.swap_remove(id) } else { @failed[id] = :self_test }
 }
 
 // Whichever of the component's releases is linked next is owed its self-test.
@@ -72,8 +121,7 @@ pub fn Journey.record_failed_restart(edit self, id: ReleaseId) {
   }
 
   @tested.retain(other => other.component != id.component)
-  @failed.add(id)
-  @failed_restarts.add(id)
+  @failed[id] = :restart
 }
 
 pub fn Journey.owed_component(self) -> Name? { @owed_restart?.release.component }

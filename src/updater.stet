@@ -1,10 +1,10 @@
 // Plans routes for a real bench, and takes the bench along them.
 import io
 import ./benches { Bench, BenchError, RestartFailed }
-import ./blockages { Blockage, RuledOut, explains }
+import ./blockages { Blockage, explains }
 import ./catalogs { Catalog }
 import ./compatibility { Choices, conflicts, is_safe, narrow }
-import ./journeys { Heading, Journey, Restart }
+import ./journeys { Failures, Heading, Journey, Restart }
 import ./lineups { Lineup, Name, ReleaseId, describe }
 import ./planner { Plan, Route, has_no_bridge, is_reversible, is_route, is_route_among }
 import ./releases { Defect }
@@ -240,21 +240,13 @@ pub fn Updater.plan(edit self, heading: Heading) -> Route? {
         return route
       }
       :blocked(blockage) => if at == preferences.size - 1 {
-        print_blockage(goal, blockage, ruled_out(@journey, heading))
+        print_blockage(goal, blockage, if heading is :onward { @journey.failed } else { Map() })
         return none
       }
     }
   }
 
   panic("the last preference ends with a route or a blockage")
-}
-
-fn ruled_out(journey: Journey, heading: Heading) -> RuledOut {
-  if heading is :homeward { return Map() }
-  Map.of(
-    journey.failed.keys(),
-    id => (id, if journey.failed_restarts.has(id) { "restart" } else { "self-test" }),
-  )
 }
 
 spec fn allows_all(
@@ -520,7 +512,7 @@ pub fn Updater.follow(edit self, heading: Heading, route: Route, test_timeout: D
     invariant last Bench.save_journey(_, saved) returned _ and is_same_update(@journey, saved)
     invariant has_true_verdicts(old @journey, @journey)
     invariant Bench.passes_self_test never returned false
-    invariant every id in @journey.failed { (old @journey.failed).has(id) }
+    invariant every id, _ in @journey.failed { (old @journey.failed).has(id) }
     invariant owes_only(old self, @journey.owed_component())
     invariant if step > 0 and @journey.owed_restart is not none {
       step == 1
@@ -742,7 +734,7 @@ fn Updater.restart(edit self, timeout: Duration) -> Bool {
 
 spec fn excuses_nothing(earlier: Journey, later: Journey) -> Bool {
   (every id in later.tested { earlier.tested.has(id) })
-    and every id in earlier.failed { later.failed.has(id) }
+    and every id, _ in earlier.failed { later.failed.has(id) }
 }
 
 // Rules out a release whose restart has failed, and returns to the one that its onward flip left.
@@ -900,7 +892,6 @@ fn Updater.passes_owed_tests(edit self, links: Lineup, timeout: Duration) -> Boo
     ..old @journey,
     tested: @journey.tested,
     failed: @journey.failed,
-    failed_restarts: @journey.failed_restarts,
   })
 
   claim @has_hook == old @has_hook
@@ -913,7 +904,7 @@ fn Updater.passes_owed_tests(edit self, links: Lineup, timeout: Duration) -> Boo
   claim if succeeds { Bench.repair never failed }
   claim Bench.stage never called
   claim if succeeds and result {
-    every id in @journey.failed { (old @journey.failed).has(id) }
+    every id, _ in @journey.failed { (old @journey.failed).has(id) }
   }
 
   claim if succeeds {
@@ -958,9 +949,9 @@ fn print_route(route: [Lineup]) {
   }
 }
 
-pub fn print_blockage(goal: Lineup, blockage: Blockage, excluded: RuledOut = Map()) {
-  claim every line in blockage.lines(excluded) { Console.print(line) called }
+pub fn print_blockage(goal: Lineup, blockage: Blockage, ruled_out: Failures = Map()) {
+  claim every line in blockage.lines(ruled_out) { Console.print(line) called }
 
   Console.print("no safe sequence leads to {describe(goal)}")
-  for line in blockage.lines(excluded) { Console.print(line) }
+  for line in blockage.lines(ruled_out) { Console.print(line) }
 }

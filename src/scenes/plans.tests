@@ -88,7 +88,7 @@ test "a bridge that has failed is still crossed, if it's the only way home" {
     expect halfway("init {home}").exit_code == 0
     expect halfway("update camera=3 planning=3").exit_code == 0
     var journey = new_journey(home, home)
-    journey.failed.add(samples.id("planning=bridge"))
+    journey.failed[samples.id("planning=bridge")] = :self_test
     save_journey(journey)
 
     has_spare = each(false, true)

@@ -196,7 +196,12 @@ test "a bench from before verdicts were kept has passed, unless its unfinished u
 
     var journey = new_journey(home, home)
     has_failed = each(true, false)
-    if has_failed { journey.failed.add(samples.id("radar=1")) } else { journey.tested = [] }
+    if has_failed {
+      journey.failed[samples.id("radar=1")] = :self_test
+    } else {
+      journey.tested = []
+    }
+
     save_journey(journey)
     expect status().stdout.lines()[1..] == [
       if has_failed { "  radar=1 failed its self-test" } else { "  radar=1 is owed its self-test" },
