@@ -305,25 +305,30 @@ pub fn Bench.remove_release(self, id: ReleaseId) {
   @remove_tree(path)
 }
 
-// Gives the bench a complete and durable copy of a release, and restarts nothing. Returns false if
-// it had one.
-pub fn Bench.stage(self, catalog: Catalog, id: ReleaseId) -> Bool {
-  own = @draft_copy(catalog, id) else return false
-  @place_copy(id, own)
-  true
+// Why the bench needs a complete copy, and the line that it prints if it had none.
+pub table Purpose | verb: Str {
+  route           | "staged"
+  undo_damage     | "restored"
+}
+
+// Gives the bench a complete and durable copy of a release, unless it has one. It restarts nothing,
+// so it's for a release that isn't running, or whose component is owed a restart anyway.
+pub fn Bench.stage(self, catalog: Catalog, id: ReleaseId, purpose: Purpose) {
+  own = @draft_copy(catalog, id) else return
+  @place_copy(id, own, purpose)
 }
 
 // Stages a linked release whose program may be running. If that replaces the bench's copy, it
-// prints `verb` and restarts the program, which would otherwise go on in the old one.
-pub fn Bench.repair(self, catalog: Catalog, id: ReleaseId, verb: Str, timeout: Duration) {
+// restarts the program, which would otherwise go on in the old one.
+pub fn Bench.repair(self, catalog: Catalog, id: ReleaseId, purpose: Purpose, timeout: Duration) {
   // With a hook, the restart is on record before the copy is replaced, and done before it returns.
-  claim before Bench.place_copy(_, _, _) {
+  claim before Bench.place_copy(_, _, _, _) {
     last Bench.has_hook returned false or io.Folder.save(path: restart_name) returned _
   }
 
   claim if succeeds {
     last Bench.has_hook returned false
-      or after Bench.place_copy(_, _, _) returned _ { last Bench.restarts(id: id) returned true }
+      or after Bench.place_copy(_, _, _, _) returned _ { last Bench.restarts(id: id) returned true }
   }
 
   own = @draft_copy(catalog, id) else return
@@ -334,8 +339,7 @@ pub fn Bench.repair(self, catalog: Catalog, id: ReleaseId, verb: Str, timeout: D
     io.print_error("halfway: replacing the linked {id}, so restart {id.component} afterward")
   }
 
-  @place_copy(id, own)
-  Console.print("{verb} {id}")
+  @place_copy(id, own, purpose)
   if has_hook and not @restarts(id, timeout) { fail RestartFailed {} }
 }
 
@@ -365,9 +369,10 @@ fn Bench.draft_copy(self, catalog: Catalog, id: ReleaseId) -> List<Text>? {
   }
 }
 
-fn Bench.place_copy(self, id: ReleaseId, own: [Text]) {
+fn Bench.place_copy(self, id: ReleaseId, own: [Text], purpose: Purpose) {
   if @has_copy(id) { @replace_copy(id, own) } else { @folder.rename_new(draft, staged_path(id)) }
   @clear_scratch()
+  Console.print("{purpose.verb} {id}")
 }
 
 // The old copy is kept, as it may hold someone's edits. It may also be linked, so the two change
@@ -546,11 +551,11 @@ pub fn Bench.passes_self_test(
     failure = failure else "it left {linked} incomplete: {defect}"
     if catalog.defect_of(linked) is not none { continue }
     if not are_links_in_use {
-      if @stage(catalog, linked) { Console.print("restored {linked}") }
+      @stage(catalog, linked, :undo_damage)
       continue
     }
 
-    @repair(catalog, linked, "restored", timeout) catch RestartFailed(_) {
+    @repair(catalog, linked, :undo_damage, timeout) catch RestartFailed(_) {
       is_restart_owed = true
       break
     }

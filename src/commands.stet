@@ -83,10 +83,7 @@ pub fn init(
   }
 
   bench = Bench.create(bench_path)
-  for id in lineup {
-    if bench.stage(catalog, id) { Console.print("staged {id}") }
-  }
-
+  for id in lineup { bench.stage(catalog, id, :route) }
   bench.link_all(catalog, lineup)
   Console.print("linked {describe(lineup)}")
   var have_passed = true

@@ -477,7 +477,7 @@ pub fn Updater.follow(edit self, heading: Heading, route: Route, test_timeout: D
 
   // A release that it found linked is only replaced by a repair, which restarts it or ends the run,
   // unless its component is owed a restart anyway, or it's about to be flipped back to.
-  claim before Bench.stage(_, _, id) {
+  claim before Bench.stage(_, _, id, _) {
     not route[0].has(id)
       or (Bench.restarts never called and (old @journey).owed_component() == id.component)
       or last Bench.restarts returned false
@@ -598,7 +598,7 @@ fn Updater.stage_all(
     Bench.repair never called and Bench.restarts never called
   }
 
-  claim before Bench.stage(_, _, id) {
+  claim before Bench.stage(_, _, id, _) {
     not links.has(id) or (Bench.restarts never called and @journey.owed_component() == id.component)
   }
 
@@ -615,9 +615,9 @@ fn Updater.stage_all(
     invariant @journey.owed_restart is none or Bench.restarts never called
 
     if not links.has(id) or @journey.owed_component() == id.component {
-      if @bench.stage(@catalog, id) { Console.print("staged {id}") }
+      @bench.stage(@catalog, id, :route)
     } else if @journey.owed_restart is none {
-      @bench.repair(@catalog, id, "staged", timeout)
+      @bench.repair(@catalog, id, :route, timeout)
     } else {
       waiting.push(id)
     }
@@ -631,7 +631,7 @@ fn Updater.repair_all(self, ids: [ReleaseId], timeout: Duration) {
     Bench.repair never failed and every release in ids { Bench.repair(id: release) returned _ }
   }
 
-  for id in ids { @bench.repair(@catalog, id, "staged", timeout) }
+  for id in ids { @bench.repair(@catalog, id, :route, timeout) }
 }
 
 fn Updater.are_complete(self, ids: [ReleaseId]) -> Bool {
@@ -774,7 +774,7 @@ fn Updater.flip_back(edit self, links: Lineup, timeout: Duration) -> Ending {
     return :stopped
   }
 
-  if @bench.stage(@catalog, left) { Console.print("staged {left}") }
+  @bench.stage(@catalog, left, :route)
   @journey.record_failed_restart(release)
   prove excuses_nothing(old @journey, @journey)
   @flip(links, back, is_onward: false)
@@ -802,7 +802,7 @@ pub fn Updater.retest(edit self, links: Lineup, timeout: Duration) -> Bool {
   claim before Bench.repair(_, _, _, _, _) { has_done_restarts(old self) }
   claim before Bench.passes_self_test(_, _, _, _, _, _) { has_done_restarts(old self) }
   claim if succeeds and result { has_done_restarts(old self) }
-  claim before Bench.stage(_, _, id) {
+  claim before Bench.stage(_, _, id, _) {
     Bench.restarts never called and old @journey.owed_restart?.release == id
   }
 
@@ -811,35 +811,35 @@ pub fn Updater.retest(edit self, links: Lineup, timeout: Duration) -> Bool {
   }
 
   if copy @journey.owed_restart is some(Restart { release, .. }) {
-    // A kill may have come before its release was replaced.
-    if @can_restore(release) and @bench.stage(@catalog, release) {
-      Console.print("restored {release}")
-    }
-
+    @restore_link(release, timeout)  // A kill may have come before its release was replaced.
     if not @bench.restarts(release, timeout) { return false }
+    @journey.owed_restart = none
   }
 
   // A test isn't to blame for earlier damage.
-  for id in links {
-    if @can_restore(id) { @bench.repair(@catalog, id, "restored", timeout) }
-  }
+  for id in links { @restore_link(id, timeout) }
 
   have_passed = @passes_remembered_tests(links, timeout)
   @bench.check_links(links)
   have_passed
 }
 
-// Whether a linked release is damaged, and the catalog has it under the same seal. Only an update
-// puts another program under a link, so any other that's damaged is left out.
-fn Updater.can_restore(edit self, id: ReleaseId) -> Bool {
-  if not @catalog.choices.has(id) { return false }
-  defect = @bench.defect_of(id, @catalog.releases[id]) else return false
-  if @bench.identify(id, @catalog.releases[id]) is :same and @catalog.defect_of(id) is none {
-    return true
+// Restores a linked release that's damaged. One that it can't restore is left out, and not tested.
+fn Updater.restore_link(edit self, id: ReleaseId, timeout: Duration) {
+  if not @catalog.choices.has(id) { return }
+  defect = @bench.defect_of(id, @catalog.releases[id]) else return
+  if not @can_restore(id) {
+    @catalog.leave_out(id, "on the bench, {defect}")
+  } else if @journey.owed_restart?.release == id {
+    @bench.stage(@catalog, id, :undo_damage)
+  } else {
+    @bench.repair(@catalog, id, :undo_damage, timeout)
   }
+}
 
-  @catalog.leave_out(id, "on the bench, {defect}")
-  false
+// Only an update puts another program under a link, so the catalog's copy needs the same seal.
+fn Updater.can_restore(self, id: ReleaseId) -> Bool {
+  @bench.identify(id, @catalog.releases[id]) is :same and @catalog.defect_of(id) is none
 }
 
 // Runs the links' self-tests that failed or were cut short before this update. A failure here stays
