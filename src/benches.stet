@@ -27,7 +27,12 @@ const verdicts_name = "self-tests.json"
 // Long enough for a status to finish, or for a killed run to be cleaned up.
 const lock_wait = 2s
 
-pub type Bench { path: Path, folder: io.Folder, lock: io.Lock }
+pub type Bench {
+  path: Path,
+  folder: io.Folder,
+  lock: io.Lock,
+  pub readonly is_new: Bool = false,  // This run makes its links, so nothing has started from them.
+}
 
 pub type BenchError =
   | busy
@@ -82,8 +87,9 @@ fn Bench.locked(path: Path, take folder: io.Folder, shared: Bool) -> Bench {
 
 pub fn Bench.create(path: Path) -> Bench {
   io.make_folders(path)
-  bench = Bench.locked(path, io.Folder.open_to_edit(path), shared: false)
+  var bench = Bench.locked(path, io.Folder.open_to_edit(path), shared: false)
   if bench.folder.exists("current") { fail BenchError.has_links }
+  bench.is_new = true
   bench
 }
 
@@ -501,7 +507,6 @@ pub fn Bench.passes_self_test(
   links: Lineup,
   id: ReleaseId,
   timeout: Duration,
-  are_links_in_use: Bool,
 ) -> Bool {
   // It passes only if its own program did, and the links' releases were then found complete.
   claim if succeeds and result and catalog.releases[id].manifest.self_test is some(program) {
@@ -532,7 +537,7 @@ pub fn Bench.passes_self_test(
   }
 
   // What it restores is restarted, unless nothing has started from the links yet.
-  claim if are_links_in_use { Bench.stage never called } else { hooks.run never called }
+  claim if @is_new { hooks.run never called } else { Bench.stage never called }
   claim if succeeds { Bench.repair never failed }
 
   program = catalog.releases[id].manifest.self_test else {
@@ -542,33 +547,47 @@ pub fn Bench.passes_self_test(
 
   @remember(id, :owed)  // A kill or an error leaves it so.
   var failure = self_tests.run(@path, "{staged_path(id)}/{program}", timeout)
-
-  // A self-test can write anywhere in the bench, so it may have damaged any of the links' releases.
-  var is_restart_owed = false
-  for linked in links {
-    if not catalog.choices.has(linked) { continue }  // It was damaged already.
-    defect = @defect_of(linked, catalog.releases[linked]) else continue
-    failure = failure else "it left {linked} incomplete: {defect}"
-    if catalog.defect_of(linked) is not none { continue }
-    if not are_links_in_use {
-      @stage(catalog, linked, :undo_damage)
-      continue
-    }
-
-    @repair(catalog, linked, :undo_damage, timeout) catch RestartFailed(_) {
-      is_restart_owed = true
-      break
-    }
+  @undo_damage(catalog, links, edit failure, timeout) catch RestartFailed(stop) {
+    @give_verdict(id, failure)
+    fail stop
   }
 
+  @give_verdict(id, failure)
+  failure is none
+}
+
+// A self-test can write anywhere in the bench, so it may have damaged any of the links' releases.
+// That's its `failure`, if it had no other. Each is restored, if the catalog has a complete copy.
+fn Bench.undo_damage(
+  self,
+  catalog: Catalog,
+  links: Lineup,
+  edit failure: Text?,
+  timeout: Duration,
+) {
+  for id in links {
+    if not catalog.choices.has(id) { continue }  // It was damaged already.
+    defect = @defect_of(id, catalog.releases[id]) else continue
+    failure = failure else "it left {id} incomplete: {defect}"
+    if catalog.defect_of(id) is none { @restore(catalog, id, timeout) }
+  }
+}
+
+fn Bench.restore(self, catalog: Catalog, id: ReleaseId, timeout: Duration) {
+  if @is_new {
+    @stage(catalog, id, :undo_damage)
+  } else {
+    @repair(catalog, id, :undo_damage, timeout)
+  }
+}
+
+fn Bench.give_verdict(self, id: ReleaseId, failure: Text?) {
   match failure {
     none => Console.print("{id} passed its self-test")
     some(reason) => Console.print("{id} failed its self-test: {reason}")
   }
 
   @remember(id, if failure is none { :passed } else { :failed })
-  if is_restart_owed { fail RestartFailed {} }
-  failure is none
 }
 
 fn Bench.clear_scratch(self) { @remove_tree(scratch) }

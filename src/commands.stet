@@ -92,9 +92,7 @@ pub fn init(
       every release in lineup[..at] { last Bench.passes_self_test(id: release) returned true }
     }
 
-    if not bench.passes_self_test(catalog, lineup, id, test_timeout, are_links_in_use: false) {
-      have_passed = false
-    }
+    if not bench.passes_self_test(catalog, lineup, id, test_timeout) { have_passed = false }
   }
 
   bench.check_links(lineup)

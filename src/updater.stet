@@ -19,10 +19,13 @@ pub type Updater {
   pub readonly catalog: Catalog,
   pub readonly journey: Journey,
 }
+  claim not @bench.is_new  // Its programs may be running, so they're restarted after a repair.
 
 // Besides the catalog's releases, plans may use the bench's own copies of those that are linked,
 // that were linked at home, or that this update has staged.
 pub fn Updater.new(take bench: Bench, take catalog: Catalog, take journey: Journey) -> Updater {
+  proved require not bench.is_new
+
   // It may owe more than the journey did, and is otherwise the same.
   claim if succeeds { only_owes_more(journey, result.journey) }
   claim if succeeds {
@@ -470,7 +473,7 @@ pub fn Updater.follow(edit self, heading: Heading, route: Route, test_timeout: D
   }
 
   claim before Bench.restarts(_, id, _) { owes_only(old self, id.component) }
-  claim before Bench.passes_self_test(_, _, _, _, _, _) { owes_only(old self, none) }
+  claim before Bench.passes_self_test(_, _, _, _, _) { owes_only(old self, none) }
   claim before Bench.end_journey(_, _) { owes_only(old self, none) }
   claim if succeeds and result is not :stopped { owes_only(old self, none) }
   claim if succeeds and result is :stopped | :turned_back { Bench.end_journey never called }
@@ -488,7 +491,7 @@ pub fn Updater.follow(edit self, heading: Heading, route: Route, test_timeout: D
   }
 
   claim before Bench.flip(_, _, _, _) { Bench.repair never failed }
-  claim before Bench.passes_self_test(_, _, _, _, _, _) { Bench.repair never failed }
+  claim before Bench.passes_self_test(_, _, _, _, _) { Bench.repair never failed }
   claim if succeeds { Bench.repair never failed }
 
   // Whenever a kill comes, the record has the restart that's owed, or the one that's about to be.
@@ -800,7 +803,7 @@ pub fn Updater.retest(edit self, links: Lineup, timeout: Duration) -> Bool {
 
   // An owed restart comes before any repair or test, and it's only content once all are done.
   claim before Bench.repair(_, _, _, _, _) { has_done_restarts(old self) }
-  claim before Bench.passes_self_test(_, _, _, _, _, _) { has_done_restarts(old self) }
+  claim before Bench.passes_self_test(_, _, _, _, _) { has_done_restarts(old self) }
   claim if succeeds and result { has_done_restarts(old self) }
   claim before Bench.stage(_, _, id, _) {
     Bench.restarts never called and old @journey.owed_restart?.release == id
@@ -878,7 +881,7 @@ fn Updater.passes_remembered_tests(self, links: Lineup, timeout: Duration) -> Bo
     } else if not @catalog.choices.has(id) {
       Console.print("{id} can't be tested, as it's incomplete")
       have_passed = false
-    } else if not @bench.passes_self_test(@catalog, links, id, timeout, are_links_in_use: true) {
+    } else if not @bench.passes_self_test(@catalog, links, id, timeout) {
       have_passed = false
     }
   }
@@ -919,13 +922,7 @@ fn Updater.passes_owed_tests(edit self, links: Lineup, timeout: Duration) -> Boo
 
     // A linked release that isn't among the choices is damaged, and the next flip replaces it.
     if @journey.tested.has(id) or not @catalog.choices.has(id) { continue }
-    is_pass = @bench.passes_self_test(
-      @catalog,
-      links,
-      id,
-      timeout,
-      are_links_in_use: true,
-    ) catch RestartFailed(failure) {
+    is_pass = @bench.passes_self_test(@catalog, links, id, timeout) catch RestartFailed(failure) {
       @journey.record_test(id, false)  // It had damaged that program's release.
       @bench.save_journey(@journey)
       fail failure
