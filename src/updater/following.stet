@@ -24,10 +24,13 @@ spec fn is_same_update(a: Journey, b: Journey) -> Bool {
     and identical(a.staged, b.staged)
 }
 
+spec fn is_recorded(journey: Journey) -> Bool {
+  last Bench.save_journey(_, saved) returned _ and is_same_update(journey, saved)
+}
+
 // The record that was saved last, if any has been, is of this update and what it has staged.
 spec fn keeps_record(journey: Journey) -> Bool {
-  Bench.save_journey never called
-    or (last Bench.save_journey(_, saved) returned _ and is_same_update(journey, saved))
+  Bench.save_journey never called or is_recorded(journey)
 }
 
 // The later journey is the same, apart from its restarts, and self-tests that it owes again.
@@ -40,30 +43,45 @@ spec fn only_owes_more(earlier: Journey, later: Journey) -> Bool {
   }) and every id in later.tested { earlier.tested.has(id) }
 }
 
+// All that the route and the way back along it need is staged. Only a link's repair may have had to
+// wait, for a restart that has failed.
+spec fn has_staged_route(run: Updater, heading: Heading, route: Route) -> Bool {
+  every id in releases_needed(run.catalog.choices, heading, route) {
+    is_staged(id, route[0])
+      or (route[0].has(id)
+        and run.journey.owed_restart is not none
+        and last Bench.restarts returned false)
+  }
+}
+
+// The bench has a record of the update's home and target, and of what the route needs.
+spec fn has_recorded_route(run: Updater, heading: Heading, route: Route) -> Bool {
+  last Bench.save_journey(_, saved) returned _
+    and saved.home == run.journey.home
+    and saved.target == run.journey.target
+    and saved.heading == heading
+    and every id in releases_needed(run.catalog.choices, heading, route) { saved.staged.has(id) }
+}
+
+// A release that's damaged or has failed earlier isn't owed a self-test, as a flip is what replaces
+// it. No test can run while a restart is owed, so none holds up a flip of that component.
+spec fn awaits_no_test(run: Updater, links: Lineup) -> Bool {
+  last Bench.restarts returned false
+    or (run.journey.owed_restart is not none and Bench.restarts never called)
+    or every id in links {
+      not run.catalog.choices.has(id) or run.journey.failed.has(id) or has_passed(run.journey, id)
+    }
+}
+
 // Going onward it tests after each flip, and turns back at a failure. Going home it only tests once
 // it's there. Either way, the tests that the bench remembers from earlier wait until the end.
 // With a hook, each flip is followed by its restart before anything else.
-pub fn Updater.follow(edit self, heading: Heading, route: Route, test_timeout: Duration) -> Ending {
+pub fn Updater.follow(edit self, heading: Heading, route: Route, timeout: Duration) -> Ending {
   proved require @can_follow(heading, route), heading is :homeward or @keeps_way_home(route)
 
-  // No link moves until the route and the way back along it are staged, and the bench has a record
-  // of that and of its home. Only a link's repair may have to wait, for a restart that has failed.
-  claim before Bench.flip(_, _, _, _) {
-    every id in releases_needed(old @catalog.choices, heading, route) {
-      is_staged(id, route[0])
-        or (route[0].has(id)
-          and old @journey.owed_restart is not none
-          and last Bench.restarts returned false)
-    }
-  }
-
-  claim before Bench.flip(_, _, _, _) {
-    last Bench.save_journey(_, saved) returned _
-      and saved.home == old @journey.home
-      and saved.target == old @journey.target
-      and saved.heading == heading
-      and every id in releases_needed(old @catalog.choices, heading, route) { saved.staged.has(id) }
-  }
+  // No link moves until the route is staged and recorded.
+  claim before Bench.flip(_, _, _, _) { has_staged_route(old self, heading, route) }
+  claim before Bench.flip(_, _, _, _) { has_recorded_route(old self, heading, route) }
 
   claim @journey.home == old @journey.home and @journey.target == old @journey.target
   claim @journey.heading == heading
@@ -73,20 +91,9 @@ pub fn Updater.follow(edit self, heading: Heading, route: Route, test_timeout: D
   claim before Bench.save_journey(_, saved) { has_true_verdicts(old @journey, saved) }
   claim if succeeds and result is :turned_back { has_true_verdicts(old @journey, @journey) }
 
-  // No flip follows a failed self-test, or one that's still owed on the way onward. A release
-  // that's damaged or has failed earlier isn't owed one, as the flip is what replaces it. No test
-  // can run while a restart is owed, so none holds up a flip of that component.
+  // No flip follows a failed self-test, or one that's still owed on the way onward.
   claim before Bench.flip(_, _, _, _) { Bench.passes_self_test never returned false }
-  claim before Bench.flip(_, _, from, _) {
-    heading is :homeward
-      or last Bench.restarts returned false
-      or (old @journey.owed_restart is not none and Bench.restarts never called)
-      or every id in from {
-        not (old @catalog.choices).has(id)
-          or (old @journey.failed).has(id)
-          or has_passed(old @journey, id)
-      }
-  }
+  claim before Bench.flip(_, _, from, _) { heading is :homeward or awaits_no_test(old self, from) }
 
   // Only a failed self-test or restart turns it back, and only a failed restart stops it.
   claim if succeeds and heading is :onward and result is not :passed {
@@ -131,91 +138,52 @@ pub fn Updater.follow(edit self, heading: Heading, route: Route, test_timeout: D
         and saved.next_restart?.release == lineups.flip_between(from, to).1)
   }
 
-  @journey.heading = heading
-  @bench.save_journey(@journey)
+  waiting = @stage_route(heading, route, timeout)
+  start = @restart_or_cure(route, waiting, timeout)
+  prove has_true_verdicts(old @journey, @journey)
+  if @journey.owed_restart is not none { return @flip_back(route[start], timeout) }
+  @repair_all(waiting, timeout)
+  prove every id in releases_needed(old @catalog.choices, heading, route) {
+    is_staged(id, route[0])
+  }
 
-  // Everything is staged before the first flip, so that a lost catalog can't strand the bench.
-  needed = releases_needed(@catalog.choices, heading, route)
-  var waiting = @stage_all(needed, route[0], test_timeout)
-  @journey.staged.add_all(needed)
-  @bench.save_journey(@journey)
-  for step, lineup in route {
-    invariant @journey.staged.has_all(needed)
-    invariant last Bench.save_journey(_, saved) returned _ and is_same_update(@journey, saved)
-    invariant has_true_verdicts(old @journey, @journey)
-    invariant Bench.passes_self_test never returned false
+  for step in start + 1..route.size {
+    invariant is_recorded(@journey) and has_true_verdicts(old @journey, @journey)
+    invariant @journey.owed_restart is none and owes_only(old self, none)
+    invariant Bench.passes_self_test never returned false and Bench.repair never failed
     invariant every id, _ in @journey.failed { (old @journey.failed).has(id) }
-    invariant owes_only(old self, @journey.owed_component())
-    invariant if step > 0 and @journey.owed_restart is not none {
-      step == 1
-        and route.size > 1
-        and flips_owed(@journey, route[0], route[1])
-        and old @journey.owed_restart is not none
-        and (Bench.restarts never called or last Bench.restarts returned false)
-    }
 
-    invariant if step == 0 {
-      @journey.owed_restart == old @journey.owed_restart
-        and (@journey.owed_restart is none or Bench.restarts never called)
-    }
-
-    invariant Bench.repair never failed
-    invariant every id in needed {
-      is_staged(id, route[0])
-        or (waiting.has(id)
-          and route[0].has(id)
-          and @journey.owed_restart is not none
-          and (step == 0 or last Bench.restarts returned false))
-    }
-
-    invariant if heading is :onward and step > 0 and @journey.owed_restart is none {
-      were_tested(old @journey, self, route[step - 1])
-    }
-
-    if step > 0 {
-      prove @has_hook == old @has_hook
-      prove planner.is_flip(route[step - 1], lineup)
-      prove route[step - 1].size == lineup.size
-      prove @journey.owed_restart is none or flips_owed(@journey, route[step - 1], lineup)
-      prove owes_only(old self, lineups.flip_between(route[step - 1], lineup).1.component)
-      @flip(route[step - 1], lineup, is_onward: heading is :onward)
-      prove owes_only(old self, @journey.owed_component())
-    }
-
-    // Another release may be the cure. The owed self-tests then wait for its restart too.
-    is_cure_next = step == 0 and route.size > 1 and flips_owed(@journey, lineup, route[1])
-    if is_cure_next and @are_complete(waiting) { continue }
-    if not @restart(test_timeout) {
-      // A repair can wait for the cure as well, unless that flip would rely on a stand-in.
-      if is_cure_next and @have_seals(waiting) { continue }
-      prove has_true_verdicts(old @journey, @journey)
-      prove last Bench.save_journey(_, saved) returned _ and is_same_update(@journey, saved)
-      return @flip_back(lineup, test_timeout)
-    }
-
-    @repair_all(waiting, test_timeout)
-    waiting.clear()
-    prove every id in needed { is_staged(id, route[0]) }
-    prove owes_only(old self, none)
+    (from, to) = (route[step - 1], route[step])
+    if heading is :onward and not @passes_owed_tests(from, timeout) { return :turned_back }
     prove has_true_verdicts(old @journey, @journey)
-    if heading is :onward and not @passes_owed_tests(lineup, test_timeout) { return :turned_back }
-    prove if heading is :onward { were_tested(old @journey, self, lineup) }
+    @flip(from, to, is_onward: heading is :onward)
+    prove has_true_verdicts(old @journey, @journey)
+    if not @restart(timeout) { return @flip_back(to, timeout) }
   }
 
   goal = route[route.size - 1]
-  prove @journey.owed_restart is none
-  prove owes_only(old self, none)
-  if heading is :homeward { _ = @passes_owed_tests(goal, test_timeout) }
+  if not @passes_owed_tests(goal, timeout) and heading is :onward { return :turned_back }
   prove were_tested(old @journey, self, goal)
   prove every id in goal { @catalog.choices.has(id) }
-  have_passed = @passes_remembered_tests(goal, test_timeout)
-  @bench.end_journey(goal)
-  match heading {
-    :onward => if have_passed { Console.print("updated to {describe(goal)}") }
-    :homeward => Console.print("went home to {describe(goal)}")
-  }
+  @finish(goal, timeout)
+}
 
-  if have_passed { :passed } else { :failed_at_end }
+// Everything is staged before the first flip, so that a lost catalog can't strand the bench.
+// Returns the links whose repair has to wait.
+fn Updater.stage_route(
+  edit self,
+  heading: Heading,
+  route: Route,
+  timeout: Duration,
+) -> List<ReleaseId> {
+  @journey.heading = heading
+  @bench.save_journey(@journey)
+
+  needed = releases_needed(@catalog.choices, heading, route)
+  waiting = @stage_all(needed, route[0], timeout)
+  @journey.staged.add_all(needed)
+  @bench.save_journey(@journey)
+  waiting
 }
 
 // A link's repair ends with a restart, so it has to wait while another component is owed one.
@@ -299,4 +267,23 @@ fn Updater.flip(edit self, from: Lineup, to: Lineup, is_onward: Bool) {
     @journey.next_restart = none
     @bench.save_journey(@journey)
   }
+}
+
+// Runs the remembered self-tests at the goal, and ends the update, whether or not they pass.
+fn Updater.finish(self, goal: Lineup, timeout: Duration) -> Ending {
+  claim if succeeds { result is :passed | :failed_at_end }
+  claim if succeeds and result is :passed {
+    Bench.passes_self_test never returned false
+      and (last Bench.links(_) returned links and links == goal)
+      and every id in goal { not @journey.failed.has(id) and is_cleared(id) }
+  }
+
+  have_passed = @passes_remembered_tests(goal, timeout)
+  @bench.end_journey(goal)
+  match @journey.heading {
+    :onward => if have_passed { Console.print("updated to {describe(goal)}") }
+    :homeward => Console.print("went home to {describe(goal)}")
+  }
+
+  if have_passed { :passed } else { :failed_at_end }
 }

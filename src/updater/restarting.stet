@@ -45,6 +45,37 @@ fn Updater.restart(edit self, timeout: Duration) -> Bool {
   true
 }
 
+// Deals with a restart that's owed before the route begins, and returns the number of flips that it
+// has made. If the restart fails, it's still owed afterward.
+//
+// Another release may be the cure for one that won't restart. So if the route's first flip is of
+// the same component, that flip and its restart take the owed one's place.
+fn Updater.restart_or_cure(
+  edit self,
+  route: Route,
+  waiting: [ReleaseId],
+  timeout: Duration,
+) -> Int {
+  proved require @can_follow(@journey.heading, route)
+
+  claim only_owes_more(old @journey, @journey)
+
+  if route.size == 1 or not flips_owed(@journey, route[0], route[1]) {
+    _ = @restart(timeout)
+    return 0
+  }
+
+  // Damaged links should be repaired before any flip, so the owed restart is tried for their sake.
+  // If it fails, they wait for the cure, unless that flip would rely on a stand-in.
+  if not @are_complete(waiting) {
+    if @restart(timeout) or not @have_seals(waiting) { return 0 }
+  }
+
+  @flip(route[0], route[1], is_onward: @journey.heading is :onward)
+  _ = @restart(timeout)
+  1
+}
+
 fn Updater.are_complete(self, ids: [ReleaseId]) -> Bool {
   claim if succeeds and result {
     every release in ids { Bench.defect_of(id: release) returned none }
@@ -71,6 +102,7 @@ fn Updater.flip_back(edit self, links: Lineup, timeout: Duration) -> Ending {
   claim before Bench.flip(_, _, _, _) { keeps_record(old @journey) }
   claim if succeeds { result is :turned_back | :stopped }
   claim excuses_nothing(old @journey, @journey)
+  claim Bench.passes_self_test never called
   claim before Bench.save_journey(_, saved) { excuses_nothing(old @journey, saved) }
   claim if succeeds and result is :stopped {
     Bench.restarts never called or last Bench.restarts returned false
