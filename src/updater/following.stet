@@ -278,6 +278,11 @@ fn Updater.finish(self, goal: Lineup, timeout: Duration) -> Ending {
       and every id in goal { not @journey.failed.has(id) and is_cleared(id) }
   }
 
+  claim if succeeds and result is :failed_at_end {
+    Bench.passes_self_test returned false
+      or any id in goal { @journey.failed.has(id) or not @catalog.choices.has(id) }
+  }
+
   have_passed = @passes_remembered_tests(goal, timeout)
   @bench.end_journey(goal)
   match @journey.heading {

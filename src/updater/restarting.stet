@@ -59,6 +59,9 @@ fn Updater.restart_or_cure(
   proved require @can_follow(@journey.heading, route)
 
   claim only_owes_more(old @journey, @journey)
+  claim if succeeds and @journey.owed_restart is not none {
+    Bench.restarts returned false and last Bench.restarts returned false
+  }
 
   if route.size == 1 or not flips_owed(@journey, route[0], route[1]) {
     _ = @restart(timeout)
