@@ -61,6 +61,9 @@
   still has it. The test has failed, even if that release then fails to restart.
 - Going home, tests only run on arrival, and those that the flips owe come before the remembered
   ones. If any fails, "went home to" is still printed.
+- What's remembered from `init` or an ended update holds up no flip, since another component may be
+  the cure. Those tests are run on reaching the target or home. If one fails, the links stay, the
+  update ends, and the exit code is 5.
 - A verdict is remembered even after its release is unlinked or pruned. If a route links that
   release again, it's tested after the flip like any other, so failing there turns the update back.
 - With no update unfinished, `resume` repairs the linked releases that its catalog has under the
@@ -70,24 +73,28 @@
 
 ### Restarts
 - `hook` needs a bench that has links, and a command that's more than whitespace.
+- The next run does an owed restart first, unless its first flip is of the same component. The owed
+  self-tests then wait for that flip and its restart. If another link needs a repair, the restart is
+  tried anyway. Should it fail, the flip still goes ahead, unless that link has lost its seal.
 - An owed restart stays owed if its link is changed by hand. It's then for the release that's
   linked, and has no flip back. A `resume` that finds no route at all leaves it owed, with code 5.
-- If a first flip of its component takes the place of an owed restart, the owed self-tests wait
-  until after that flip and its restart. If another link needs a repair, the owed restart is tried
-  first. Should it fail, the flip still goes ahead, unless the damaged release has lost its seal.
 - A flip back, which `rollback` also makes for an onward flip's owed restart, first repairs the
-  release that it returns to. That may be one that has failed. It doesn't wait for other repairs,
-  and judges a link whose seal is lost by the catalog's copy.
+  release that it returns to, which may have failed, and is owed its self-test again. It doesn't
+  wait for other repairs, and judges a link whose seal is lost by the catalog's copy.
 - If no flip may return, a warning says why. The release that failed to restart then stays linked
   and isn't ruled out, so that `resume` can finish the update once the hook works.
 
 ### Repairs
 - A damaged copy that a route or its way back needs is replaced from the catalog, even while it's
-  linked. That needs a file system that can exchange two names (NFS can't). If the bench's copy has
-  lost its seal, the catalog's may be another program, so it's owed a self-test.
+  linked. That needs a file system that can exchange two names (NFS can't).
+- If the bench's copy has lost its seal, the catalog's may be another program, so it's owed a
+  self-test, and isn't available unless it's complete and meets rule 6. If several stand in, the
+  links and programs may be incompatible until the last has been replaced and restarted.
 - Linked releases are replaced and restarted one at a time, and wait while another component is owed
-  a restart. If a restart fails, the others stay damaged, and the route may not be staged yet.
-- A program's own files are carried over as hard links, so they keep their owners and stay open, or
+  a restart. If a restart fails, nothing flips back or is ruled out, the others stay damaged, and
+  the route may not be staged yet.
+- A program's own files are the entries that the seal doesn't list, unless a sealed one is in the
+  way. They're carried over as hard links, so they keep their owners and modes and stay open, or
   else as copies. If one can't be carried over, nothing changes, and the exit code is 1. The old
   copy gets copies of them, but shares a set-id file, and others after a kill or with a warning.
 - A repair that's killed may leave a spare copy in `BENCH/replaced`. If it's killed or fails at its
@@ -101,9 +108,11 @@
   passed, unless an unfinished update says otherwise.
 - `init` fixes a bench's components. To start afresh, remove `BENCH/current` and run it again, which
   also drops an unfinished update, an owed restart and the remembered verdicts, but keeps the hook.
-- `prune` removes nothing, and exits with 1, if `BENCH/current` is empty or has a stray entry, if an
-  unfinished update's record can't be used, or if it may not look where a link leads. It keeps such
-  an update's home, its target, what it has staged and what it would flip back to, and exits with 0.
-- `prune` leaves a component's folder, even an empty one, and names one that it can't list. If it
-  fails and nothing goes, the last line is `pruned 0 releases`. A release that it leaves in part has
-  lost its seal first, so an update stages it afresh and carries none of its files over.
+- `prune` removes nothing, and exits with 1, if `BENCH/current` is empty or has a stray entry, if a
+  link goes through another symbolic link or where it may not look, or if an unfinished update's
+  record can't be used. It names what it keeps for such an update on standard error, and exits
+  with 0.
+- `prune` only removes releases' folders, and leaves a component's even if it's empty. If it can't
+  remove a release or list a component, it names that, goes on and exits with 1, even after
+  `pruned 0 releases`. A release that it leaves in part has lost its seal first, so an update stages
+  it afresh and carries none of its files over.

@@ -1,5 +1,5 @@
 #!/bin/sh
-# Runs the README's demo, and checks that its hook really replaces the programs.
+# Runs the README's examples, and checks what they print and that its hook replaces the programs.
 set -eu
 
 halfway=$PROGRAM demo=$(dirname "$0")/../demo
@@ -10,6 +10,16 @@ awk '/^```/ { is_shell = /^```sh/; next } is_shell' "$demo/../README.md" | tail 
 set +e
 . ./blocks > out
 set -e
+
+# Each block of output that it shows was printed.
+awk '/^```/ { count += is_text = /^```text/; next } is_text { print > "shown-" count }' \
+  "$demo/../README.md"
+for shown in shown-*; do
+  case $(cat out) in
+    *"$(cat "$shown")"*) ;;
+    *) echo "expected $(cat "$shown"), but got $(cat out)"; exit 1 ;;
+  esac
+done
 
 expect_running() {
   found=$(echo $(cat bench/run/*.log))
